@@ -1,0 +1,93 @@
+// Tallies the trips once for every scope, so that regrouping never has to read them again.
+import ./scopes { Level, Scope, scopes_holding }
+import ./tallies { Cell, Tally, cells_of, is_sum_of, is_tally_of }
+import ./trips { Trip }
+
+pub type Census { pub readonly trips: List<Trip>, tallies: Map<Scope, Tally> }
+  claim every scope: Scope {
+    is_tally_of(@tallies.get(scope) else Tally {}, @trips, scope)
+  }
+
+pub fn Census.new(take trips: List<Trip>) -> Census {
+  claim result.trips == trips
+
+  tallies = roll_up(cells_of(trips))
+  Census { trips, tallies }
+}
+
+fn roll_up(cells: [Cell]) -> Map<Scope, Tally> {
+  claim every scope: Scope { is_sum_of(result.get(scope) else Tally {}, cells, scope) }
+
+  var tallies = Map<Scope, Tally>()
+  for at, cell in cells {
+    invariant every scope: Scope {
+      is_sum_of(tallies.get(scope) else Tally {}, cells[..at], scope)
+    }
+
+    add_cell(edit tallies, cell)
+  }
+
+  tallies
+}
+
+spec fn is_added(after: Tally?, before: Tally?, added: Tally) -> Bool {
+  (now, was) = (after else Tally {}, before else Tally {})
+  now.counted == was.counted + added.counted
+    and now.uncounted == was.uncounted + added.uncounted
+    and now.canceled == was.canceled + added.canceled
+    and now.boardings == was.boardings + added.boardings
+}
+
+fn add_cell(edit tallies: Map<Scope, Tally>, cell: Cell) {
+  claim every scope: Scope {
+    added = if scope.holds(cell.slot) { cell.tally } else { Tally {} }
+    is_added(tallies.get(scope), (old tallies).get(scope), added)
+  }
+
+  holders = scopes_holding(cell.slot)
+  for holder in holders {
+    invariant every scope: Scope {
+      added = if scope.holds(cell.slot) and not _rest.has(scope) { cell.tally } else { Tally {} }
+      is_added(tallies.get(scope), (old tallies).get(scope), added)
+    }
+
+    tallies.get_or_insert(holder, Tally {}).add(cell.tally)
+  }
+}
+
+pub fn Census.tally(self, scope: Scope) -> Tally {
+  claim is_tally_of(result, @trips, scope)
+
+  @tallies.get(scope) else Tally {}
+}
+
+// The groups that the trips fall into when they're divided by these levels.
+pub fn Census.divide(self, levels: [Level]) -> List<Scope> {
+  claim every trip in @trips { result.count(scope => scope.holds(trip.slot)) == 1 }
+  claim every scope in result { scope.is_divided_by(levels) }
+
+  found = @tallies.keys().filter(scope => scope.is_divided_by(levels))
+  prove every trip in @trips { found.count(scope => scope.holds(trip.slot)) == 1 } by {
+    has_one_home(self, trip, levels)
+  }
+
+  found
+}
+
+proof fn has_one_home(census: Census, trip: Trip, levels: [Level]) {
+  require census.trips.has(trip)
+  claim census.tallies.keys()
+      .filter(scope => scope.is_divided_by(levels))
+      .count(scope => scope.holds(trip.slot))
+    == 1
+
+  home = Scope.of(trip.slot).widened_to(levels)
+  keys = census.tallies.keys()
+  found = keys.filter(scope => scope.is_divided_by(levels))
+  prove home.holds(trip.slot) and home.is_divided_by(levels)
+  prove not is_tally_of(Tally {}, census.trips, home)
+  prove census.tallies.has(home)
+  prove keys.count(scope => scope == home) == 1
+  prove found.count(scope => scope == home) == 1
+  count_same(found, scope => scope.holds(trip.slot), scope => scope == home)
+}

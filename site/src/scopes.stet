@@ -1,0 +1,67 @@
+// Every group in an outline is a scope, such as "route 7 on Saturdays".
+import ./trips { Day, Slot }
+
+pub table Level | label: Str {
+  service       | "Service type"
+  route         | "Route"
+  day           | "Day"
+  period        | "Period"
+}
+
+// A field that's none takes in every trip, so `Scope {}` is the whole system.
+pub data Scope {
+  service: Text? = none,
+  route: Text? = none,
+  day: Day? = none,
+  period: Text? = none,
+}
+
+pub fn Scope.of(slot: Slot) -> Scope {
+  Scope { service: slot.service, route: slot.route, day: slot.day, period: slot.period }
+}
+
+pub fn Scope.holds(self, slot: Slot) -> Bool {
+  (@service is none or @service == slot.service)
+    and (@route is none or @route == slot.route)
+    and (@day is none or @day == slot.day)
+    and (@period is none or @period == slot.period)
+}
+
+// Whether this is one of the groups that dividing the trips by just these levels gives.
+pub fn Scope.is_divided_by(self, levels: [Level]) -> Bool {
+  (@service is not none) == levels.has(:service)
+    and (@route is not none) == levels.has(:route)
+    and (@day is not none) == levels.has(:day)
+    and (@period is not none) == levels.has(:period)
+}
+
+// Forgets the other levels. Given the first few levels of a nesting, this is a group's ancestor.
+pub fn Scope.widened_to(self, levels: [Level]) -> Scope {
+  // An ancestor has every trip that its descendant has.
+  claim every slot: Slot {
+    if @holds(slot) { result.holds(slot) }
+  }
+
+  Scope {
+    service: if levels.has(:service) { @service } else { none },
+    route: if levels.has(:route) { @route } else { none },
+    day: if levels.has(:day) { @day } else { none },
+    period: if levels.has(:period) { @period } else { none },
+  }
+}
+
+// The sixteen scopes that a trip is in, under one nesting or another.
+pub fn scopes_holding(slot: Slot) -> Set<Scope> {
+  claim every scope: Scope { result.has(scope) == scope.holds(slot) }
+
+  var found = Set<Scope>()
+  for service in [none, some(slot.service)] {
+    for route in [none, some(slot.route)] {
+      for day in [none, some(slot.day)] {
+        for period in [none, some(slot.period)] { found.add(Scope { service, route, day, period }) }
+      }
+    }
+  }
+
+  found
+}

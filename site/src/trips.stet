@@ -1,0 +1,31 @@
+// What's known about one trip on one date.
+import time
+
+// The schedule that a date ran. A holiday usually runs Sunday's.
+pub table Day | label: Str       | plural: Str {
+  weekday     | "Weekday"        | "Weekdays"
+  saturday    | "Saturday"       | "Saturdays"
+  sunday      | "Sunday/holiday" | "Sundays and holidays"
+}
+
+// All that a trip can be grouped by.
+pub data Slot { service: Text, route: Text, day: Day, period: Text }
+
+// The limit is far above what any bus carries, and keeps every sum from overflowing.
+pub type Boardings = Int where 0 <= it <= 99_999
+
+// A canceled trip has nowhere to hold boardings.
+pub type Outcome = counted(Boardings) | uncounted | canceled
+
+// A schedule uses the same names every day, so it takes the date to tell trips apart.
+pub data TripId { date: time.Date, name: Text }
+
+pub data Trip { id: TripId, slot: Slot, outcome: Outcome }
+
+pub fn Trip.is_counted(self) -> Bool { @outcome is :counted(_) }
+
+pub fn Trip.is_operated(self) -> Bool { @outcome != :canceled }
+
+pub fn Trip.boardings(self) -> Int {
+  if @outcome is :counted(boardings) { boardings } else { 0 }
+}
