@@ -1,0 +1,137 @@
+// Expands partial counts into totals. The page's three rules are claimed here.
+import ./census { Census }
+import ./scopes { Level, Scope }
+import ./tallies { Tally, boardings_in, counted_in, is_tally_of, uncounted_in }
+import ./trips { Trip }
+
+// How many counted trips a group needs before its average is trusted.
+pub type Minimum = Int where it >= 1
+
+pub data Method { levels: List<Level>, minimum: Minimum }
+
+// Where a group's estimate comes from. A `complete` group has no uncounted trips. An `unsupported`
+// one gets no estimate, because not even the whole system has enough counts.
+pub type Basis = complete | own | borrowed(lender: Scope) | unsupported
+
+// A bottom-level group. `estimated` is the boardings on its uncounted trips alone.
+pub data Group { scope: Scope, tally: Tally, basis: Basis, estimated: Int }
+
+pub fn Group.total(self) -> Int { @tally.boardings + @estimated }
+
+// The group whose average this one uses.
+pub fn Group.source(self) -> Scope? {
+  match @basis {
+    :own => @scope
+    :borrowed(lender) => lender
+    :complete | :unsupported => none
+  }
+}
+
+pub fn expand(census: Census, method: Method) -> List<Group> {
+  // Every trip belongs to exactly one bottom-level group.
+  claim every trip in census.trips { result.count(group => group.scope.holds(trip.slot)) == 1 }
+  claim every group in result { group.scope.is_divided_by(method.levels) }
+  claim every group in result { keeps_counts(group, census.trips) }
+  claim every group in result { has_right_basis(group, census.trips, method) }
+
+  census.divide(method.levels).map(scope => estimate(census, scope, method))
+}
+
+fn estimate(census: Census, scope: Scope, method: Method) -> Group {
+  claim result.scope == scope
+  claim keeps_counts(result, census.trips)
+  claim has_right_basis(result, census.trips, method)
+
+  tally = census.tally(scope)
+  if tally.uncounted == 0 {
+    return Group { scope, tally, basis: :complete, estimated: 0 }
+  }
+
+  if tally.counted >= method.minimum {
+    return Group { scope, tally, basis: :own, estimated: at_average(tally.uncounted, tally) }
+  }
+
+  lender = nearest_lender(census, scope, method)
+    else return Group { scope, tally, basis: :unsupported, estimated: 0 }
+  estimated = at_average(tally.uncounted, census.tally(lender))
+  Group { scope, tally, basis: :borrowed(lender), estimated }
+}
+
+fn nearest_lender(census: Census, scope: Scope, method: Method) -> Scope? {
+  claim match result {
+    some(lender) => is_nearest_lender(lender, scope, census.trips, method)
+    none => are_thin_from(0, scope, census.trips, method)
+  }
+
+  for depth in reverse 0..method.levels.size {
+    invariant are_thin_from(depth + 1, scope, census.trips, method)
+
+    ancestor = scope.widened_to(method.levels[..depth])
+    if census.tally(ancestor).counted >= method.minimum { return ancestor }
+  }
+
+  none
+}
+
+// The boardings on this many trips at the sample's average, to the nearest whole boarding.
+fn at_average(trips: Size, sample: Tally) -> Int {
+  require sample.counted > 0
+  claim result >= 0 and is_rounded(result, trips * sample.boardings, sample.counted)
+
+  (2 * trips * sample.boardings + sample.counted) / (2 * sample.counted)
+}
+
+// Counted boardings are never replaced: a group's total is all of them, plus its estimate.
+spec fn keeps_counts(group: Group, trips: [Trip]) -> Bool {
+  is_tally_of(group.tally, trips, group.scope)
+    and group.estimated >= 0
+    and (group.estimated == 0 or uncounted_in(trips, group.scope) > 0)
+}
+
+spec fn has_right_basis(group: Group, trips: [Trip], method: Method) -> Bool {
+  is_needed = uncounted_in(trips, group.scope) > 0
+  is_thin = counted_in(trips, group.scope) < method.minimum
+  match group.basis {
+    :complete => not is_needed
+    :own => is_needed and not is_thin and uses_average_of(group.scope, group, trips)
+    :borrowed(lender) => is_needed
+      and is_thin
+      and is_nearest_lender(lender, group.scope, trips, method)
+      and uses_average_of(lender, group, trips)
+    :unsupported => is_needed
+      and is_thin
+      and are_thin_from(0, group.scope, trips, method)
+      and group.estimated == 0
+  }
+}
+
+// The lender is an ancestor with enough counts, and no ancestor below it has enough.
+spec fn is_nearest_lender(lender: Scope, scope: Scope, trips: [Trip], method: Method) -> Bool {
+  counted_in(trips, lender) >= method.minimum and any depth in 0..method.levels.size {
+    lender == scope.widened_to(method.levels[..depth])
+      and are_thin_from(depth + 1, scope, trips, method)
+  }
+}
+
+spec fn are_thin_from(top: Int, scope: Scope, trips: [Trip], method: Method) -> Bool {
+  every depth in 0..method.levels.size {
+    depth < top or counted_in(trips, scope.widened_to(method.levels[..depth])) < method.minimum
+  }
+}
+
+spec fn uses_average_of(source: Scope, group: Group, trips: [Trip]) -> Bool {
+  boardings = uncounted_in(trips, group.scope) * boardings_in(trips, source)
+  is_rounded(group.estimated, boardings, counted_in(trips, source))
+}
+
+spec fn is_rounded(whole: Int, numerator: Int, denominator: Int) -> Bool {
+  -denominator < 2 * (whole * denominator - numerator) <= denominator
+}
+
+// The claims above fix a group's basis and total by three figures, and canceled trips are in none.
+pub proof fn canceled_trips_add_nothing(trips: [Trip], scope: Scope) {
+  spec operated = trips.filter(trip => trip.outcome is not :canceled)
+  claim counted_in(operated, scope) == counted_in(trips, scope)
+  claim uncounted_in(operated, scope) == uncounted_in(trips, scope)
+  claim boardings_in(operated, scope) == boardings_in(trips, scope)
+}
