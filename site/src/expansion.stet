@@ -34,7 +34,12 @@ pub fn expand(census: Census, method: Method) -> List<Group> {
   claim every group in result { keeps_counts(group, census.trips) }
   claim every group in result { has_right_basis(group, census.trips, method) }
 
-  census.divide(method.levels).map(scope => estimate(census, scope, method))
+  // However the trips are grouped, no counted boarding is lost or added twice.
+  claim result.sum(group => Int(group.tally.boardings)) == boardings_in(census.trips, Scope {})
+
+  groups = census.divide(method.levels).map(scope => estimate(census, scope, method))
+  proof boardings_add_up(groups, census.trips)
+  groups
 }
 
 fn estimate(census: Census, scope: Scope, method: Method) -> Group {
@@ -134,4 +139,35 @@ pub proof fn canceled_trips_add_nothing(trips: [Trip], scope: Scope) {
   claim counted_in(operated, scope) == counted_in(trips, scope)
   claim uncounted_in(operated, scope) == uncounted_in(trips, scope)
   claim boardings_in(operated, scope) == boardings_in(trips, scope)
+}
+
+spec fn boardings_from(trip: Trip, scope: Scope) -> Int {
+  if scope.holds(trip.slot) and trip.outcome is :counted(n) { Int(n) } else { 0 }
+}
+
+// Adding up by group gives the same as adding up by trip, and each trip is in one group.
+proof fn boardings_add_up(groups: [Group], trips: [Trip]) {
+  require every trip in trips { groups.count(group => group.scope.holds(trip.slot)) == 1 }
+  require every group in groups { keeps_counts(group, trips) }
+  claim groups.sum(group => Int(group.tally.boardings)) == boardings_in(trips, Scope {})
+
+  prove every trip in trips {
+    groups.sum(group => boardings_from(trip, group.scope)) == boardings_from(trip, Scope {})
+  } by {
+    is_added_once_a_group(groups, trip)
+  }
+
+  sum_by_rows_or_columns(
+    groups,
+    trips,
+    (group, trip) => boardings_from(trip, group.scope),
+    group => Int(group.tally.boardings),
+    trip => boardings_from(trip, Scope {}),
+  )
+}
+
+proof fn is_added_once_a_group(groups: [Group], trip: Trip) {
+  spec homes = groups.count(group => group.scope.holds(trip.slot))
+  claim groups.sum(group => boardings_from(trip, group.scope))
+    == homes * boardings_from(trip, Scope {})
 }

@@ -1,0 +1,86 @@
+// Scales the dates that the trips cover to a year, one kind of day at a time.
+import time
+import ./census { Census }
+import ./expansion { Group }
+import ./scopes { Scope }
+import ./trips { Day, Trip }
+
+pub type DayCount = Int where 0 <= it <= 366, "Enter from 0 to 366 days."
+
+// How many days a year run each schedule. The default moves eleven holidays to Sunday's.
+pub data Calendar { weekdays: DayCount = 250, saturdays: DayCount = 52, sundays: DayCount = 63 }
+
+pub fn Calendar.days(self, day: Day) -> DayCount {
+  match day {
+    :weekday => @weekdays
+    :saturday => @saturdays
+    :sunday => @sundays
+  }
+}
+
+pub fn Calendar.set_days(edit self, day: Day, count: DayCount) {
+  match day {
+    :weekday => @weekdays = count
+    :saturday => @saturdays = count
+    :sunday => @sundays = count
+  }
+}
+
+// The dates that have trips, in order. A date whose trips were all canceled is still one of them,
+// or scaling would fill it with an average day's riders.
+pub data Coverage { dates: List<(time.Date, Day)> }
+
+pub fn Coverage.of(trips: [Trip]) -> Coverage {
+  dates = Map.of(trips, trip => (trip.id.date, trip.slot.day)).into_list()
+  Coverage { dates: dates.sorted_by(((date, _)) => date) }
+}
+
+pub fn Coverage.span(self) -> (time.Date, time.Date)? {
+  ((try @dates.first()).0, (try @dates.last()).0)
+}
+
+// Trips that cover a year need no scaling. An agency may not run on weekends or holidays, so this
+// allows short gaps, but not so many that a weekly sample would pass.
+pub fn Coverage.is_whole_year(self) -> Bool {
+  (first, last) = @span() else return false
+  for at in 1..@dates.size {
+    if time.days_between(@dates[at - 1].0, @dates[at].0) > 7 { return false }
+  }
+
+  360 <= time.days_between(first, last) + 1 <= 366 and @dates.size >= 240
+}
+
+// How one kind of day gets from the boardings in the data to its part of the year.
+pub data Line { key day: Day, dates: Int, boardings: Int, days_a_year: Int, annual: Int }
+
+pub fn lines(
+  census: Census,
+  groups: [Group],
+  coverage: Coverage,
+  calendar: Calendar,
+) -> List<Line> {
+  is_whole_year = coverage.is_whole_year()
+  Day.all.map(day => {
+    dates = coverage.dates.count(((_, kind)) => kind == day)
+    estimated = groups.sum(group => estimated_on(day, group, census))
+    boardings = census.tally(Scope { day }).boardings + estimated
+    days_a_year: Int = if is_whole_year { dates } else { calendar.days(day) }
+    annual = if dates == 0 { 0 } else { (2 * boardings * days_a_year + dates) / (2 * dates) }
+    Line { day, dates, boardings, days_a_year, annual }
+  })
+}
+
+// A group that mixes days shares out its estimate by their uncounted trips. Rounding the running
+// total, and not each share, makes the shares add up exactly.
+fn estimated_on(day: Day, group: Group, census: Census) -> Int {
+  if group.scope.day is some(only) {
+    return if only == day { group.estimated } else { 0 }
+  }
+
+  if group.tally.uncounted == 0 { return 0 }
+
+  trips = Day.all.map(each => Int(census.tally(Scope { ..group.scope, day: each }).uncounted))
+  (before, through) = (trips[..Int(day)].sum(), trips[..Int(day) + 1].sum())
+  group.estimated * through / group.tally.uncounted
+    - group.estimated * before / group.tally.uncounted
+}

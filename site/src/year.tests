@@ -1,0 +1,53 @@
+import ./expansion { Method, expand }
+import ./fixtures { Drawn, slot, town, trips_from, trips_in }
+import ./nesting
+import ./scopes { Level }
+
+fn lines_for(trips: [Trip], levels: [Level]) -> List<Line> {
+  census = Census(trips)
+  lines(census, expand(census, Method { levels, minimum: 3 }), Coverage.of(trips), Calendar {})
+}
+
+// One trip of ten boardings on each of these days of 2026, which are numbered from 0.
+fn daily(days: Size, runs: fn(Int) -> Bool) -> List<Trip> {
+  List.filled_by(days, number => number).filter(number => runs(number)).map(number => {
+    var trip = trips_in(slot("Local", "1", :weekday, "Midday"), [10], 0)[0]
+    trip.id.date = time.Date.of(2026, 1, 1)?.plus_days(number) else panic("that's a date")
+    trip
+  })
+}
+
+test "each kind of day is scaled by itself" {
+  expect lines_for(town(), nesting.standard) == [
+    Line { day: :weekday, dates: 1, boardings: 724, days_a_year: 250, annual: 181_000 },
+    Line { day: :saturday, dates: 1, boardings: 56, days_a_year: 52, annual: 2912 },
+    Line { day: :sunday, dates: 0, boardings: 0, days_a_year: 63, annual: 0 },
+  ]
+}
+
+test "a group that mixes days gives each day its own trips' estimate" {
+  expect lines_for(town(), []).map(line => line.boardings) == [218 + 14 * 34, 20 + 34, 0]
+}
+
+test "a whole year isn't scaled, even if it has no weekends" {
+  expect lines_for(daily(365, _ => true).reversed(), [])[0].annual == 3650
+  expect lines_for(daily(365, number => number % 7 < 5), [])[0].annual == 2610
+}
+
+test "a sample from across a year is scaled, and so are two years" {
+  expect lines_for(daily(365, number => number % 7 == 0), [])[0].annual == 2500
+  expect lines_for(daily(365, number => number / 30 != 6), [])[0].annual == 2500
+  expect lines_for(daily(730, _ => true), [])[0].annual == 2500
+}
+
+test "a date that was canceled outright isn't given riders" {
+  var trips = daily(2, _ => true)
+  trips[1].outcome = :canceled
+  expect lines_for(trips, [])[0].annual == 1250
+}
+
+test "the days add up to the outline's total" (drawn: List<Drawn>, pick: u8) {
+  (trips, levels) = (trips_from(drawn), nesting.all[pick % 65])
+  total = expand(Census(trips), Method { levels, minimum: 3 }).sum(group => group.total())
+  expect lines_for(trips, levels).sum(line => line.boardings) == total
+}
