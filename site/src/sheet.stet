@@ -1,0 +1,89 @@
+// Splits a pasted table into rows, and finds its columns under the names that agencies use.
+import csv
+import text_search
+
+// `names` are written as `simplify` leaves them, and the last few are French.
+pub table Column | names: Str {
+  date           | "date servicedate tripdate operatingdate"
+  trip           | "trip tripid tripnumber tripno id voyage"
+  route          | "route routename routeshortname routeid line ligne circuit"
+  service        | "servicetype service routetype type typedeservice"
+  day            | "daytype day serviceday typedejour jour"
+  period         | "period timeperiod timeofday periode"
+  start          | "start starttime departure departuretime time heure depart"
+  status         | "status tripstatus statut etat"
+  canceled       | "canceled cancelled iscanceled iscancelled annule"
+  boardings      | "boardings ons count passengers riders montants embarquements"
+}
+
+// Something to tell the analyst about one line of a table.
+pub data Remark { line: Int, text: Text }
+
+pub data Row { line: Int, cells: List<Text> }
+
+pub type Sheet { positions: List<Int?>, pub readonly rows: List<Row> }
+
+pub fn Sheet.read(text: Str) -> Sheet fails Remark {
+  var rows = split(text) catch e {
+    fail Remark { line: e.line, text: "This isn't a table: {e.kind.message()}." }
+  }
+
+  if rows.is_empty() {
+    fail Remark { line: 1, text: "Paste a table, with its row of headings." }
+  }
+
+  headings = rows.remove(0).cells.map(heading => simplify(heading))
+
+  // An extra cell usually means a comma inside a value, which shifts all that follows it.
+  if rows.first_where(row => is_wider(row, headings.size)) is some(row) {
+    fail Remark { line: row.line, text: "This row has more cells than there are headings." }
+  }
+
+  Sheet { positions: Column.all.map(column => find(column, headings)), rows }
+}
+
+pub fn Sheet.has(self, column: Column) -> Bool { @positions[Int(column)] is not none }
+
+// A cell is blank if its column is missing, or if the row ends before it.
+pub fn Sheet.cell(self, row: Row, column: Column) -> Text {
+  position = @positions[Int(column)] else return ""
+  row.cells.get(position)?.trim() else ""
+}
+
+// Drops case, accents and punctuation, so that "Trip ID" and "trip_id" are one name.
+pub fn simplify(text: Str) -> Text {
+  var simple = ""
+  folded = text_search.fold(text)
+  for char in folded.chars {
+    if char is 'a'..='z' | '0'..='9' { simple.push_char(char) }
+  }
+
+  simple
+}
+
+fn split(text: Str) -> List<Row> {
+  separator = csv.guess_separator(text)
+  repaired = csv.repair(text, separator, csv.Leniency { quotes: :allow_bare })
+  var reader = csv.reader(repaired, separator)
+  var rows = List<Row>()
+  while reader.next() {
+    if reader.row.any(cell => not cell.is_blank()) {
+      rows.push(Row { line: reader.line, cells: reader.row })
+    }
+  }
+
+  rows
+}
+
+fn is_wider(row: Row, width: Size) -> Bool {
+  row.cells.size > width and row.cells[width..].any(cell => not cell.is_blank())
+}
+
+// If a table has several of a column's names, the one that's listed first wins.
+fn find(column: Column, headings: [Text]) -> Int? {
+  for name in column.names.words() {
+    if headings.find_where(heading => heading == name) is some(position) { return position }
+  }
+
+  none
+}
