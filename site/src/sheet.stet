@@ -21,6 +21,8 @@ pub data Remark { line: Int, text: Text }
 
 pub data Row { line: Int, cells: List<Text> }
 
+pub fn Row.remark(self, text: Str) -> Remark { Remark { line: @line, text } }
+
 pub type Sheet { positions: List<Int?>, pub readonly rows: List<Row> }
 
 pub fn Sheet.read(text: Str) -> Sheet fails Remark {
@@ -42,7 +44,11 @@ pub fn Sheet.read(text: Str) -> Sheet fails Remark {
   Sheet { positions: Column.all.map(column => find(column, headings)), rows }
 }
 
-pub fn Sheet.has(self, column: Column) -> Bool { @positions[Int(column)] is not none }
+pub fn Sheet.need(self, columns: [Column]) {
+  missing = columns.filter(column => @positions[Int(column)] is none).map(column => "{column.name}")
+  if missing.is_empty() { return }
+  fail Remark { line: 1, text: "The headings need to include {missing.join(" and ")}." }
+}
 
 // A cell is blank if its column is missing, or if the row ends before it.
 pub fn Sheet.cell(self, row: Row, column: Column) -> Text {

@@ -20,6 +20,8 @@ pub type Outcome = counted(Boardings) | uncounted | canceled
 // A schedule uses the same names every day, so it takes the date to tell trips apart.
 pub data TripId { date: time.Date, name: Text }
 
+pub fn TripId.describe(self) -> Text { "Trip {@name} on {@date}" }
+
 pub data Trip { id: TripId, slot: Slot, outcome: Outcome }
 
 pub fn Trip.is_counted(self) -> Bool { @outcome is :counted(_) }

@@ -1,0 +1,102 @@
+// Reads the table of trips operated.
+import text_search
+import time
+import ./matching { Run }
+import ./sheet { Remark, Row, Sheet }
+import ./trips { Day, Slot, TripId }
+import ./values
+
+// A mistake stops the table from being used, and a note only says what was done with a row.
+pub type Operated {
+  pub readonly runs: Map<TripId, Run> = Map(),
+  pub readonly mistakes: List<Remark> = [],
+  pub readonly notes: List<Remark> = [],
+  days: Map<time.Date, Day> = Map(),
+}
+
+pub fn Operated.read(text: Str) -> Operated {
+  sheet = open(text) catch mistake { return Operated { mistakes: [mistake] } }
+  var operated = Operated {}, names = Names {}
+  for row in sheet.rows {
+    operated.add(read_run(sheet, row, edit names), row) catch mistake {
+      operated.mistakes.push(mistake)
+    }
+  }
+
+  operated
+}
+
+fn open(text: Str) -> Sheet {
+  sheet = Sheet.read(text)
+  sheet.need([:date, :trip, :route])
+  if sheet.rows.is_empty() {
+    fail Remark { line: 1, text: "There are headings, but no trips." }
+  }
+
+  sheet
+}
+
+fn Operated.add(edit self, take run: Run, row: Row) {
+  day: Day = @days.get_or_insert(run.id.date, run.slot.day)
+  if day != run.slot.day {
+    fail row.remark("{run.id.date} is {run.slot.day.label} here, but {day.label} above.")
+  }
+
+  match @runs.get(run.id) {
+    none => @runs[run.id] = run
+    some(earlier) if earlier == run =>
+      @notes.push(row.remark("{run.id.describe()} is repeated, and is used once."))
+    some(_) => fail row.remark("{run.id.describe()} is listed above with other details.")
+  }
+}
+
+fn read_run(sheet: Sheet, row: Row, edit names: Names) -> Run {
+  id = read_id(sheet, row)
+  slot = Slot {
+    service: names.spelling(sheet.cell(row, :service), "No service type"),
+    route: names.spelling(sheet.cell(row, :route), "No route"),
+    day: read_day(sheet, row, id.date),
+    period: names.spelling(read_period(sheet, row), "No period"),
+  }
+
+  Run { id, slot, is_canceled: is_canceled(sheet, row) }
+}
+
+pub fn read_id(sheet: Sheet, row: Row) -> TripId {
+  (written, name) = (sheet.cell(row, :date), sheet.cell(row, :trip))
+  date = values.read_date(written) else fail row.remark("“{written}” isn't a date like 2026-10-31.")
+  if name.is_empty() { fail row.remark("This row doesn't name its trip.") }
+  TripId { date, name }
+}
+
+fn read_day(sheet: Sheet, row: Row, date: time.Date) -> Day {
+  written = sheet.cell(row, :day)
+  if written.is_empty() { return values.usual_day(date) }
+  values.read_day(written)
+    else fail row.remark("“{written}” isn't Weekday, Saturday, Sunday or Holiday.")
+}
+
+fn read_period(sheet: Sheet, row: Row) -> Text {
+  (named, start) = (sheet.cell(row, :period), sheet.cell(row, :start))
+  if not named.is_empty() or start.is_empty() { return named }
+  period =
+    values.read_start(start) else fail row.remark("“{start}” isn't a 24-hour time like 17:05.")
+  period.label
+}
+
+fn is_canceled(sheet: Sheet, row: Row) -> Bool {
+  (status, flag) = (sheet.cell(row, :status), sheet.cell(row, :canceled))
+  by_status =
+    values.read_status(status) else fail row.remark("“{status}” isn't Operated or Canceled.")
+  by_flag = values.read_yes_or_no(flag) else fail row.remark("“{flag}” isn't Yes or No.")
+  by_status or by_flag
+}
+
+// Keeps "Local" and "LOCAL" in one group, under the spelling that came first.
+type Names { first_spellings: Map<Text, Text> = Map() }
+
+// A trip with a blank cell still has to belong to a group.
+fn Names.spelling(edit self, written: Str, if_blank: Str) -> Text {
+  if written.is_empty() { return if_blank }
+  @first_spellings.get_or_insert(text_search.fold(written), written)
+}

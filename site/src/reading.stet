@@ -1,0 +1,34 @@
+// Turns the two pasted tables into trips.
+import ./counted { Counted }
+import ./matching { match_counts }
+import ./operated { Operated }
+import ./sheet { Remark }
+import ./trips { Trip }
+
+pub data Tables { operated: Text = "", counted: Text = "" }
+
+pub table Side | label: Str {
+  operated     | "Trips operated"
+  counted      | "Trips counted"
+}
+
+// There are no trips unless there are no mistakes, since a row that's skipped would lose riders.
+pub data Reading {
+  trips: List<Trip> = [],
+  mistakes: List<(Side, Remark)> = [],
+  notes: List<(Side, Remark)> = [],
+}
+
+pub fn Reading.of(tables: Tables) -> Reading {
+  operated = Operated.read(tables.operated)
+  counted = Counted.read(tables.counted, operated.runs)
+  mistakes = by_side(operated.mistakes, counted.mistakes)
+  if not mistakes.is_empty() { return Reading { mistakes } }
+
+  trips = match_counts(operated.runs.values(), counted.counts)
+  Reading { trips, notes: by_side(operated.notes, counted.notes) }
+}
+
+fn by_side(operated: [Remark], counted: [Remark]) -> List<(Side, Remark)> {
+  operated.map(remark => (Side.operated, remark)) + counted.map(remark => (Side.counted, remark))
+}

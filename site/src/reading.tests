@@ -1,0 +1,83 @@
+import ./fixtures { slot }
+
+const schedule = """
+  Date,Trip ID,Service type,Route,Start time,Day type,Status
+  2026-10-09,a,Local,7,07:10,,
+  2026-10-10,a,LOCAL,7,12:00,,Operated
+  2026-10-12,a,,,,Holiday,
+  2026-10-09,b,Local,7,16:00,,Cancelled
+  """
+
+fn read_rows(operated: Str = "", counted: Str = "") -> Reading {
+  Reading.of(Tables { operated: "{schedule}\n{operated}", counted: "date,trip,ons\n{counted}" })
+}
+
+fn said(remarks: [(Side, Remark)]) -> List<Text> {
+  remarks.map(((side, remark)) => "{side.name} {remark.line}: {remark.text}")
+}
+
+test "every trip gets a slot, even with blank cells" {
+  expect read_rows().trips.map(trip => trip.slot) == [
+    slot("Local", "7", :weekday, "AM peak"),
+    slot("Local", "7", :saturday, "Midday"),
+    slot("No service type", "No route", :sunday, "No period"),
+    slot("Local", "7", :weekday, "PM peak"),
+  ]
+}
+
+test "a count goes to its trip on its date, and zero is a count" {
+  reading = read_rows(counted: "2026-10-12,a,0\n20261009,a,31")
+  expect reading.trips.map(trip => trip.outcome)
+    == [:counted(31), :uncounted, :counted(0), :canceled]
+  expect reading.notes.is_empty()
+}
+
+test "rows that add nothing are noted" {
+  reading = read_rows(
+    operated: "2026-10-09,a,Local,7,07:10,,",
+    counted: "2026-10-09,a,31\n2026-10-09,a,31\n2026-10-09,b,8\n2026-10-09,z,5\n2026-10-10,a,",
+  )
+  expect reading.trips.map(trip => trip.outcome)
+    == [:counted(31), :uncounted, :uncounted, :canceled]
+  expect said(reading.notes) == [
+    "operated 6: Trip a on 2026-10-09 is repeated, and is used once.",
+    "counted 3: Trip a on 2026-10-09 is repeated, and is used once.",
+    "counted 4: Trip b on 2026-10-09 was canceled, so its count of 8 is left out.",
+    "counted 5: Trip z on 2026-10-09 isn't among the trips operated, so its count of 5 is left out.",
+    "counted 6: Trip a on 2026-10-10 has a blank count, which isn't taken as zero.",
+  ]
+}
+
+test "rows that would need a guess are all reported, and nothing is used" {
+  reading = read_rows(
+    operated: """
+      09/10/2026,c,Local,7
+      2026-10-09,,Local,7
+      2026-10-09,a,Local,8,07:10
+      2026-10-12,d,Local,7
+      2026-10-09,e,Local,7,noon
+      2026-10-09,f,Local,7,,Weekend
+      2026-10-09,g,Local,7,,,Partial
+      """,
+    counted: "2026-10-09,a,31\n2026-10-09,a,32\n2026-10-10,a,-4",
+  )
+  expect reading.trips.is_empty()
+  expect said(reading.mistakes) == [
+    "operated 6: “09/10/2026” isn't a date like 2026-10-31.",
+    "operated 7: This row doesn't name its trip.",
+    "operated 8: Trip a on 2026-10-09 is listed above with other details.",
+    "operated 9: 2026-10-12 is Weekday here, but Sunday/holiday above.",
+    "operated 10: “noon” isn't a 24-hour time like 17:05.",
+    "operated 11: “Weekend” isn't Weekday, Saturday, Sunday or Holiday.",
+    "operated 12: “Partial” isn't Operated or Canceled.",
+    "counted 3: Trip a on 2026-10-09 has 32 boardings here, but 31 above.",
+    "counted 4: “-4” isn't a whole number from 0 to 99,999.",
+  ]
+}
+
+test "tables that were pasted the wrong way round are refused" {
+  expect said(Reading.of(Tables { operated: "date,trip,ons", counted: schedule }).mistakes) == [
+    "operated 1: The headings need to include route.",
+    "counted 1: The headings need to include boardings.",
+  ]
+}
