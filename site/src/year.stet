@@ -65,9 +65,16 @@ pub fn lines(
     estimated = groups.sum(group => estimated_on(day, group, census))
     boardings = census.tally(Scope { day }).boardings + estimated
     days_a_year: Int = if is_whole_year { dates } else { calendar.days(day) }
-    annual = if dates == 0 { 0 } else { (2 * boardings * days_a_year + dates) / (2 * dates) }
-    Line { day, dates, boardings, days_a_year, annual }
+    Line { day, dates, boardings, days_a_year, annual: scale(boardings, dates, days_a_year) }
   })
+}
+
+// To the nearest boarding. A kind of day that has no dates adds nothing to the year.
+pub fn scale(boardings: Int, dates: Int, days_a_year: Int) -> Int {
+  // A year's own figure comes through exactly.
+  claim if boardings >= 0 and days_a_year == dates and dates > 0 { result == boardings }
+
+  if dates == 0 { 0 } else { (2 * boardings * days_a_year + dates) / (2 * dates) }
 }
 
 // A group that mixes days shares out its estimate by their uncounted trips. Rounding the running
