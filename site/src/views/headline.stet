@@ -1,0 +1,39 @@
+// The annual figure, and how much of it was really counted.
+import ../figures { Figures }
+import ../wording { percent }
+import ../workspace
+import ./mix { Mix }
+
+pub view Headline() {
+  <section class="headline" aria-label="Annual boardings">
+    <h2 class="eyebrow">"Annual boardings"</h2>
+    <div class="figure">
+      <output id="annual">{workspace.estimate.annual().with_commas()}</output>
+    </div>
+    <Sources figures={workspace.estimate.figures} dates={workspace.current.coverage.dates.size}/>
+  </section>
+}
+
+view Sources(figures: Figures, dates: Int) {
+  <p id="basis" class="muted">
+    "From {figures.total().with_commas()} boardings in {dates.with_noun("day", "days")}. "
+    "Counters saw {figures.counted_trips.with_commas()} of {figures.operated_trips.with_commas()} trips operated"
+    if figures.canceled_trips > 0 {
+      ", and the {figures.canceled_trips.with_commas()} canceled added nothing"
+    }
+    "."
+  </p>
+  <Mix figures={figures} class="large"/>
+  <dl class="legend">
+    <Source class="counted" label="Counted" boardings={figures.counted} total={figures.total()}/>
+    <Source class="own" label="Own average" boardings={figures.own} total={figures.total()}/>
+    <Source class="borrowed" label="Borrowed" boardings={figures.borrowed} total={figures.total()}/>
+  </dl>
+}
+
+view Source(label: Str, boardings: Int, total: Int, ...div) {
+  <div ...>
+    <dt>{label}</dt>
+    <dd><strong>{percent(boardings, total)}</strong>" {boardings.with_commas()}"</dd>
+  </div>
+}

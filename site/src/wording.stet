@@ -1,0 +1,21 @@
+// How figures are written.
+
+// A share never rounds to 0% or 100% unless it's exactly that.
+pub fn percent(part: Int, whole: Int) -> Text {
+  if part == 0 or whole == 0 { return "0%" }
+  match (200 * part + whole) / (2 * whole) {
+    0 => "<1%"
+    100 if part < whole => ">99%"
+    rounded => "{rounded}%"
+  }
+}
+
+// From 0 to 100, for the length of a bar.
+pub fn share(part: Int, whole: Int) -> F64 {
+  if whole == 0 { 0.0 } else { 100.0 * F64(part) / F64(whole) }
+}
+
+expect [0, 1, 5, 666, 999, 1000].map(part => percent(part, 1000))
+  == ["0%", "<1%", "1%", "67%", ">99%", "100%"]
+
+expect percent(0, 0) == "0%" and share(0, 0) == 0.0 and share(1, 4) == 25.0
