@@ -1,14 +1,24 @@
 import icons { Icon }
 import locale
+import widgets/dialog
+import widgets/toasts
 import ./sample
 import ./views/headline { Headline }
+import ./views/paste { PasteButton, PasteDialog }
 import ./workspace
 
 view Page() {
-  <div class="masthead dark">
-    <TopBar/>
-    <div class="hero"><Headline/></div>
-  </div>
+  if workspace.is_loading {
+    <p class="empty" role="status">"Opening your trips…"</p>
+  } else {
+    <div class="masthead dark">
+      <TopBar/>
+      <div class="hero"><Headline/></div>
+    </div>
+  }
+  if paste.is_open { <PasteDialog/> }
+  <dialog.ConfirmDialog/>
+  <toasts.ToastList/>
 }
 
 view TopBar() {
@@ -17,10 +27,23 @@ view TopBar() {
       <span class="roundel"><Icon name={icons.bus_front}/></span>"Ridership from sampled trips"
     </h1>
     <p id="source" class="muted">
-      "{sample.agency}, a made-up sample"
+      if workspace.own_tables is none { "{sample.agency}, a made-up sample" } else { "Your trips" }
       if workspace.current.coverage.span() is some((first, last)) {
         " · {locale.date(first)} to {locale.date(last)}"
       }
     </p>
+    if workspace.own_tables is not none {
+      <button class="ghost" on.click={return_to_sample()}>"Back to the sample"</button>
+    }
+    <PasteButton/>
   </header>
+}
+
+action return_to_sample() {
+  skip if running
+
+  question = "Remove your trips from this browser?"
+  if await dialog.confirm(question, accept: "Remove", is_destructive: true) {
+    workspace.use_sample()
+  }
 }

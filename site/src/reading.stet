@@ -1,4 +1,5 @@
 // Turns the two pasted tables into trips.
+import json { Json }
 import ./counted { Counted }
 import ./matching { match_counts }
 import ./operated { Operated }
@@ -6,6 +7,7 @@ import ./sheet { Remark }
 import ./trips { Trip }
 
 pub data Tables { operated: Text = "", counted: Text = "" }
+pub Tables is Json
 
 pub table Side | label: Str {
   operated     | "Trips operated"

@@ -1,0 +1,77 @@
+import test_tabs { css, open_tab }
+import ../fixtures { slot, town, trips_in }
+import ../visits { open_town, open_with, tables_of, text_of }
+
+with test_tabs
+
+const town_source = "Your trips · Oct 2, 2026 to Oct 3, 2026"
+
+test "pasted trips replace the sample, and outlast a reload" {
+  tab = open_town()
+  tab.reload()
+  expect text_of(tab, "#source") == town_source
+  tab.click("Edit your trips")
+  expect tab.value("Trips counted") == tables_of(town()).counted
+}
+
+test "another tab follows" {
+  other = open_tab("/")
+  _ = open_town()
+  expect text_of(other, "#source") == town_source
+}
+
+test "mistakes are shown by line, and the trips in use stay" {
+  tab = open_with(Tables { operated: "date,trip,route\n" + "soon,1,7\n".repeat(7) })
+  expect tab.texts(css(".mistakes p"))[4..] == [
+    "Line 6: “soon” isn't a date like 2026-10-31.",
+    "And 2 more.",
+    "Line 1: Paste a table, with its row of headings.",
+  ]
+  expect text_of(tab, "#source").starts_with("Port Aurora")
+}
+
+test "a half-filled dialog survives Escape" {
+  tab = open_tab("/")
+  tab.click("Paste your trips")
+  tab.type("Trips operated", "date,trip")
+  tab.press("escape")
+  expect not tab.is_visible("Use these trips")
+  tab.click("Paste your trips")
+  expect tab.value("Trips operated") == "date,trip"
+}
+
+test "a dropped file fills its table, unless it isn't text" {
+  tab = open_tab("/")
+  tab.click("Paste your trips")
+  tab.add_file("counts.csv", "text/csv", "date,trip,ons".bytes)
+  tab.add_file("counts.xlsx", "application/zip", [0xff, 0xfe, 0xfd])
+  tab.drop_files("Trips counted", ["counts.csv"])
+  tab.drop_files("Trips counted", ["counts.xlsx"])
+  expect tab.value("Trips counted") == "date,trip,ons" and tab.value("Trips operated") == ""
+  expect tab.has_text(css(".toast"), "isn't UTF-8")
+}
+
+test "a table that's too long to edit is still used whole" {
+  tab = open_with(
+    tables_of(trips_in(slot("Local", "7 Harbour", :weekday, "Midday"), [9, 9, 9, 9, 9], 14_995))
+  )
+  expect text_of(tab, "#basis").starts_with("From 135,000 boardings in 1 day.")
+  tab.click("Edit your trips")
+  expect tab.is_visible("15,001 lines, which is too many to edit here.")
+  tab.click("Clear trips operated")
+  expect tab.value("Trips operated") == ""
+}
+
+test "going back to the sample asks first, and leaves nothing behind" {
+  tab = open_town()
+  tab.click("Back to the sample")
+  tab.click("Cancel")
+  expect text_of(tab, "#source") == town_source
+  tab.click("Back to the sample")
+  tab.click("Remove")
+  tab.click("Paste your trips")
+  expect tab.value("Trips operated") == ""
+  tab.click("Fill in the sample")
+  tab.click("Use these trips")
+  expect text_of(tab, "#source").starts_with("Port Aurora")
+}

@@ -1,0 +1,34 @@
+// Steps that the page tests share.
+import test_tabs { BrowserTab, css, open_tab }
+import ./fixtures { town }
+import ./reading { Tables }
+import ./trips { Trip }
+
+pub fn tables_of(trips: [Trip]) -> Tables {
+  var tables = Tables {
+    operated: "date,trip,service,route,period,status\n",
+    counted: "date,trip,boardings\n",
+  }
+
+  for number, trip in trips {
+    (id, slot) = ("{trip.id.date},t{number}", trip.slot)
+    status = if trip.is_operated() { "operated" } else { "canceled" }
+    tables.operated.add("{id},{slot.service},{slot.route},{slot.period},{status}\n")
+    if trip.is_counted() { tables.counted.add("{id},{trip.boardings()}\n") }
+  }
+
+  tables
+}
+
+pub fn open_with(tables: Tables) -> BrowserTab {
+  tab = open_tab("/")
+  tab.click("Paste your trips")
+  tab.paste("Trips operated", tables.operated)
+  tab.paste("Trips counted", tables.counted)
+  tab.click("Use these trips")
+  tab
+}
+
+pub fn open_town() -> BrowserTab { open_with(tables_of(town())) }
+
+pub fn text_of(tab: BrowserTab, selector: Str) -> Text { tab.texts(css(selector)).join(" | ") }
