@@ -3,22 +3,28 @@ import locale
 import widgets/dialog
 import widgets/toasts
 import ./sample
+import ./views/cautions { Cautions }
 import ./views/headline { Headline }
+import ./views/method_bar { MethodBar }
 import ./views/paste { PasteButton, PasteDialog }
 import ./workspace
 
 view Page() {
-  if workspace.is_loading {
-    <p class="empty" role="status">"Opening your trips…"</p>
-  } else {
-    <div class="masthead dark">
-      <TopBar/>
-      <div class="hero"><Headline/></div>
-    </div>
-  }
-  if paste.is_open { <PasteDialog/> }
-  <dialog.ConfirmDialog/>
-  <toasts.ToastList/>
+  <div>
+    if workspace.is_loading {
+      <p class="empty" role="status">"Opening your trips…"</p>
+    } else {
+      <div class="masthead dark">
+        <TopBar/>
+        <div class="hero"><Headline/></div>
+      </div>
+      <MethodBar/>
+      <main><Cautions/></main>
+    }
+    if paste.is_open { <PasteDialog/> }
+    <dialog.ConfirmDialog/>
+    <toasts.ToastList/>
+  </div>
 }
 
 view TopBar() {

@@ -29,6 +29,14 @@ pub fn open_with(tables: Tables) -> BrowserTab {
   tab
 }
 
-pub fn open_town() -> BrowserTab { open_with(tables_of(town())) }
+pub fn open_town() -> BrowserTab {
+  tab = open_with(tables_of(town()))
+  set_minimum(tab, 3)
+  tab
+}
+
+pub fn set_minimum(tab: BrowserTab, minimum: Int) {
+  tab.type("Slide the counts a group needs", "{minimum}")
+}
 
 pub fn text_of(tab: BrowserTab, selector: Str) -> Text { tab.texts(css(selector)).join(" | ") }

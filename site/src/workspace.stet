@@ -1,11 +1,10 @@
 // The trips in use, and what the chosen method makes of them.
 import storage
+import ./choices
 import ./expansion { Method }
-import ./nesting
 import ./reading { Reading, Tables }
 import ./sample { Sample }
 import ./study { Study }
-import ./year { Calendar }
 
 const record_key = "current"
 
@@ -20,7 +19,11 @@ live reading = Reading.of(@own_tables else @example.tables)
 
 pub live notes = @reading.notes
 pub live current = Study(@reading.trips)
-pub live estimate = @current.estimate(Method { levels: nesting.standard, minimum: 5 }, Calendar {})
+pub live method = Method { levels: choices.levels, minimum: choices.minimum }
+pub live estimate = @current.estimate(@method, choices.calendar)
+
+live baseline_method = Method { levels: choices.baseline, minimum: choices.minimum }
+pub live baseline_annual = @current.estimate(@baseline_method, choices.calendar).annual()
 
 pub fn use_tables(tables: Tables) {
   if tables == @example.tables { use_sample() } else { @saved.set(record_key, tables) }

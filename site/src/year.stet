@@ -1,4 +1,5 @@
 // Scales the dates that the trips cover to a year, one kind of day at a time.
+import json { Json }
 import time
 import ./census { Census }
 import ./expansion { Group }
@@ -9,6 +10,7 @@ pub type DayCount = Int where 0 <= it <= 366, "Enter from 0 to 366 days."
 
 // How many days a year run each schedule. The default moves eleven holidays to Sunday's.
 pub data Calendar { weekdays: DayCount = 250, saturdays: DayCount = 52, sundays: DayCount = 63 }
+pub Calendar is Json
 
 pub fn Calendar.days(self, day: Day) -> DayCount {
   match day {

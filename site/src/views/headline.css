@@ -1,5 +1,8 @@
 .headline { display: grid; gap: .6rem; align-content: center; }
-.figure { display: flex; flex-wrap: wrap; align-items: baseline; gap: 0 1rem; }
+.figure { display: flex; flex-wrap: wrap; align-items: center; gap: .5rem 1.25rem; }
+#shift { display: grid; padding-left: 1.25rem; border-left: 1px solid #ffffff40; }
+#shift strong { font-size: 1.1rem; font-variant-numeric: tabular-nums; }
+#shift button { font-size: inherit; }
 p { margin: 0; }
 
 output {

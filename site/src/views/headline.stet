@@ -1,6 +1,8 @@
 // The annual figure, and how much of it was really counted.
+import ../choices
 import ../figures { Figures }
-import ../wording { percent }
+import ../nesting
+import ../wording { percent, signed, signed_percent }
 import ../workspace
 import ./mix { Mix }
 
@@ -9,9 +11,25 @@ pub view Headline() {
     <h2 class="eyebrow">"Annual boardings"</h2>
     <div class="figure">
       <output id="annual">{workspace.estimate.annual().with_commas()}</output>
+      <Shift annual={workspace.estimate.annual()} baseline={workspace.baseline_annual}/>
     </div>
     <Sources figures={workspace.estimate.figures} dates={workspace.current.coverage.dates.size}/>
   </section>
+}
+
+view Shift(annual: Int, baseline: Int) {
+  <p id="shift">
+    if choices.levels == choices.baseline {
+      <strong>"Your baseline"</strong>
+      <small class="muted">"Regroup below to see it shift"</small>
+    } else {
+      <strong>"{signed(annual - baseline)} ({signed_percent(annual, baseline)})"</strong>
+      <small class="muted" title={nesting.describe(choices.baseline)}>
+        "from your baseline · "
+        <button class="link" on.click={choices.pin_baseline()}>"Pin this one"</button>
+      </small>
+    }
+  </p>
 }
 
 view Sources(figures: Figures, dates: Int) {

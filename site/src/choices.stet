@@ -1,0 +1,32 @@
+// What the analyst has chosen, which is kept from one visit to the next.
+import json { Json }
+import storage
+import ./expansion { Minimum }
+import ./nesting
+import ./scopes { Level }
+import ./year { Calendar }
+
+type Levels = List<Level> where nesting.all.has(it)
+
+data Choices {
+  levels: Levels = nesting.standard,
+  // The nesting that the annual figure is compared with.
+  baseline: Levels = nesting.standard,
+  minimum: Minimum = 5,
+  calendar: Calendar = Calendar {},
+}
+
+Choices is Json
+
+live saved = storage.slot("choices", Choices {})
+
+pub live levels: List<Level> = @saved.value.levels
+pub live baseline: List<Level> = @saved.value.baseline
+pub live minimum: Minimum = @saved.value.minimum
+pub live calendar = @saved.value.calendar
+
+pub fn nest_by(chosen: List<Level>) { @saved.change(it => it.levels = copy chosen) }
+
+pub fn pin_baseline() { @saved.change(it => it.baseline = copy it.levels) }
+
+pub fn set_minimum(count: Minimum) { @saved.change(it => it.minimum = count) }

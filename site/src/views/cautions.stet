@@ -1,0 +1,35 @@
+// What the annual figure leaves out, which shows above everything else.
+import ../choices
+import ../reading { Side }
+import ../sheet { Remark }
+import ../workspace
+
+pub view Cautions() {
+  figures = workspace.estimate.figures
+  missing = workspace.estimate.lines.filter(line => line.dates == 0 and line.days_a_year > 0)
+
+  if figures.unestimated_trips > 0 {
+    <p id="too-thin" class="alert danger">
+      "The figure leaves out {figures.unestimated_trips.with_noun("uncounted trip", "uncounted trips")}. "
+      "A group needs {choices.minimum.with_noun("count", "counts")}, and the whole system has {figures.counted_trips.with_commas()}."
+    </p>
+  }
+  if not missing.is_empty() {
+    <p id="missing-days" class="alert warning">
+      "The annual figure leaves out days that your trips don't cover: "
+      "{missing.map(line => "{line.day.plural}").join(", ")}."
+    </p>
+  }
+  if not workspace.notes.is_empty() { <Notes notes={workspace.notes}/> }
+}
+
+view Notes(notes: [(Side, Remark)]) {
+  <details id="notes">
+    <summary>"{notes.size.with_noun("pasted row was", "pasted rows were")} set aside"</summary>
+    <ul>
+      for at, (side, remark) in notes key at row_height 24 {
+        <li><span class="muted">"{side.label}, line {remark.line}: "</span>{remark.text}</li>
+      }
+    </ul>
+  </details>
+}

@@ -1,0 +1,55 @@
+import test_tabs { css }
+import ../visits { open_town, set_minimum, text_of }
+
+with test_tabs
+
+test "the headline gives the town's figures" {
+  tab = open_town()
+
+  // There are 724 boardings on its weekday, and 56 on its Saturday.
+  expect text_of(tab, "#annual") == (724 * 250 + 56 * 52).with_commas()
+  expect text_of(tab, "#basis")
+    == "From 780 boardings in 2 days. Counters saw 7 of 22 trips operated, and the 3 canceled added nothing."
+  expect text_of(tab, ".legend dd") == "31% 238 | 13% 100 | 57% 442"
+}
+
+test "removing levels shifts the figure from its baseline, until that's pinned" {
+  tab = open_town()
+  for level in Level.all { tab.click("Remove {level.label}") }
+
+  // Every uncounted trip now gets the system's average of 34.
+  expect text_of(tab, "#annual") == (694 * 250 + 54 * 52).with_commas()
+  expect text_of(tab, "#shift strong") == "−7,604 (−4.1%)"
+  tab.click("Pin this one")
+  expect text_of(tab, "#shift strong") == "Your baseline"
+
+  // The peak averages 52, and the evening 10.
+  tab.click("Add Period")
+  tab.reload()
+  expect text_of(tab, ".level-name") == "Period"
+  expect text_of(tab, "#annual") == (610 * 250 + 30 * 52).with_commas()
+  expect text_of(tab, "#shift strong") == "−22,248 (−12.6%)"
+}
+
+test "dragging a level to the front regroups the trips" {
+  tab = open_town()
+  tab.drag(css(".level-name", text: "Period"), css(".levels h2"))
+  expect text_of(tab, ".level-name") == "Period | Service type | Route | Day"
+  expect text_of(tab, "#annual") == (606 * 250 + 30 * 52).with_commas()
+}
+
+test "a minimum that isn't a count is turned down" {
+  tab = open_town()
+  tab.type("Counts a group needs", each("0", "-2", "many", ""))
+  tab.press("enter")
+  expect text_of(tab, "#annual") == "183,912"
+}
+
+test "a minimum that nothing reaches leaves only the counts, and says so" {
+  tab = open_town()
+  expect text_of(tab, "#too-thin") == ""
+  set_minimum(tab, 8)
+  expect text_of(tab, "#annual") == (218 * 250 + 20 * 52).with_commas()
+  expect text_of(tab, "#too-thin")
+    == "The figure leaves out 15 uncounted trips. A group needs 8 counts, and the whole system has 7."
+}
