@@ -6,6 +6,7 @@ import ./sample
 import ./views/cautions { Cautions }
 import ./views/headline { Headline }
 import ./views/method_bar { MethodBar }
+import ./views/outline_tree { OutlineButtons, OutlineTree }
 import ./views/paste { PasteButton, PasteDialog }
 import ./workspace
 
@@ -19,7 +20,7 @@ view Page() {
         <div class="hero"><Headline/></div>
       </div>
       <MethodBar/>
-      <main><Cautions/></main>
+      <main><Cautions/><div class="row"><OutlineButtons/></div><OutlineTree/></main>
     }
     if paste.is_open { <PasteDialog/> }
     <dialog.ConfirmDialog/>

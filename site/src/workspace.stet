@@ -2,6 +2,7 @@
 import storage
 import ./choices
 import ./expansion { Method }
+import ./outline { nodes_of }
 import ./reading { Reading, Tables }
 import ./sample { Sample }
 import ./study { Study }
@@ -21,6 +22,7 @@ pub live notes = @reading.notes
 pub live current = Study(@reading.trips)
 pub live method = Method { levels: choices.levels, minimum: choices.minimum }
 pub live estimate = @current.estimate(@method, choices.calendar)
+pub live nodes = Map.of(nodes_of(@estimate.groups, choices.levels), node => (node.id, node))
 
 live baseline_method = Method { levels: choices.baseline, minimum: choices.minimum }
 pub live baseline_annual = @current.estimate(@baseline_method, choices.calendar).annual()

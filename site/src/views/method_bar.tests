@@ -40,9 +40,11 @@ test "dragging a level to the front regroups the trips" {
 
 test "a minimum that isn't a count is turned down" {
   tab = open_town()
-  tab.type("Counts a group needs", each("0", "-2", "many", ""))
-  tab.press("enter")
-  expect text_of(tab, "#annual") == "183,912"
+  for entry in ["0", "-2", "many", ""] {
+    tab.type("Counts a group needs", entry)
+    tab.press("enter")
+    expect text_of(tab, "#annual") == "183,912"
+  }
 }
 
 test "a minimum that nothing reaches leaves only the counts, and says so" {

@@ -1,0 +1,86 @@
+// Puts the bottom-level groups under their ancestors, in reading order.
+import json
+import extra/text_order
+import ./expansion { Group }
+import ./figures { Figures }
+import ./nesting
+import ./scopes { Level, Scope }
+import ./sheet { simplify }
+
+// One line of the outline. Only those at the bottom level have a `group`.
+pub data Node {
+  key id: Text,
+  parent_id: Text?,
+  scope: Scope,
+  depth: Size,
+  figures: Figures,
+  group: Group?,
+}
+
+// A scope keeps its id under any nesting, so what's open or selected outlasts a regrouping.
+pub fn id_of(scope: Scope) -> Text {
+  json.encode((scope.service, scope.route, scope.day.map(day => Int(day)), scope.period))
+}
+
+pub fn nodes_of(groups: [Group], levels: [Level]) -> List<Node> {
+  branch(Scope {}, none, 0, groups, levels)
+}
+
+fn branch(
+  scope: Scope,
+  parent_id: Text?,
+  depth: Size,
+  groups: [Group],
+  levels: [Level],
+) -> List<Node> {
+  node = Node {
+    id: id_of(scope),
+    parent_id,
+    scope,
+    depth,
+    figures: Figures.of(groups),
+    group: none,
+  }
+
+  level = levels.get(depth) else return [Node { ..node, group: groups.first() }]
+
+  children = groups.group_by(group => group.scope.widened_to(levels[..depth + 1]))
+  var nodes: List<Node> = [node]
+  for child in children.keys().sorted_by(child => place(child, level)) {
+    nodes.append(branch(child, node.id, depth + 1, children[child], levels))
+  }
+
+  nodes
+}
+
+// Days and periods go in the order that they happen, and route 9 comes before route 12.
+fn place(scope: Scope, level: Level) -> (Int, Text) {
+  name = nesting.short_name_of(scope, [level])
+  rank = match level {
+    :day => scope.day.map(day => Int(day)) else 0
+    :period => time_of_day(simplify(name))
+    :service | :route => 0
+  }
+
+  (rank, text_order.sort_key(name))
+}
+
+table time_of_day(period: Str) -> Int {
+  "early" or "earlyam" or "earlymorning" => 0
+  "am" or "ampeak" or "morning"          => 1
+  "midday" or "base" or "offpeak"        => 2
+  "pm" or "pmpeak" or "afternoon"        => 3
+  "evening" or "earlyevening"            => 4
+  else                                   => 5
+}
+
+// Says where a group's estimate comes from, and names its lender in full.
+pub fn describe_basis(group: Group, levels: [Level]) -> Text {
+  match group.basis {
+    :complete if group.tally.counted == 0 => "All canceled"
+    :complete => "All counted"
+    :own => "Own average"
+    :borrowed(lender) => "Borrows from {nesting.name_of(lender, levels)}"
+    :unsupported => "Not estimated"
+  }
+}
