@@ -7,6 +7,11 @@ pub data Tally { counted: Size = 0, uncounted: Size = 0, canceled: Size = 0, boa
 
 pub fn Tally.operated(self) -> Int { @counted + @uncounted }
 
+// This is only for showing. Estimates are worked out in whole numbers.
+pub fn Tally.average(self) -> F64? {
+  if @counted == 0 { none } else { F64(@boardings) / F64(@counted) }
+}
+
 fn Tally.of(outcome: Outcome) -> Tally {
   match outcome {
     :counted(boardings) => Tally { counted: 1, boardings }

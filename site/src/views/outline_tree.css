@@ -6,12 +6,13 @@
 }
 
 .rows { max-height: max(26rem, 100dvh - 11rem); padding: .25rem; scrollbar-gutter: stable; }
+.tree-line { height: auto; min-height: 1.75rem; }
 
 /* The columns are measured from the right, so that they line up at any depth. */
 .line {
   display: grid;
   flex: 1;
-  grid-template-columns: minmax(0, 1fr) 7.5rem 5.5rem 4.5rem 34cqw;
+  grid-template-columns: minmax(0, 1fr) 7rem 5.2rem 3.5rem 37.5cqw;
   gap: 0 .75rem;
   align-items: center;
   min-width: 0;

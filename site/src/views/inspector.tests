@@ -1,0 +1,40 @@
+import test_tabs { css }
+import ../visits { open_town, set_minimum, text_of }
+
+with test_tabs
+
+test "a borrower shows its climb and its sum, and leads to its lender" {
+  tab = open_town()
+  tab.click("Expand all")
+  tab.click(css(".basis", text: "Borrows from Local"))
+  expect text_of(tab, "#inspector h2") == "Local › 2 › Weekday › Evening"
+  expect text_of(tab, ".climb button") == "Whole system | Local | 2 | Weekday | Evening"
+  expect text_of(tab, ".climb small")
+    == "7 counts | 6 counts, enough" + " | 1 count, too few".repeat(3)
+  expect text_of(tab, ".sum dt") == "1 counted trip | 5 uncounted × 30.00 | 2 canceled | Boardings"
+  expect text_of(tab, ".sum dd") == "0 | 150 | 0 | 150"
+
+  // The lender's counts are 0, 10, 20, 40, 50 and 60, in bins of three.
+  expect text_of(tab, "#spread figcaption") == "An average of 30.00 a trip, from 6 counts"
+  expect tab.count(css(".bin")) == 21 and tab.count(css(".bin[title='0 trips']")) == 15
+  for place in [1, 4, 7, 14, 17, 21] {
+    expect tab.attribute(css(".bin:nth-child({place})"), "title") == "1 trip"
+  }
+
+  tab.click(css(".climb .source button"))
+  expect text_of(tab, "[aria-selected=true] .words") == "Local"
+  expect text_of(tab, ".sum dd") == "180 | 100 | 306 | 0 | 586"
+  expect text_of(tab, "#loans") == "Lends its average to 1 group, for 150 boardings."
+}
+
+test "a group stands alone, borrows and then gives up, as the minimum rises" {
+  tab = open_town()
+  tab.click("Expand all")
+  tab.click(css(".basis", text: "Own average"))
+  expect text_of(tab, ".climb .source button, .sum .own dd") == "AM peak | 100"
+  set_minimum(tab, 4)
+  expect text_of(tab, ".climb .source button, .sum .borrowed dd") == "Weekday | 80"
+  set_minimum(tab, 8)
+  expect tab.count(css(".climb .passed")) == 5
+  expect text_of(tab, ".sum dd") == "150 | 0 | 0 | 150"
+}
