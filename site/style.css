@@ -30,6 +30,22 @@
   text-transform: uppercase;
 }
 
+.with-aside { display: grid; grid-template-columns: minmax(0, 1fr); gap: 1rem; align-items: start; }
+
+.with-aside > aside {
+  display: grid;
+  grid-template-columns: minmax(0, 1fr);
+  gap: .8rem;
+  padding: .9rem 1.1rem;
+  border: 1px solid var(--border);
+  border-radius: var(--radius);
+}
+
+@media (width > 60rem) {
+  .with-aside { grid-template-columns: minmax(0, 1fr) 21rem; }
+  .with-aside > aside { position: sticky; top: 1rem; }
+}
+
 @media (prefers-reduced-motion: reduce) {
   :root { --pace: 0s; }
 }

@@ -26,8 +26,6 @@ h1 { display: flex; align-items: center; gap: .6rem; margin: 0; font-size: 1.05r
 
 main { display: grid; grid-template-columns: minmax(0, 1fr); gap: .75rem; padding: .75rem var(--gutter) 3rem; }
 
-.with-inspector { display: grid; grid-template-columns: minmax(0, 1fr) 22rem; gap: 1rem; align-items: start; }
-
 @media (max-width: 60rem) {
-  .hero, .with-inspector { grid-template-columns: minmax(0, 1fr); }
+  .hero { grid-template-columns: minmax(0, 1fr); }
 }

@@ -5,10 +5,9 @@ import widgets/toasts
 import ./sample
 import ./views/cautions { Cautions }
 import ./views/headline { Headline }
-import ./views/inspector { Inspector }
 import ./views/method_bar { MethodBar }
-import ./views/outline_tree { OutlineButtons, OutlineTree }
 import ./views/paste { PasteButton, PasteDialog }
+import ./views/sections { Sections }
 import ./workspace
 
 view Page() {
@@ -21,11 +20,7 @@ view Page() {
         <div class="hero"><Headline/></div>
       </div>
       <MethodBar/>
-      <main>
-        <Cautions/>
-        <div class="row"><OutlineButtons/></div>
-        <div class="with-inspector"><OutlineTree/><Inspector/></div>
-      </main>
+      <main><Cautions/><Sections/></main>
     }
     if paste.is_open { <PasteDialog/> }
     <dialog.ConfirmDialog/>

@@ -9,7 +9,8 @@ pub table Ranking | label: Str {
 // A group that borrows, and how many more counts would end that.
 pub data Need { group: Group, counts: Int } where counts >= 1
 
-pub fn Need.per_count(self) -> F64 { F64(@group.estimated) / F64(@counts) }
+// The borrowed boardings that each count would replace, to the nearest one.
+pub fn Need.per_count(self) -> Int { (2 * @group.estimated + @counts) / (2 * @counts) }
 
 pub fn rank(groups: [Group], minimum: Minimum, ranking: Ranking) -> List<Need> {
   claim is_permutation(result, groups.filter_map(group => need_of(group, minimum)))

@@ -1,14 +1,3 @@
-aside {
-  position: sticky;
-  top: 1rem;
-  display: grid;
-  grid-template-columns: minmax(0, 1fr);
-  gap: .9rem;
-  padding: 1rem 1.1rem;
-  border: 1px solid var(--border);
-  border-radius: var(--radius);
-}
-
 h2 { margin: 0; font-size: .95rem; overflow-wrap: anywhere; }
 #loans { margin: 0; color: var(--muted-foreground); font-size: .85rem; }
 #loans.lends { color: var(--borrowed-text); }

@@ -1,0 +1,31 @@
+import widgets/tabs
+import ../navigation { Section }
+import ./inspector { Inspector }
+import ./outline_tree { OutlineButtons, OutlineTree }
+import ./ranked_list { RankedList, RankingButtons }
+
+pub view Sections() {
+  <div class="tab-bar">
+    <tabs.Tabs
+      id="sections"
+      aria-label="Sections"
+      items={Section.all}
+      selected={navigation.section}
+      on.select={navigation.go_to(value)}
+    >
+      view label(section) { {section.label} }
+    </tabs.Tabs>
+    <div class="row">
+      match navigation.section {
+        :outline => <OutlineButtons/>
+        :priorities => <RankingButtons/>
+      }
+    </div>
+  </div>
+  <tabs.Panel id="sections" class="panel">
+    match navigation.section {
+      :outline => <div class="with-aside"><OutlineTree/><Inspector/></div>
+      :priorities => <RankedList/>
+    }
+  </tabs.Panel>
+}
