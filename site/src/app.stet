@@ -2,11 +2,13 @@ import icons { Icon }
 import locale
 import widgets/dialog
 import widgets/toasts
+import widgets/tooltips
 import ./sample
 import ./views/cautions { Cautions }
 import ./views/headline { Headline }
 import ./views/method_bar { MethodBar }
 import ./views/paste { PasteButton, PasteDialog }
+import ./views/scatter { Scatter }
 import ./views/sections { Sections }
 import ./workspace
 
@@ -17,7 +19,7 @@ view Page() {
     } else {
       <div class="masthead dark">
         <TopBar/>
-        <div class="hero"><Headline/></div>
+        <div class="hero"><Headline/><Scatter/></div>
       </div>
       <MethodBar/>
       <main><Cautions/><Sections/></main>
@@ -25,6 +27,7 @@ view Page() {
     if paste.is_open { <PasteDialog/> }
     <dialog.ConfirmDialog/>
     <toasts.ToastList/>
+    <tooltips.Tooltips delay={80ms}/>
   </div>
 }
 

@@ -5,6 +5,7 @@ import ./selection
 pub table Section | label: Str {
   outline         | "Outline"
   priorities      | "Where to count"
+  comparison      | "Compare"
 }
 
 pub var section = Section.outline

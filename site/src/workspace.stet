@@ -27,6 +27,14 @@ pub live nodes = Map.of(nodes_of(@estimate.groups, choices.levels), node => (nod
 live baseline_method = Method { levels: choices.baseline, minimum: choices.minimum }
 pub live baseline_annual = @current.estimate(@baseline_method, choices.calendar).annual()
 
+pub live alternatives = @current.alternatives(choices.minimum, choices.calendar)
+
+pub live true_annual: Int? = if @own_tables is none {
+  @example.true_annual(choices.calendar)
+} else {
+  none
+}
+
 pub fn use_tables(tables: Tables) {
   if tables == @example.tables { use_sample() } else { @saved.set(record_key, tables) }
 }

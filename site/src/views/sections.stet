@@ -1,5 +1,8 @@
 import widgets/tabs
+import ../choices
 import ../navigation { Section }
+import ../nesting
+import ./comparison { Comparison }
 import ./inspector { Inspector }
 import ./outline_tree { OutlineButtons, OutlineTree }
 import ./ranked_list { RankedList, RankingButtons }
@@ -19,6 +22,7 @@ pub view Sections() {
       match navigation.section {
         :outline => <OutlineButtons/>
         :priorities => <RankingButtons/>
+        :comparison => <small class="muted">"Baseline: {nesting.describe(choices.baseline)}"</small>
       }
     </div>
   </div>
@@ -26,6 +30,7 @@ pub view Sections() {
     match navigation.section {
       :outline => <div class="with-aside"><OutlineTree/><Inspector/></div>
       :priorities => <RankedList/>
+      :comparison => <Comparison/>
     }
   </tabs.Panel>
 }

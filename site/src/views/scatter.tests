@@ -1,0 +1,31 @@
+import test_tabs { css }
+import ../visits { open_town, text_of }
+
+with test_tabs
+
+test "a dot stands at its nesting's figures, and picking it regroups" {
+  tab = open_town()
+
+  // The lowest figure is by service type and period, and the highest by day and period.
+  expect tab.texts(css(".tick")).first() == "130k" and tab.texts(css(".tick")).last() == "210k"
+
+  // Nesting by day, period and route borrows 533 of 871 boardings, which is just over 60%.
+  expect tab.texts(css(".rule")).last() == "80%"
+
+  // It borrows 136 of 704 boardings, or 19.31%.
+  dot: Text = "Service type: 166,100"
+  tab.fire_event(dot, "click")
+  expect text_of(tab, "#annual") == "166,100"
+  for mark in [dot, css(".here")] {
+    place = tab.attribute(mark, "style") else ""
+    expect place.contains("left: 45.125%") and place.contains("bottom: 24.1375%")
+  }
+}
+
+test "only the sample has a true figure" {
+  tab = open_town()
+  expect not tab.is_visible("True figure")
+  tab.click("Back to the sample")
+  tab.click("Remove")
+  expect tab.is_visible("True figure")
+}
