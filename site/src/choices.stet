@@ -4,7 +4,8 @@ import storage
 import ./expansion { Minimum }
 import ./nesting
 import ./scopes { Level }
-import ./year { Calendar }
+import ./trips { Day }
+import ./year { Calendar, DayCount }
 
 type Levels = List<Level> where nesting.all.has(it)
 
@@ -30,3 +31,5 @@ pub fn nest_by(chosen: List<Level>) { @saved.change(it => it.levels = copy chose
 pub fn pin_baseline() { @saved.change(it => it.baseline = copy it.levels) }
 
 pub fn set_minimum(count: Minimum) { @saved.change(it => it.minimum = count) }
+
+pub fn set_days(day: Day, count: DayCount) { @saved.change(it => it.calendar.set_days(day, count)) }

@@ -6,6 +6,7 @@ pub table Section | label: Str {
   outline         | "Outline"
   priorities      | "Where to count"
   comparison      | "Compare"
+  year            | "Year"
 }
 
 pub var section = Section.outline

@@ -1,4 +1,5 @@
 // Scales the dates that the trips cover to a year, one kind of day at a time.
+import fields
 import json { Json }
 import time
 import ./census { Census }
@@ -54,6 +55,7 @@ pub fn Coverage.is_whole_year(self) -> Bool {
 
 // How one kind of day gets from the boardings in the data to its part of the year.
 pub data Line { key day: Day, dates: Int, boardings: Int, days_a_year: Int, annual: Int }
+pub Line is fields.Fields
 
 pub fn lines(
   census: Census,

@@ -6,6 +6,7 @@ import ./comparison { Comparison }
 import ./inspector { Inspector }
 import ./outline_tree { OutlineButtons, OutlineTree }
 import ./ranked_list { RankedList, RankingButtons }
+import ./year_table { YearTable }
 
 pub view Sections() {
   <div class="tab-bar">
@@ -23,6 +24,7 @@ pub view Sections() {
         :outline => <OutlineButtons/>
         :priorities => <RankingButtons/>
         :comparison => <small class="muted">"Baseline: {nesting.describe(choices.baseline)}"</small>
+        :year => {}
       }
     </div>
   </div>
@@ -31,6 +33,7 @@ pub view Sections() {
       :outline => <div class="with-aside"><OutlineTree/><Inspector/></div>
       :priorities => <RankedList/>
       :comparison => <Comparison/>
+      :year => <YearTable/>
     }
   </tabs.Panel>
 }

@@ -1,0 +1,67 @@
+// How the dates in the data are scaled to a year.
+import extra/data_table { column }
+import ../choices
+import ../workspace
+import ../year { Line }
+
+pub view YearTable() {
+  live columns = [
+    column("day", "Schedule", sortable: false),
+    column("boardings", "Boardings", sortable: false),
+    column("dates", "÷ Days in the data", sortable: false),
+    column("days_a_year", "× Days a year", sortable: false),
+    column("annual", "= Annual boardings", sortable: false),
+  ]
+  live table = data_table.table(workspace.estimate.lines, line => "{line.day.name}", @columns)
+  live is_whole_year = workspace.current.coverage.is_whole_year()
+
+  <div class="with-aside">
+    <div id="year">
+      <data_table.Table table={@table} label="The year">
+        view cell(line, field) {
+          match field {
+            "day" => "{line.day.plural}"
+            "boardings" => "{line.boardings.with_commas()}"
+            "dates" => "{line.dates}"
+            "days_a_year" if @is_whole_year => "{line.days_a_year}"
+            "days_a_year" => <DaysField line={line}/>
+            else => <b>{line.annual.with_commas()}</b>
+          }
+        }
+      </data_table.Table>
+    </div>
+    <Explanation is_whole_year={@is_whole_year}/>
+  </div>
+}
+
+view DaysField(line: Line) {
+  <input
+    inputmode="numeric"
+    aria-label="{line.day.plural} a year"
+    value={choices.calendar.days(line.day)}
+    on.change={choices.set_days(line.day, value)}
+  />
+}
+
+view Explanation(is_whole_year: Bool) {
+  days = workspace.estimate.lines.sum(line => line.days_a_year)
+
+  <aside aria-label="About the year">
+    <h2>"{workspace.estimate.annual().with_commas()} boardings a year"</h2>
+    if is_whole_year {
+      <p>"Your trips cover a whole year, so nothing is scaled."</p>
+    } else {
+      <p>
+        "Each schedule's average day is multiplied by the days that run it. The usual calendar moves eleven holidays to Sunday's, so change it to suit your province."
+      </p>
+      <p class="muted">
+        "Nothing is adjusted for the season. Paste a whole year of trips, and no scaling is needed."
+      </p>
+      if days is not 365..=366 {
+        <p id="odd-year" class="alert warning">
+          "This calendar has {days.with_noun("day", "days")}."
+        </p>
+      }
+    }
+  </aside>
+}
