@@ -1,4 +1,5 @@
 import test_tabs { css, open_tab }
+import ./visits { open_town }
 
 with test_tabs
 
@@ -7,4 +8,19 @@ test "the page opens on the sample" {
   expect tab.texts(css("#source"))
     == ["Port Aurora Transit, a made-up sample · Sep 28, 2026 to Oct 25, 2026"]
   expect tab.has_text(css("#basis"), "in 28 days")
+}
+
+test "the groups and the ranked list can be downloaded" {
+  tab = open_town()
+  tab.click("Download CSV")
+  tab.click("Where to count")
+  tab.click("Download CSV")
+  [groups, needs] = tab.downloads().map(file => file.text()) else panic("there should be two files")
+  expect groups.lines().size == 6 and needs.lines().size == 5
+  expect groups.lines()[0].ends_with(
+    "Period,Trips operated,Trips counted,Trips canceled,"
+      + "Counted boardings,Estimated boardings,Total boardings,Estimate"
+  )
+  expect groups.lines()[2] == "Local,1,Weekday,AM peak,5,3,1,150,100,250,Own average"
+  expect needs.lines()[1] == "Local,2,Weekday,Evening,1,150,2,Borrows from Local"
 }

@@ -1,7 +1,10 @@
 // The outline, as a tree with a column for each figure.
+import browser
+import icons { Icon }
 import extra/tree_view
 import extra/viewers/trees
 import ../choices
+import ../exports
 import ../nesting
 import ../outline { Node, describe_basis, id_of }
 import ../scopes { Scope }
@@ -14,6 +17,14 @@ var open_ids: List<Text> = [id_of(Scope {})]
 pub view OutlineButtons() {
   <button class="ghost small" on.click={@open_ids = workspace.nodes.keys()}>"Expand all"</button>
   <button class="ghost small" on.click={@open_ids = [id_of(Scope {})]}>"Collapse"</button>
+  <button class="ghost small" on.click={download()}>
+    <Icon name={icons.download}/>"Download CSV"
+  </button>
+}
+
+fn download() {
+  groups = workspace.nodes.values().filter_map(node => node.group)
+  Files.download(File([exports.groups_csv(groups, choices.levels)], "ridership-by-group.csv"))
 }
 
 pub view OutlineTree() {

@@ -1,7 +1,10 @@
 // The groups where extra counts would replace the most borrowing.
+import browser
 import fields
+import icons { Icon }
 import extra/data_table { column }
 import ../choices
+import ../exports
 import ../navigation
 import ../nesting { name_of }
 import ../outline { describe_basis }
@@ -37,6 +40,13 @@ pub view RankingButtons() {
       <button aria-pressed={choice == @ranking} on.click={@ranking = choice}>{choice.label}</button>
     }
   </div>
+  <button class="ghost small" on.click={download()}>
+    <Icon name={icons.download}/>"Download CSV"
+  </button>
+}
+
+fn download() {
+  Files.download(File([exports.needs_csv(@needs, choices.levels)], "where-to-count.csv"))
 }
 
 pub view RankedList() {

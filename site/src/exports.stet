@@ -1,0 +1,51 @@
+// The results as CSV files, for a spreadsheet.
+import csv
+import ./expansion { Group }
+import ./nesting { short_name_of }
+import ./outline { describe_basis }
+import ./priorities { Need }
+import ./scopes { Level }
+
+// Only the bottom-level groups have rows, so a column's sum counts nothing twice.
+pub fn groups_csv(groups: [Group], levels: [Level]) -> Text {
+  var sheet = csv.Writer.for_people(',')
+  figures: List<Text> = [
+    "Trips operated",
+    "Trips counted",
+    "Trips canceled",
+    "Counted boardings",
+    "Estimated boardings",
+    "Total boardings",
+  ]
+  sheet.write_row(headings(figures, levels))
+  for group in groups {
+    tally = group.tally
+    trips: List<Int> = [tally.operated(), tally.counted, tally.canceled]
+    sheet.write_row(row(group, trips + [tally.boardings, group.estimated, group.total()], levels))
+  }
+
+  finish(sheet)
+}
+
+pub fn needs_csv(needs: [Need], levels: [Level]) -> Text {
+  var sheet = csv.Writer.for_people(',')
+  sheet.write_row(headings(["Rank", "Boardings borrowed", "Extra counts needed"], levels))
+  for at, need in needs {
+    sheet.write_row(row(need.group, [at + 1, need.group.estimated, need.counts], levels))
+  }
+
+  finish(sheet)
+}
+
+fn headings(figures: List<Text>, levels: [Level]) -> List<Text> {
+  levels.map(level => "{level.label}") + figures + ["Estimate"]
+}
+
+fn row(group: Group, figures: [Int], levels: [Level]) -> List<Text> {
+  levels.map(level => short_name_of(group.scope, [level]))
+    + figures.map(figure => "{figure}")
+    + [describe_basis(group, levels)]
+}
+
+// Excel needs a byte-order mark to read accents properly.
+fn finish(take sheet: csv.Writer) -> Text { "\u{feff}{sheet.take_text()}" }
