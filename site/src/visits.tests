@@ -1,5 +1,5 @@
 // Steps that the page tests share.
-import test_tabs { BrowserTab, css, open_tab }
+import test_tabs { BrowserTab, css, open_tab, wait }
 import ./fixtures { town }
 import ./reading { Tables }
 import ./trips { Trip }
@@ -26,6 +26,7 @@ pub fn open_with(tables: Tables) -> BrowserTab {
   tab.paste("Trips operated", tables.operated)
   tab.paste("Trips counted", tables.counted)
   tab.click("Use these trips")
+  wait(1s)
   tab
 }
 

@@ -3,8 +3,9 @@ import storage
 import ./choices
 import ./expansion { Method }
 import ./outline { nodes_of }
-import ./reading { Reading, Tables }
+import ./reading { Reading, Side, Tables }
 import ./sample { Sample }
+import ./sheet { Remark }
 import ./study { Study }
 
 const record_key = "current"
@@ -16,7 +17,15 @@ pub live is_loading = @saved.is_loading
 pub live own_tables: Tables? = @saved.all.get(record_key)
 pub live example = Sample()
 
-live reading = Reading.of(@own_tables else @example.tables)
+live in_use = @own_tables else @example.tables
+
+// Reading a large year takes seconds, so tables that were just checked aren't read again.
+var checked: (Tables, Reading)? = none
+
+live reading = match @checked {
+  some((tables, found)) if tables == @in_use => found
+  else => Reading.of(@in_use)
+}
 
 pub live notes = @reading.notes
 pub live current = Study(@reading.trips)
@@ -35,8 +44,14 @@ pub live true_annual: Int? = if @own_tables is none {
   none
 }
 
-pub fn use_tables(tables: Tables) {
+// Returns the tables' mistakes. If they have any, nothing changes.
+pub fn use_tables(tables: Tables) -> List<(Side, Remark)> {
+  found = Reading.of(tables)
+  if not found.mistakes.is_empty() { return found.mistakes }
+
+  @checked = (tables, found)
   if tables == @example.tables { use_sample() } else { @saved.set(record_key, tables) }
+  []
 }
 
 pub fn use_sample() { @saved.remove(record_key) }

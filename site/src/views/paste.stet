@@ -3,7 +3,7 @@ import icons { Icon }
 import uploads
 import widgets/dialog
 import widgets/toasts
-import ../reading { Reading, Side, Tables }
+import ../reading { Side, Tables }
 import ../sheet { Remark }
 import ../workspace
 
@@ -32,11 +32,13 @@ pub view PasteButton() {
 pub view PasteDialog() {
   var mistakes = List<(Side, Remark)>()
 
-  fn submit() {
-    @mistakes = Reading.of(@draft).mistakes
-    if not @mistakes.is_empty() { return }
-    workspace.use_tables(@draft)
-    @is_open = false
+  action submit() {
+    skip if running
+
+    // Reading holds up the page, so its button gets a moment to say so first.
+    await sleep(30ms)
+    @mistakes = workspace.use_tables(@draft)
+    if @mistakes.is_empty() { @is_open = false }
   }
 
   <dialog.Dialog class="paste" aria-label="Your trips" on.close={@is_open = false}>
@@ -58,7 +60,9 @@ pub view PasteDialog() {
           </button>
         }
         <button type="button" on.click={@is_open = false}>"Close"</button>
-        <button class="primary">"Use these trips"</button>
+        <button class="primary">
+          if submit.running { "Reading…" } else { "Use these trips" }
+        </button>
       </footer>
     </form>
   </dialog.Dialog>

@@ -1,4 +1,4 @@
-import test_tabs { css, open_tab }
+import test_tabs { css, open_tab, wait }
 import ../fixtures { slot, town, trips_in }
 import ../visits { open_town, open_with, tables_of, text_of }
 
@@ -73,5 +73,7 @@ test "going back to the sample asks first, and leaves nothing behind" {
   expect tab.value("Trips operated") == ""
   tab.click("Fill in the sample")
   tab.click("Use these trips")
+  wait(1s)
+  expect not tab.is_visible("Close")
   expect text_of(tab, "#source").starts_with("Port Aurora")
 }

@@ -1,0 +1,114 @@
+#!/usr/bin/env node
+// Opens a year of a large agency's trips in the built page, checks the annual figure, and prints
+// how long each step took. SITE is the built site's folder.
+import assert from "node:assert/strict";
+import { spawn } from "node:child_process";
+import { once } from "node:events";
+import { mkdtemp, readFile, rm } from "node:fs/promises";
+import { createServer } from "node:http";
+import { tmpdir } from "node:os";
+import { join } from "node:path";
+
+// This runs in the page. Every trip on a route has the same boardings, so the true total is known.
+async function visit() {
+  const find = selector => document.querySelector(selector);
+  const button = text => [...document.querySelectorAll("button")].find(it => it.innerText == text);
+  const drawn = () => new Promise(done => requestAnimationFrame(() => setTimeout(done)));
+  const until = async isReady => { do await drawn(); while (!isReady()); };
+  const times = {};
+  const timed = async (name, step) => {
+    const start = performance.now();
+    await step();
+    await drawn();
+    times[name] = Math.round(performance.now() - start);
+  };
+
+  const tables = [["date,trip,service,route,start"], ["date,trip,boardings"]];
+  let expected = 0;
+  for (let day = 0; day < 365; day++) {
+    const date = new Date(Date.UTC(2026, 0, 1 + day)).toISOString().slice(0, 10);
+    for (let route = 1; route <= 120; route++) {
+      for (const hour of [5, 7, 8, 10, 12, 14, 15, 16, 17, 19, 21, 23]) {
+        const trip = `${date},${route}-${hour}`;
+        tables[0].push(`${trip},Service ${route % 5},Route ${route},${hour}:00`);
+        if ((day * 7 + route * 13 + hour * hour) % 97 < 4) tables[1].push(`${trip},${route}`);
+        expected += route;
+      }
+    }
+  }
+
+  await until(() => button("Paste your trips"));
+  button("Paste your trips").click();
+  await until(() => find("input[type=file]"));
+  document.querySelectorAll("input[type=file]").forEach((field, side) => {
+    const chosen = new DataTransfer();
+    chosen.items.add(new File([tables[side].join("\n")], "trips.csv"));
+    field.files = chosen.files;
+    field.dispatchEvent(new Event("change", { bubbles: true }));
+  });
+  await timed("open", () => until(() => !find("[aria-label^=Clear]:disabled")));
+  await timed("read", () => {
+    button("Use these trips").click();
+    return until(() => button("Edit your trips"));
+  });
+  await timed("regroup", () => find("[aria-label='Remove Service type']").click());
+  await timed("minimum", () => {
+    find("#minimum").value = "8";
+    find("#minimum").dispatchEvent(new Event("change", { bubbles: true }));
+  });
+
+  return { trips: tables[0].length - 1, expected, shown: find("#annual").innerText, times };
+}
+
+const server = createServer(async (request, response) => {
+  const name = request.url == "/" ? "index.html" : request.url;
+  response.setHeader("content-type", name.endsWith(".js") ? "text/javascript" : "text/html");
+  response.end(await readFile(join(process.env.SITE, name)).catch(() => ""));
+}).listen(0, "127.0.0.1");
+await once(server, "listening");
+
+const profile = await mkdtemp(join(tmpdir(), "ridership-"));
+const chromium = spawn(
+  process.env.CHROME_PATH ?? "chromium",
+  ["--headless", "--no-sandbox", "--remote-debugging-pipe", `--user-data-dir=${profile}`],
+  { stdio: ["ignore", "ignore", "ignore", "pipe", "pipe"] },
+);
+
+const exited = once(chromium, "exit");
+const deadline = { signal: AbortSignal.timeout(240_000) };
+
+// Sends one command of the DevTools protocol, whose messages each end in a zero byte.
+let lastId = 0, unread = "";
+chromium.stdio[4].on("data", chunk => {
+  const messages = (unread + chunk).split("\0");
+  unread = messages.pop();
+  for (const message of messages.map(it => JSON.parse(it))) {
+    chromium.emit(message.method ?? `reply ${message.id}`, message);
+  }
+});
+async function send(method, params, sessionId) {
+  chromium.stdio[3].write(JSON.stringify({ id: ++lastId, method, params, sessionId }) + "\0");
+  const [reply] = await once(chromium, `reply ${lastId}`, deadline);
+  assert.ifError(reply.error ?? reply.result.exceptionDetails);
+  return reply.result;
+}
+
+try {
+  const { targetId } = await send("Target.createTarget", { url: "about:blank" });
+  const { sessionId } = await send("Target.attachToTarget", { targetId, flatten: true });
+  await send("Page.enable", {}, sessionId);
+  const loaded = once(chromium, "Page.loadEventFired", deadline);
+  await send("Page.navigate", { url: `http://127.0.0.1:${server.address().port}/` }, sessionId);
+  await loaded;
+
+  const call = { expression: `(${visit})()`, awaitPromise: true, returnByValue: true };
+  const { result } = await send("Runtime.evaluate", call, sessionId);
+  const { trips, expected, shown, times } = result.value;
+  console.log(`${trips} trips, in milliseconds:`, times);
+  assert.equal(shown, expected.toLocaleString("en-US"));
+} finally {
+  chromium.kill();
+  await exited;
+  server.close();
+  await rm(profile, { recursive: true, force: true, maxRetries: 10 });
+}
