@@ -5,6 +5,7 @@ import widgets/toasts
 import widgets/tooltips
 import ./sample
 import ./views/cautions { Cautions }
+import ./views/explainer { Explainer }
 import ./views/headline { Headline }
 import ./views/method_bar { MethodBar }
 import ./views/paste { PasteButton, PasteDialog }
@@ -23,6 +24,7 @@ view Page() {
       </div>
       <MethodBar/>
       <main><Cautions/><Sections/></main>
+      <Explainer/>
     }
     if paste.is_open { <PasteDialog/> }
     <dialog.ConfirmDialog/>

@@ -1,5 +1,5 @@
 import test_tabs { css, open_tab }
-import ./visits { open_town }
+import ./visits { open_town, text_of }
 
 with test_tabs
 
@@ -23,4 +23,27 @@ test "the groups and the ranked list can be downloaded" {
   )
   expect groups.lines()[2] == "Local,1,Weekday,AM peak,5,3,1,150,100,250,Own average"
   expect needs.lines()[1] == "Local,2,Weekday,Evening,1,150,2,Borrows from Local"
+}
+
+test "every section fits a phone" {
+  tab = open_tab("/")
+  tab.resize(360, 740)
+  for section in ["Where to count", "Compare", "Year", "Outline"] {
+    tab.click(section)
+    expect not tab.overflows_horizontally(css("html"))
+  }
+}
+
+test "saved choices that make no sense are ignored" {
+  tab = open_tab("/")
+  tab.store(:local, "choices", `{"levels":["day","route"]}`)
+  expect text_of(tab, ".level-name") == "Day | Route"
+  tab.store(:local, "choices", `{"levels":["day","day"]}`)
+  tab.reload()
+  expect text_of(tab, ".level-name") == "Service type | Route | Day | Period"
+}
+
+test "random use doesn't break the page" {
+  set_time_limit(2m)
+  open_town().run_random_steps(60)
 }

@@ -16,4 +16,5 @@ pub fn go_to(chosen: Section) { @section = chosen }
 pub fn show_in_outline(scope: Scope) {
   selection.pick(scope)
   @section = :outline
+  Window.scroll_into_view("inspector")
 }

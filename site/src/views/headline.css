@@ -20,3 +20,7 @@ dt { display: flex; align-items: center; gap: .4rem; color: var(--foreground); f
 dt::before { content: ""; width: .7rem; height: .7rem; border-radius: 2px; background: var(--fill); }
 dd { margin: 0; color: var(--muted-foreground); font-size: .85rem; }
 dd strong { color: var(--foreground); font-size: 1.15rem; }
+
+@media (max-width: 30rem) {
+  #shift { width: 100%; padding: 0; border: 0; }
+}

@@ -36,3 +36,8 @@
 .minimum { flex-wrap: nowrap; }
 input[type=range] { width: 9rem; min-width: 0; }
 #minimum { width: 3.4rem; font-weight: 650; text-align: center; }
+
+@media (max-width: 72rem) {
+  .levels small { display: none; }
+  input[type=range] { width: 6rem; }
+}

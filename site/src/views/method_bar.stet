@@ -49,7 +49,7 @@ view Levels() {
         <Icon name={icons.plus}/>{level.label}
       </button>
     }
-    if choices.levels.size > 1 { <small class="muted wide-only">"Drag to reorder"</small> }
+    if choices.levels.size > 1 { <small class="muted">"Drag to reorder"</small> }
   </div>
 }
 

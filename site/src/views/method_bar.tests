@@ -11,6 +11,9 @@ test "the headline gives the town's figures" {
   expect text_of(tab, "#basis")
     == "From 780 boardings in 2 days. Counters saw 7 of 22 trips operated, and the 3 canceled added nothing."
   expect text_of(tab, ".legend dd") == "31% 238 | 13% 100 | 57% 442"
+  for (part, width) in [("counted", "30.51"), ("own", "12.82"), ("borrowed", "56.66")] {
+    expect tab.attribute(css(".headline .mix .{part}"), "style")?.contains("width: {width}") == true
+  }
 }
 
 test "removing levels shifts the figure from its baseline, until that's pinned" {

@@ -27,7 +27,7 @@
   border-bottom: 1px solid var(--border);
 }
 
-.name { display: flex; align-items: center; gap: .4rem; min-width: 0; }
+.name { display: flex; flex-wrap: wrap; align-items: center; gap: 0 .4rem; min-width: 0; }
 .words { overflow: hidden; text-overflow: ellipsis; }
 .branch .words, .branch .total { font-weight: 650; }
 .trips, .total { text-align: right; }
