@@ -1,9 +1,11 @@
 // Reads the table of trips counted, and checks it against the trips operated.
 import ./matching { Run }
 import ./operated { read_id }
-import ./sheet { Remark, Row, Sheet }
+import ./sheet { Column, Remark, Row, Sheet }
 import ./trips { Boardings, TripId }
 import ./values
+
+const columns: List<Column> = [:date, :trip, :boardings]
 
 // A mistake stops the table from being used, and a note only says what was done with a row.
 pub type Counted {
@@ -14,7 +16,7 @@ pub type Counted {
 
 pub fn Counted.read(text: Str, runs: Map<TripId, Run>) -> Counted {
   sheet = open(text) catch mistake { return Counted { mistakes: [mistake] } }
-  var counted = Counted {}
+  var counted = Counted { notes: sheet.note_unused(columns) }
   for row in sheet.rows {
     counted.add(sheet, row, runs) catch mistake { counted.mistakes.push(mistake) }
   }
@@ -24,7 +26,7 @@ pub fn Counted.read(text: Str, runs: Map<TripId, Run>) -> Counted {
 
 fn open(text: Str) -> Sheet {
   sheet = Sheet.read(text)
-  sheet.need([:date, :trip, :boardings])
+  sheet.need(columns)
   sheet
 }
 

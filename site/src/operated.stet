@@ -2,7 +2,7 @@
 import text_search
 import time
 import ./matching { Run }
-import ./sheet { Remark, Row, Sheet }
+import ./sheet { Column, Remark, Row, Sheet }
 import ./trips { Day, Slot, TripId }
 import ./values
 
@@ -16,7 +16,8 @@ pub type Operated {
 
 pub fn Operated.read(text: Str) -> Operated {
   sheet = open(text) catch mistake { return Operated { mistakes: [mistake] } }
-  var operated = Operated {}, names = Names {}
+  notes = sheet.note_unused(Column.all.filter(column => column != :boardings))
+  var operated = Operated { notes }, names = Names {}
   for row in sheet.rows {
     operated.add(read_run(sheet, row, edit names), row) catch mistake {
       operated.mistakes.push(mistake)

@@ -81,3 +81,15 @@ test "tables that were pasted the wrong way round are refused" {
     "counted 1: The headings need to include boardings.",
   ]
 }
+
+test "columns that aren't understood are named" {
+  reading = Reading.of(Tables {
+    operated: "date,trip,route,Scrubbed,Bus,\n2026-10-09,a,7,yes,12",
+    counted: "date,trip,ons,offs",
+  })
+
+  expect said(reading.notes) == [
+    "operated 1: Nothing is read from “Scrubbed”, “Bus”.",
+    "counted 1: Nothing is read from “offs”.",
+  ]
+}

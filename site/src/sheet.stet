@@ -23,7 +23,7 @@ pub data Row { line: Int, cells: List<Text> }
 
 pub fn Row.remark(self, text: Str) -> Remark { Remark { line: @line, text } }
 
-pub type Sheet { positions: List<Int?>, pub readonly rows: List<Row> }
+pub type Sheet { headings: List<Text>, positions: List<Int?>, pub readonly rows: List<Row> }
 
 pub fn Sheet.read(text: Str) -> Sheet fails Remark {
   var rows = split(text) catch e {
@@ -34,20 +34,33 @@ pub fn Sheet.read(text: Str) -> Sheet fails Remark {
     fail Remark { line: 1, text: "Paste a table, with its row of headings." }
   }
 
-  headings = rows.remove(0).cells.map(heading => simplify(heading))
+  headings = rows.remove(0).cells
 
   // An extra cell usually means a comma inside a value, which shifts all that follows it.
   if rows.first_where(row => is_wider(row, headings.size)) is some(row) {
     fail Remark { line: row.line, text: "This row has more cells than there are headings." }
   }
 
-  Sheet { positions: Column.all.map(column => find(column, headings)), rows }
+  Sheet { headings, positions: Column.all.map(column => find(column, headings)), rows }
 }
 
 pub fn Sheet.need(self, columns: [Column]) {
   missing = columns.filter(column => @positions[Int(column)] is none).map(column => "{column.name}")
   if missing.is_empty() { return }
   fail Remark { line: 1, text: "The headings need to include {missing.join(" and ")}." }
+}
+
+// Names the headings that aren't among these columns. One of them may be how the agency marks its
+// canceled trips, so the analyst has to be told.
+pub fn Sheet.note_unused(self, columns: [Column]) -> List<Remark> {
+  var unused = List<Text>()
+  for at, heading in @headings {
+    is_used = columns.any(column => @positions[Int(column)] == at)
+    if not is_used and not heading.is_blank() { unused.push("“{heading.trim()}”") }
+  }
+
+  if unused.is_empty() { return [] }
+  [Remark { line: 1, text: "Nothing is read from {unused.join(", ")}." }]
 }
 
 // A cell is blank if its column is missing, or if the row ends before it.
@@ -88,7 +101,9 @@ fn is_wider(row: Row, width: Size) -> Bool {
 // If a table has several of a column's names, the one that's listed first wins.
 fn find(column: Column, headings: [Text]) -> Int? {
   for name in column.names.words() {
-    if headings.find_where(heading => heading == name) is some(position) { return position }
+    if headings.find_where(heading => simplify(heading) == name) is some(position) {
+      return position
+    }
   }
 
   none

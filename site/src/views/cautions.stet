@@ -6,7 +6,8 @@ import ../workspace
 
 pub view Cautions() {
   figures = workspace.estimate.figures
-  missing = workspace.estimate.lines.filter(line => line.dates == 0 and line.days_a_year > 0)
+  missing =
+    workspace.estimate.lines.filter(line => line.dates == 0 and choices.calendar.days(line.day) > 0)
 
   if figures.unestimated_trips > 0 {
     <p id="too-thin" class="alert danger">
@@ -25,7 +26,9 @@ pub view Cautions() {
 
 view Notes(notes: [(Side, Remark)]) {
   <details id="notes">
-    <summary>"{notes.size.with_noun("pasted row was", "pasted rows were")} set aside"</summary>
+    <summary>
+      "Some of what you pasted wasn't used ({notes.size.with_noun("note", "notes")})"
+    </summary>
     <ul>
       for at, (side, remark) in notes key at row_height 24 {
         <li><span class="muted">"{side.label}, line {remark.line}: "</span>{remark.text}</li>

@@ -10,7 +10,7 @@ test "a canceled trip's count adds nothing, and the page says what it left out" 
 
   expect text_of(tab, "#annual") == "1,000"
   expect text_of(tab, "#missing-days").ends_with("don't cover: Saturdays, Sundays and holidays.")
-  tab.click("1 pasted row was set aside")
+  tab.click("Some of what you pasted wasn't used (1 note)")
   expect text_of(tab, "#notes li")
     == "Trips counted, line 3: Trip b on 2026-10-02 was canceled, so its count of 90 is left out."
 }
