@@ -30,6 +30,7 @@ fn worth(need: Need, ranking: Ranking) -> Int {
 // A group stops borrowing once it reaches the minimum, or has no uncounted trips left.
 fn need_of(group: Group, minimum: Minimum) -> Need? {
   claim (result is not none) == (group.basis is :borrowed(_))
+  claim if result is some(need) { need.group == group }
   claim if result is some(need) {
     is_enough(need.counts, group, minimum) and not is_enough(need.counts - 1, group, minimum)
   }

@@ -50,6 +50,12 @@ pub fn Scope.widened_to(self, levels: [Level]) -> Scope {
   }
 }
 
+// An ancestor is divided by just the levels down to its own, so it's no wider than it should be.
+pub proof fn ancestor_is_at_its_depth(scope: Scope, levels: [Level], depth: Size) {
+  require scope.is_divided_by(levels) and depth <= levels.size
+  claim scope.widened_to(levels[..depth]).is_divided_by(levels[..depth])
+}
+
 // The sixteen scopes that a trip is in, under one nesting or another.
 pub fn scopes_holding(slot: Slot) -> Set<Scope> {
   claim every scope: Scope { result.has(scope) == scope.holds(slot) }

@@ -92,6 +92,7 @@ pub fn cells_of(trips: [Trip]) -> List<Cell> {
   cells.values()
 }
 
+// Adding up a scope's cells gives what counting its trips does.
 pub spec fn agree(cells: [Cell], trips: [Trip], scope: Scope) -> Bool {
   counted_over(cells, scope) == counted_in(trips, scope)
     and uncounted_over(cells, scope) == uncounted_in(trips, scope)
