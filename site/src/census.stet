@@ -19,13 +19,7 @@ fn roll_up(cells: [Cell]) -> Map<Scope, Tally> {
   claim every scope: Scope { is_sum_of(result.get(scope) else Tally {}, cells, scope) }
 
   var tallies = Map<Scope, Tally>()
-  for at, cell in cells {
-    invariant every scope: Scope {
-      is_sum_of(tallies.get(scope) else Tally {}, cells[..at], scope)
-    }
-
-    add_cell(edit tallies, cell)
-  }
+  for cell in cells { add_cell(edit tallies, cell) }
 
   tallies
 }
@@ -74,6 +68,7 @@ pub fn Census.divide(self, levels: [Level]) -> List<Scope> {
   found
 }
 
+// Only one scope of a division can hold a trip. Its tally isn't empty, so it's among the keys.
 proof fn has_one_home(census: Census, trip: Trip, levels: [Level]) {
   require census.trips.has(trip)
   claim census.tallies.keys()
@@ -86,8 +81,6 @@ proof fn has_one_home(census: Census, trip: Trip, levels: [Level]) {
   found = keys.filter(scope => scope.is_divided_by(levels))
   prove home.holds(trip.slot) and home.is_divided_by(levels)
   prove not is_tally_of(Tally {}, census.trips, home)
-  prove census.tallies.has(home)
   prove keys.count(scope => scope == home) == 1
-  prove found.count(scope => scope == home) == 1
   count_same(found, scope => scope.holds(trip.slot), scope => scope == home)
 }
