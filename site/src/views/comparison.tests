@@ -14,4 +14,8 @@ test "the table gives each nesting's figures, and switches to one" {
     == "Service type | 166,100 | −17,812 (−9.7%) | 2 | 19%"
   tab.click(css("#comparison button", text: "No grouping"))
   expect text_of(tab, "#annual") == "176,308" and text_of(tab, ".level-name") == ""
+
+  tab.click(css("#comparison th button", text: "Annual boardings"))
+  expect text_of(tab, "#comparison tr:nth-child(1) td:nth-child(2)")
+    == (534 * 250 + 30 * 52).with_commas()
 }

@@ -17,6 +17,7 @@ test "a borrower shows its climb and its sum, and leads to its lender" {
   // The lender's counts are 0, 10, 20, 40, 50 and 60, in bins of three.
   expect text_of(tab, "#spread figcaption") == "An average of 30.00 a trip, from 6 counts"
   expect tab.count(css(".bin")) == 21 and tab.count(css(".bin[title='0 trips']")) == 15
+  expect tab.attribute(css(".mark"), "style")?.contains("left: 48.41") == true
   for place in [1, 4, 7, 14, 17, 21] {
     expect tab.attribute(css(".bin:nth-child({place})"), "title") == "1 trip"
   }

@@ -28,4 +28,7 @@ test "only the sample has a true figure" {
   tab.click("Back to the sample")
   tab.click("Remove")
   expect tab.is_visible("True figure")
+
+  // It's 2,193,770, on an axis from 2.0M to 3.4M.
+  expect tab.attribute(css(".truth"), "style")?.contains("left: 13.84") == true
 }

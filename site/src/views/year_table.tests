@@ -18,6 +18,11 @@ test "the calendar changes the annual figure, and warns if it isn't a year" {
     expect text_of(tab, "#annual") == "181,560"
     expect text_of(tab, "#odd-year") == "This calendar has 323 days."
   }
+
+  tab.type("Weekdays a year", "300")
+  tab.type("Sundays and holidays a year", "55")
+  tab.press("enter")
+  expect text_of(tab, "#year b, #odd-year") == "217,200 | 560 | 0"
 }
 
 test "a whole year that was all counted comes out as just its counts" {
