@@ -1,5 +1,5 @@
-import test_tabs { css, open_tab }
-import ./visits { open_town, text_of }
+import test_tabs { css, open_blank_tab, open_tab, wait }
+import ./visits { open_town, set_minimum, text_of }
 
 with test_tabs
 
@@ -46,4 +46,21 @@ test "saved choices that make no sense are ignored" {
 test "random use doesn't break the page" {
   set_time_limit(2m)
   open_town().run_random_steps(60)
+}
+
+test "the page stays where it is as it opens and regroups" {
+  tab = open_blank_tab()
+  tab.resize(1280, 480)
+  tab.visit("/")
+  wait(1s)
+  expect tab.bounding_box(css(".masthead")).y == 0.0
+  for control in ["Remove Service type", "Add Service type", "Remove Route"] {
+    tab.click(control)
+    wait(1s)
+    expect tab.bounding_box(css(".masthead")).y == 0.0
+  }
+
+  set_minimum(tab, 1)
+  wait(1s)
+  expect tab.bounding_box(css(".masthead")).y == 0.0
 }

@@ -32,12 +32,21 @@ pub view OutlineTree() {
     trees.from_records(workspace.nodes.values(), node => item_of(node), node => node.parent_id)
   live tree = tree_view.tree(
     @content,
-    selected: selection.node.id,
+    selected: selection.id_to_reveal,
     open: @open_ids,
     selects_branches: true,
     on.open: @open_ids = value,
     on.select: select(value),
   )
+
+  task open_down_to_selection {
+    restart on selection.node.id, choices.levels
+
+    for depth in 0..selection.node.depth {
+      ancestor = id_of(selection.node.scope.widened_to(choices.levels[..depth]))
+      if not @open_ids.has(ancestor) { @open_ids.push(ancestor) }
+    }
+  }
 
   <div class="outline">
     <div class="line headings eyebrow" aria-hidden="true">
@@ -49,7 +58,11 @@ pub view OutlineTree() {
     </div>
     <tree_view.Rows tree={@tree} label="Outline" class="rows">
       view row(it) {
-        <tree_view.TreeRow tree={@tree} row={it} class="tree-line">
+        <tree_view.TreeRow
+          tree={@tree}
+          row={tree_view.Row { ..it, is_selected: it.id == selection.node.id }}
+          class="tree-line"
+        >
           if workspace.nodes.get(it.id) is some(node) { <Line node={node} name={it.label}/> }
         </tree_view.TreeRow>
       }
