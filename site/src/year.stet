@@ -45,12 +45,21 @@ pub fn Coverage.span(self) -> (time.Date, time.Date)? {
 // Trips that cover a year need no scaling. An agency may not run on weekends or holidays, so this
 // allows short gaps, but not so many that a weekly sample would pass.
 pub fn Coverage.is_whole_year(self) -> Bool {
+  claim result == is_a_year(@dates)
+
   (first, last) = @span() else return false
   for at in 1..@dates.size {
     if time.days_between(@dates[at - 1].0, @dates[at].0) > 7 { return false }
   }
 
   360 <= time.days_between(first, last) + 1 <= 366 and @dates.size >= 240
+}
+
+// At least 240 dates, spanning 360 to 366 days, with at most a week from one to the next.
+pub spec fn is_a_year(dates: [(time.Date, Day)]) -> Bool {
+  dates.size >= 240
+    and dates[dates.size - 1].0.day_number() - dates[0].0.day_number() + 1 is 360..=366
+    and every at in 1..dates.size { dates[at].0.day_number() <= dates[at - 1].0.day_number() + 7 }
 }
 
 // How one kind of day gets from the boardings in the data to its part of the year.

@@ -40,6 +40,36 @@ test "a sample from across a year is scaled, and so are two years" {
   expect lines_for(daily(730, _ => true), [])[0].annual == 2500
 }
 
+// Ten boardings a day come to 2,500 whenever they're scaled.
+fn annual_of(trips: [Trip]) -> Int { lines_for(trips, []).sum(line => line.annual) }
+
+test "a whole year spans 360 to 366 days" {
+  expect [359, 360, 366, 367].map(days => annual_of(daily(days, _ => true)))
+    == [2500, 3600, 3660, 2500]
+}
+
+test "a whole year has at least 240 dates" {
+  var trips = daily(360, number => number % 3 != 1)
+  expect trips.size == 240 and annual_of(trips) == 2400
+  trips.remove(100)
+  expect annual_of(trips) == 2500
+}
+
+test "a whole year has at most a week between dates, even its first two or its last two" {
+  for from in [0, 180, 357] {
+    expect annual_of(daily(365, number => not (from < number < from + 7))) == 3590
+  }
+
+  for from in [0, 180, 356] {
+    expect annual_of(daily(365, number => not (from < number < from + 8))) == 2500
+  }
+}
+
+test "many trips on too few dates aren't a whole year" {
+  trips = daily(365, number => number % 2 == 0)
+  expect annual_of(trips + trips) == 2 * 2500
+}
+
 test "a date that was canceled outright isn't given riders" {
   var trips = daily(2, _ => true)
   trips[1].outcome = :canceled
