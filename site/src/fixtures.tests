@@ -1,22 +1,32 @@
 // Small sets of trips that the tests share.
 import time
 import ./trips { Boardings, Day, Outcome, Slot, Trip, TripId }
+import ./values { usual_day }
 
 // A trip that's drawn from so few names that generated trips often share a group.
-pub data Drawn { is_express: Bool, route: RouteNumber, day: Day, is_peak: Bool, outcome: Outcome }
+pub data Drawn {
+  is_express: Bool,
+  route: RouteNumber,
+  week: Week,
+  day: Day,
+  is_peak: Bool,
+  outcome: Outcome,
+}
+
 pub type RouteNumber = Int where 1 <= it <= 3
+pub type Week = Int where 0 <= it <= 2
 
 pub fn trips_from(drawn: [Drawn]) -> List<Trip> {
   drawn.map(it => {
     service = if it.is_express { "Express" } else { "Local" }
     period = if it.is_peak { "AM peak" } else { "Evening" }
-    trip(Slot { service, route: "{it.route}", day: it.day, period }, it.outcome)
+    trip(Slot { service, route: "{it.route}", day: it.day, period }, it.outcome, week: it.week)
   })
 }
 
-// Each kind of day falls on one date, from Friday 2 October 2026.
-fn trip(slot: Slot, outcome: Outcome) -> Trip {
-  date = time.Date.of(2026, 10, 2 + Int(slot.day)) else panic("that's a date")
+// Each kind of day falls on one date a week, from Friday 2 October 2026.
+fn trip(slot: Slot, outcome: Outcome, week: Week = 0) -> Trip {
+  date = time.Date.of(2026, 10, 2 + 7 * week + Int(slot.day)) else panic("that's a date")
   Trip { id: TripId { date, name: "t" }, slot, outcome }
 }
 
@@ -29,6 +39,14 @@ pub fn trips_in(
   counts.map(count => trip(slot, :counted(count)))
     + List.filled(uncounted, trip(slot, :uncounted))
     + List.filled(canceled, trip(slot, :canceled))
+}
+
+// One trip on each date of 2026.
+pub fn year_round(outcome: Outcome) -> List<Trip> {
+  first = time.Date { year: 2026, month: 1, day: 1 }
+  first.through(time.Date { year: 2026, month: 12, day: 31 }).map(date => {
+    Trip { id: TripId { date, name: "t" }, slot: slot("Local", "1", usual_day(date), "Evening"), outcome }
+  })
 }
 
 pub fn slot(service: Str, route: Str, day: Day, period: Str) -> Slot {

@@ -1,26 +1,57 @@
-import ./fixtures { Drawn, town, trips_from }
+import ./fixtures { Drawn, town, trips_from, year_round }
+import ./trips { Day, Outcome }
 
-// A slow model that goes trip by trip, and shares no code with the real one.
-fn modeled_total(trips: [Trip], levels: [Level], minimum: Int) -> Int {
-  var total = 0
+// A slow model that goes trip by trip, and shares no code with the real one. It gives the boardings
+// on each kind of day.
+fn modeled_days(trips: [Trip], levels: [Level], minimum: Int) -> List<Int> {
+  var days: List<Int> = [0, 0, 0]
   var seen = Set<List<Text>>()
   for trip in trips {
-    total += trip.boardings()
+    days[Int(trip.slot.day)] += trip.boardings()
     home = path(trip, levels)
     if trip.outcome != :uncounted or seen.has(home) { continue }
     seen.add(home)
-    uncounted = trips.count(other => other.outcome == :uncounted and path(other, levels) == home)
+    uncounted = trips.filter(other => other.outcome == :uncounted and path(other, levels) == home)
     for depth in reverse 0..=levels.size {
       sample =
         trips.filter(other => other.is_counted() and path(other, levels).starts_with(home[..depth]))
       if sample.size < minimum { continue }
-      exact = F64(uncounted * sample.sum(other => other.boardings())) / F64(sample.size)
-      total += (exact + 0.5).floor().to_int() else panic("it's small")
+      estimate = nearest(uncounted.size * sample.sum(other => other.boardings()), sample.size)
+      deal(estimate, uncounted, edit days)
       break
     }
   }
 
-  total
+  days
+}
+
+// Each trip gets an equal part in whole boardings, weekdays first, and passes on what's left over.
+fn deal(estimate: Int, trips: [Trip], edit days: List<Int>) {
+  var left_over = 0
+  for trip in trips.sorted_by(it => Int(it.slot.day)) {
+    days[Int(trip.slot.day)] += (estimate + left_over) / trips.size
+    left_over = (estimate + left_over) % trips.size
+  }
+}
+
+fn modeled_total(trips: [Trip], levels: [Level], minimum: Int) -> Int {
+  modeled_days(trips, levels, minimum).sum()
+}
+
+// This is for trips that cover less than a year.
+fn modeled_lines(trips: [Trip], method: Method, calendar: Calendar) -> List<year.Line> {
+  days = modeled_days(trips, method.levels, method.minimum)
+  Day.all.map(day => {
+    boardings = days[Int(day)]
+    dates = Set.of(trips.filter(trip => trip.slot.day == day).map(trip => trip.id.date)).size
+    days_a_year: Int = [calendar.weekdays, calendar.saturdays, calendar.sundays][Int(day)]
+    annual = if dates == 0 { 0 } else { nearest(boardings * days_a_year, dates) }
+    year.Line { day, dates, boardings, days_a_year, annual }
+  })
+}
+
+fn nearest(numerator: Int, denominator: Int) -> Int {
+  (F64(numerator) / F64(denominator) + 0.5).floor().to_int() else panic("it's small")
 }
 
 fn path(trip: Trip, levels: [Level]) -> List<Text> {
@@ -32,6 +63,35 @@ test "any nesting's total matches the model's" (drawn: List<Drawn>, pick: u8) {
   (trips, levels, minimum) = (trips_from(drawn), nesting.all[pick % 65], each(1, 2, 4))
   estimate = Study(trips).estimate(Method { levels, minimum }, Calendar {})
   expect estimate.figures.total() == modeled_total(trips, levels, minimum)
+}
+
+test "any nesting's year matches the model's" (drawn: List<Drawn>, pick: u8, calendar: Calendar) {
+  trips = trips_from(drawn)
+  method = Method { levels: nesting.all[pick % 65], minimum: each(1, 2, 4) }
+  estimate = Study(trips).estimate(method, calendar)
+  expected = modeled_lines(trips, method, calendar)
+  expect estimate.lines == expected
+  expect estimate.annual() == expected.sum(line => line.annual)
+}
+
+test "a whole year's days are the model's, whatever the calendar" (
+  drawn: List<Drawn>,
+  outcome: Outcome,
+  pick: u8,
+  calendar: Calendar,
+) {
+  (trips, levels) = (trips_from(drawn) + year_round(outcome), nesting.all[pick % 65])
+  estimate = Study(trips).estimate(Method { levels, minimum: 2 }, calendar)
+  expect estimate.lines.map(line => line.annual) == modeled_days(trips, levels, 2)
+  expect estimate.annual() == estimate.figures.total()
+}
+
+test "every alternative's annual figure is the model's" {
+  calendar = Calendar { weekdays: 200, saturdays: 9, sundays: 0 }
+  for alternative in Study(town()).alternatives(3, calendar) {
+    expected = modeled_lines(town(), Method { levels: alternative.levels, minimum: 3 }, calendar)
+    expect alternative.annual == expected.sum(line => line.annual)
+  }
 }
 
 test "every alternative keeps the counts, and matches the model" {
