@@ -1,7 +1,7 @@
 // Expands partial counts into totals. The page's three rules are claimed here.
 import ./census { Census }
 import ./scopes { Level, Scope }
-import ./tallies { Tally, boardings_in, counted_in, is_tally_of, uncounted_in }
+import ./tallies { Tally, boardings_in, canceled_in, counted_in, is_tally_of, uncounted_in }
 import ./trips { Trip }
 
 // How many counted trips a group needs before its average is trusted.
@@ -34,11 +34,14 @@ pub fn expand(census: Census, method: Method) -> List<Group> {
   claim every group in result { keeps_counts(group, census.trips) }
   claim every group in result { has_right_basis(group, census.trips, method) }
 
-  // However the trips are grouped, no counted boarding is lost or added twice.
+  // However the trips are grouped, no counted boarding or trip is lost or added twice.
   claim result.sum(group => Int(group.tally.boardings)) == boardings_in(census.trips, Scope {})
+  claim result.sum(group => Int(group.tally.counted)) == counted_in(census.trips, Scope {})
+  claim result.sum(group => Int(group.tally.uncounted)) == uncounted_in(census.trips, Scope {})
+  claim result.sum(group => Int(group.tally.canceled)) == canceled_in(census.trips, Scope {})
 
   groups = census.divide(method.levels).map(scope => estimate(census, scope, method))
-  proof boardings_add_up(groups, census.trips)
+  proof tallies_add_up(groups, census.trips)
   groups
 }
 
@@ -86,8 +89,18 @@ fn at_average(trips: Size, sample: Tally) -> Int {
   (2 * trips * sample.boardings + sample.counted) / (2 * sample.counted)
 }
 
+// The rules that `expand` claims, under one name for the claims that build on them.
+pub spec fn is_expansion(groups: [Group], trips: [Trip], method: Method) -> Bool {
+  (every trip in trips { groups.count(group => group.scope.holds(trip.slot)) == 1 })
+    and every group in groups {
+      group.scope.is_divided_by(method.levels)
+        and keeps_counts(group, trips)
+        and has_right_basis(group, trips, method)
+    }
+}
+
 // Counted boardings are never replaced: a group's total is all of them, plus its estimate.
-spec fn keeps_counts(group: Group, trips: [Trip]) -> Bool {
+pub spec fn keeps_counts(group: Group, trips: [Trip]) -> Bool {
   is_tally_of(group.tally, trips, group.scope)
     and group.estimated >= 0
     and (group.estimated == 0 or uncounted_in(trips, group.scope) > 0)
@@ -141,33 +154,58 @@ pub proof fn canceled_trips_add_nothing(trips: [Trip], scope: Scope) {
   claim boardings_in(operated, scope) == boardings_in(trips, scope)
 }
 
-spec fn boardings_from(trip: Trip, scope: Scope) -> Int {
-  if scope.holds(trip.slot) and trip.outcome is :counted(n) { Int(n) } else { 0 }
-}
-
-// Adding up by group gives the same as adding up by trip, and each trip is in one group.
-proof fn boardings_add_up(groups: [Group], trips: [Trip]) {
+proof fn tallies_add_up(groups: [Group], trips: [Trip]) {
   require every trip in trips { groups.count(group => group.scope.holds(trip.slot)) == 1 }
   require every group in groups { keeps_counts(group, trips) }
-  claim groups.sum(group => Int(group.tally.boardings)) == boardings_in(trips, Scope {})
+  claim groups.sum(group => Int(group.tally.boardings)) == boardings_in(trips, Scope {}) by {
+    adds_up(groups, trips, group => Int(group.tally.boardings), trip => trip.boardings())
+  }
+
+  claim groups.sum(group => Int(group.tally.counted)) == counted_in(trips, Scope {}) by {
+    adds_up(groups, trips, group => Int(group.tally.counted), trip => Int(trip.is_counted()))
+  }
+
+  claim groups.sum(group => Int(group.tally.uncounted)) == uncounted_in(trips, Scope {}) by {
+    adds_up(groups, trips, it => Int(it.tally.uncounted), trip => Int(trip.outcome is :uncounted))
+  }
+
+  claim groups.sum(group => Int(group.tally.canceled)) == canceled_in(trips, Scope {}) by {
+    adds_up(groups, trips, it => Int(it.tally.canceled), trip => Int(trip.outcome is :canceled))
+  }
+}
+
+// Adding up by group gives the same as adding up by trip, since each trip is in one group.
+proof fn adds_up(
+  groups: [Group],
+  trips: [Trip],
+  of_group: fn(Group) -> Int,
+  of_trip: fn(Trip) -> Int,
+) {
+  require every trip in trips { groups.count(group => group.scope.holds(trip.slot)) == 1 }
+  require every group in groups {
+    of_group(group)
+      == trips.sum(trip => if group.scope.holds(trip.slot) { of_trip(trip) } else { 0 })
+  }
+
+  claim groups.sum(of_group) == trips.sum(of_trip)
 
   prove every trip in trips {
-    groups.sum(group => boardings_from(trip, group.scope)) == boardings_from(trip, Scope {})
+    groups.sum(group => if group.scope.holds(trip.slot) { of_trip(trip) } else { 0 })
+      == of_trip(trip)
   } by {
-    is_added_once_a_group(groups, trip)
+    is_added_once_a_group(groups, group => group.scope.holds(trip.slot), of_trip(trip))
   }
 
   sum_by_rows_or_columns(
     groups,
     trips,
-    (group, trip) => boardings_from(trip, group.scope),
-    group => Int(group.tally.boardings),
-    trip => boardings_from(trip, Scope {}),
+    (group, trip) => if group.scope.holds(trip.slot) { of_trip(trip) } else { 0 },
+    of_group,
+    of_trip,
   )
 }
 
-proof fn is_added_once_a_group(groups: [Group], trip: Trip) {
-  spec homes = groups.count(group => group.scope.holds(trip.slot))
-  claim groups.sum(group => boardings_from(trip, group.scope))
-    == homes * boardings_from(trip, Scope {})
+proof fn is_added_once_a_group(groups: [Group], is_home: fn(Group) -> Bool, amount: Int) {
+  claim groups.sum(group => if is_home(group) { amount } else { 0 })
+    == groups.count(is_home) * amount
 }

@@ -45,7 +45,11 @@ pub fn trips_in(
 pub fn year_round(outcome: Outcome) -> List<Trip> {
   first = time.Date { year: 2026, month: 1, day: 1 }
   first.through(time.Date { year: 2026, month: 12, day: 31 }).map(date => {
-    Trip { id: TripId { date, name: "t" }, slot: slot("Local", "1", usual_day(date), "Evening"), outcome }
+    Trip {
+      id: TripId { date, name: "t" },
+      slot: slot("Local", "1", usual_day(date), "Evening"),
+      outcome,
+    }
   })
 }
 

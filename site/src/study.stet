@@ -1,9 +1,10 @@
 // A set of trips, and all that one method makes of it.
 import ./census { Census }
-import ./expansion { Group, Method, Minimum, expand }
+import ./expansion { Group, Method, Minimum, expand, is_expansion }
 import ./figures { Figures }
 import ./nesting
-import ./scopes { Level }
+import ./scopes { Level, Scope }
+import ./tallies { boardings_in, canceled_in, counted_in, uncounted_in }
 import ./trips { Trip }
 import ./year { Calendar, Coverage }
 
@@ -19,9 +20,28 @@ pub data Estimate { groups: List<Group>, figures: Figures, lines: List<year.Line
 pub fn Estimate.annual(self) -> Int { @lines.sum(line => line.annual) }
 
 pub fn Study.estimate(self, method: Method, calendar: Calendar) -> Estimate {
+  spec trips = @census.trips
+  claim is_expansion(result.groups, trips, method)
+  claim is_headline(result.figures, result.groups, trips)
+  claim if result.figures.total() returns total { total == all_boardings(result.groups, trips) }
+
   groups = expand(@census, method)
   (figures, lines) = (Figures.of(groups), year.lines(@census, groups, @coverage, calendar))
   Estimate { groups, figures, lines }
+}
+
+spec fn all_boardings(groups: [Group], trips: [Trip]) -> Int {
+  boardings_in(trips, Scope {}) + groups.sum(group => group.estimated)
+}
+
+// The headline has each counted boarding, each estimate and each trip once, under the right label.
+spec fn is_headline(figures: Figures, groups: [Group], trips: [Trip]) -> Bool {
+  figures.counted == boardings_in(trips, Scope {})
+    and figures.own + figures.borrowed == groups.sum(group => group.estimated)
+    and figures.borrowed == groups.filter(it => it.basis is :borrowed(_)).sum(it => it.estimated)
+    and figures.counted_trips == counted_in(trips, Scope {})
+    and figures.operated_trips == counted_in(trips, Scope {}) + uncounted_in(trips, Scope {})
+    and figures.canceled_trips == canceled_in(trips, Scope {})
 }
 
 // One nesting's result, without its groups.
