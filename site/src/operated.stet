@@ -13,6 +13,7 @@ pub type Operated {
   pub readonly notes: List<Remark> = [],
   days: Map<time.Date, Day> = Map(),
 }
+  claim every id, run in @runs { run.id == id and @days.get(id.date) == run.slot.day }
 
 pub fn Operated.read(text: Str) -> Operated {
   sheet = open(text) catch mistake { return Operated { mistakes: [mistake] } }

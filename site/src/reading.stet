@@ -4,7 +4,7 @@ import ./counted { Counted }
 import ./matching { match_counts }
 import ./operated { Operated }
 import ./sheet { Remark }
-import ./trips { Trip }
+import ./trips { Trip, has_one_day_a_date }
 
 pub data Tables { operated: Text = "", counted: Text = "" }
 pub Tables is Json
@@ -15,11 +15,13 @@ pub table Side | label: Str {
 }
 
 // There are no trips unless there are no mistakes, since a row that's skipped would lose riders.
-pub data Reading {
-  trips: List<Trip> = [],
-  mistakes: List<(Side, Remark)> = [],
-  notes: List<(Side, Remark)> = [],
+pub type Reading {
+  pub readonly trips: List<Trip> = [],
+  pub readonly mistakes: List<(Side, Remark)> = [],
+  pub readonly notes: List<(Side, Remark)> = [],
 }
+  claim has_one_day_a_date(@trips)
+  claim @trips.all_distinct(trip => trip.id)
 
 pub fn Reading.of(tables: Tables) -> Reading {
   operated = Operated.read(tables.operated)

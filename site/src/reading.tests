@@ -75,6 +75,11 @@ test "rows that would need a guess are all reported, and nothing is used" {
   ]
 }
 
+test "a canceled row can't change its date's kind of day" {
+  expect said(read_rows(operated: "2026-10-09,c,Local,7,,Holiday,Canceled").mistakes)
+    == ["operated 6: 2026-10-09 is Sunday/holiday here, but Weekday above."]
+}
+
 test "tables that were pasted the wrong way round are refused" {
   expect said(Reading.of(Tables { operated: "date,trip,ons", counted: schedule }).mistakes) == [
     "operated 1: The headings need to include route.",

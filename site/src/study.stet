@@ -5,12 +5,16 @@ import ./figures { Figures }
 import ./nesting
 import ./scopes { Level, Scope }
 import ./tallies { boardings_in, canceled_in, counted_in, uncounted_in }
-import ./trips { Trip }
+import ./trips { Trip, has_one_day_a_date }
 import ./year { Calendar, Coverage }
 
-pub data Study { census: Census, coverage: Coverage }
+pub type Study { pub readonly census: Census, pub readonly coverage: Coverage }
+  claim year.are_dates_of(@coverage.dates, @census.trips)
 
 pub fn Study.new(take trips: List<Trip>) -> Study {
+  proved require has_one_day_a_date(trips)
+  claim result.census.trips == trips
+
   coverage = Coverage.of(trips)
   Study { census: Census(trips), coverage }
 }

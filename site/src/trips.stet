@@ -24,6 +24,15 @@ pub fn TripId.describe(self) -> Text { "Trip {@name} on {@date}" }
 
 pub data Trip { id: TripId, slot: Slot, outcome: Outcome }
 
+// A date runs one schedule, so no two of its trips have different kinds of day.
+pub spec fn has_one_day_a_date(trips: [Trip]) -> Bool {
+  every trip in trips {
+    every other in trips {
+      trip.id.date != other.id.date or trip.slot.day == other.slot.day
+    }
+  }
+}
+
 pub fn Trip.is_counted(self) -> Bool { @outcome is :counted(_) }
 
 pub fn Trip.is_operated(self) -> Bool { @outcome != :canceled }

@@ -5,7 +5,7 @@ import time
 import ./census { Census }
 import ./expansion { Group }
 import ./scopes { Scope }
-import ./trips { Day, Trip }
+import ./trips { Day, Trip, has_one_day_a_date }
 
 pub type DayCount = Int where 0 <= it <= 366, "Enter from 0 to 366 days."
 
@@ -34,8 +34,20 @@ pub fn Calendar.set_days(edit self, day: Day, count: DayCount) {
 pub data Coverage { dates: List<(time.Date, Day)> }
 
 pub fn Coverage.of(trips: [Trip]) -> Coverage {
+  proved require has_one_day_a_date(trips)
+  claim are_dates_of(result.dates, trips)
+
   dates = Map.of(trips, trip => (trip.id.date, trip.slot.day)).into_list()
   Coverage { dates: dates.sorted_by(((date, _)) => date) }
+}
+
+// Each date of a trip is there once, in order and with its kind of day, and no other date is.
+pub spec fn are_dates_of(dates: [(time.Date, Day)], trips: [Trip]) -> Bool {
+  dates.strictly_sorted((earlier, later) => earlier.0 < later.0)
+    and (every trip in trips { dates.has((trip.id.date, trip.slot.day)) })
+    and every entry in dates {
+      any trip in trips { entry == (trip.id.date, trip.slot.day) }
+    }
 }
 
 pub fn Coverage.span(self) -> (time.Date, time.Date)? {
