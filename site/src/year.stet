@@ -3,8 +3,9 @@ import fields
 import json { Json }
 import time
 import ./census { Census }
-import ./expansion { Group }
+import ./expansion { Group, keeps_counts }
 import ./scopes { Scope }
+import ./shares { estimated_on }
 import ./trips { Day, Trip, has_one_day_a_date }
 
 pub type DayCount = Int where 0 <= it <= 366, "Enter from 0 to 366 days."
@@ -84,6 +85,8 @@ pub fn lines(
   coverage: Coverage,
   calendar: Calendar,
 ) -> List<Line> {
+  proved require every group in groups { keeps_counts(group, census.trips) }
+
   is_whole_year = coverage.is_whole_year()
   Day.all.map(day => {
     dates = coverage.dates.count(((_, kind)) => kind == day)
@@ -100,19 +103,4 @@ pub fn scale(boardings: Int, dates: Int, days_a_year: Int) -> Int {
   claim if boardings >= 0 and days_a_year == dates and dates > 0 { result == boardings }
 
   if dates == 0 { 0 } else { (2 * boardings * days_a_year + dates) / (2 * dates) }
-}
-
-// A group that mixes days shares out its estimate by their uncounted trips. Rounding the running
-// total, and not each share, makes the shares add up exactly.
-fn estimated_on(day: Day, group: Group, census: Census) -> Int {
-  if group.scope.day is some(only) {
-    return if only == day { group.estimated } else { 0 }
-  }
-
-  if group.tally.uncounted == 0 { return 0 }
-
-  trips = Day.all.map(each => Int(census.tally(Scope { ..group.scope, day: each }).uncounted))
-  (before, through) = (trips[..Int(day)].sum(), trips[..Int(day) + 1].sum())
-  group.estimated * through / group.tally.uncounted
-    - group.estimated * before / group.tally.uncounted
 }
