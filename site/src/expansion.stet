@@ -99,6 +99,11 @@ pub spec fn is_expansion(groups: [Group], trips: [Trip], method: Method) -> Bool
     }
 }
 
+// Each counted boarding and each group's estimate, once.
+pub spec fn all_boardings(groups: [Group], trips: [Trip]) -> Int {
+  boardings_in(trips, Scope {}) + groups.sum(group => group.estimated)
+}
+
 // Counted boardings are never replaced: a group's total is all of them, plus its estimate.
 pub spec fn keeps_counts(group: Group, trips: [Trip]) -> Bool {
   is_tally_of(group.tally, trips, group.scope)
@@ -142,7 +147,7 @@ spec fn uses_average_of(source: Scope, group: Group, trips: [Trip]) -> Bool {
   is_rounded(group.estimated, boardings, counted_in(trips, source))
 }
 
-spec fn is_rounded(whole: Int, numerator: Int, denominator: Int) -> Bool {
+pub spec fn is_rounded(whole: Int, numerator: Int, denominator: Int) -> Bool {
   -denominator < 2 * (whole * denominator - numerator) <= denominator
 }
 

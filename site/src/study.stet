@@ -1,6 +1,6 @@
 // A set of trips, and all that one method makes of it.
 import ./census { Census }
-import ./expansion { Group, Method, Minimum, expand, is_expansion }
+import ./expansion { Group, Method, Minimum, all_boardings, expand, is_expansion }
 import ./figures { Figures }
 import ./nesting
 import ./scopes { Level, Scope }
@@ -29,13 +29,20 @@ pub fn Study.estimate(self, method: Method, calendar: Calendar) -> Estimate {
   claim is_headline(result.figures, result.groups, trips)
   claim if result.figures.total() returns total { total == all_boardings(result.groups, trips) }
 
+  // The Year lines hold those same boardings.
+  claim year.are_lines_of(result.lines, result.groups, trips, @coverage.dates, calendar)
+  claim result.lines.sum(line => line.boardings) == all_boardings(result.groups, trips)
+
+  // The annual figure adds up the scaled lines. A whole year isn't scaled, whatever the calendar.
+  claim if result.annual() returns annual {
+    annual == result.lines.sum(line => line.annual)
+      and if year.is_a_year(@coverage.dates) { annual == all_boardings(result.groups, trips) }
+  }
+
   groups = expand(@census, method)
   (figures, lines) = (Figures.of(groups), year.lines(@census, groups, @coverage, calendar))
+  proof year.lines_add_up(lines, groups, trips, @coverage.dates, calendar)
   Estimate { groups, figures, lines }
-}
-
-spec fn all_boardings(groups: [Group], trips: [Trip]) -> Int {
-  boardings_in(trips, Scope {}) + groups.sum(group => group.estimated)
 }
 
 // The headline has each counted boarding, each estimate and each trip once, under the right label.

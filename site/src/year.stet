@@ -3,9 +3,10 @@ import fields
 import json { Json }
 import time
 import ./census { Census }
-import ./expansion { Group, keeps_counts }
+import ./expansion { Group, all_boardings, is_rounded, keeps_counts }
 import ./scopes { Scope }
-import ./shares { estimated_on }
+import ./shares { estimated_on, share_on, shares_are_fair, uncounted_on }
+import ./tallies { boardings_in }
 import ./trips { Day, Trip, has_one_day_a_date }
 
 pub type DayCount = Int where 0 <= it <= 366, "Enter from 0 to 366 days."
@@ -86,21 +87,140 @@ pub fn lines(
   calendar: Calendar,
 ) -> List<Line> {
   proved require every group in groups { keeps_counts(group, census.trips) }
+  proved require are_dates_of(coverage.dates, census.trips)
+  claim are_lines_of(result, groups, census.trips, coverage.dates, calendar)
 
   is_whole_year = coverage.is_whole_year()
   Day.all.map(day => {
     dates = coverage.dates.count(((_, kind)) => kind == day)
-    estimated = groups.sum(group => estimated_on(day, group, census))
-    boardings = census.tally(Scope { day }).boardings + estimated
+    boardings = total_on(day, groups, census)
     days_a_year: Int = if is_whole_year { dates } else { calendar.days(day) }
-    Line { day, dates, boardings, days_a_year, annual: scale(boardings, dates, days_a_year) }
+    proof boardings_have_a_date(day, groups, census.trips, coverage.dates)
+    line = Line { day, dates, boardings, days_a_year, annual: scale(boardings, dates, days_a_year) }
+    prove is_line_of(line, groups, census.trips, coverage.dates, calendar)
+    line
   })
+}
+
+fn total_on(day: Day, groups: [Group], census: Census) -> Int {
+  proved require every group in groups { keeps_counts(group, census.trips) }
+  claim result == boardings_on(day, groups, census.trips)
+
+  census.tally(Scope { day }).boardings + groups.sum(group => estimated_on(day, group, census))
 }
 
 // To the nearest boarding. A kind of day that has no dates adds nothing to the year.
 pub fn scale(boardings: Int, dates: Int, days_a_year: Int) -> Int {
+  claim if dates == 0 { result == 0 }
+  claim if boardings >= 0 and days_a_year >= 0 and dates > 0 {
+    is_rounded(result, boardings * days_a_year, dates)
+  }
+
   // A year's own figure comes through exactly.
   claim if boardings >= 0 and days_a_year == dates and dates > 0 { result == boardings }
 
   if dates == 0 { 0 } else { (2 * boardings * days_a_year + dates) / (2 * dates) }
+}
+
+// There's a line for each kind of day, which has its average date times its days in a year.
+pub spec fn are_lines_of(
+  found: [Line],
+  groups: [Group],
+  trips: [Trip],
+  dates: [(time.Date, Day)],
+  calendar: Calendar,
+) -> Bool {
+  found.size == 3 and every at, line in found {
+    Int(line.day) == at and is_line_of(line, groups, trips, dates, calendar)
+  }
+}
+
+spec fn is_line_of(
+  line: Line,
+  groups: [Group],
+  trips: [Trip],
+  dates: [(time.Date, Day)],
+  calendar: Calendar,
+) -> Bool {
+  line.boardings == boardings_on(line.day, groups, trips)
+    and line.dates == dates_on(line.day, dates)
+    and line.days_a_year
+      == (if is_a_year(dates) { line.dates } else { days_on(line.day, calendar) })
+    and is_scaled(line)
+}
+
+// Boardings are never dropped for want of a date to divide them by.
+pub spec fn is_scaled(line: Line) -> Bool {
+  if line.dates == 0 { return line.boardings == 0 and line.annual == 0 }
+  line.boardings >= 0 and is_rounded(line.annual, line.boardings * line.days_a_year, line.dates)
+}
+
+pub spec fn boardings_on(day: Day, groups: [Group], trips: [Trip]) -> Int {
+  boardings_in(trips, Scope { day }) + groups.sum(group => share_on(day, group, trips))
+}
+
+pub spec fn dates_on(day: Day, dates: [(time.Date, Day)]) -> Int { dates.count(it => it.1 == day) }
+
+spec fn days_on(day: Day, calendar: Calendar) -> Int {
+  [calendar.weekdays, calendar.saturdays, calendar.sundays][Int(day)]
+}
+
+proof fn boardings_have_a_date(
+  day: Day,
+  groups: [Group],
+  trips: [Trip],
+  dates: [(time.Date, Day)],
+) {
+  require every group in groups { keeps_counts(group, trips) }
+  require are_dates_of(dates, trips)
+  claim boardings_on(day, groups, trips) >= 0
+  claim if dates_on(day, dates) == 0 { boardings_on(day, groups, trips) == 0 }
+
+  prove every group in groups { share_on(day, group, trips) >= 0 } by {
+    shares_are_fair(day, group, trips)
+  }
+
+  if dates_on(day, dates) == 0 {
+    prove every trip in trips { trip.slot.day != day }
+    prove every group in groups { share_on(day, group, trips) == 0 } by {
+      prove uncounted_on(day, trips, group.scope) == 0
+      shares_are_fair(day, group, trips)
+    }
+  }
+}
+
+pub proof fn lines_add_up(
+  found: [Line],
+  groups: [Group],
+  trips: [Trip],
+  dates: [(time.Date, Day)],
+  calendar: Calendar,
+) {
+  require every group in groups { keeps_counts(group, trips) }
+  require are_lines_of(found, groups, trips, dates, calendar)
+  claim found.sum(line => line.boardings) == all_boardings(groups, trips)
+  claim if is_a_year(dates) {
+    found.sum(line => line.annual) == all_boardings(groups, trips)
+  }
+
+  days_add_up(groups, trips)
+  prove found[0].day == :weekday and found[1].day == :saturday and found[2].day == :sunday
+  prove every line in found {
+    if is_a_year(dates) { line.annual == line.boardings }
+  }
+}
+
+proof fn days_add_up(groups: [Group], trips: [Trip]) {
+  require every group in groups { keeps_counts(group, trips) }
+  claim boardings_on(:weekday, groups, trips)
+      + boardings_on(:saturday, groups, trips)
+      + boardings_on(:sunday, groups, trips)
+    == all_boardings(groups, trips)
+
+  prove every group in groups {
+    share_on(:weekday, group, trips)
+        + share_on(:saturday, group, trips)
+        + share_on(:sunday, group, trips)
+      == group.estimated
+  }
 }
