@@ -111,7 +111,7 @@ pub spec fn keeps_counts(group: Group, trips: [Trip]) -> Bool {
     and (group.estimated == 0 or uncounted_in(trips, group.scope) > 0)
 }
 
-spec fn has_right_basis(group: Group, trips: [Trip], method: Method) -> Bool {
+pub spec fn has_right_basis(group: Group, trips: [Trip], method: Method) -> Bool {
   is_needed = uncounted_in(trips, group.scope) > 0
   is_thin = counted_in(trips, group.scope) < method.minimum
   match group.basis {
@@ -152,6 +152,7 @@ pub spec fn is_rounded(whole: Int, numerator: Int, denominator: Int) -> Bool {
 }
 
 // The claims above fix a group's basis and total by three figures, and canceled trips are in none.
+// cancellations.stet carries this through to the results.
 pub proof fn canceled_trips_add_nothing(trips: [Trip], scope: Scope) {
   spec operated = trips.filter(trip => trip.outcome is not :canceled)
   claim counted_in(operated, scope) == counted_in(trips, scope)

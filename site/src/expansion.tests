@@ -47,3 +47,14 @@ test "leaving out the canceled trips changes no total" (drawn: List<Drawn>, pick
   expect outcomes(trips.filter(trip => trip.is_operated()), levels, minimum).sum(it => it.1)
     == total
 }
+
+test "leaving out the canceled trips changes no group that ran" (drawn: List<Drawn>, pick: u8) {
+  trips = trips_from(drawn)
+  method = Method { levels: nesting.all[pick % 65], minimum: each(1, 2, 4) }
+  ran = expand(Census(trips), method).filter(group => group.tally.operated() > 0)
+  without = expand(Census(trips.filter(trip => trip.is_operated())), method)
+  expect without.size == ran.size
+  for group in ran {
+    expect without.has(Group { ..group, tally: Tally { ..group.tally, canceled: 0 } })
+  }
+}
