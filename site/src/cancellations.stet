@@ -1,13 +1,17 @@
 // Proves that canceled trips add nothing, by comparing any two sets of trips that differ only in
 // their canceled ones. None of this runs.
+import time
 import ./census { Census }
 import ./expansion {
-  Group, Method, all_boardings, canceled_trips_add_nothing, expand, has_right_basis, is_expansion,
-  is_rounded, keeps_counts,
+  Group, Method, all_boardings, canceled_trips_add_nothing, expand, has_right_basis,
+  is_added_once_a_group, is_expansion, is_rounded, keeps_counts,
 }
 import ./scopes { Scope }
+import ./shares { share_on, uncounted_on }
+import ./study { Study }
 import ./tallies { boardings_in, counted_in, uncounted_in }
-import ./trips { Trip }
+import ./trips { Day, Trip }
+import ./year { Calendar, Line, are_dates_of, are_lines_of, boardings_on, is_a_year, is_scaled }
 
 spec fn operate_alike(trips: [Trip], others: [Trip]) -> Bool {
   trips.filter(trip => trip.outcome is not :canceled)
@@ -42,6 +46,55 @@ pub proof fn cancellations_change_no_group(census: Census, other: Census, method
   if expand(census, method) returns groups and expand(other, method) returns others {
     tallies_are_alike(census.trips, other.trips)
     groups_are_matched(groups, others, census.trips, other.trips, method)
+  }
+}
+
+// The dates that they fall on are the only way that canceled trips reach the annual figure.
+pub proof fn cancellations_only_add_dates(
+  study: Study,
+  other: Study,
+  method: Method,
+  calendar: Calendar,
+) {
+  require operate_alike(study.census.trips, other.census.trips)
+
+  spec trips = study.census.trips
+  spec other_trips = other.census.trips
+  claim if study.estimate(method, calendar) returns ours
+      and other.estimate(method, calendar) returns theirs {
+    ours.figures.counted == theirs.figures.counted
+      and ours.figures.own == theirs.figures.own
+      and ours.figures.borrowed == theirs.figures.borrowed
+      and (every at, line in ours.lines { line.boardings == theirs.lines[at].boardings })
+      and if has_dates_of(trips, other_trips) and has_dates_of(other_trips, trips) {
+        ours.lines == theirs.lines
+      }
+  }
+
+  if study.estimate(method, calendar) returns ours
+      and other.estimate(method, calendar) returns theirs {
+    tallies_are_alike(trips, other_trips)
+    groups_are_matched(ours.groups, theirs.groups, trips, other_trips, method)
+    groups_are_matched(theirs.groups, ours.groups, other_trips, trips, method)
+    estimates_are_alike(ours.groups, theirs.groups)
+    prove every at, line in ours.lines { line.boardings == theirs.lines[at].boardings } by {
+      days_are_alike(line.day, ours.groups, theirs.groups, trips, other_trips)
+    }
+
+    if has_dates_of(trips, other_trips) and has_dates_of(other_trips, trips) {
+      dates_are_alike(study.coverage.dates, other.coverage.dates, trips, other_trips)
+      prove every at, line in ours.lines { line == theirs.lines[at] } by {
+        scales_alike(line, theirs.lines[at])
+      }
+    }
+  }
+}
+
+spec fn has_dates_of(trips: [Trip], others: [Trip]) -> Bool {
+  every other in others {
+    any trip in trips {
+      trip.id.date == other.id.date and trip.slot.day == other.slot.day
+    }
   }
 }
 
@@ -151,4 +204,113 @@ proof fn scope_fixes_group(
 proof fn rounding_is_unique(whole: Int, other: Int, numerator: Int, denominator: Int) {
   require is_rounded(whole, numerator, denominator) and is_rounded(other, numerator, denominator)
   claim whole == other
+}
+
+proof fn estimates_are_alike(groups: [Group], others: [Group]) {
+  require are_matched(groups, others) and are_matched(others, groups)
+  claim groups.sum(group => group.estimated) == others.sum(group => group.estimated)
+  claim groups.filter(it => it.basis is :borrowed(_)).sum(it => it.estimated)
+    == others.filter(it => it.basis is :borrowed(_)).sum(it => it.estimated)
+
+  twins_add_up_alike(groups, others, group => group.estimated)
+  twins_add_up_alike(groups, others, it => if it.basis is :borrowed(_) { it.estimated } else { 0 })
+}
+
+proof fn days_are_alike(
+  day: Day,
+  groups: [Group],
+  others: [Group],
+  trips: [Trip],
+  other_trips: [Trip],
+) {
+  require operate_alike(trips, other_trips)
+  require are_matched(groups, others) and are_matched(others, groups)
+  claim boardings_on(day, groups, trips) == boardings_on(day, others, other_trips)
+
+  tallies_are_alike(trips, other_trips)
+  twins_add_up_alike(groups, others, group => share_on(day, group, trips))
+  prove every other in others {
+    share_on(day, other, trips) == share_on(day, other, other_trips)
+  } by {
+    uncounted_are_alike(:weekday, other.scope, trips, other_trips)
+    uncounted_are_alike(:saturday, other.scope, trips, other_trips)
+  }
+}
+
+proof fn uncounted_are_alike(day: Day, scope: Scope, trips: [Trip], others: [Trip]) {
+  require operate_alike(trips, others)
+  claim uncounted_on(day, trips, scope) == uncounted_on(day, others, scope)
+
+  prove uncounted_on(day, trips.filter(trip => trip.outcome is not :canceled), scope)
+    == uncounted_on(day, trips, scope)
+  prove uncounted_on(day, others.filter(trip => trip.outcome is not :canceled), scope)
+    == uncounted_on(day, others, scope)
+}
+
+// Each sum is the sum over the pairs of twins.
+proof fn twins_add_up_alike(groups: [Group], others: [Group], amount: fn(Group) -> Int) {
+  require are_matched(groups, others) and are_matched(others, groups)
+  require every group in groups {
+    if is_idle(group) { amount(group) == 0 }
+  }
+
+  require every other in others {
+    if is_idle(other) { amount(other) == 0 }
+  }
+
+  require every group in groups {
+    every other in others {
+      if are_twins(group, other) { amount(group) == amount(other) }
+    }
+  }
+
+  claim groups.sum(amount) == others.sum(amount)
+
+  prove every group in groups {
+    amount(group) == others.sum(other => if are_twins(group, other) { amount(group) } else { 0 })
+  } by {
+    is_added_once_a_group(others, other => are_twins(group, other), amount(group))
+  }
+
+  prove every other in others {
+    amount(other) == groups.sum(group => if are_twins(group, other) { amount(group) } else { 0 })
+  } by {
+    is_added_once_a_group(groups, group => are_twins(other, group), amount(other))
+    sum_same(
+      groups,
+      group => if are_twins(other, group) { amount(other) } else { 0 },
+      group => if are_twins(group, other) { amount(group) } else { 0 },
+    )
+  }
+
+  sum_by_rows_or_columns(
+    groups,
+    others,
+    (group, other) => if are_twins(group, other) { amount(group) } else { 0 },
+    amount,
+    amount,
+  )
+}
+
+proof fn dates_are_alike(
+  dates: [(time.Date, Day)],
+  others: [(time.Date, Day)],
+  trips: [Trip],
+  other_trips: [Trip],
+) {
+  require are_dates_of(dates, trips) and are_dates_of(others, other_trips)
+  require has_dates_of(trips, other_trips) and has_dates_of(other_trips, trips)
+  claim identical(dates, others)
+
+  prove every entry in dates { others.has(entry) }
+  prove every entry in others { dates.has(entry) }
+
+  same_members_sorted(dates, others, (earlier, later) => earlier.0 < later.0)
+}
+
+proof fn scales_alike(line: Line, other: Line) {
+  require is_scaled(line) and is_scaled(other)
+  require line.boardings == other.boardings and line.days_a_year == other.days_a_year
+  require line.dates == other.dates
+  claim line.annual == other.annual
 }

@@ -211,7 +211,7 @@ proof fn adds_up(
   )
 }
 
-proof fn is_added_once_a_group(groups: [Group], is_home: fn(Group) -> Bool, amount: Int) {
+pub proof fn is_added_once_a_group(groups: [Group], is_home: fn(Group) -> Bool, amount: Int) {
   claim groups.sum(group => if is_home(group) { amount } else { 0 })
     == groups.count(is_home) * amount
 }

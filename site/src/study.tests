@@ -100,3 +100,15 @@ test "every alternative keeps the counts, and matches the model" {
     expect alternative.figures.total() == modeled_total(town(), alternative.levels, 3)
   }
 }
+
+test "a canceled trip on a date that's covered changes nothing in the year" (
+  drawn: List<Drawn>,
+  pick: u8,
+) {
+  trips = trips_from(drawn)
+  operated = trips.filter(trip => trip.is_operated())
+  covered = trips.filter(trip => operated.any(other => other.id.date == trip.id.date))
+  method = Method { levels: nesting.all[pick % 65], minimum: each(1, 2, 4) }
+  expect Study(covered).estimate(method, Calendar {}).lines
+    == Study(operated).estimate(method, Calendar {}).lines
+}
