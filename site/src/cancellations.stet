@@ -11,7 +11,9 @@ import ./shares { share_on, uncounted_on }
 import ./study { Study }
 import ./tallies { boardings_in, counted_in, uncounted_in }
 import ./trips { Day, Trip }
-import ./year { Calendar, Line, are_dates_of, are_lines_of, boardings_on, is_a_year, is_scaled }
+import ./year {
+  Calendar, Line, are_dates_of, are_lines_of, boardings_on, dates_on, is_a_year, is_scaled,
+}
 
 spec fn operate_alike(trips: [Trip], others: [Trip]) -> Bool {
   trips.filter(trip => trip.outcome is not :canceled)
@@ -86,6 +88,33 @@ pub proof fn cancellations_only_add_dates(
       prove every at, line in ours.lines { line == theirs.lines[at] } by {
         scales_alike(line, theirs.lines[at])
       }
+    }
+  }
+}
+
+// Listing more canceled dates never adds riders to the year. The exception is a date that changes
+// whether the trips are a whole year, which can move the figure either way.
+pub proof fn canceled_dates_add_no_riders(
+  study: Study,
+  longer: Study,
+  method: Method,
+  calendar: Calendar,
+) {
+  require operate_alike(study.census.trips, longer.census.trips)
+  require has_dates_of(longer.census.trips, study.census.trips)
+  require is_a_year(study.coverage.dates) == is_a_year(longer.coverage.dates)
+  claim if study.estimate(method, calendar) returns ours
+      and longer.estimate(method, calendar) returns theirs {
+    every at, line in ours.lines { theirs.lines[at].annual <= line.annual }
+  }
+
+  if study.estimate(method, calendar) returns ours
+      and longer.estimate(method, calendar) returns theirs {
+    cancellations_only_add_dates(study, longer, method, calendar)
+    prove every entry in study.coverage.dates { longer.coverage.dates.has(entry) }
+    prove every at, line in ours.lines { theirs.lines[at].annual <= line.annual } by {
+      has_no_fewer_dates(line.day, study.coverage.dates, longer.coverage.dates)
+      more_dates_scale_lower(line, theirs.lines[at])
     }
   }
 }
@@ -313,4 +342,22 @@ proof fn scales_alike(line: Line, other: Line) {
   require line.boardings == other.boardings and line.days_a_year == other.days_a_year
   require line.dates == other.dates
   claim line.annual == other.annual
+}
+
+proof fn has_no_fewer_dates(day: Day, dates: [(time.Date, Day)], more: [(time.Date, Day)]) {
+  require dates.strictly_sorted((earlier, later) => earlier.0 < later.0)
+  require every entry in dates { more.has(entry) }
+  claim dates_on(day, dates) <= dates_on(day, more)
+
+  if dates.last() is some(last) and more.find(last) is some(at) {
+    has_no_fewer_dates(day, dates[..dates.size - 1], more.without(at))
+  }
+}
+
+proof fn more_dates_scale_lower(line: Line, longer: Line) {
+  require is_scaled(line) and is_scaled(longer) and line.boardings == longer.boardings
+  require 0 <= line.dates <= longer.dates
+  require (line.days_a_year >= 0 and line.days_a_year == longer.days_a_year)
+    or (line.days_a_year == line.dates and longer.days_a_year == longer.dates)
+  claim longer.annual <= line.annual
 }

@@ -76,6 +76,20 @@ test "a date that was canceled outright isn't given riders" {
   expect lines_for(trips, [])[0].annual == 1250
 }
 
+test "a canceled date can complete a whole year, or run past one" {
+  for (days, without, with_it) in [(360, 2500, 3590), (367, 3660, 2493)] {
+    var trips = daily(days, _ => true)
+    trips[days - 1].outcome = :canceled
+    expect (annual_of(trips[..days - 1]), annual_of(trips)) == (without, with_it)
+  }
+}
+
+test "a year with a month's strike is still whole, if its trips are listed as canceled" {
+  var trips = daily(365, _ => true)
+  for number in 100..130 { trips[number].outcome = :canceled }
+  expect annual_of(trips) == 3350
+}
+
 test "the days add up to the outline's total" (drawn: List<Drawn>, pick: u8) {
   (trips, levels) = (trips_from(drawn), nesting.all[pick % 65])
   total = expand(Census(trips), Method { levels, minimum: 3 }).sum(group => group.total())
