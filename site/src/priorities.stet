@@ -13,30 +13,86 @@ pub data Need { group: Group, counts: Int } where counts >= 1
 pub fn Need.per_count(self) -> Int { (2 * @group.estimated + @counts) / (2 * @counts) }
 
 pub fn rank(groups: [Group], minimum: Minimum, ranking: Ranking) -> List<Need> {
-  claim is_permutation(result, groups.filter_map(group => need_of(group, minimum)))
-  claim every at in 1..result.size { worth(result[at - 1], ranking) >= worth(result[at], ranking) }
+  // Each borrowing group is there once, with the fewest counts that would end its borrowing.
+  claim is_permutation(
+    result.map(need => need.group),
+    groups.filter(it => it.basis is :borrowed(_)),
+  )
+  claim every need in result { is_fewest(need, minimum) }
 
-  groups.filter_map(group => need_of(group, minimum)).sorted_by(need => -worth(need, ranking))
+  // No group is above one that would replace more, in all or for each count.
+  claim every at, lower in result {
+    every higher in result[..at] {
+      match ranking {
+        :in_all => higher.group.estimated >= lower.group.estimated
+        :per_count => higher.group.estimated * lower.counts >= lower.group.estimated * higher.counts
+      }
+    }
+  }
+
+  var needs = List<Need>()
+  for at, group in groups {
+    invariant needs.map(need => need.group) == groups[..at].filter(it => it.basis is :borrowed(_))
+    invariant every need in needs { is_fewest(need, minimum) }
+
+    if group.basis is :borrowed(_) { needs.push(need_of(group, minimum)) }
+  }
+
+  spec unsorted = needs
+  proof outranking_is_an_order(needs, ranking)
+  needs.sort_with((need, other) => outranks(need, other, ranking))
+  proof permutation_map(needs, unsorted, need => need.group)
+  needs
 }
 
-// In thousandths of a boarding, which is finer than the page shows.
-fn worth(need: Need, ranking: Ranking) -> Int {
+// Multiplying across compares two ratios exactly.
+fn outranks(need: Need, other: Need, ranking: Ranking) -> Bool {
   match ranking {
-    :in_all => need.group.estimated * 1000
-    :per_count => need.group.estimated * 1000 / need.counts
+    :in_all => need.group.estimated > other.group.estimated
+    :per_count =>
+      i128(need.group.estimated) * other.counts > i128(other.group.estimated) * need.counts
   }
+}
+
+proof fn outranking_is_an_order(needs: [Need], ranking: Ranking) {
+  claim is_strict_weak_order(needs, (need, other) => outranks(need, other, ranking))
+
+  prove every high in needs {
+    every middle in needs {
+      every low in needs {
+        not outranks(high, low, ranking)
+          or outranks(high, middle, ranking)
+          or outranks(middle, low, ranking)
+      }
+    }
+  } by {
+    ratios_are_in_order(
+      low.group.estimated, low.counts, middle.group.estimated, middle.counts, high.group.estimated,
+      high.counts,
+    )
+  }
+}
+
+// If a/b is at least c/d, and c/d is at least e/f, then a/b is at least e/f.
+proof fn ratios_are_in_order(a: Int, b: Int, c: Int, d: Int, e: Int, f: Int) {
+  require b > 0 and d > 0 and f > 0
+  claim if a * d >= c * b and c * f >= e * d { a * f >= e * b }
+
+  scaling_keeps_order(a * d, c * b, f)
+  scaling_keeps_order(c * f, e * d, b)
+  scaling_keeps_order(a * f, e * b, d)
 }
 
 // A group stops borrowing once it reaches the minimum, or has no uncounted trips left.
-fn need_of(group: Group, minimum: Minimum) -> Need? {
-  claim (result is not none) == (group.basis is :borrowed(_))
-  claim if result is some(need) { need.group == group }
-  claim if result is some(need) {
-    is_enough(need.counts, group, minimum) and not is_enough(need.counts - 1, group, minimum)
-  }
+fn need_of(group: Group, minimum: Minimum) -> Need {
+  claim result.group == group and is_fewest(result, minimum)
 
-  if group.basis is not :borrowed(_) { return none }
   Need { group, counts: min(minimum - group.tally.counted, group.tally.uncounted) }
+}
+
+spec fn is_fewest(need: Need, minimum: Minimum) -> Bool {
+  is_enough(need.counts, need.group, minimum)
+    and not is_enough(need.counts - 1, need.group, minimum)
 }
 
 spec fn is_enough(counts: Int, group: Group, minimum: Minimum) -> Bool {

@@ -2,6 +2,7 @@ import ./census { Census }
 import ./expansion { Method, expand }
 import ./fixtures { slot, town, trips_in }
 import ./nesting
+import ./trips { Boardings }
 
 // The ferry borrows less than the town's larger groups do, but is only one count short.
 fn needs(ranking: Ranking) -> List<Need> {
@@ -18,4 +19,14 @@ test "groups are ranked by what they borrow, in all or for each count" {
 test "plans add up from the top of the list" {
   expect plans(needs(:in_all)).map(plan => (plan.counts, plan.replaced))
     == [(0, 0), (2, 150), (4, 286), (6, 406), (7, 508), (8, 544)]
+}
+
+// They borrow 1.0250 and 1.0256 boardings for each count that they need.
+test "groups that differ by under a thousandth of a boarding a count are still in order" {
+  trips = trips_in(slot("Local", "1", :weekday, "Night"), [], 40)
+    + trips_in(slot("Local", "2", :weekday, "Night"), [], 39)
+    + trips_in(slot("Local", "3", :weekday, "Night"), List.filled(39, Boardings(1)) + [2], 0)
+  groups = expand(Census(trips), Method { levels: [:route], minimum: 40 })
+  expect rank(groups, 40, :per_count).map(need => (need.group.estimated, need.counts))
+    == [(40, 39), (41, 40)]
 }
