@@ -1,5 +1,5 @@
 // Where extra counts would replace the most borrowing.
-import ./expansion { Group, Minimum }
+import ./expansion { Group, Minimum, is_rounded }
 
 pub table Ranking | label: Str {
   in_all          | "Most in all"
@@ -10,7 +10,11 @@ pub table Ranking | label: Str {
 pub data Need { group: Group, counts: Int } where counts >= 1
 
 // The borrowed boardings that each count would replace, to the nearest one.
-pub fn Need.per_count(self) -> Int { (2 * @group.estimated + @counts) / (2 * @counts) }
+pub fn Need.per_count(self) -> Int {
+  claim if @group.estimated >= 0 { is_rounded(result, @group.estimated, @counts) }
+
+  (2 * @group.estimated + @counts) / (2 * @counts)
+}
 
 pub fn rank(groups: [Group], minimum: Minimum, ranking: Ranking) -> List<Need> {
   // Each borrowing group is there once, with the fewest counts that would end its borrowing.
@@ -104,6 +108,12 @@ pub data Plan { counts: Int = 0, replaced: Int = 0 }
 
 // The plans for none of the needs, for the first, for the first two, and so on.
 pub fn plans(needs: [Need]) -> List<Plan> {
+  claim result.size == needs.size + 1
+  claim every taken, total in result {
+    total.counts == needs[..taken].sum(need => need.counts)
+      and total.replaced == needs[..taken].sum(need => need.group.estimated)
+  }
+
   var plan = Plan {}
   var found: List<Plan> = [plan]
   for need in needs {
@@ -113,4 +123,16 @@ pub fn plans(needs: [Need]) -> List<Plan> {
   }
 
   found
+}
+
+// The last plan replaces all the borrowing that the headline shows, and no more.
+pub proof fn last_plan_replaces_it_all(groups: [Group], minimum: Minimum, ranking: Ranking) {
+  spec borrowers = groups.filter(it => it.basis is :borrowed(_))
+  claim if rank(groups, minimum, ranking) returns needs and plans(needs) returns found {
+    found[needs.size].replaced == borrowers.sum(it => it.estimated)
+  }
+
+  if rank(groups, minimum, ranking) returns needs {
+    permutation_sum(needs.map(need => need.group), borrowers, it => it.estimated)
+  }
 }

@@ -1,8 +1,9 @@
 import ./census { Census }
 import ./expansion { Method, expand }
-import ./fixtures { slot, town, trips_in }
+import ./fixtures { Drawn, slot, town, trips_from, trips_in }
 import ./nesting
-import ./trips { Boardings }
+import ./scopes { Scope }
+import ./trips { Boardings, Trip }
 
 // The ferry borrows less than the town's larger groups do, but is only one count short.
 fn needs(ranking: Ranking) -> List<Need> {
@@ -29,4 +30,31 @@ test "groups that differ by under a thousandth of a boarding a count are still i
   groups = expand(Census(trips), Method { levels: [:route], minimum: 40 })
   expect rank(groups, 40, :per_count).map(need => (need.group.estimated, need.counts))
     == [(40, 39), (41, 40)]
+}
+
+fn count_one_more(edit trips: List<Trip>, scope: Scope) {
+  at = trips.find_where(trip => scope.holds(trip.slot) and trip.outcome == :uncounted)
+    else panic("a plan asks for more counts than there are trips")
+  trips[at].outcome = :counted(7)
+}
+
+fn borrowers(trips: [Trip], method: Method) -> List<Scope> {
+  expand(Census(trips), method).filter(it => it.basis is :borrowed(_)).map(it => it.scope)
+}
+
+test "each group stops borrowing at the last count that the list asks for" (
+  drawn: List<Drawn>,
+  pick: u8,
+  ranking: Ranking,
+) {
+  var trips = trips_from(drawn) + town()
+  method = Method { levels: nesting.all[pick % 65], minimum: 3 }
+  for need in rank(expand(Census(trips), method), 3, ranking) {
+    for _ in 1..need.counts { count_one_more(edit trips, need.group.scope) }
+    expect borrowers(trips, method).has(need.group.scope)
+    count_one_more(edit trips, need.group.scope)
+    expect not borrowers(trips, method).has(need.group.scope)
+  }
+
+  expect borrowers(trips, method).is_empty()
 }
