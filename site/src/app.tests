@@ -25,6 +25,25 @@ test "the groups and the ranked list can be downloaded" {
   expect needs.lines()[1] == "Local,2,Weekday,Evening,1,150,2,Borrows from Local"
 }
 
+test "a lender has the same name everywhere, under a nesting that isn't the baseline" {
+  tab = open_town()
+  tab.store(:local, "choices", `{"levels":["period","service","route"],"minimum":3}`)
+  tab.click("Expand all")
+  (peak, evening) = ("Borrows from AM peak", "Borrows from Evening › Local")
+  expect text_of(tab, ".rows .borrows") == "{peak} | {evening} | {evening}"
+  tab.click("Download CSV")
+
+  tab.click("Where to count")
+  expect text_of(tab, ".need button")
+    == "AM peak › Express › 10 | Evening › Local › 2 | Evening › Local › 1"
+  expect text_of(tab, ".need small") == "{peak} | {evening} | {evening}"
+  tab.click("Download CSV")
+
+  [groups, needs] = tab.downloads().map(file => file.text()) else panic("there should be two files")
+  expect groups.lines()[4] == "Evening,Local,2,6,1,2,0,50,50,{evening}"
+  expect needs.lines()[2] == "Evening,Local,2,2,50,2,{evening}"
+}
+
 test "every section fits a phone" {
   tab = open_tab("/")
   tab.resize(360, 740)

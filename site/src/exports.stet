@@ -2,7 +2,7 @@
 import csv
 import ./expansion { Group }
 import ./nesting { short_name_of }
-import ./outline { describe_basis }
+import ./outline { describe_basis, names_lender }
 import ./priorities { Need }
 import ./scopes { Level }
 
@@ -42,6 +42,8 @@ fn headings(figures: List<Text>, levels: [Level]) -> List<Text> {
 }
 
 fn row(group: Group, figures: [Int], levels: [Level]) -> List<Text> {
+  claim result.last() is some(cell) and names_lender(cell, group, levels)
+
   levels.map(level => short_name_of(group.scope, [level]))
     + figures.map(figure => "{figure}")
     + [describe_basis(group, levels)]

@@ -1,5 +1,6 @@
 // The order in which an outline divides the trips, outermost level first.
 import ./scopes { Level, Scope }
+import ./trips { Slot }
 
 pub const standard: List<Level> = [:service, :route, :day, :period]
 
@@ -27,6 +28,12 @@ pub fn describe(levels: [Level]) -> Text {
 
 // A group's full name, such as "Local › 7 Harbour › Saturday".
 pub fn name_of(scope: Scope, levels: [Level]) -> Text {
+  claim every slot: Slot {
+    every depth in 0..=levels.size {
+      if is_on_the_way(scope, slot, levels, depth) { result == path_to(slot, levels[..depth]) }
+    }
+  }
+
   if scope == Scope {} { "Whole system" } else { labels(scope, levels).join(" › ") }
 }
 
@@ -36,12 +43,65 @@ pub fn short_name_of(scope: Scope, levels: [Level]) -> Text {
 }
 
 fn labels(scope: Scope, levels: [Level]) -> List<Text> {
-  levels.filter_map(level => match level {
+  claim every slot: Slot {
+    every depth in 0..=levels.size {
+      if is_on_the_way(scope, slot, levels, depth) { are_labels_of(result, slot, levels[..depth]) }
+    }
+  }
+
+  var found = List<Text>()
+  for at, level in levels {
+    invariant every slot: Slot {
+      every depth in 0..=levels.size {
+        if is_on_the_way(scope, slot, levels, depth) {
+          are_labels_of(found, slot, levels[..min(at, depth)])
+        }
+      }
+    }
+
+    if label(scope, level) is some(text) { found.push(text) }
+  }
+
+  found
+}
+
+fn label(scope: Scope, level: Level) -> Text? {
+  match level {
     :service => scope.service
     :route => scope.route
     :day => scope.day.map(day => "{day.label}")
     :period => scope.period
-  })
+  }
+}
+
+// The scope is the outline's line at this depth, on the way down to a trip's slot.
+pub spec fn is_on_the_way(scope: Scope, slot: Slot, levels: [Level], depth: Int) -> Bool {
+  0 <= depth <= levels.size
+    and levels.all_distinct(level => level)
+    and scope.holds(slot)
+    and scope.is_divided_by(levels[..depth])
+}
+
+// A name as it's read from a trip itself.
+pub spec fn path_to(slot: Slot, levels: [Level]) -> [u8] {
+  if levels.size == 0 {
+    "Whole system"
+  } else {
+    levels.map(level => label_at(slot, level)).join(" › ")
+  }
+}
+
+spec fn are_labels_of(found: [Text], slot: Slot, levels: [Level]) -> Bool {
+  found.size == levels.size and every at, level in levels { found[at] == label_at(slot, level) }
+}
+
+spec fn label_at(slot: Slot, level: Level) -> [u8] {
+  match level {
+    :service => slot.service
+    :route => slot.route
+    :day => slot.day.label
+    :period => slot.period
+  }
 }
 
 expect all.size == 65 and Set.of(all).size == 65 and all.has(standard)

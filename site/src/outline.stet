@@ -1,11 +1,13 @@
 // Puts the bottom-level groups under their ancestors, in reading order.
 import json
 import extra/text_order
-import ./expansion { Group }
+import ./census { Census }
+import ./expansion { Group, Method, expand }
 import ./figures { Figures }
 import ./nesting
 import ./scopes { Level, Scope }
 import ./sheet { simplify }
+import ./trips { Slot }
 
 // One line of the outline. Only those at the bottom level have a `group`.
 pub data Node {
@@ -76,11 +78,43 @@ table time_of_day(period: Str) -> Int {
 
 // Says where a group's estimate comes from, and names its lender in full.
 pub fn describe_basis(group: Group, levels: [Level]) -> Text {
+  claim names_lender(result, group, levels)
+
   match group.basis {
     :complete if group.tally.counted == 0 => "All canceled"
     :complete => "All counted"
     :own => "Own average"
     :borrowed(lender) => "Borrows from {nesting.name_of(lender, levels)}"
     :unsupported => "Not estimated"
+  }
+}
+
+// Only a borrower is said to borrow. Its lender is named by what the borrower's own trips have at
+// each level, down to the lender's and no further.
+pub spec fn names_lender(text: Str, group: Group, levels: [Level]) -> Bool {
+  :borrowed(lender) = group.basis else return not text.starts_with("Borrows")
+  every slot: Slot {
+    every depth in 0..levels.size {
+      if nesting.is_on_the_way(lender, slot, levels, depth) {
+        text == "Borrows from " + nesting.path_to(slot, levels[..depth])
+      }
+    }
+  }
+}
+
+// That covers each lender that `expand` finds, so the name is that of the nearest with enough
+// counts.
+pub proof fn every_lender_is_named(census: Census, method: Method, group: Group, slot: Slot) {
+  require method.levels.all_distinct(level => level) and group.scope.holds(slot)
+
+  spec levels = method.levels
+  claim if expand(census, method) returns groups
+      and groups.has(group)
+      and group.basis is :borrowed(lender)
+      and describe_basis(group, levels) returns text {
+    any depth in 0..levels.size {
+      lender == Scope.of(slot).widened_to(levels[..depth])
+        and text == "Borrows from " + nesting.path_to(slot, levels[..depth])
+    }
   }
 }
