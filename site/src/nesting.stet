@@ -34,7 +34,16 @@ pub fn name_of(scope: Scope, levels: [Level]) -> Text {
     }
   }
 
-  if scope == Scope {} { "Whole system" } else { labels(scope, levels).join(" › ") }
+  if scope == Scope {} { return "Whole system" }
+  labels(scope, levels).map(text => quote_if_unclear(text)).join(" › ")
+}
+
+// A route may be called "Downtown › Airport", which mustn't read as two levels.
+fn quote_if_unclear(text: Str) -> Text {
+  claim result == as_written(text)
+
+  is_unclear = text == "Whole system" or text.contains("›") or text.starts_with("“")
+  if is_unclear { "“{text.replace("”", "””")}”" } else { text }
 }
 
 // The last part of that name, which is all that a group needs under its parent.
@@ -87,8 +96,14 @@ pub spec fn path_to(slot: Slot, levels: [Level]) -> [u8] {
   if levels.size == 0 {
     "Whole system"
   } else {
-    levels.map(level => label_at(slot, level)).join(" › ")
+    levels.map(level => as_written(label_at(slot, level))).join(" › ")
   }
+}
+
+spec fn as_written(text: [u8]) -> [u8] {
+  opaque
+  if text != "Whole system" and not text.contains("›") and not text.starts_with("“") { return text }
+  "“" + text.replace("”", "””") + "”"
 }
 
 spec fn are_labels_of(found: [Text], slot: Slot, levels: [Level]) -> Bool {
