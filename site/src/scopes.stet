@@ -56,6 +56,17 @@ pub proof fn ancestor_is_at_its_depth(scope: Scope, levels: [Level], depth: Size
   claim scope.widened_to(levels[..depth]).is_divided_by(levels[..depth])
 }
 
+// Two trips share a group just when they agree at each level. The other claims call `holds` and
+// `is_divided_by`, as the code does, so this is what checks those two.
+pub proof fn groups_follow_the_levels(scope: Scope, levels: [Level], slot: Slot, other: Slot) {
+  require scope.is_divided_by(levels) and scope.holds(slot)
+  claim scope.holds(other)
+    == ((slot.service == other.service or not levels.has(:service))
+      and (slot.route == other.route or not levels.has(:route))
+      and (slot.day == other.day or not levels.has(:day))
+      and (slot.period == other.period or not levels.has(:period)))
+}
+
 // The sixteen scopes that a trip is in, under one nesting or another.
 pub fn scopes_holding(slot: Slot) -> Set<Scope> {
   claim every scope: Scope { result.has(scope) == scope.holds(slot) }
