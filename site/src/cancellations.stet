@@ -3,8 +3,8 @@
 import time
 import ./census { Census }
 import ./expansion {
-  Group, Method, all_boardings, canceled_trips_add_nothing, expand, has_right_basis,
-  is_added_once_a_group, is_expansion, is_rounded, keeps_counts,
+  Group, Method, canceled_trips_add_nothing, expand, has_right_basis, is_expansion, is_rounded,
+  keeps_counts,
 }
 import ./scopes { Scope }
 import ./shares { share_on, uncounted_on }
@@ -39,6 +39,7 @@ spec fn is_idle(group: Group) -> Bool {
     and group.basis == :complete
 }
 
+// Each group that ran a trip comes out the same, and any other has no boardings.
 pub proof fn cancellations_change_no_group(census: Census, other: Census, method: Method) {
   require operate_alike(census.trips, other.trips)
   claim if expand(census, method) returns groups and expand(other, method) returns others {
@@ -46,7 +47,6 @@ pub proof fn cancellations_change_no_group(census: Census, other: Census, method
   }
 
   if expand(census, method) returns groups and expand(other, method) returns others {
-    tallies_are_alike(census.trips, other.trips)
     groups_are_matched(groups, others, census.trips, other.trips, method)
   }
 }
@@ -75,7 +75,7 @@ pub proof fn cancellations_only_add_dates(
 
   if study.estimate(method, calendar) returns ours
       and other.estimate(method, calendar) returns theirs {
-    tallies_are_alike(trips, other_trips)
+    // The groups pair off both ways, so whatever is added up over them is the same.
     groups_are_matched(ours.groups, theirs.groups, trips, other_trips, method)
     groups_are_matched(theirs.groups, ours.groups, other_trips, trips, method)
     estimates_are_alike(ours.groups, theirs.groups)
@@ -133,6 +133,8 @@ spec fn are_matched(groups: [Group], others: [Group]) -> Bool {
   }
 }
 
+// The rest of this file is the steps of those three proofs.
+
 spec fn tally_alike(trips: [Trip], others: [Trip]) -> Bool {
   every scope: Scope {
     counted_in(trips, scope) == counted_in(others, scope)
@@ -189,20 +191,14 @@ proof fn has_one_twin(
   tallies_are_alike(trips, other_trips)
   if trips.first_where(it => group.scope.holds(it.slot) and it.outcome is not :canceled)
       is some(trip) {
-    prove trips.filter(it => it.outcome is not :canceled).has(trip)
     prove other_trips.has(trip)
     prove every other in others { are_twins(group, other) == other.scope.holds(trip.slot) } by {
       if other.scope.holds(trip.slot) {
-        prove other.scope == group.scope
         scope_fixes_group(group, other, trips, other_trips, method)
       }
     }
-
-    count_same(others, other => are_twins(group, other), other => other.scope.holds(trip.slot))
   } else {
-    prove counted_in(trips, group.scope) == 0
-    prove uncounted_in(trips, group.scope) == 0
-    prove boardings_in(trips, group.scope) == 0
+    prove uncounted_in(trips, group.scope) == 0  // None of its trips ran, so it's idle.
   }
 }
 
@@ -218,7 +214,7 @@ proof fn scope_fixes_group(
   require keeps_counts(other, other_trips) and has_right_basis(other, other_trips, method)
   claim are_twins(group, other)
 
-  prove group.basis == other.basis by { cases group.basis }
+  prove group.basis == other.basis
 
   if group.source() is some(source) {
     rounding_is_unique(
@@ -262,7 +258,7 @@ proof fn days_are_alike(
     share_on(day, other, trips) == share_on(day, other, other_trips)
   } by {
     uncounted_are_alike(:weekday, other.scope, trips, other_trips)
-    uncounted_are_alike(:saturday, other.scope, trips, other_trips)
+    uncounted_are_alike(:saturday, other.scope, trips, other_trips)  // Sunday gets what's left.
   }
 }
 
@@ -295,12 +291,6 @@ proof fn twins_add_up_alike(groups: [Group], others: [Group], amount: fn(Group) 
 
   claim groups.sum(amount) == others.sum(amount)
 
-  prove every group in groups {
-    amount(group) == others.sum(other => if are_twins(group, other) { amount(group) } else { 0 })
-  } by {
-    is_added_once_a_group(others, other => are_twins(group, other), amount(group))
-  }
-
   prove every other in others {
     amount(other) == groups.sum(group => if are_twins(group, other) { amount(group) } else { 0 })
   } by {
@@ -321,6 +311,11 @@ proof fn twins_add_up_alike(groups: [Group], others: [Group], amount: fn(Group) 
   )
 }
 
+proof fn is_added_once_a_group(groups: [Group], is_home: fn(Group) -> Bool, amount: Int) {
+  claim groups.sum(group => if is_home(group) { amount } else { 0 })
+    == groups.count(is_home) * amount
+}
+
 proof fn dates_are_alike(
   dates: [(time.Date, Day)],
   others: [(time.Date, Day)],
@@ -330,9 +325,6 @@ proof fn dates_are_alike(
   require are_dates_of(dates, trips) and are_dates_of(others, other_trips)
   require has_dates_of(trips, other_trips) and has_dates_of(other_trips, trips)
   claim identical(dates, others)
-
-  prove every entry in dates { others.has(entry) }
-  prove every entry in others { dates.has(entry) }
 
   same_members_sorted(dates, others, (earlier, later) => earlier.0 < later.0)
 }

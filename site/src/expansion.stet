@@ -195,13 +195,6 @@ proof fn adds_up(
 
   claim groups.sum(of_group) == trips.sum(of_trip)
 
-  prove every trip in trips {
-    groups.sum(group => if group.scope.holds(trip.slot) { of_trip(trip) } else { 0 })
-      == of_trip(trip)
-  } by {
-    is_added_once_a_group(groups, group => group.scope.holds(trip.slot), of_trip(trip))
-  }
-
   sum_by_rows_or_columns(
     groups,
     trips,
@@ -209,9 +202,4 @@ proof fn adds_up(
     of_group,
     of_trip,
   )
-}
-
-pub proof fn is_added_once_a_group(groups: [Group], is_home: fn(Group) -> Bool, amount: Int) {
-  claim groups.sum(group => if is_home(group) { amount } else { 0 })
-    == groups.count(is_home) * amount
 }

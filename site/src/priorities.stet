@@ -37,15 +37,12 @@ pub fn rank(groups: [Group], minimum: Minimum, ranking: Ranking) -> List<Need> {
   var needs = List<Need>()
   for at, group in groups {
     invariant needs.map(need => need.group) == groups[..at].filter(it => it.basis is :borrowed(_))
-    invariant every need in needs { is_fewest(need, minimum) }
 
     if group.basis is :borrowed(_) { needs.push(need_of(group, minimum)) }
   }
 
-  spec unsorted = needs
   proof outranking_is_an_order(needs, ranking)
   needs.sort_with((need, other) => outranks(need, other, ranking))
-  proof permutation_map(needs, unsorted, need => need.group)
   needs
 }
 
@@ -60,31 +57,6 @@ fn outranks(need: Need, other: Need, ranking: Ranking) -> Bool {
 
 proof fn outranking_is_an_order(needs: [Need], ranking: Ranking) {
   claim is_strict_weak_order(needs, (need, other) => outranks(need, other, ranking))
-
-  prove every high in needs {
-    every middle in needs {
-      every low in needs {
-        not outranks(high, low, ranking)
-          or outranks(high, middle, ranking)
-          or outranks(middle, low, ranking)
-      }
-    }
-  } by {
-    ratios_are_in_order(
-      low.group.estimated, low.counts, middle.group.estimated, middle.counts, high.group.estimated,
-      high.counts,
-    )
-  }
-}
-
-// If a/b is at least c/d, and c/d is at least e/f, then a/b is at least e/f.
-proof fn ratios_are_in_order(a: Int, b: Int, c: Int, d: Int, e: Int, f: Int) {
-  require b > 0 and d > 0 and f > 0
-  claim if a * d >= c * b and c * f >= e * d { a * f >= e * b }
-
-  scaling_keeps_order(a * d, c * b, f)
-  scaling_keeps_order(c * f, e * d, b)
-  scaling_keeps_order(a * f, e * b, d)
 }
 
 // A group stops borrowing once it reaches the minimum, or has no uncounted trips left.

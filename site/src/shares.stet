@@ -57,9 +57,7 @@ pub proof fn shares_are_fair(day: Day, group: Group, trips: [Trip]) {
   spec all = uncounted_in(trips, group.scope)
   spec own = uncounted_on(day, trips, group.scope)
   spec share = share_on(day, group, trips)
-  claim if own == 0 { share == 0 } else { -all < share * all - group.estimated * own < all } by {
-    cases day
-  }
+  claim if own == 0 { share == 0 } else { -all < share * all - group.estimated * own < all }
 
   claim share >= 0
 

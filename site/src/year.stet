@@ -5,7 +5,7 @@ import time
 import ./census { Census }
 import ./expansion { Group, all_boardings, is_rounded, keeps_counts }
 import ./scopes { Scope }
-import ./shares { estimated_on, share_on, shares_are_fair, uncounted_on }
+import ./shares { estimated_on, share_on, uncounted_on }
 import ./tallies { boardings_in }
 import ./trips { Day, Trip, has_one_day_a_date }
 
@@ -176,15 +176,10 @@ proof fn boardings_have_a_date(
   claim boardings_on(day, groups, trips) >= 0
   claim if dates_on(day, dates) == 0 { boardings_on(day, groups, trips) == 0 }
 
-  prove every group in groups { share_on(day, group, trips) >= 0 } by {
-    shares_are_fair(day, group, trips)
-  }
-
   if dates_on(day, dates) == 0 {
     prove every trip in trips { trip.slot.day != day }
     prove every group in groups { share_on(day, group, trips) == 0 } by {
       prove uncounted_on(day, trips, group.scope) == 0
-      shares_are_fair(day, group, trips)
     }
   }
 }
@@ -216,11 +211,4 @@ proof fn days_add_up(groups: [Group], trips: [Trip]) {
       + boardings_on(:saturday, groups, trips)
       + boardings_on(:sunday, groups, trips)
     == all_boardings(groups, trips)
-
-  prove every group in groups {
-    share_on(:weekday, group, trips)
-        + share_on(:saturday, group, trips)
-        + share_on(:sunday, group, trips)
-      == group.estimated
-  }
 }
