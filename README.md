@@ -23,16 +23,46 @@ Other usual headings work too, in English or French. Dates have the year first.
 
 ## The rules, and what's proved
 
-These are proved for any trips, nesting and minimum, whenever the calculation returns. The claims are in site/src/expansion.stet.
+These are proved for any trips, nesting, minimum and calendar, whenever the calculation returns. The files are in site/src.
 
-- **Counted boardings are never replaced by estimates.** Each group keeps exactly the boardings counted on its trips, and together the groups have each counted boarding once. An estimate is for the uncounted trips alone, and is never negative.
-- **Canceled trips add nothing.** Estimates depend only on counted trips, their boardings and uncounted trips, and removing the canceled trips changes none of those.
-- **A group borrows only from its nearest sufficiently sampled ancestor, and names it.** It borrows just when it has uncounted trips, has too few counts, and has such an ancestor. It records that ancestor, and its estimate is its uncounted trips at that ancestor's average, to the nearest boarding. A group with enough counts uses its own average.
-- **Every operated trip belongs to exactly one bottom-level group.**
+### The brief's rules
 
-It's also proved that a count goes to the trip with its date and name, unless that was canceled. And the ranked list has each borrowing group once, with the fewest extra counts that would end its borrowing.
+- **Counted boardings are never replaced by estimates.** Each group keeps exactly the boardings counted on its trips, and together the groups have each counted boarding once. An estimate is for the uncounted trips alone, and is never negative. (expansion)
+- **Canceled trips add nothing.** Adding or removing them changes no group's boardings, estimate or lender, none of the headline's counted, own and borrowed boardings, and no kind of day's boardings. They reach the annual figure only through the dates that they cover. If the dates are the same, so is the figure. More canceled dates never raise it, unless they change whether the trips are a whole year. (cancellations)
+- **A group borrows only from its nearest sufficiently sampled ancestor.** It borrows just when it has uncounted trips, has too few counts, and has such an ancestor. Its estimate is its uncounted trips at that ancestor's average, to the nearest boarding. A group with enough counts uses its own average. (expansion)
+- **It names that ancestor.** The words are "Borrows from" and what its own trips have at each level down to the lender's, or "Whole system". No other group is said to borrow. A row that's built for a download ends with those words, and the climb marks the same ancestor. (nesting, outline, exports, climb)
+- **Every operated trip belongs to exactly one bottom-level group.** Two trips share one just when they agree at each level of the nesting. (expansion, scopes)
 
-**Only tested:** reading the pasted text, adding groups up into the outline and the headline, scaling to a year, what the ranked list is ordered by, the downloads, saving, and all that's drawn, including the words of a lender's name. Totals are compared with a slow model on generated trips, and page tests read back the figures for a small town that was worked out by hand. A script opens 525,600 trips in the built page, which holds it up for a few seconds.
+### From the groups to the annual figure
+
+- **The headline** has each counted boarding, each group's estimate and each trip once, under the right label. (study)
+- **The Year lines** add up to those same boardings. A counted boarding goes to its trip's kind of day. A group that mixes days shares out its estimate by their uncounted trips: each is less than one boarding from its exact part, and one with no such trips gets nothing. (year, shares)
+- **The annual figure** is the sum of the lines, each divided by the trips' dates of its kind and multiplied by its days in the calendar, to the nearest boarding. No line has boardings but no dates. (year, study)
+- **A whole year isn't scaled,** by just the limits given below. Its annual figure is each counted boarding and each estimate once, whatever the calendar says. (year, study)
+
+### The ranked list and the pasted tables
+
+- **The ranked list** has each borrowing group once, with the fewest extra counts that would end its borrowing. No group is above one that would replace more, in all or per count, and ratios are compared exactly. (priorities)
+- **A plan's totals** are those of the groups that it takes from the top. The last plan replaces just the boardings that the headline calls borrowed. (priorities)
+- **Once the rows are read,** a count goes to the trip with its date and name, unless that was canceled. No trip is there twice, and no date has two kinds of day. (matching, reading)
+
+### Where the proofs stop
+
+No claim says what a view draws, or that it passes these functions the nesting, minimum and calendar that you chose.
+
+| Only tested | By |
+|-|-|
+| Reading the pasted text into rows, and that none is lost | Examples |
+| Adding groups up into the outline's higher lines | Generated trips |
+| That a download has each group once, with its figures, and survives being written as CSV | Reading back both files, for generated trips |
+| That no two lines of the outline have the same full name | Pairs of awkward names |
+| That no nesting repeats a level, which the proof of names supposes | All 65 |
+| The figures in Compare | The slow model, on all 65 nestings of a small town |
+| The warnings, saving, and all that's drawn | Page tests, mostly of that town, which was worked out by hand |
+
+A slow model, in study.tests, also works out the Year lines and the annual figure for generated trips and calendars. Each limit of a whole year is tested from both sides. A script opens 525,600 trips in the built page, which holds it up for a few seconds.
+
+**Checked as it runs:** that no sum overflows, and that each group in the ranked list needs at least one count. A failure of either stops the calculation, and gives no figure.
 
 ## Where the brief is silent
 
@@ -45,7 +75,8 @@ These are the choices to check.
 - **A blank route, service type or period** makes a group of its own. Names that differ only in case or accents are one group.
 - **The annual figure** is each schedule's average day times 250 weekdays, 52 Saturdays and 63 Sundays and holidays, which you can change. Seasons aren't adjusted for. The outline and the ranked list aren't scaled.
 - **A whole year isn't scaled.** That's at least 240 dates, spanning 360 to 366 days, with at most a week from one to the next.
-- **A date whose trips were all canceled** is a day with no riders, so it lowers the average day.
+- **A date whose trips were all canceled** is a day with no riders, so it lowers the average day. It also counts toward a whole year, so a year with a strike isn't scaled. But one canceled row can then complete a year or run past one, which switches the scaling off or on, and can move the figure either way.
+- **A name that could be misread** is quoted within a group's full name, as in Local › “Downtown › Airport”. That's one that has a ›, begins with “ or is "Whole system".
 - **A start time's period** begins at 4:00 (Early), 6:00 (AM peak), 9:00 (Midday), 15:00 (PM peak), 18:00 (Evening) or 22:00 (Night).
 
 ## The code
@@ -58,7 +89,8 @@ These are the choices to check.
 | In site/src | Has |
 |-|-|
 | trips, scopes, tallies, census, expansion | the rules, in the order to read them |
-| nesting, figures, year, study, outline, priorities, climb, histogram, exports | what's worked out from them |
+| cancellations | only proofs, that canceled trips add nothing |
+| nesting, figures, shares, year, study, outline, priorities, climb, histogram, exports | what's worked out from them |
 | sheet, values, operated, counted, matching, reading, sample | the pasted tables |
 | choices, workspace, selection, navigation | the page's state |
 | app, views/, axis, wording | what it draws |
