@@ -1,0 +1,25 @@
+import json
+import test_tabs { BrowserTab, open_tab, wait }
+import ./visits { text_of }
+
+with test_tabs
+
+// This stands for another version of the page, which may have read tables differently.
+fn save(tab: BrowserTab, record: Str) {
+  tab.store_file("tables/{record_key}", record.bytes)
+  wait(1s)
+}
+
+test "saved trips that have a mistake give no figure, and can be mended" {
+  tab = open_tab("/")
+  counted = "date,trip,boardings\n2026-10-02,a,4"
+  save(tab, json.encode(Tables { operated: "date,trip,route\nsoon,a,7", counted }))
+  expect text_of(tab, "#annual") == ""
+  expect text_of(tab, "#unusable").contains("Trips operated, line 2: “soon” isn't a date")
+
+  tab.click("Edit your trips")
+  tab.type("Trips operated", "date,trip,route\n2026-10-02,a,7")
+  tab.click("Use these trips")
+  wait(1s)
+  expect text_of(tab, "#annual, #unusable") == "1,000"
+}
