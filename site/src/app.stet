@@ -17,6 +17,13 @@ view Page() {
   <div>
     if workspace.is_loading {
       <p class="empty" role="status">"Opening your trips…"</p>
+    } else if workspace.mistakes.first() is some((side, remark)) {
+      <div class="masthead dark"><TopBar/></div>
+      <main>
+        <p id="unusable" class="alert danger">
+          "There's no figure until you edit your trips. {side.label}, line {remark.line}: {remark.text}"
+        </p>
+      </main>
     } else {
       <div class="masthead dark">
         <TopBar/>

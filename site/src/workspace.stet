@@ -14,6 +14,7 @@ const record_key = "current"
 live saved = storage.records<Tables>("tables")
 
 pub live is_loading = @saved.is_loading
+pub live is_unreadable = @saved.is_unavailable or @saved.unreadable.has(record_key)
 pub live own_tables: Tables? = @saved.all.get(record_key)
 pub live example = Sample()
 
@@ -26,6 +27,9 @@ live reading = match @checked {
   some((tables, found)) if tables == @in_use => found
   else => Reading.of(@in_use)
 }
+
+// Tables are checked before they're saved, but perhaps by another version of the page.
+pub live mistakes = @reading.mistakes
 
 pub live notes = @reading.notes
 pub live current = Study(@reading.trips)

@@ -9,6 +9,11 @@ pub view Cautions() {
   missing =
     workspace.estimate.lines.filter(line => line.dates == 0 and choices.calendar.days(line.day) > 0)
 
+  if workspace.is_unreadable and workspace.own_tables is none {
+    <p id="unreadable" class="alert danger">
+      "This is the sample. Any trips that you saved in this browser couldn't be opened."
+    </p>
+  }
   if figures.unestimated_trips > 0 {
     <p id="too-thin" class="alert danger">
       "The figure leaves out {figures.unestimated_trips.with_noun("uncounted trip", "uncounted trips")}. "
