@@ -1,5 +1,5 @@
 import ./expansion { Method, expand }
-import ./fixtures { Drawn, slot, town, trips_from, trips_in }
+import ./fixtures { Drawn, slot, town, trips_from, trips_in, year_round }
 import ./nesting
 import ./scopes { Level }
 
@@ -82,6 +82,13 @@ test "a canceled date can complete a whole year, or run past one" {
     trips[days - 1].outcome = :canceled
     expect (annual_of(trips[..days - 1]), annual_of(trips)) == (without, with_it)
   }
+}
+
+test "one canceled trip after a whole year adds no riders" {
+  trips = year_round(:counted(10)).filter(trip => trip.id.date.day % 3 != 0)
+  var canceled = Trip { ..trips[0], outcome: :canceled }
+  canceled.id.date = time.Date { year: 2027, month: 1, day: 4 }
+  expect (annual_of(trips), annual_of(trips + [canceled])) == (2460, 2460)
 }
 
 test "a year with a month's strike is still whole, if its trips are listed as canceled" {
