@@ -92,8 +92,7 @@ pub proof fn cancellations_only_add_dates(
   }
 }
 
-// Listing more canceled dates never adds riders to the year. The exception is a date that changes
-// whether the trips are a whole year, which can move the figure either way.
+// Listing more canceled dates never adds riders to the year.
 pub proof fn canceled_dates_add_no_riders(
   study: Study,
   longer: Study,
@@ -102,7 +101,6 @@ pub proof fn canceled_dates_add_no_riders(
 ) {
   require operate_alike(study.census.trips, longer.census.trips)
   require has_dates_of(longer.census.trips, study.census.trips)
-  require is_a_year(study.coverage.dates) == is_a_year(longer.coverage.dates)
   claim if study.estimate(method, calendar) returns ours
       and longer.estimate(method, calendar) returns theirs {
     every at, line in ours.lines { theirs.lines[at].annual <= line.annual }
