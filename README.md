@@ -28,7 +28,7 @@ These are proved for any trips, nesting, minimum and calendar, whenever the calc
 ### The brief's rules
 
 - **Counted boardings are never replaced by estimates.** Each group keeps exactly the boardings counted on its trips, and together the groups have each counted boarding once. An estimate is for the uncounted trips alone, and is never negative. (expansion)
-- **Canceled trips add nothing.** Adding or removing them changes no group's boardings, estimate or lender, none of the headline's counted, own and borrowed boardings, and no kind of day's boardings. They reach the annual figure only through the dates that they cover. If the dates are the same, so is the figure. More canceled dates never raise it, unless they change whether the trips are a whole year. (cancellations)
+- **Canceled trips add nothing.** Adding or removing them changes no group's boardings, estimate or lender, none of the headline's counted, own and borrowed boardings, and no kind of day's boardings. They reach the annual figure only through the dates that they cover. If the dates are the same, so is the figure. More canceled dates never raise it. (cancellations)
 - **A group borrows only from its nearest sufficiently sampled ancestor.** It borrows just when it has uncounted trips, has too few counts, and has such an ancestor. Its estimate is its uncounted trips at that ancestor's average, to the nearest boarding. A group with enough counts uses its own average. (expansion)
 - **It names that ancestor.** The words are "Borrows from" and what its own trips have at each level down to the lender's, or "Whole system". No other group is said to borrow. A row that's built for a download ends with those words, and the climb marks the same ancestor. (nesting, outline, exports, climb)
 - **Every operated trip belongs to exactly one bottom-level group.** Two trips share one just when they agree at each level of the nesting. (expansion, scopes)
@@ -74,8 +74,8 @@ These are the choices to check.
 - **A row that would need a guess** stops both tables from being used until it's mended. That includes two different counts for one trip, and a date that's given two day types.
 - **A blank route, service type or period** makes a group of its own. Names that differ only in case or accents are one group.
 - **The annual figure** is each schedule's average day times 250 weekdays, 52 Saturdays and 63 Sundays and holidays, which you can change. Seasons aren't adjusted for. The outline and the ranked list aren't scaled.
-- **A whole year isn't scaled.** That's at least 240 dates, spanning 360 to 366 days, with at most a week from one to the next.
-- **A date whose trips were all canceled** is a day with no riders, so it lowers the average day. It also counts toward a whole year, so a year with a strike isn't scaled. But one canceled row can then complete a year or run past one, which switches the scaling off or on, and can move the figure either way.
+- **A whole year isn't scaled.** That's at least 240 dates on which a trip ran, spanning 360 to 366 days, with at most a week from one to the next.
+- **A date whose trips were all canceled** is a day with no riders, so it lowers the average day. It has no say in whether the trips are a whole year. So a year with a strike of a week or more is scaled, with no riders on the strike's days, and comes out exactly once the calendar has that year's own days.
 - **A name that could be misread** is quoted within a group's full name, as in Local › “Downtown › Airport”. That's one that has a ›, begins with “ or is "Whole system".
 - **A start time's period** begins at 4:00 (Early), 6:00 (AM peak), 9:00 (Midday), 15:00 (PM peak), 18:00 (Evening) or 22:00 (Night).
 

@@ -85,6 +85,7 @@ pub proof fn cancellations_only_add_dates(
 
     if has_dates_of(trips, other_trips) and has_dates_of(other_trips, trips) {
       dates_are_alike(study.coverage.dates, other.coverage.dates, trips, other_trips)
+      same_dates_are_served(study, other)
       prove every at, line in ours.lines { line == theirs.lines[at] } by {
         scales_alike(line, theirs.lines[at])
       }
@@ -109,6 +110,7 @@ pub proof fn canceled_dates_add_no_riders(
   if study.estimate(method, calendar) returns ours
       and longer.estimate(method, calendar) returns theirs {
     cancellations_only_add_dates(study, longer, method, calendar)
+    same_dates_are_served(study, longer)
     prove every entry in study.coverage.dates { longer.coverage.dates.has(entry) }
     prove every at, line in ours.lines { theirs.lines[at].annual <= line.annual } by {
       has_no_fewer_dates(line.day, study.coverage.dates, longer.coverage.dates)
@@ -325,6 +327,17 @@ proof fn dates_are_alike(
   claim identical(dates, others)
 
   same_members_sorted(dates, others, (earlier, later) => earlier.0 < later.0)
+}
+
+proof fn same_dates_are_served(study: Study, other: Study) {
+  require operate_alike(study.census.trips, other.census.trips)
+  claim identical(study.coverage.served, other.coverage.served)
+
+  same_members_sorted(
+    study.coverage.served,
+    other.coverage.served,
+    (earlier, later) => earlier.0 < later.0,
+  )
 }
 
 proof fn scales_alike(line: Line, other: Line) {

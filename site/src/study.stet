@@ -10,6 +10,7 @@ import ./year { Calendar, Coverage }
 
 pub type Study { pub readonly census: Census, pub readonly coverage: Coverage }
   claim year.are_dates_of(@coverage.dates, @census.trips)
+  claim year.are_dates_of(@coverage.served, @census.trips.filter(it => it.outcome is not :canceled))
 
 pub fn Study.new(take trips: List<Trip>) -> Study {
   proved require has_one_day_a_date(trips)
@@ -30,18 +31,18 @@ pub fn Study.estimate(self, method: Method, calendar: Calendar) -> Estimate {
   claim if result.figures.total() returns total { total == all_boardings(result.groups, trips) }
 
   // The Year lines hold those same boardings.
-  claim year.are_lines_of(result.lines, result.groups, trips, @coverage.dates, calendar)
+  claim year.are_lines_of(result.lines, result.groups, trips, @coverage, calendar)
   claim result.lines.sum(line => line.boardings) == all_boardings(result.groups, trips)
 
   // The annual figure adds up the scaled lines. A whole year isn't scaled, whatever the calendar.
   claim if result.annual() returns annual {
     annual == result.lines.sum(line => line.annual)
-      and if year.is_a_year(@coverage.dates) { annual == all_boardings(result.groups, trips) }
+      and if year.is_a_year(@coverage.served) { annual == all_boardings(result.groups, trips) }
   }
 
   groups = expand(@census, method)
   (figures, lines) = (Figures.of(groups), year.lines(@census, groups, @coverage, calendar))
-  proof year.lines_add_up(lines, groups, trips, @coverage.dates, calendar)
+  proof year.lines_add_up(lines, groups, trips, @coverage, calendar)
   Estimate { groups, figures, lines }
 }
 

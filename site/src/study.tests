@@ -81,7 +81,15 @@ test "a whole year's days are the model's, whatever the calendar" (
   calendar: Calendar,
 ) {
   (trips, levels) = (trips_from(drawn) + year_round(outcome), nesting.all[pick % 65])
-  estimate = Study(trips).estimate(Method { levels, minimum: 2 }, calendar)
+  method = Method { levels, minimum: 2 }
+  estimate = Study(trips).estimate(method, calendar)
+
+  // Canceled trips don't make a year whole.
+  if outcome == :canceled {
+    expect estimate.lines == modeled_lines(trips, method, calendar)
+    return
+  }
+
   expect estimate.lines.map(line => line.annual) == modeled_days(trips, levels, 2)
   expect estimate.annual() == estimate.figures.total()
 }

@@ -31,16 +31,24 @@ pub fn Calendar.set_days(edit self, day: Day, count: DayCount) {
   }
 }
 
-// The dates that have trips, in order. A date whose trips were all canceled is still one of them,
-// or scaling would fill it with an average day's riders.
-pub data Coverage { dates: List<(time.Date, Day)> }
+// The dates that have trips, in order. A date whose trips were all canceled is among `dates`, or
+// scaling would fill it with an average day's riders, but it isn't `served`.
+pub data Coverage { dates: List<(time.Date, Day)>, served: List<(time.Date, Day)> }
 
 pub fn Coverage.of(trips: [Trip]) -> Coverage {
   proved require has_one_day_a_date(trips)
   claim are_dates_of(result.dates, trips)
+  claim are_dates_of(result.served, trips.filter(trip => trip.outcome is not :canceled))
 
-  dates = Map.of(trips, trip => (trip.id.date, trip.slot.day)).into_list()
-  Coverage { dates: dates.sorted_by(((date, _)) => date) }
+  served = dates_of(trips.filter(trip => trip.outcome is not :canceled))
+  Coverage { dates: dates_of(trips), served }
+}
+
+fn dates_of(trips: [Trip]) -> List<(time.Date, Day)> {
+  proved require has_one_day_a_date(trips)
+  claim are_dates_of(result, trips)
+
+  Map.of(trips, trip => (trip.id.date, trip.slot.day)).into_list().sorted_by(((date, _)) => date)
 }
 
 // Each date of a trip is there once, in order and with its kind of day, and no other date is.
@@ -58,15 +66,16 @@ pub fn Coverage.span(self) -> (time.Date, time.Date)? {
 
 // Trips that cover a year need no scaling. An agency may not run on weekends or holidays, so this
 // allows short gaps, but not so many that a weekly sample would pass.
+// Canceled dates have no say, since switching the scaling on or off could add riders.
 pub fn Coverage.is_whole_year(self) -> Bool {
-  claim result == is_a_year(@dates)
+  claim result == is_a_year(@served)
 
-  (first, last) = @span() else return false
-  for at in 1..@dates.size {
-    if time.days_between(@dates[at - 1].0, @dates[at].0) > 7 { return false }
+  if @served.size < 240 { return false }
+  for at in 1..@served.size {
+    if time.days_between(@served[at - 1].0, @served[at].0) > 7 { return false }
   }
 
-  360 <= time.days_between(first, last) + 1 <= 366 and @dates.size >= 240
+  360 <= time.days_between(@served[0].0, @served[@served.size - 1].0) + 1 <= 366
 }
 
 // At least 240 dates, spanning 360 to 366 days, with at most a week from one to the next.
@@ -88,7 +97,7 @@ pub fn lines(
 ) -> List<Line> {
   proved require every group in groups { keeps_counts(group, census.trips) }
   proved require are_dates_of(coverage.dates, census.trips)
-  claim are_lines_of(result, groups, census.trips, coverage.dates, calendar)
+  claim are_lines_of(result, groups, census.trips, coverage, calendar)
 
   is_whole_year = coverage.is_whole_year()
   Day.all.map(day => {
@@ -97,7 +106,7 @@ pub fn lines(
     days_a_year: Int = if is_whole_year { dates } else { calendar.days(day) }
     proof boardings_have_a_date(day, groups, census.trips, coverage.dates)
     line = Line { day, dates, boardings, days_a_year, annual: scale(boardings, dates, days_a_year) }
-    prove is_line_of(line, groups, census.trips, coverage.dates, calendar)
+    prove is_line_of(line, groups, census.trips, coverage, calendar)
     line
   })
 }
@@ -127,11 +136,11 @@ pub spec fn are_lines_of(
   found: [Line],
   groups: [Group],
   trips: [Trip],
-  dates: [(time.Date, Day)],
+  coverage: Coverage,
   calendar: Calendar,
 ) -> Bool {
   found.size == 3 and every at, line in found {
-    Int(line.day) == at and is_line_of(line, groups, trips, dates, calendar)
+    Int(line.day) == at and is_line_of(line, groups, trips, coverage, calendar)
   }
 }
 
@@ -139,13 +148,13 @@ spec fn is_line_of(
   line: Line,
   groups: [Group],
   trips: [Trip],
-  dates: [(time.Date, Day)],
+  coverage: Coverage,
   calendar: Calendar,
 ) -> Bool {
   line.boardings == boardings_on(line.day, groups, trips)
-    and line.dates == dates_on(line.day, dates)
+    and line.dates == dates_on(line.day, coverage.dates)
     and line.days_a_year
-      == (if is_a_year(dates) { line.dates } else { days_on(line.day, calendar) })
+      == (if is_a_year(coverage.served) { line.dates } else { days_on(line.day, calendar) })
     and is_scaled(line)
 }
 
@@ -188,20 +197,20 @@ pub proof fn lines_add_up(
   found: [Line],
   groups: [Group],
   trips: [Trip],
-  dates: [(time.Date, Day)],
+  coverage: Coverage,
   calendar: Calendar,
 ) {
   require every group in groups { keeps_counts(group, trips) }
-  require are_lines_of(found, groups, trips, dates, calendar)
+  require are_lines_of(found, groups, trips, coverage, calendar)
   claim found.sum(line => line.boardings) == all_boardings(groups, trips)
-  claim if is_a_year(dates) {
+  claim if is_a_year(coverage.served) {
     found.sum(line => line.annual) == all_boardings(groups, trips)
   }
 
   days_add_up(groups, trips)
   prove found[0].day == :weekday and found[1].day == :saturday and found[2].day == :sunday
   prove every line in found {
-    if is_a_year(dates) { line.annual == line.boardings }
+    if is_a_year(coverage.served) { line.annual == line.boardings }
   }
 }
 

@@ -3,9 +3,9 @@ import ./fixtures { Drawn, slot, town, trips_from, trips_in, year_round }
 import ./nesting
 import ./scopes { Level }
 
-fn lines_for(trips: [Trip], levels: [Level]) -> List<Line> {
+fn lines_for(trips: [Trip], levels: [Level], calendar: Calendar = Calendar {}) -> List<Line> {
   census = Census(trips)
-  lines(census, expand(census, Method { levels, minimum: 3 }), Coverage.of(trips), Calendar {})
+  lines(census, expand(census, Method { levels, minimum: 3 }), Coverage.of(trips), calendar)
 }
 
 // One trip of ten boardings on each of these days of 2026, which are numbered from 0.
@@ -76,8 +76,8 @@ test "a date that was canceled outright isn't given riders" {
   expect lines_for(trips, [])[0].annual == 1250
 }
 
-test "a canceled date can complete a whole year, or run past one" {
-  for (days, without, with_it) in [(360, 2500, 3590), (367, 3660, 2493)] {
+test "a canceled date neither completes a whole year nor runs past one" {
+  for (days, without, with_it) in [(360, 2500, 2493), (367, 3660, 3660)] {
     var trips = daily(days, _ => true)
     trips[days - 1].outcome = :canceled
     expect (annual_of(trips[..days - 1]), annual_of(trips)) == (without, with_it)
@@ -91,10 +91,16 @@ test "one canceled trip after a whole year adds no riders" {
   expect (annual_of(trips), annual_of(trips + [canceled])) == (2460, 2460)
 }
 
-test "a year with a month's strike is still whole, if its trips are listed as canceled" {
-  var trips = daily(365, _ => true)
+test "a month's strike gets no riders, if its trips are listed as canceled" {
+  var trips = year_round(:counted(10))
   for number in 100..130 { trips[number].outcome = :canceled }
-  expect annual_of(trips) == 3350
+
+  // It took 20 weekdays, 5 Saturdays and 5 Sundays.
+  expect lines_for(trips, []).map(line => (line.boardings, line.dates, line.annual))
+    == [(2410, 261, 2308), (470, 52, 470), (470, 52, 569)]
+
+  own_calendar = Calendar { weekdays: 261, saturdays: 52, sundays: 52 }
+  expect lines_for(trips, [], calendar: own_calendar).sum(line => line.annual) == 3350
 }
 
 test "the days add up to the outline's total" (drawn: List<Drawn>, pick: u8) {
