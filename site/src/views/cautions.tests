@@ -1,6 +1,7 @@
 import test_tabs
+import ../fixtures { year_round }
 import ../reading { Tables }
-import ../visits { open_with, text_of }
+import ../visits { open_with, tables_of, text_of }
 
 test "a canceled trip's count adds nothing, and the page says what it left out" with test_tabs {
   tab = open_with(Tables {
@@ -13,4 +14,23 @@ test "a canceled trip's count adds nothing, and the page says what it left out" 
   tab.click("Some of what you pasted wasn't used (1 note)")
   expect text_of(tab, "#notes li")
     == "Trips counted, line 3: Trip b on 2026-10-02 was canceled, so its count of 90 is left out."
+}
+
+test "a whole year that lacks a third of its dates says so" with test_tabs {
+  tab = open_with(tables_of(year_round(:counted(10)).filter(trip => trip.id.date.day % 3 != 0)))
+  expect text_of(tab, "#annual") == "2,460"
+  expect text_of(tab, "#short-year")
+    == "Your trips list only 246 days, but are taken as a whole year, so the other days add nothing."
+}
+
+test "a calendar that drops counted boardings says so" with test_tabs {
+  weekdays = year_round(:counted(10)).filter(trip => trip.slot.day == :weekday)
+  tab = open_with(tables_of(weekdays[..256]))
+  expect text_of(tab, "#annual") == "2,500"
+  expect text_of(tab, "#scaled-down").contains("scaled down: Weekdays, from 256 to 250.")
+
+  tab.click("Year")
+  tab.type("Weekdays a year", "256")
+  tab.press("enter")
+  expect text_of(tab, "#annual, #scaled-down") == "2,560"
 }
