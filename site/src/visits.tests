@@ -36,6 +36,12 @@ pub fn open_town() -> BrowserTab {
   tab
 }
 
+// Saves the tables' record as another tab would, or another version of the page.
+pub fn save_record(tab: BrowserTab, record: Str) {
+  tab.store_file("tables/current", record.bytes)
+  wait(1s)
+}
+
 pub fn set_minimum(tab: BrowserTab, minimum: Int) {
   tab.type("Slide the counts a group needs", "{minimum}")
 }

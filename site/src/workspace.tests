@@ -1,19 +1,13 @@
 import json
-import test_tabs { BrowserTab, open_tab, wait }
-import ./visits { text_of }
+import test_tabs { open_tab, wait }
+import ./visits { save_record, text_of }
 
 with test_tabs
-
-// This stands for another version of the page, which may have read tables differently.
-fn save(tab: BrowserTab, record: Str) {
-  tab.store_file("tables/{record_key}", record.bytes)
-  wait(1s)
-}
 
 test "saved trips that have a mistake give no figure, and can be mended" {
   tab = open_tab("/")
   counted = "date,trip,boardings\n2026-10-02,a,4"
-  save(tab, json.encode(Tables { operated: "date,trip,route\nsoon,a,7", counted }))
+  save_record(tab, json.encode(Tables { operated: "date,trip,route\nsoon,a,7", counted }))
   expect text_of(tab, "#annual") == ""
   expect text_of(tab, "#unusable").contains("Trips operated, line 2: “soon” isn't a date")
 
@@ -34,7 +28,7 @@ test "whatever is saved, the page shows its figure or says that it can't" {
   tab = open_tab("/")
   for at in 0..whole.size by 4 {
     damaged = "{whole[..at]}{whole[at + 1..]}"
-    save(tab, damaged)
+    save_record(tab, damaged)
     is_usable =
       json.try_decode<Tables>(damaged) is some(found) and not Reading.of(found).trips.is_empty()
     has_figure = text_of(tab, "#source").starts_with("Your trips") and text_of(tab, "#annual") != ""

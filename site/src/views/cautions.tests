@@ -1,7 +1,8 @@
-import test_tabs
+import json
+import test_tabs { open_tab }
 import ../fixtures { year_round }
 import ../reading { Tables }
-import ../visits { open_with, tables_of, text_of }
+import ../visits { open_with, save_record, tables_of, text_of }
 
 test "a canceled trip's count adds nothing, and the page says what it left out" with test_tabs {
   tab = open_with(Tables {
@@ -33,4 +34,19 @@ test "a calendar that drops counted boardings says so" with test_tabs {
   tab.type("Weekdays a year", "256")
   tab.press("enter")
   expect text_of(tab, "#annual, #scaled-down") == "2,560"
+}
+
+// The agency carries ten riders every day, so 3,650 a year, and each extract has some of its dates.
+test "any extract of a steady year gives the true figure, or a warning" with test_tabs {
+  year = year_round(:counted(10))
+  tab = open_tab("/")
+  for days in [3, 28, 359, 360, 365] {
+    for skipped in [2, 3, 7, 100, 100_000] {
+      trips = year[..days].filter(trip => trip.id.date.day_number() % skipped != 0)
+      save_record(tab, json.encode(tables_of(trips)))
+      expect text_of(tab, "#annual") == "3,650" or text_of(tab, "main > .alert") != ""
+    }
+  }
+
+  expect text_of(tab, "#annual, .alert") == "3,650"
 }
