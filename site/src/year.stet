@@ -64,6 +64,11 @@ pub fn Coverage.span(self) -> (time.Date, time.Date)? {
   ((try @dates.first()).0, (try @dates.last()).0)
 }
 
+// Each of such trips belongs in the year, so scaling them down loses riders.
+pub fn Coverage.is_within_a_year(self) -> Bool {
+  @served.is_empty() or time.days_between(@served[0].0, @served[@served.size - 1].0) < 366
+}
+
 // Trips that cover a year need no scaling. An agency may not run on weekends or holidays, so this
 // allows short gaps, but not so many that a weekly sample would pass.
 // Canceled dates have no say, since switching the scaling on or off could add riders.

@@ -6,8 +6,6 @@ import ../workspace
 
 pub view Cautions() {
   figures = workspace.estimate.figures
-  missing =
-    workspace.estimate.lines.filter(line => line.dates == 0 and choices.calendar.days(line.day) > 0)
 
   if workspace.is_unreadable and workspace.own_tables is none {
     <p id="unreadable" class="alert danger">
@@ -20,13 +18,34 @@ pub view Cautions() {
       "A group needs {choices.minimum.with_noun("count", "counts")}, and the whole system has {figures.counted_trips.with_commas()}."
     </p>
   }
+  <YearCautions/>
+  if not workspace.notes.is_empty() { <Notes notes={workspace.notes}/> }
+}
+
+view YearCautions() {
+  (lines, coverage) = (workspace.estimate.lines, workspace.current.coverage)
+  missing = lines.filter(line => line.dates == 0 and choices.calendar.days(line.day) > 0)
+  scaled_down = lines
+    .filter(line => line.days_a_year < line.dates)
+    .map(line => "{line.day.plural}, from {line.dates} to {line.days_a_year}")
+
   if not missing.is_empty() {
     <p id="missing-days" class="alert warning">
       "The annual figure leaves out days that your trips don't cover: "
       "{missing.map(line => "{line.day.plural}").join(", ")}."
     </p>
   }
-  if not workspace.notes.is_empty() { <Notes notes={workspace.notes}/> }
+  if coverage.is_whole_year() and coverage.dates.size < 365 {
+    <p id="short-year" class="alert warning">
+      "Your trips list only {coverage.dates.size} days, but are taken as a whole year, so the other days add nothing."
+    </p>
+  }
+  if coverage.is_within_a_year() and not scaled_down.is_empty() {
+    <p id="scaled-down" class="alert warning">
+      "Your trips have more days than the calendar, so these are scaled down: {scaled_down.join("; ")}. "
+      "Mark holidays by a day type, or change the calendar under Year."
+    </p>
+  }
 }
 
 view Notes(notes: [(Side, Remark)]) {
