@@ -98,3 +98,23 @@ test "columns that aren't understood are named" {
     "counted 1: Nothing is read from “offs”.",
   ]
 }
+
+test "two stray quotes don't swallow the trips between them" {
+  reading = Reading.of(Tables {
+    operated: """
+      date,trip,route,remark
+      2026-10-09,a,7,"late
+      2026-10-09,b,7,
+      2026-10-09,c,7,snow 6"
+      """,
+    counted: "date,trip,ons",
+  })
+
+  expect said(reading.mistakes)
+    == ["operated 2: A quote in this row isn't closed until a later row."]
+}
+
+test "a trip's name at another time isn't a repeat" {
+  expect said(read_rows(operated: "2026-10-09,a,Local,7,08:40,,").mistakes)
+    == ["operated 6: Trip a on 2026-10-09 is listed above with other details."]
+}
