@@ -118,3 +118,43 @@ test "a trip's name at another time isn't a repeat" {
   expect said(read_rows(operated: "2026-10-09,a,Local,7,08:40,,").mistakes)
     == ["operated 6: Trip a on 2026-10-09 is listed above with other details."]
 }
+
+// A line of a table that serves as both, with so few choices that lines often nearly agree.
+data DrawnLine { trip: Pick, minute: Pick, ons: Pick, remark: Pick }
+type Pick = Int where 0 <= it <= 3
+
+test "each different line is a trip with its count, or the tables are refused" (
+  drawn: List<DrawnLine>,
+) {
+  (separator, has_stray_quotes) = (each(",", "\t", ";"), each(false, true))
+  remarks: List<Text> = if has_stray_quotes {
+    ["", "\"", "\"late", "snow 6\""]
+  } else {
+    ["", "inbound", "outbound", "\"late, again;\n\tand full\""]
+  }
+
+  lines = drawn.first_items(4)
+  if lines.is_empty() { return }
+  var text = ["trip", "remark", "date", "route", "start", "ons"].join(separator)
+  for it in lines {
+    cells: List<Text> = [
+      "t{it.trip}",
+      remarks[it.remark],
+      "2026-10-09",
+      "7",
+      "7:0{it.minute}",
+      "{it.ons}",
+    ]
+    text.add("\n{cells.join(separator)}")
+  }
+
+  different = Set.of(lines).into_list()
+  is_clear = Set.of(lines.map(it => it.trip)).size == different.size and not has_stray_quotes
+  operated = Operated.read(text)
+  counted = Counted.read(text, operated.runs)
+  if is_clear { expect operated.mistakes + counted.mistakes == [] }
+  if operated.mistakes.is_empty() { expect operated.runs.size == different.size }
+  if counted.mistakes.is_empty() {
+    expect counted.counts.values().sum(it => Int(it)) == different.sum(it => Int(it.ons))
+  }
+}
