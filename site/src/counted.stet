@@ -12,6 +12,7 @@ pub type Counted {
   pub readonly counts: Map<TripId, Boardings> = Map(),
   pub readonly mistakes: List<Remark> = [],
   pub readonly notes: List<Remark> = [],
+  rows: Map<TripId, Row> = Map(),
 }
 
 pub fn Counted.read(text: Str, runs: Map<TripId, Run>) -> Counted {
@@ -40,11 +41,16 @@ fn Counted.add(edit self, sheet: Sheet, row: Row, runs: Map<TripId, Run>) {
     else fail row.remark("“{written}” isn't a whole number from 0 to 99,999.")
 
   if @counts.get(id) is some(earlier) {
-    if earlier == boardings { return @note(row, id, "is repeated, and is used once") }
-    fail row.remark("{id.describe()} has {boardings} boardings here, but {earlier} above.")
+    if earlier != boardings {
+      fail row.remark("{id.describe()} has {boardings} boardings here, but {earlier} above.")
+    }
+
+    if row.repeats(@rows[id]) { return @note(row, id, "is repeated, and is used once") }
+    fail row.remark("{id.describe()} is counted above with other details.")
   }
 
   @counts[id] = boardings
+  @rows[id] = row
   match runs.get(id) {
     none =>
       @note(row, id, "isn't among the trips operated, so its count of {boardings} is left out")

@@ -12,6 +12,7 @@ pub type Operated {
   pub readonly mistakes: List<Remark> = [],
   pub readonly notes: List<Remark> = [],
   days: Map<time.Date, Day> = Map(),
+  rows: Map<TripId, Row> = Map(),
 }
   claim every id, run in @runs { run.id == id and @days.get(id.date) == run.slot.day }
 
@@ -44,9 +45,12 @@ fn Operated.add(edit self, take run: Run, row: Row) {
     fail row.remark("{run.id.date} is {run.slot.day.label} here, but {day.label} above.")
   }
 
-  match @runs.get(run.id) {
-    none => @runs[run.id] = run
-    some(earlier) if earlier == run =>
+  match @rows.get(run.id) {
+    none => {
+      @rows[run.id] = row
+      @runs[run.id] = run
+    }
+    some(earlier) if row.repeats(earlier) =>
       @notes.push(row.remark("{run.id.describe()} is repeated, and is used once."))
     some(_) => fail row.remark("{run.id.describe()} is listed above with other details.")
   }

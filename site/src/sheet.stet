@@ -1,6 +1,8 @@
 // Splits a pasted table into rows, and finds its columns under the names that agencies use.
 import csv
 import text_search
+import unicode
+import ./values { read_date }
 
 // `names` are written as `simplify` leaves them, and the last few are French.
 pub table Column | names: Str {
@@ -23,15 +25,31 @@ pub data Row { line: Int, cells: List<Text> }
 
 pub fn Row.remark(self, text: Str) -> Remark { Remark { line: @line, text } }
 
+// Even a column that isn't read, such as a direction, may be what tells two trips apart.
+pub fn Row.repeats(self, other: Row) -> Bool {
+  for at in 0..max(@cells.size, other.cells.size) {
+    if text_search.fold(@cell(at)) != text_search.fold(other.cell(at)) { return false }
+  }
+
+  true
+}
+
+fn Row.cell(self, position: Int) -> Text { @cells.get(position)?.trim() else "" }
+
 pub type Sheet { headings: List<Text>, positions: List<Int?>, pub readonly rows: List<Row> }
 
 pub fn Sheet.read(text: Str) -> Sheet fails Remark {
-  var rows = split(text) catch e {
+  separator = csv.guess_separator(text)
+  var rows = split(text, separator) catch e {
     fail Remark { line: e.line, text: "This isn't a table: {e.kind.message()}." }
   }
 
   if rows.is_empty() {
     fail Remark { line: 1, text: "Paste a table, with its row of headings." }
+  }
+
+  if rows.first_where(row => row.cells.any(cell => holds_a_row(cell, separator))) is some(row) {
+    fail row.remark("A quote in this row isn't closed until a later row.")
   }
 
   headings = rows.remove(0).cells
@@ -66,7 +84,7 @@ pub fn Sheet.note_unused(self, columns: [Column]) -> List<Remark> {
 // A cell is blank if its column is missing, or if the row ends before it.
 pub fn Sheet.cell(self, row: Row, column: Column) -> Text {
   position = @positions[Int(column)] else return ""
-  row.cells.get(position)?.trim() else ""
+  row.cell(position)
 }
 
 // Drops case, accents and punctuation, so that "Trip ID" and "trip_id" are one name.
@@ -80,8 +98,7 @@ pub fn simplify(text: Str) -> Text {
   simple
 }
 
-fn split(text: Str) -> List<Row> {
-  separator = csv.guess_separator(text)
+fn split(text: Str, separator: csv.Separator) -> List<Row> {
   repaired = csv.repair(text, separator, csv.Leniency { quotes: :allow_bare })
   var reader = csv.reader(repaired, separator)
   var rows = List<Row>()
@@ -92,6 +109,14 @@ fn split(text: Str) -> List<Row> {
   }
 
   rows
+}
+
+// All that lies between two stray quotes is read as one cell. Every row has a date, which tells
+// that from a remark of several lines.
+fn holds_a_row(cell: Str, separator: csv.Separator) -> Bool {
+  if not cell.has('\n') and not cell.has('\r') { return false }
+  pieces = unicode.split_where(cell, char => char is '\n' | '\r' or char == Char(separator))
+  pieces.any(piece => read_date(piece.trim()) is not none)
 }
 
 fn is_wider(row: Row, width: Size) -> Bool {
