@@ -158,3 +158,10 @@ test "each different line is a trip with its count, or the tables are refused" (
     expect counted.counts.values().sum(it => Int(it)) == different.sum(it => Int(it.ons))
   }
 }
+
+test "a no-break space doesn't split a route, or part a trip from its count" {
+  reading =
+    read_rows(operated: "2026-10-09,c,Local,7\u{a0},07:10", counted: "2026-10-09,c\u{a0},31")
+  expect reading.trips[4].slot == reading.trips[0].slot
+  expect reading.trips[4].outcome == :counted(31)
+}
