@@ -165,3 +165,22 @@ test "a no-break space doesn't split a route, or part a trip from its count" {
   expect reading.trips[4].slot == reading.trips[0].slot
   expect reading.trips[4].outcome == :counted(31)
 }
+
+// Puts some of what can't be seen around each cell, and between its words.
+fn with_padding(text: Str, picks: [u8]) -> Text {
+  unseen: List<Text> = ["", " ", "  ", "\u{a0}", "\u{202f}", "\u{200b}", "\u{200e}", "\u{feff}"]
+  var padded = ""
+  for at, byte in text.bytes {
+    padding = if byte is ',' | ' ' | '\n' { unseen[picks[at % picks.size] % 8] } else { "" }
+    padded.add("{padding}{Char(byte)}{padding}")
+  }
+
+  padded
+}
+
+test "tables that look the same are read the same" (first: u8, rest: List<u8>) {
+  (counted, picks) = ("date,trip,ons\n2026-10-09,a,31\n2026-10-10,a,\n,,\n", [first] + rest)
+  plain = Reading.of(Tables { operated: schedule, counted })
+  padded = Tables { operated: with_padding(schedule, picks), counted: with_padding(counted, picks) }
+  expect plain.trips.size == 4 and Reading.of(padded) == plain
+}
