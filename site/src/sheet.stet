@@ -34,22 +34,17 @@ pub fn Row.repeats(self, other: Row) -> Bool {
   true
 }
 
-fn Row.cell(self, position: Int) -> Text { @cells.get(position)?.trim() else "" }
+fn Row.cell(self, position: Int) -> Text { @cells.get(position) else "" }
 
 pub type Sheet { headings: List<Text>, positions: List<Int?>, pub readonly rows: List<Row> }
 
 pub fn Sheet.read(text: Str) -> Sheet fails Remark {
-  separator = csv.guess_separator(text)
-  var rows = split(text, separator) catch e {
+  var rows = split(text) catch csv.ParseError(e) {
     fail Remark { line: e.line, text: "This isn't a table: {e.kind.message()}." }
   }
 
   if rows.is_empty() {
     fail Remark { line: 1, text: "Paste a table, with its row of headings." }
-  }
-
-  if rows.first_where(row => row.cells.any(cell => holds_a_row(cell, separator))) is some(row) {
-    fail row.remark("A quote in this row isn't closed until a later row.")
   }
 
   headings = rows.remove(0).cells
@@ -74,7 +69,7 @@ pub fn Sheet.note_unused(self, columns: [Column]) -> List<Remark> {
   var unused = List<Text>()
   for at, heading in @headings {
     is_used = columns.any(column => @positions[Int(column)] == at)
-    if not is_used and not heading.is_blank() { unused.push("“{heading.trim()}”") }
+    if not is_used and not heading.is_empty() { unused.push("“{heading}”") }
   }
 
   if unused.is_empty() { return [] }
@@ -98,17 +93,30 @@ pub fn simplify(text: Str) -> Text {
   simple
 }
 
-fn split(text: Str, separator: csv.Separator) -> List<Row> {
+fn split(text: Str) -> List<Row> {
+  separator = csv.guess_separator(text)
   repaired = csv.repair(text, separator, csv.Leniency { quotes: :allow_bare })
   var reader = csv.reader(repaired, separator)
   var rows = List<Row>()
   while reader.next() {
-    if reader.row.any(cell => not cell.is_blank()) {
-      rows.push(Row { line: reader.line, cells: reader.row })
+    row = Row { line: reader.line, cells: reader.row.map(cell => as_seen(cell)) }
+    if reader.row.any(cell => holds_a_row(cell, separator)) {
+      fail row.remark("A quote in this row isn't closed until a later row.")
     }
+
+    if row.cells.any(cell => not cell.is_empty()) { rows.push(row) }
   }
 
   rows
+}
+
+// Drops what can't be seen, and leaves one plain space between words.
+fn as_seen(cell: Str) -> Text {
+  // A year has millions of cells, and nearly all are this plain.
+  if cell.bytes.all(byte => byte is ' '..='~') and not cell.contains("  ") { return cell.trim() }
+
+  visible = unicode.split_where(cell, unicode.is_default_ignorable).join("")
+  unicode.words(visible).join(" ")
 }
 
 // All that lies between two stray quotes is read as one cell. Every row has a date, which tells
@@ -116,11 +124,11 @@ fn split(text: Str, separator: csv.Separator) -> List<Row> {
 fn holds_a_row(cell: Str, separator: csv.Separator) -> Bool {
   if not cell.has('\n') and not cell.has('\r') { return false }
   pieces = unicode.split_where(cell, char => char is '\n' | '\r' or char == Char(separator))
-  pieces.any(piece => read_date(piece.trim()) is not none)
+  pieces.any(piece => read_date(as_seen(piece)) is not none)
 }
 
 fn is_wider(row: Row, width: Size) -> Bool {
-  row.cells.size > width and row.cells[width..].any(cell => not cell.is_blank())
+  row.cells.size > width and row.cells[width..].any(cell => not cell.is_empty())
 }
 
 // If a table has several of a column's names, the one that's listed first wins.
