@@ -184,3 +184,12 @@ test "tables that look the same are read the same" (first: u8, rest: List<u8>) {
   padded = Tables { operated: with_padding(schedule, picks), counted: with_padding(counted, picks) }
   expect plain.trips.size == 4 and Reading.of(padded) == plain
 }
+
+test "a column with no heading is noted, if there's anything in it" {
+  reading = Reading.of(Tables {
+    operated: "date,trip,route,\n2026-10-09,a,7,\n2026-10-09,b,7,Canceled",
+    counted: "date,trip,ons,\n2026-10-09,a,31,",
+  })
+
+  expect said(reading.notes) == ["operated 1: Nothing is read from column 4 (no heading)."]
+}
