@@ -33,7 +33,7 @@ fn open(text: Str) -> Sheet {
   sheet = Sheet.read(text)
   sheet.need([:date, :trip, :route])
   if sheet.rows.is_empty() {
-    fail Remark { line: 1, text: "There are headings, but no trips." }
+    fail sheet.header.remark("There are headings, but no trips.")
   }
 
   sheet

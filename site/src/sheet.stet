@@ -36,7 +36,7 @@ pub fn Row.repeats(self, other: Row) -> Bool {
 
 fn Row.cell(self, position: Int) -> Text { @cells.get(position) else "" }
 
-pub type Sheet { headings: List<Text>, positions: List<Int?>, pub readonly rows: List<Row> }
+pub type Sheet { pub readonly header: Row, positions: List<Int?>, pub readonly rows: List<Row> }
 
 pub fn Sheet.read(text: Str) -> Sheet fails Remark {
   var rows = split(text) catch csv.ParseError(e) {
@@ -47,33 +47,38 @@ pub fn Sheet.read(text: Str) -> Sheet fails Remark {
     fail Remark { line: 1, text: "Paste a table, with its row of headings." }
   }
 
-  headings = rows.remove(0).cells
+  header = rows.remove(0)
 
   // An extra cell usually means a comma inside a value, which shifts all that follows it.
-  if rows.first_where(row => is_wider(row, headings.size)) is some(row) {
+  if rows.first_where(row => is_wider(row, header.cells.size)) is some(row) {
     fail Remark { line: row.line, text: "This row has more cells than there are headings." }
   }
 
-  Sheet { headings, positions: Column.all.map(column => find(column, headings)), rows }
+  positions = Column.all.map(column => find(column, header.cells))
+  Sheet { header, positions, rows }
 }
 
 pub fn Sheet.need(self, columns: [Column]) {
   missing = columns.filter(column => @positions[Int(column)] is none).map(column => "{column.name}")
   if missing.is_empty() { return }
-  fail Remark { line: 1, text: "The headings need to include {missing.join(" and ")}." }
+  fail @header.remark("The headings need to include {missing.join(" and ")}.")
 }
 
 // Names the headings that aren't among these columns. One of them may be how the agency marks its
 // canceled trips, so the analyst has to be told.
 pub fn Sheet.note_unused(self, columns: [Column]) -> List<Remark> {
   var unused = List<Text>()
-  for at, heading in @headings {
-    is_used = columns.any(column => @positions[Int(column)] == at)
-    if not is_used and not heading.is_empty() { unused.push("“{heading}”") }
+  for at, heading in @header.cells {
+    if columns.any(column => @positions[Int(column)] == at) { continue }
+    if not heading.is_empty() {
+      unused.push("“{heading}”")
+    } else if @rows.any(row => not row.cell(at).is_empty()) {
+      unused.push("column {at + 1} (no heading)")
+    }
   }
 
   if unused.is_empty() { return [] }
-  [Remark { line: 1, text: "Nothing is read from {unused.join(", ")}." }]
+  [@header.remark("Nothing is read from {unused.join(", ")}.")]
 }
 
 // A cell is blank if its column is missing, or if the row ends before it.
