@@ -193,3 +193,15 @@ test "a column with no heading is noted, if there's anything in it" {
 
   expect said(reading.notes) == ["operated 1: Nothing is read from column 4 (no heading)."]
 }
+
+fn read_marks(status: Str, flag: Str) -> Reading {
+  Reading.of(Tables {
+    operated: "date,trip,route,status,canceled\n2026-10-09,a,7,{status},{flag}",
+    counted: "date,trip,ons",
+  })
+}
+
+test "a trip can't be both operated and canceled" {
+  expect said(read_marks("Operated", "yes").mistakes)
+    == ["operated 2: The status is “Operated”, but canceled is “yes”."]
+}
