@@ -205,3 +205,11 @@ test "a trip can't be both operated and canceled" {
   expect said(read_marks("Operated", "yes").mistakes)
     == ["operated 2: The status is “Operated”, but canceled is “yes”."]
 }
+
+test "a trip is read just when nothing in its row says otherwise" {
+  (status, flag) = (each("", "Operated", "Canceled"), each("", "no", "yes"))
+  says_ran = status == "Operated" or flag == "no"
+  says_canceled = status == "Canceled" or flag == "yes"
+  expected: List<Bool> = if says_ran and says_canceled { [] } else { [not says_canceled] }
+  expect read_marks(status, flag).trips.map(trip => trip.is_operated()) == expected
+}
