@@ -71,7 +71,7 @@ These are the choices to check.
 - **Enough** is five counted trips, until you change it. An ancestor's average is that of all its counted trips.
 - **If even the whole system has too few counts,** nothing is estimated, and the page says how many trips that leaves out.
 - **A count for a canceled trip** is left out, and so is one for a trip that isn't listed. Each is noted, as are repeated rows, blank counts and columns that weren't read. A count of 0 is a real count.
-- **A row that would need a guess** stops both tables from being used until it's mended. That includes two rows for one trip that differ in any column, a date that's given two day types, and a quote that runs on into a later row.
+- **A row that would need a guess** stops both tables from being used until it's mended. That includes two rows for one trip that differ in any column, a date that's given two day types, a trip that's marked both operated and canceled, and a quote that runs on into a later row.
 - **A blank route, service type or period** makes a group of its own. Names that differ only in case or accents are one group. Extra spaces and invisible characters are dropped from every cell.
 - **The annual figure** is each schedule's average day times 250 weekdays, 52 Saturdays and 63 Sundays and holidays, which you can change. The page warns if that scales down trips that lie within one year. Seasons aren't adjusted for. The outline and the ranked list aren't scaled.
 - **A whole year isn't scaled.** That's at least 240 dates on which a trip ran, spanning 360 to 366 days, with at most a week from one to the next. The page warns if such a year lists fewer than 365 days, since the others add nothing.

@@ -95,6 +95,10 @@ fn is_canceled(sheet: Sheet, row: Row) -> Bool {
   by_status =
     values.read_status(status) else fail row.remark("“{status}” isn't Operated or Canceled.")
   by_flag = values.read_yes_or_no(flag) else fail row.remark("“{flag}” isn't Yes or No.")
+  if by_status != by_flag and not status.is_empty() and not flag.is_empty() {
+    fail row.remark("The status is “{status}”, but canceled is “{flag}”.")
+  }
+
   by_status or by_flag
 }
 
