@@ -77,3 +77,11 @@ test "going back to the sample asks first, and leaves nothing behind" {
   expect not tab.is_visible("Close")
   expect text_of(tab, "#source").starts_with("Port Aurora")
 }
+
+test "another tab's save doesn't erase what's being typed" {
+  tab = open_tab("/")
+  tab.click("Paste your trips")
+  tab.type("Trips operated", "date,trip")
+  _ = open_town()
+  expect tab.value("Trips operated") == "date,trip"
+}
