@@ -1,6 +1,7 @@
+import json
 import test_tabs { css, open_tab, wait }
 import ../fixtures { slot, town, trips_in }
-import ../visits { open_town, open_with, tables_of, text_of }
+import ../visits { open_town, open_with, save_record, tables_of, text_of }
 
 with test_tabs
 
@@ -84,4 +85,31 @@ test "another tab's save doesn't erase what's being typed" {
   tab.type("Trips operated", "date,trip")
   _ = open_town()
   expect tab.value("Trips operated") == "date,trip"
+}
+
+type Interruption = escape | refused | saved_elsewhere | removed_elsewhere | reloaded
+
+test "an edit is never lost without a question" {
+  set_time_limit(2m)
+  tab = open_town()
+  tab.click("Edit your trips")
+  for interruption in Interruption.all {
+    tab.type("Trips operated", interruption.name)
+    match interruption {
+      :escape => tab.press("escape")
+      :refused => tab.click("Use these trips")
+      :saved_elsewhere => save_record(tab, json.encode(tables_of(town()[..3])))
+      :removed_elsewhere => {
+        other = open_tab("/")
+        other.click("Back to the sample")
+        other.click("Remove")
+      }
+      :reloaded => tab.reload()
+    }
+
+    wait(1s)
+    if not tab.is_visible("Close") { tab.click(css(".top-bar .primary")) }
+    expect tab.value("Trips operated") == interruption.name
+      or tab.browser_messages() == ["Leave site?"]
+  }
 }
