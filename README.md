@@ -8,7 +8,7 @@ It's written in Stet, whose pages are experimental. It has only been tried in Ch
 
 It opens on four weeks of a made-up agency, whose true figure is known.
 
-1. **Paste your trips**, as two tables from a spreadsheet or two CSV files.
+1. **Paste your trips**, as two tables from a spreadsheet or two CSV files. Edits that you haven't used yet stay in the dialog until you discard them, and the browser asks before a reload loses them.
 2. **Nest them** by service type, route, day and period. Drag the levels, remove some, or pick one of the 65 nestings from the chart. The headline shows the shift from a baseline, which you can pin.
 3. **Outline** has every group. Select one to see its climb, its sum and the counts behind its average.
 4. **Where to count** ranks the groups by the borrowing that extra counts would replace, in all or per count. That list and the outline can be downloaded.

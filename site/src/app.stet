@@ -64,5 +64,6 @@ action return_to_sample() {
   question = "Remove your trips from this browser?"
   if await dialog.confirm(question, accept: "Remove", is_destructive: true) {
     workspace.use_sample()
+    paste.discard_edits()
   }
 }

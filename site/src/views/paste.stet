@@ -1,5 +1,6 @@
 // The dialog where an analyst pastes or opens the two tables.
 import icons { Icon }
+import router
 import uploads
 import widgets/dialog
 import widgets/toasts
@@ -16,10 +17,28 @@ pub var is_open = false
 // A draft outlives the dialog, so that a stray Escape loses nothing.
 var draft = Tables {}
 
-task follow_saved_tables {
-  restart on workspace.own_tables
+// The saved tables as they were last seen. A draft that still equals them has nothing to lose.
+var unedited = Tables {}
+live is_edited = @draft != @unedited
 
-  @draft = workspace.own_tables else Tables {}
+live saved = workspace.own_tables else Tables {}
+
+task follow_saved_tables {
+  restart on @saved
+
+  if not @is_edited { @draft = @saved }
+  @unedited = @saved
+}
+
+task guard_edits {
+  run while @is_edited
+
+  await router.ask_before_leaving("Leave without using the trips that you pasted?")
+}
+
+pub fn discard_edits() {
+  @draft = @saved
+  @unedited = @saved
 }
 
 pub view PasteButton() {
@@ -38,7 +57,14 @@ pub view PasteDialog() {
     // Reading holds up the page, so its button gets a moment to say so first.
     await sleep(30ms)
     @mistakes = workspace.use_tables(@draft)
-    if @mistakes.is_empty() { @is_open = false }
+    if not @mistakes.is_empty() { return }
+    discard_edits()
+    @is_open = false
+  }
+
+  fn start_over() {
+    discard_edits()
+    @mistakes = []
   }
 
   <dialog.Dialog class="paste" aria-label="Your trips" on.close={@is_open = false}>
@@ -58,6 +84,9 @@ pub view PasteDialog() {
           <button type="button" class="ghost" on.click={@draft = workspace.example.tables}>
             "Fill in the sample"
           </button>
+        }
+        if @is_edited {
+          <button type="button" class="ghost" on.click={start_over()}>"Discard changes"</button>
         }
         <button type="button" on.click={@is_open = false}>"Close"</button>
         <button class="primary">

@@ -113,3 +113,32 @@ test "an edit is never lost without a question" {
       or tab.browser_messages() == ["Leave site?"]
   }
 }
+
+test "tables that were used, discarded or removed leave no edit behind" {
+  tab = open_town()
+  tab.click("Edit your trips")
+  tab.click("Clear trips counted")
+  tab.click("Discard changes")
+  expect tab.value("Trips counted") == tables_of(town()).counted
+
+  newer = tables_of(town()[..3])
+  save_record(tab, json.encode(newer))
+  expect tab.value("Trips counted") == newer.counted
+
+  tab.type("Trips operated", "date,trip")
+  for control in ["Close", "Back to the sample", "Remove"] { tab.click(control) }
+  wait(1s)
+  tab.reload()
+  expect tab.browser_messages().is_empty()
+}
+
+test "trips that couldn't be saved aren't lost without a question" {
+  tab = open_town()
+  tab.set_storage_full(true)
+  tab.click("Edit your trips")
+  tab.type("Trips counted", "date,trip,boardings")
+  tab.click("Use these trips")
+  wait(1s)
+  tab.reload()
+  expect tab.browser_messages() == ["Leave site?"]
+}
