@@ -39,3 +39,12 @@ test "a group stands alone, borrows and then gives up, as the minimum rises" {
   expect tab.count(css(".climb .passed")) == 5
   expect text_of(tab, ".sum dd") == "150 | 0 | 0 | 150"
 }
+
+test "the keyboard can read the chart's bars" {
+  tab = open_town()
+  tab.click("Expand all")
+  tab.click(css(".basis", text: "Own average"))
+  tab.press_in("The bars in figures", "enter")
+  expect text_of(tab, "#spread li")
+    == "39 to 41 boardings: 1 trip | 48 to 50 boardings: 1 trip | 60 to 62 boardings: 1 trip"
+}

@@ -1,4 +1,4 @@
-import test_tabs { css }
+import test_tabs { css, open_tab, wait }
 import ../visits { open_town, text_of }
 
 with test_tabs
@@ -31,4 +31,12 @@ test "only the sample has a true figure" {
 
   // It's 2,193,770, on an axis from 2.0M to 3.4M.
   expect tab.attribute(css(".truth"), "style")?.contains("left: 13.84") == true
+}
+
+test "the keyboard can read the true figure" {
+  tab = open_tab("/")
+  tab.focus("Paste your trips")
+  tab.press("tab")
+  wait(1s)
+  expect text_of(tab, "[role=tooltip]").starts_with("2,193,770")
 }
