@@ -83,3 +83,15 @@ test "the page stays where it is as it opens and regroups" {
   wait(1s)
   expect tab.bounding_box(css(".masthead")).y == 0.0
 }
+
+test "whatever a pointer's tip says, the keyboard can find out" {
+  // A line's name is in the inspector, the baseline is in Compare, and the bars have a list.
+  shown_elsewhere = ".words, #shift small, #spread:has(summary) .bin"
+  tab = open_tab("/")
+  tab.click("Remove Day")
+  for section in ["Where to count", "Compare", "Year", "Outline"] {
+    tab.click(section)
+    tips = ":is([title], [data-tip]):not(button, [tabindex='0'], {shown_elsewhere})"
+    expect tab.count(css(tips)) == 0
+  }
+}
