@@ -24,3 +24,8 @@ pub fn Histogram.of(trips: [Trip], scope: Scope) -> Histogram? {
 
 // The most boardings that the last bin takes.
 pub fn Histogram.top(self) -> Int { @bins.size * @width - 1 }
+
+pub fn Histogram.describe_bin(self, at: Int) -> Text {
+  if @width == 1 { return at.with_noun("boarding", "boardings") }
+  "{(at * @width).with_commas()} to {((at + 1) * @width - 1).with_commas()} boardings"
+}

@@ -36,7 +36,10 @@ pub view Scatter() {
       </div>
       if workspace.true_annual is some(truth) {
         <span class="truth" style.left="{@across.place(truth)}%">
-          <span data-tip="{truth.with_commas()}, which is known only because the sample is made up">
+          <span
+            tabindex="0"
+            data-tip="{truth.with_commas()}, which is known only because the sample is made up"
+          >
             "True figure"
           </span>
         </span>

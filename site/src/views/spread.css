@@ -2,6 +2,9 @@ figure { display: grid; gap: .3rem; margin: 0; }
 figcaption { margin: 0 0 .3rem; color: var(--muted-foreground); font-size: .85rem; }
 b { color: var(--foreground); }
 small { display: flex; justify-content: space-between; }
+details { padding: 0; border: 0; color: var(--muted-foreground); font-size: .85rem; }
+summary { padding: .2rem 0; font-weight: inherit; }
+ul { margin: 0; padding: 0; list-style: none; }
 
 .bins {
   position: relative;

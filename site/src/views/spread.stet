@@ -34,5 +34,15 @@ pub view Spread(scope: Scope) {
     <small class="muted">
       <span>"0"</span><span>{chart.top().with_noun("boarding", "boardings")}</span>
     </small>
+    <details>
+      <summary>"The bars in figures"</summary>
+      <ul>
+        for at, trips in chart.bins key at {
+          if trips > 0 {
+            <li>"{chart.describe_bin(at)}: {trips.with_noun("trip", "trips")}"</li>
+          }
+        }
+      </ul>
+    </details>
   </figure>
 }
