@@ -35,7 +35,7 @@ These are proved for any trips, nesting, minimum and calendar, whenever the calc
 
 ### From the groups to the annual figure
 
-- **The headline** has each counted boarding, each group's estimate and each trip once, under the right label. (study)
+- **The headline** has each counted boarding, each group's estimate and each trip once, under the right label. The number of trips that it's said to leave out is every uncounted one if the whole system has too few counts, and otherwise none. (study)
 - **The Year lines** add up to those same boardings. A counted boarding goes to its trip's kind of day. A group that mixes days shares out its estimate by their uncounted trips: each is less than one boarding from its exact part, and one with no such trips gets nothing. (year, shares)
 - **The annual figure** is the sum of the lines, each divided by the trips' dates of its kind and multiplied by its days in the calendar, to the nearest boarding. No line has boardings but no dates. (year, study)
 - **A whole year isn't scaled,** by just the limits given below. Its annual figure is each counted boarding and each estimate once, whatever the calendar says. (year, study)

@@ -30,6 +30,10 @@ pub fn Study.estimate(self, method: Method, calendar: Calendar) -> Estimate {
   claim is_headline(result.figures, result.groups, trips)
   claim if result.figures.total() returns total { total == all_boardings(result.groups, trips) }
 
+  // Uncounted trips are left out just when the whole system is too thin, and the warning has each.
+  claim result.figures.unestimated_trips
+    == if counted_in(trips, Scope {}) < method.minimum { uncounted_in(trips, Scope {}) } else { 0 }
+
   // The Year lines hold those same boardings.
   claim year.are_lines_of(result.lines, result.groups, trips, @coverage, calendar)
   claim result.lines.sum(line => line.boardings) == all_boardings(result.groups, trips)
@@ -42,6 +46,7 @@ pub fn Study.estimate(self, method: Method, calendar: Calendar) -> Estimate {
 
   groups = expand(@census, method)
   (figures, lines) = (Figures.of(groups), year.lines(@census, groups, @coverage, calendar))
+  proof all_or_none_are_estimated(groups, trips, method)
   proof year.lines_add_up(lines, groups, trips, @coverage, calendar)
   Estimate { groups, figures, lines }
 }
@@ -54,6 +59,17 @@ spec fn is_headline(figures: Figures, groups: [Group], trips: [Trip]) -> Bool {
     and figures.counted_trips == counted_in(trips, Scope {})
     and figures.operated_trips == counted_in(trips, Scope {}) + uncounted_in(trips, Scope {})
     and figures.canceled_trips == canceled_in(trips, Scope {})
+}
+
+proof fn all_or_none_are_estimated(groups: [Group], trips: [Trip], method: Method) {
+  require is_expansion(groups, trips, method)
+  claim every group in groups {
+    (group.basis is :unsupported)
+      == (group.tally.uncounted > 0 and counted_in(trips, Scope {}) < method.minimum)
+  } by {
+    prove every scope: Scope { counted_in(trips, scope) <= counted_in(trips, Scope {}) }
+    prove group.scope.widened_to(method.levels[..0]) == Scope {}
+  }
 }
 
 // One nesting's result, without its groups.
