@@ -67,7 +67,6 @@ proof fn all_or_none_are_estimated(groups: [Group], trips: [Trip], method: Metho
     (group.basis is :unsupported)
       == (group.tally.uncounted > 0 and counted_in(trips, Scope {}) < method.minimum)
   } by {
-    prove every scope: Scope { counted_in(trips, scope) <= counted_in(trips, Scope {}) }
     prove group.scope.widened_to(method.levels[..0]) == Scope {}
   }
 }

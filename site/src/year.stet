@@ -64,7 +64,7 @@ pub fn Coverage.span(self) -> (time.Date, time.Date)? {
   ((try @dates.first()).0, (try @dates.last()).0)
 }
 
-// Each of such trips belongs in the year, so scaling them down loses riders.
+// If every trip ran within one year, scaling them down loses riders that the year really had.
 pub fn Coverage.is_within_a_year(self) -> Bool {
   @served.is_empty() or time.days_between(@served[0].0, @served[@served.size - 1].0) < 366
 }
@@ -192,9 +192,7 @@ proof fn boardings_have_a_date(
 
   if dates_on(day, dates) == 0 {
     prove every trip in trips { trip.slot.day != day }
-    prove every group in groups { share_on(day, group, trips) == 0 } by {
-      prove uncounted_on(day, trips, group.scope) == 0
-    }
+    prove every group in groups { share_on(day, group, trips) == 0 }
   }
 }
 
