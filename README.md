@@ -4,6 +4,16 @@ Only some of a transit agency's buses carry passenger counters. This page expand
 
 It's written in Stet, whose pages are experimental. It has only been tried in Chromium.
 
+## Questions for the owner
+
+The brief doesn't settle these. Each gives what the page does today, and the alternative.
+
+1. **Should the analyst say whether the trips are a whole year?** The page guesses from their dates. So two days of every three pass as a year, and come out a third short. And 256 weekdays up to Christmas, or a year with a long strike, are scaled by the calendar, which can give less than was counted. The page warns of each. A switch would end the guessing.
+2. **Should a wholly canceled date lower the average day?** It does, which suits a snow day. But one stray canceled row on another date takes 11% off a figure that's scaled from a week. Ignoring such dates would give a strike's days riders.
+3. **Should the ranked list go by annual boardings?** It goes by those in the data. With 20 weekdays and one Saturday, a Saturday boarding weighs four times as much in the year as the list suggests.
+4. **How loosely should trips be matched?** Names must be exact, so `a1` isn't `A1` and `007` isn't `7`. Each table picks its own trip column, so one with both "trip id" and "trip number" is matched by its ids to one with only numbers, and a count can go to the wrong trip. The unread column and any unmatched counts are noted. The analyst could pick the columns instead.
+5. **Is 28:30 Night or Early?** Every start from 24:00 to 47:59 is Night. It could go by the clock.
+
 ## Using it
 
 It opens on four weeks of a made-up agency, whose true figure is known.
@@ -52,13 +62,14 @@ No claim says what a view draws, or that it passes these functions the nesting, 
 
 | Only tested | By |
 |-|-|
-| Reading the pasted text into rows, and that none is lost | Examples |
+| Reading the pasted text into rows, and that none is lost | Examples, and generated tables with stray quotes, near repeats and odd spaces |
+| That good tables are accepted, and that all their rows go to be matched | Examples |
 | Adding groups up into the outline's higher lines | Generated trips |
 | That a download has each group once, with its figures, and survives being written as CSV | Reading back both files, for generated trips |
 | That no two lines of the outline have the same full name | Pairs of awkward names |
 | That no nesting repeats a level, which the proof of names supposes | All 65 |
 | The figures in Compare | The slow model, on all 65 nestings of a small town |
-| The warnings, saving, and all that's drawn | Page tests, mostly of that town, which was worked out by hand |
+| The warnings, saving, drafts, and all that's drawn | Page tests, mostly of that town, which was worked out by hand |
 
 A slow model, in study.tests, also works out the Year lines and the annual figure for generated trips and calendars. Each limit of a whole year is tested from both sides. A script opens 525,600 trips in the built page, which holds it up for a few seconds.
 
@@ -72,6 +83,7 @@ These are the choices to check.
 - **If even the whole system has too few counts,** nothing is estimated, and the page says how many trips that leaves out.
 - **A count for a canceled trip** is left out, and so is one for a trip that isn't listed. Each is noted, as are repeated rows, blank counts and columns that weren't read. A count of 0 is a real count.
 - **A row that would need a guess** stops both tables from being used until it's mended. That includes two rows for one trip that differ in any column, a date that's given two day types, a trip that's marked both operated and canceled, and a quote that runs on into a later row.
+- **Saved trips are read again on each visit.** If they have a mistake, there's no figure until it's mended. If they can't be opened, the page shows the sample and says so.
 - **A blank route, service type or period** makes a group of its own. Names that differ only in case or accents are one group. Extra spaces and invisible characters are dropped from every cell.
 - **The annual figure** is each schedule's average day times 250 weekdays, 52 Saturdays and 63 Sundays and holidays, which you can change. The page warns if that scales down trips that lie within one year. Seasons aren't adjusted for. The outline and the ranked list aren't scaled.
 - **A whole year isn't scaled.** That's at least 240 dates on which a trip ran, spanning 360 to 366 days, with at most a week from one to the next. The page warns if such a year lists fewer than 365 days, since the others add nothing.
