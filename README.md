@@ -4,16 +4,6 @@ Only some of a transit agency's buses carry passenger counters. This page expand
 
 It's written in Stet, whose pages are experimental. It has only been tried in Chromium.
 
-## Questions for the owner
-
-The brief doesn't settle these. Each gives what the page does today, and the alternative.
-
-1. **Should the analyst say whether the trips are a whole year?** The page guesses from their dates. So two days of every three pass as a year, and come out a third short. And 256 weekdays up to Christmas, or a year with a long strike, are scaled by the calendar, which can give less than was counted. The page warns of each. A switch would end the guessing.
-2. **Should a wholly canceled date lower the average day?** It does, which suits a snow day. But one stray canceled row on another date takes 11% off a figure that's scaled from a week. Ignoring such dates would give a strike's days riders.
-3. **Should the ranked list go by annual boardings?** It goes by those in the data. With 20 weekdays and one Saturday, a Saturday boarding weighs four times as much in the year as the list suggests.
-4. **How loosely should trips be matched?** Names must be exact, so `a1` isn't `A1` and `007` isn't `7`. Each table picks its own trip column, so one with both "trip id" and "trip number" is matched by its ids to one with only numbers, and a count can go to the wrong trip. The unread column and any unmatched counts are noted. The analyst could pick the columns instead.
-5. **Is 28:30 Night or Early?** Every start from 24:00 to 47:59 is Night. It could go by the clock.
-
 ## Using it
 
 It opens on four weeks of a made-up agency, whose true figure is known.
@@ -77,19 +67,22 @@ A slow model, in study.tests, also works out the Year lines and the annual figur
 
 ## Where the brief is silent
 
-These are the choices to check.
-
 - **Enough** is five counted trips, until you change it. An ancestor's average is that of all its counted trips.
 - **If even the whole system has too few counts,** nothing is estimated, and the page says how many trips that leaves out.
 - **A count for a canceled trip** is left out, and so is one for a trip that isn't listed. Each is noted, as are repeated rows, blank counts and columns that weren't read. A count of 0 is a real count.
 - **A row that would need a guess** stops both tables from being used until it's mended. That includes two rows for one trip that differ in any column, a date that's given two day types, a trip that's marked both operated and canceled, and a quote that runs on into a later row.
 - **Saved trips are read again on each visit.** If they have a mistake, there's no figure until it's mended. If they can't be opened, the page shows the sample and says so.
 - **A blank route, service type or period** makes a group of its own. Names that differ only in case or accents are one group. Extra spaces and invisible characters are dropped from every cell.
-- **The annual figure** is each schedule's average day times 250 weekdays, 52 Saturdays and 63 Sundays and holidays, which you can change. The page warns if that scales down trips that lie within one year. Seasons aren't adjusted for. The outline and the ranked list aren't scaled.
-- **A whole year isn't scaled.** That's at least 240 dates on which a trip ran, spanning 360 to 366 days, with at most a week from one to the next. The page warns if such a year lists fewer than 365 days, since the others add nothing.
-- **A date whose trips were all canceled** is a day with no riders, so it lowers the average day. It has no say in whether the trips are a whole year. So a year with a strike of a week or more is scaled, with no riders on the strike's days, and comes out exactly once the calendar has that year's own days.
+- **The annual figure** is each schedule's average day times 250 weekdays, 52 Saturdays and 63 Sundays and holidays, which you can change. The page warns if that scales down trips that lie within one year. Seasons aren't adjusted for. The outline isn't scaled.
+- **You say whether the trips are a whole year,** under Year. The choice is kept with the calendar. Every annual figure follows it, including the baseline, the chart, Compare and the sample's true figure, and the headline says whether its figure is scaled. The warnings about a short, long or scaled-down year point to it.
+  - **Go by the dates** is the default, also for choices that were saved without one. The trips are a whole year if they ran on at least 240 dates, spanning 360 to 366 days, with at most a week from one to the next.
+  - **A whole year** scales nothing, whatever the dates.
+  - **Part of a year** always scales by the calendar.
+- **A whole year gets a warning** if it lists fewer than 365 days, since the others add nothing, or if the dates on which trips ran span more than 366.
+- **A date whose trips were all canceled** is a day with no riders, so it lowers the average day. Whenever the figure is scaled, the page warns of such dates, says how many there are, and names the earliest three. They don't help the dates to pass as a year, so for the exact figure of a year with a strike of a week or more, choose "A whole year".
+- **The ranked list goes by what each group borrows in a year.** Its estimate is shared among the kinds of day as in the Year lines, each share is scaled as its line is, to the nearest boarding, and they're added up. Both orders, "Replaced per count" and the plan's totals go by that figure, "Borrowed a year". "Boardings borrowed" isn't scaled, and adds up to the headline's. Groups that tie stay in the order of their first rows in the trips operated.
 - **A name that could be misread** is quoted within a group's full name, as in Local › “Downtown › Airport”. That's one that has a ›, begins with “ or is "Whole system".
-- **A start time's period** begins at 4:00 (Early), 6:00 (AM peak), 9:00 (Midday), 15:00 (PM peak), 18:00 (Evening) or 22:00 (Night).
+- **A start time's period** begins at 4:00 (Early), 6:00 (AM peak), 9:00 (Midday), 15:00 (PM peak), 18:00 (Evening) or 22:00 (Night). A start from 24:00 to 47:59, such as 28:30, is Night too, since it ends its service day.
 
 ## The code
 
