@@ -213,3 +213,46 @@ test "a trip is read just when nothing in its row says otherwise" {
   expected: List<Bool> = if says_ran and says_canceled { [] } else { [not says_canceled] }
   expect read_marks(status, flag).trips.map(trip => trip.is_operated()) == expected
 }
+
+fn counts_by_route(reading: Reading) -> List<(Text, Int)> {
+  reading.trips.filter(trip => trip.is_counted()).map(trip => (trip.slot.route, trip.boardings()))
+}
+
+test "a count that has only a trip's number goes to the trip with that number" {
+  reading = Reading.of(Tables {
+    operated: "date,trip id,trip number,route\n2026-10-05,1,2,7\n2026-10-05,2,1,8",
+    counted: "date,trip number,boardings\n2026-10-05,1,50",
+  })
+
+  expect counts_by_route(reading) == [("8", 50)]
+  expect said(reading.notes) == ["operated 1: Nothing is read from “trip id”."]
+}
+
+test "trips that have only numbers get the counts with those numbers" {
+  reading = Reading.of(Tables {
+    operated: "date,trip number,route\n2026-10-05,2,7\n2026-10-05,1,8",
+    counted: "date,trip id,trip number,boardings\n2026-10-05,2,1,50",
+  })
+
+  expect counts_by_route(reading) == [("8", 50)]
+  expect said(reading.notes) == ["counted 1: Nothing is read from “trip id”."]
+}
+
+test "a heading that neither table picks isn't used, though both have it" {
+  reading = Reading.of(Tables {
+    operated: "id,date,trip id,route\n1,2026-10-05,x,7\n2,2026-10-05,y,8",
+    counted: "id,date,trip,boardings\n1,2026-10-05,y,50",
+  })
+
+  expect counts_by_route(reading) == [("8", 50)]
+}
+
+test "a trip's name has to match exactly" {
+  reading = Reading.of(Tables {
+    operated: "date,trip,route\n2026-10-05,A1,7\n2026-10-05,007,8",
+    counted: "date,trip,boardings\n2026-10-05,a1,50\n2026-10-05,7,60",
+  })
+
+  expect reading.trips.map(trip => trip.outcome) == [:uncounted, :uncounted]
+  expect reading.notes.size == 2
+}
