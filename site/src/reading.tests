@@ -256,3 +256,49 @@ test "a trip's name has to match exactly" {
   expect reading.trips.map(trip => trip.outcome) == [:uncounted, :uncounted]
   expect reading.notes.size == 2
 }
+
+// Each heading that can name a trip, as each table spells it. A table picks the first that it has.
+table Naming | operated: Str | counted: Str {
+  trip       | "Trip"        | "trip"
+  trip_id    | "Trip ID"     | "trip_id"
+  number     | "Trip number" | "TRIP NUMBER"
+  short      | "Trip no."    | "TripNo"
+  id         | "ID"          | "id"
+  voyage     | "Voyage"      | "voyage"
+}
+
+// Six trips have the same six names under each heading, but no trip has the same one under two.
+fn Naming.of_trip(self, trip: Int) -> Text { "{(trip + Int(self)) % 6}" }
+
+test "a count stays with its own trip, if either table has the heading that the other picks" (
+  shared: Naming,
+  others: (List<Naming>, List<Naming>),
+) {
+  in_operated = Set.of(others.0.first_items(3) + [shared]).into_list()
+  in_counted = Set.of([shared] + others.1.first_items(3)).into_list()
+  var tables = Tables {
+    operated: "date,route,{in_operated.map(it => "{it.operated}").join(",")}",
+    counted: "{in_counted.map(it => "{it.counted}").join(",")},date,ons",
+  }
+
+  for trip in 0..6 {
+    tables.operated.add("\n2026-10-05,7,{in_operated.map(it => it.of_trip(trip)).join(",")}")
+    tables.counted.add("\n{in_counted.map(it => it.of_trip(trip)).join(",")},2026-10-05,{trip}")
+  }
+
+  picks = [in_operated, in_counted].filter_map(headings => headings.min_by(it => Int(it)))
+  common = picks.first_where(it => in_operated.has(it) and in_counted.has(it))
+  (for_operated, for_counted) = (common else picks[0], common else picks[1])
+  reading = Reading.of(tables)
+  boardings = reading.trips.map(trip => trip.boardings())
+  if common is not none { expect boardings == [0, 1, 2, 3, 4, 5] }
+
+  // Failing that, each table keeps its own pick. Either way, all its other headings are noted.
+  for trip in 0..6 {
+    expect for_counted.of_trip(boardings[trip]) == for_operated.of_trip(trip)
+  }
+
+  notes = said(reading.notes).join(" ")
+  expect in_operated.filter(it => not notes.contains("“{it.operated}”")) == [for_operated]
+  expect in_counted.filter(it => not notes.contains("“{it.counted}”")) == [for_counted]
+}
