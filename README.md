@@ -53,6 +53,7 @@ No claim says what a view draws, or that it passes these functions the nesting, 
 | Only tested | By |
 |-|-|
 | Reading the pasted text into rows, and that none is lost | Examples, and generated tables with stray quotes, near repeats and odd spaces |
+| Which column names each table's trips | Examples, and generated pairs of headings |
 | That good tables are accepted, and that all their rows go to be matched | Examples |
 | Adding groups up into the outline's higher lines | Generated trips |
 | That a download has each group once, with its figures, and survives being written as CSV | Reading back both files, for generated trips |
@@ -69,6 +70,11 @@ A slow model, in study.tests, also works out the Year lines and the annual figur
 
 - **Enough** is five counted trips, until you change it. An ancestor's average is that of all its counted trips.
 - **If even the whole system has too few counts,** nothing is estimated, and the page says how many trips that leaves out.
+- **Each table picks its trip column,** which is the first that it has of trip, trip id, trip number, trip no, id and voyage. Where they pick different headings, and one also has the heading that the other picked, both use that one. The columns that aren't read are noted. This has limits:
+  - Trip names must match exactly, so `a1` isn't `A1`, and `007` isn't `7`.
+  - If neither table has the other's pick, the two picks are taken to hold the same names. A heading that neither picks is never used, even if both have it.
+  - A heading is taken to mean the same in both tables. If one names its trips under "id", and the other numbers its rows under it, rename one of them.
+  - The heading that's used has to tell a date's trips apart. If it's "trip number", two trips with one number are refused, even if their ids differ.
 - **A count for a canceled trip** is left out, and so is one for a trip that isn't listed. Each is noted, as are repeated rows, blank counts and columns that weren't read. A count of 0 is a real count.
 - **A row that would need a guess** stops both tables from being used until it's mended. That includes two rows for one trip that differ in any column, a date that's given two day types, a trip that's marked both operated and canceled, and a quote that runs on into a later row.
 - **Saved trips are read again on each visit.** If they have a mistake, there's no figure until it's mended. If they can't be opened, the page shows the sample and says so.

@@ -1,7 +1,7 @@
 // Reads the table of trips counted, and checks it against the trips operated.
 import ./matching { Run }
 import ./operated { read_id }
-import ./sheet { Column, Remark, Row, Sheet }
+import ./sheet { Column, Opened, Remark, Row, Sheet }
 import ./trips { Boardings, TripId }
 import ./values
 
@@ -15,8 +15,8 @@ pub type Counted {
   rows: Map<TripId, Row> = Map(),
 }
 
-pub fn Counted.read(text: Str, runs: Map<TripId, Run>) -> Counted {
-  sheet = open(text) catch mistake { return Counted { mistakes: [mistake] } }
+pub fn Counted.read(opened: Opened, runs: Map<TripId, Run>) -> Counted {
+  sheet = usable_sheet(opened) catch mistake { return Counted { mistakes: [mistake] } }
   var counted = Counted { notes: sheet.note_unused(columns) }
   for row in sheet.rows {
     counted.add(sheet, row, runs) catch mistake { counted.mistakes.push(mistake) }
@@ -25,8 +25,8 @@ pub fn Counted.read(text: Str, runs: Map<TripId, Run>) -> Counted {
   counted
 }
 
-fn open(text: Str) -> Sheet {
-  sheet = Sheet.read(text)
+fn usable_sheet(opened: Opened) -> read Sheet {
+  sheet = opened.sheet()
   sheet.need(columns)
   sheet
 }

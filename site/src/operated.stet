@@ -2,7 +2,7 @@
 import text_search
 import time
 import ./matching { Run }
-import ./sheet { Column, Remark, Row, Sheet }
+import ./sheet { Column, Opened, Remark, Row, Sheet }
 import ./trips { Day, Slot, TripId }
 import ./values
 
@@ -16,8 +16,8 @@ pub type Operated {
 }
   claim every id, run in @runs { run.id == id and @days.get(id.date) == run.slot.day }
 
-pub fn Operated.read(text: Str) -> Operated {
-  sheet = open(text) catch mistake { return Operated { mistakes: [mistake] } }
+pub fn Operated.read(opened: Opened) -> Operated {
+  sheet = usable_sheet(opened) catch mistake { return Operated { mistakes: [mistake] } }
   notes = sheet.note_unused(Column.all.filter(column => column != :boardings))
   var operated = Operated { notes }, names = Names {}
   for row in sheet.rows {
@@ -29,8 +29,8 @@ pub fn Operated.read(text: Str) -> Operated {
   operated
 }
 
-fn open(text: Str) -> Sheet {
-  sheet = Sheet.read(text)
+fn usable_sheet(opened: Opened) -> read Sheet {
+  sheet = opened.sheet()
   sheet.need([:date, :trip, :route])
   if sheet.rows.is_empty() {
     fail sheet.header.remark("There are headings, but no trips.")

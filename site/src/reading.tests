@@ -150,8 +150,9 @@ test "each different line is a trip with its count, or the tables are refused" (
 
   different = Set.of(lines).into_list()
   is_clear = Set.of(lines.map(it => it.trip)).size == different.size and not has_stray_quotes
-  operated = Operated.read(text)
-  counted = Counted.read(text, operated.runs)
+  (operated_sheet, counted_sheet) = open_pair(text, text)
+  operated = Operated.read(operated_sheet)
+  counted = Counted.read(counted_sheet, operated.runs)
   if is_clear { expect operated.mistakes + counted.mistakes == [] }
   if operated.mistakes.is_empty() { expect operated.runs.size == different.size }
   if counted.mistakes.is_empty() {
@@ -245,6 +246,25 @@ test "a heading that neither table picks isn't used, though both have it" {
   })
 
   expect counts_by_route(reading) == [("8", 50)]
+}
+
+test "two trips with one number are refused, if the counts have only numbers" {
+  reading = Reading.of(Tables {
+    operated: "date,trip id,trip number,route\n2026-10-05,x,1,7\n2026-10-05,y,1,8",
+    counted: "date,trip number,boardings\n2026-10-05,1,50",
+  })
+
+  expect said(reading.mistakes)
+    == ["operated 3: Trip 1 on 2026-10-05 is listed above with other details."]
+}
+
+test "a table that can't be split doesn't hide the other's mistakes" {
+  (blank, unnamed) = ("Paste a table, with its row of headings.", "This row doesn't name its trip.")
+  text = "date,trip,route,ons\n2026-10-05,,7,50"
+  expect said(Reading.of(Tables { operated: text }).mistakes)
+    == ["operated 2: {unnamed}", "counted 1: {blank}"]
+  expect said(Reading.of(Tables { counted: text }).mistakes)
+    == ["operated 1: {blank}", "counted 2: {unnamed}"]
 }
 
 test "a trip's name has to match exactly" {

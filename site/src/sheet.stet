@@ -58,6 +58,40 @@ pub fn Sheet.read(text: Str) -> Sheet fails Remark {
   Sheet { header, positions, rows }
 }
 
+// A pasted table, or why it couldn't be split into rows.
+pub type Opened = split(Sheet) | refused(Remark)
+
+fn Opened.of(text: Str) -> Opened {
+  sheet = Sheet.read(text) catch mistake { return :refused(mistake) }
+  :split(sheet)
+}
+
+pub fn Opened.sheet(self) -> read Sheet {
+  match self {
+    :split(sheet) => sheet
+    :refused(mistake) => fail mistake
+  }
+}
+
+// Opens two tables that are to be matched by trip. If one has the heading that the other picked,
+// both use it, so that a trip's id isn't matched to another trip's number.
+pub fn open_pair(text: Str, other_text: Str) -> (Opened, Opened) {
+  var first = Opened.of(text), second = Opened.of(other_text)
+  if edit first is :split(sheet) and edit second is :split(other) {
+    sheet.adopt_heading(:trip, other)
+    other.adopt_heading(:trip, sheet)
+  }
+
+  (first, second)
+}
+
+fn Sheet.adopt_heading(edit self, column: Column, other: Sheet) {
+  picked = other.positions[Int(column)] else return
+  name = simplify(other.header.cell(picked))
+  position = @header.cells.find_where(heading => simplify(heading) == name) else return
+  @positions[Int(column)] = position
+}
+
 pub fn Sheet.need(self, columns: [Column]) {
   missing = columns.filter(column => @positions[Int(column)] is none).map(column => "{column.name}")
   if missing.is_empty() { return }
