@@ -11,9 +11,7 @@ import ./shares { share_on, uncounted_on }
 import ./study { Study }
 import ./tallies { boardings_in, counted_in, uncounted_in }
 import ./trips { Day, Trip }
-import ./year {
-  Calendar, Line, are_dates_of, are_lines_of, boardings_on, dates_on, is_a_year, is_scaled,
-}
+import ./year { Calendar, Line, are_dates_of, are_lines_of, boardings_on, dates_on, is_scaled }
 
 spec fn operate_alike(trips: [Trip], others: [Trip]) -> Bool {
   trips.filter(trip => trip.outcome is not :canceled)

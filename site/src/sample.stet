@@ -5,7 +5,7 @@ import time
 import ./reading { Tables }
 import ./trips { Day }
 import ./values { Period }
-import ./year { Calendar }
+import ./year { Line }
 
 pub const agency = "Port Aurora Transit"
 
@@ -102,12 +102,7 @@ fn day_of(date: time.Date) -> Day {
   if date == thanksgiving { :sunday } else { values.usual_day(date) }
 }
 
-// The annual figure that a counter on every bus would have given.
-pub fn Sample.true_annual(self, calendar: Calendar) -> Int {
-  @carried
-    .map((day, boardings) => {
-      dates = first_date.through(last_date).count(date => day_of(date) == day)
-      year.scale(boardings, dates, calendar.days(day))
-    })
-    .sum()
+// The annual figure that a counter on every bus would have given, scaled as the sample's lines are.
+pub fn Sample.true_annual(self, lines: [Line]) -> Int {
+  lines.sum(line => year.scale(@carried[line.day], line.dates, line.days_a_year))
 }

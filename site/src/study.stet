@@ -38,10 +38,17 @@ pub fn Study.estimate(self, method: Method, calendar: Calendar) -> Estimate {
   claim year.are_lines_of(result.lines, result.groups, trips, @coverage, calendar)
   claim result.lines.sum(line => line.boardings) == all_boardings(result.groups, trips)
 
-  // The annual figure adds up the scaled lines. A whole year isn't scaled, whatever the calendar.
+  // The annual figure adds up the scaled lines. A whole year isn't scaled, whatever its days.
   claim if result.annual() returns annual {
     annual == result.lines.sum(line => line.annual)
-      and if year.is_a_year(@coverage.served) { annual == all_boardings(result.groups, trips) }
+      and if year.is_taken_whole(calendar.extent, @coverage.served) {
+        annual == all_boardings(result.groups, trips)
+      }
+  }
+
+  // An analyst who says that it's a whole year never gets less than was counted.
+  claim if calendar.extent == :whole_year and result.annual() returns annual {
+    annual >= boardings_in(trips, Scope {})
   }
 
   groups = expand(@census, method)

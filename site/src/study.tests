@@ -38,12 +38,16 @@ fn modeled_total(trips: [Trip], levels: [Level], minimum: Int) -> Int {
   modeled_days(trips, levels, minimum).sum()
 }
 
-// This is for trips that cover less than a year.
+// This is for trips that aren't taken as a year by their dates.
 fn modeled_lines(trips: [Trip], method: Method, calendar: Calendar) -> List<year.Line> {
   days = modeled_days(trips, method.levels, method.minimum)
   Day.all.map(day => {
     boardings = days[Int(day)]
     dates = Set.of(trips.filter(trip => trip.slot.day == day).map(trip => trip.id.date)).size
+    if calendar.extent == :whole_year {
+      return year.Line { day, dates, boardings, days_a_year: dates, annual: boardings }
+    }
+
     days_a_year: Int = [calendar.weekdays, calendar.saturdays, calendar.sundays][Int(day)]
     annual = if dates == 0 { 0 } else { nearest(boardings * days_a_year, dates) }
     year.Line { day, dates, boardings, days_a_year, annual }
@@ -74,7 +78,7 @@ test "any nesting's year matches the model's" (drawn: List<Drawn>, pick: u8, cal
   expect estimate.annual() == expected.sum(line => line.annual)
 }
 
-test "a whole year's days are the model's, whatever the calendar" (
+test "a whole year's days are the model's, and aren't scaled unless it's called part of one" (
   drawn: List<Drawn>,
   outcome: Outcome,
   pick: u8,
@@ -85,7 +89,7 @@ test "a whole year's days are the model's, whatever the calendar" (
   estimate = Study(trips).estimate(method, calendar)
 
   // Canceled trips don't make a year whole.
-  if outcome == :canceled {
+  if outcome == :canceled or calendar.extent == :part_year {
     expect estimate.lines == modeled_lines(trips, method, calendar)
     return
   }
@@ -95,7 +99,13 @@ test "a whole year's days are the model's, whatever the calendar" (
 }
 
 test "every alternative's annual figure is the model's" {
-  calendar = Calendar { weekdays: 200, saturdays: 9, sundays: 0 }
+  calendar = Calendar {
+    weekdays: 200,
+    saturdays: 9,
+    sundays: 0,
+    extent: year.Extent.all[each(0..3)],
+  }
+
   for alternative in Study(town()).alternatives(3, calendar) {
     expected = modeled_lines(town(), Method { levels: alternative.levels, minimum: 3 }, calendar)
     expect alternative.annual == expected.sum(line => line.annual)
@@ -119,4 +129,17 @@ test "a canceled trip on a date that's covered changes nothing in the year" (
   method = Method { levels: nesting.all[pick % 65], minimum: each(1, 2, 4) }
   expect Study(covered).estimate(method, Calendar {}).lines
     == Study(operated).estimate(method, Calendar {}).lines
+}
+
+test "canceled trips never raise the annual figure, under any choice" (
+  drawn: List<Drawn>,
+  pick: u8,
+  calendar: Calendar,
+) {
+  trips = trips_from(drawn)
+  method = Method { levels: nesting.all[pick % 65], minimum: 2 }
+  without = Study(trips.filter(trip => trip.is_operated())).estimate(method, calendar).annual()
+  with_them = Study(trips).estimate(method, calendar).annual()
+  expect with_them <= without
+  if calendar.extent == :whole_year { expect with_them == without }
 }

@@ -43,7 +43,7 @@ pub live baseline_annual = @current.estimate(@baseline_method, choices.calendar)
 pub live alternatives = @current.alternatives(choices.minimum, choices.calendar)
 
 pub live true_annual: Int? = if @own_tables is none {
-  @example.true_annual(choices.calendar)
+  @example.true_annual(@estimate.lines)
 } else {
   none
 }

@@ -11,8 +11,24 @@ import ./trips { Day, Trip, has_one_day_a_date }
 
 pub type DayCount = Int where 0 <= it <= 366, "Enter from 0 to 366 days."
 
-// How many days a year run each schedule. The default moves eleven holidays to Sunday's.
-pub data Calendar { weekdays: DayCount = 250, saturdays: DayCount = 52, sundays: DayCount = 63 }
+// How much of a year the analyst says that the trips are.
+pub table Extent | label: Str {
+  by_dates       | "Go by the dates"
+  whole_year     | "A whole year"
+  part_year      | "Part of a year"
+}
+
+pub Extent is Json
+
+// How many days a year run each schedule, and whether the trips are scaled to them. The default
+// moves eleven holidays to Sunday's.
+pub data Calendar {
+  weekdays: DayCount = 250,
+  saturdays: DayCount = 52,
+  sundays: DayCount = 63,
+  extent: Extent = :by_dates,
+}
+
 pub Calendar is Json
 
 pub fn Calendar.days(self, day: Day) -> DayCount {
@@ -69,10 +85,25 @@ pub fn Coverage.is_within_a_year(self) -> Bool {
   @served.is_empty() or time.days_between(@served[0].0, @served[@served.size - 1].0) < 366
 }
 
-// Trips that cover a year need no scaling. An agency may not run on weekends or holidays, so this
-// allows short gaps, but not so many that a weekly sample would pass.
+// Trips that are a whole year need no scaling.
+pub fn Coverage.is_whole_year(self, extent: Extent) -> Bool {
+  claim result == is_taken_whole(extent, @served)
+
+  match extent {
+    :by_dates => @looks_like_a_year()
+    :whole_year => true
+    :part_year => false
+  }
+}
+
+pub spec fn is_taken_whole(extent: Extent, served: [(time.Date, Day)]) -> Bool {
+  extent == :whole_year or (extent == :by_dates and is_a_year(served))
+}
+
+// An agency may not run on weekends or holidays, so this allows short gaps, but not so many that a
+// weekly sample would pass.
 // Canceled dates have no say, since switching the scaling on or off could add riders.
-pub fn Coverage.is_whole_year(self) -> Bool {
+fn Coverage.looks_like_a_year(self) -> Bool {
   claim result == is_a_year(@served)
 
   if @served.size < 240 { return false }
@@ -84,7 +115,7 @@ pub fn Coverage.is_whole_year(self) -> Bool {
 }
 
 // At least 240 dates, spanning 360 to 366 days, with at most a week from one to the next.
-pub spec fn is_a_year(dates: [(time.Date, Day)]) -> Bool {
+spec fn is_a_year(dates: [(time.Date, Day)]) -> Bool {
   dates.size >= 240
     and dates[dates.size - 1].0.day_number() - dates[0].0.day_number() + 1 is 360..=366
     and every at in 1..dates.size { dates[at].0.day_number() <= dates[at - 1].0.day_number() + 7 }
@@ -104,7 +135,7 @@ pub fn lines(
   proved require are_dates_of(coverage.dates, census.trips)
   claim are_lines_of(result, groups, census.trips, coverage, calendar)
 
-  is_whole_year = coverage.is_whole_year()
+  is_whole_year = coverage.is_whole_year(calendar.extent)
   Day.all.map(day => {
     dates = coverage.dates.count(((_, kind)) => kind == day)
     boardings = total_on(day, groups, census)
@@ -156,10 +187,10 @@ spec fn is_line_of(
   coverage: Coverage,
   calendar: Calendar,
 ) -> Bool {
+  is_whole = is_taken_whole(calendar.extent, coverage.served)
   line.boardings == boardings_on(line.day, groups, trips)
     and line.dates == dates_on(line.day, coverage.dates)
-    and line.days_a_year
-      == (if is_a_year(coverage.served) { line.dates } else { days_on(line.day, calendar) })
+    and line.days_a_year == (if is_whole { line.dates } else { days_on(line.day, calendar) })
     and is_scaled(line)
 }
 
@@ -206,14 +237,14 @@ pub proof fn lines_add_up(
   require every group in groups { keeps_counts(group, trips) }
   require are_lines_of(found, groups, trips, coverage, calendar)
   claim found.sum(line => line.boardings) == all_boardings(groups, trips)
-  claim if is_a_year(coverage.served) {
+  claim if is_taken_whole(calendar.extent, coverage.served) {
     found.sum(line => line.annual) == all_boardings(groups, trips)
   }
 
   days_add_up(groups, trips)
   prove found[0].day == :weekday and found[1].day == :saturday and found[2].day == :sunday
   prove every line in found {
-    if is_a_year(coverage.served) { line.annual == line.boardings }
+    if is_taken_whole(calendar.extent, coverage.served) { line.annual == line.boardings }
   }
 }
 

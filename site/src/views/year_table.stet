@@ -13,7 +13,7 @@ pub view YearTable() {
     column("annual", "= Annual boardings", sortable: false),
   ]
   live table = data_table.table(workspace.estimate.lines, line => "{line.day.name}", @columns)
-  live is_whole_year = workspace.current.coverage.is_whole_year()
+  live is_whole_year = workspace.current.coverage.is_whole_year(choices.calendar.extent)
 
   <div class="with-aside">
     <div id="year">
