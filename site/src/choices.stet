@@ -5,7 +5,7 @@ import ./expansion { Minimum }
 import ./nesting
 import ./scopes { Level }
 import ./trips { Day }
-import ./year { Calendar, DayCount }
+import ./year { Calendar, DayCount, Extent }
 
 type Levels = List<Level> where nesting.all.has(it)
 
@@ -33,3 +33,5 @@ pub fn pin_baseline() { @saved.change(it => it.baseline = copy it.levels) }
 pub fn set_minimum(count: Minimum) { @saved.change(it => it.minimum = count) }
 
 pub fn set_days(day: Day, count: DayCount) { @saved.change(it => it.calendar.set_days(day, count)) }
+
+pub fn set_extent(extent: Extent) { @saved.change(it => it.calendar.extent = extent) }

@@ -42,9 +42,34 @@ pub fn trips_in(
 }
 
 // One trip on each date of 2026.
-pub fn year_round(outcome: Outcome) -> List<Trip> {
-  first = time.Date { year: 2026, month: 1, day: 1 }
-  first.through(time.Date { year: 2026, month: 12, day: 31 }).map(date => {
+pub fn year_round(outcome: Outcome) -> List<Trip> { every_day("2026-01-01", "2026-12-31", outcome) }
+
+// April is canceled, and the rest of 2026 is counted, at 100 on weekdays and 10 on weekends.
+pub fn strike_year() -> List<Trip> {
+  var trips = year_round(:canceled)
+  for edit trip in trips {
+    if trip.id.date.month == 4 { continue }
+    trip.outcome = :counted(if trip.slot.day == :weekday { 100 } else { 10 })
+  }
+
+  trips
+}
+
+// January 1, 2, 4, 5 and so on through 2026, each counted at 10.
+pub fn two_days_in_three() -> List<Trip> {
+  year_round(:counted(10)).chunks(3).list().flat_map(days => [days[0], days[1]])
+}
+
+// The 254 weekdays from April to March, without Christmas week, each counted at 10.
+pub fn fiscal_weekdays() -> List<Trip> {
+  trips = every_day("2026-04-01", "2026-12-23", :counted(10))
+    + every_day("2027-01-02", "2027-03-31", :counted(10))
+  trips.filter(trip => trip.slot.day == :weekday)
+}
+
+pub fn every_day(from: Str, to: Str, outcome: Outcome) -> List<Trip> {
+  (some(first), some(last)) = (time.Date.parse(from), time.Date.parse(to)) else panic("they're dates")
+  first.through(last).map(date => {
     Trip {
       id: TripId { date, name: "t" },
       slot: slot("Local", "1", usual_day(date), "Evening"),

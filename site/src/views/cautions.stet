@@ -35,7 +35,7 @@ view YearCautions() {
       "{missing.map(line => "{line.day.plural}").join(", ")}."
     </p>
   }
-  if coverage.is_whole_year(choices.calendar.extent) and coverage.dates.size < 365 {
+  if workspace.is_whole_year and coverage.dates.size < 365 {
     <p id="short-year" class="alert warning">
       "Your trips list only {coverage.dates.size} days, but are taken as a whole year, so the other days add nothing."
     </p>

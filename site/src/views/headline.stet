@@ -8,7 +8,10 @@ import ./mix { Mix }
 
 pub view Headline() {
   <section class="headline" aria-label="Annual boardings">
-    <h2 class="eyebrow">"Annual boardings"</h2>
+    <h2 class="eyebrow">
+      "Annual boardings, "
+      if workspace.is_whole_year { "not scaled" } else { "scaled by the calendar" }
+    </h2>
     <div class="figure">
       <output id="annual">{workspace.estimate.annual().with_commas()}</output>
       <Shift annual={workspace.estimate.annual()} baseline={workspace.baseline_annual}/>

@@ -6,7 +6,7 @@ import ./comparison { Comparison }
 import ./inspector { Inspector }
 import ./outline_tree { OutlineButtons, OutlineTree }
 import ./ranked_list { RankedList, RankingButtons }
-import ./year_table { YearTable }
+import ./year_table { ExtentButtons, YearTable }
 
 pub view Sections() {
   <div class="tab-bar">
@@ -24,7 +24,7 @@ pub view Sections() {
         :outline => <OutlineButtons/>
         :priorities => <RankingButtons/>
         :comparison => <small class="muted">"Baseline: {nesting.describe(choices.baseline)}"</small>
-        :year => {}
+        :year => <ExtentButtons/>
       }
     </div>
   </div>

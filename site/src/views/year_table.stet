@@ -2,7 +2,20 @@
 import extra/data_table { column }
 import ../choices
 import ../workspace
-import ../year { Line }
+import ../year { Extent, Line }
+
+pub view ExtentButtons() {
+  <div class="segmented" role="group" aria-label="How much of a year your trips are">
+    for extent in Extent.all {
+      <button
+        aria-pressed={extent == choices.calendar.extent}
+        on.click={choices.set_extent(extent)}
+      >
+        {extent.label}
+      </button>
+    }
+  </div>
+}
 
 pub view YearTable() {
   live columns = [
@@ -13,7 +26,6 @@ pub view YearTable() {
     column("annual", "= Annual boardings", sortable: false),
   ]
   live table = data_table.table(workspace.estimate.lines, line => "{line.day.name}", @columns)
-  live is_whole_year = workspace.current.coverage.is_whole_year(choices.calendar.extent)
 
   <div class="with-aside">
     <div id="year">
@@ -23,14 +35,14 @@ pub view YearTable() {
             "day" => "{line.day.plural}"
             "boardings" => "{line.boardings.with_commas()}"
             "dates" => "{line.dates}"
-            "days_a_year" if @is_whole_year => "{line.days_a_year}"
+            "days_a_year" if workspace.is_whole_year => "{line.days_a_year}"
             "days_a_year" => <DaysField line={line}/>
             else => <b>{line.annual.with_commas()}</b>
           }
         }
       </data_table.Table>
     </div>
-    <Explanation is_whole_year={@is_whole_year}/>
+    <Explanation/>
   </div>
 }
 
@@ -43,19 +55,21 @@ view DaysField(line: Line) {
   />
 }
 
-view Explanation(is_whole_year: Bool) {
+view Explanation() {
   days = workspace.estimate.lines.sum(line => line.days_a_year)
 
   <aside aria-label="About the year">
     <h2>"{workspace.estimate.annual().with_commas()} boardings a year"</h2>
-    if is_whole_year {
+    if choices.calendar.extent == :whole_year {
+      <p>"You've said that your trips are a whole year, so nothing is scaled."</p>
+    } else if workspace.is_whole_year {
       <p>"Your trips cover a whole year, so nothing is scaled."</p>
     } else {
       <p>
         "Each schedule's average day is multiplied by the days that run it. The usual calendar moves eleven holidays to Sunday's, so change it to suit your province."
       </p>
       <p class="muted">
-        "Nothing is adjusted for the season. Paste a whole year of trips, and no scaling is needed."
+        "Nothing is adjusted for the season. If your trips need no scaling, choose “{Extent.whole_year.label}”."
       </p>
       if days is not 365..=366 {
         <p id="odd-year" class="alert warning">

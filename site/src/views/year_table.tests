@@ -1,7 +1,8 @@
-import test_tabs
+import test_tabs { BrowserTab, css, open_tab, wait }
 import time
+import ../fixtures { every_day, fiscal_weekdays, strike_year, two_days_in_three }
 import ../reading { Tables }
-import ../visits { open_town, open_with, text_of }
+import ../visits { open_town, open_with, tables_of, text_of }
 
 with test_tabs
 
@@ -37,4 +38,90 @@ test "a whole year that was all counted comes out as just its counts" {
   tab.click("Year")
   expect text_of(tab, "#annual") == "2,714"
   expect text_of(tab, "#year td:nth-child(4)") == "261 | 52 | 52"
+}
+
+// The headline under "Go by the dates", "A whole year" and "Part of a year".
+fn headlines(tab: BrowserTab) -> List<Text> {
+  tab.click("Year")
+  Extent.all.map(extent => {
+    tab.click(extent.label)
+    text_of(tab, ".headline h2, #annual")
+  })
+}
+
+fn scaled(figure: Str) -> Text { "Annual boardings, scaled by the calendar | {figure}" }
+
+fn unscaled(figure: Str) -> Text { "Annual boardings, not scaled | {figure}" }
+
+test "a year with a strike is exact once it's called whole, and still is after a reload" {
+  tab = open_with(tables_of(strike_year()))
+  expect headlines(tab) == [scaled("23,955"), unscaled("24,860"), scaled("23,955")]
+
+  tab.click("A whole year")
+  tab.reload()
+  wait(1s)
+  tab.click("Year")
+  expect text_of(tab, "#annual, .alert, [aria-pressed=true]") == "24,860 | A whole year"
+}
+
+test "a year of weekdays that skips Christmas can be called whole" {
+  expect headlines(open_with(tables_of(fiscal_weekdays())))
+    == [scaled("2,500"), unscaled("2,540"), scaled("2,500")]
+}
+
+test "more than a year can be called whole" {
+  expect headlines(open_with(tables_of(every_day("2026-01-01", "2027-01-02", :counted(10)))))
+    == [scaled("3,650"), unscaled("3,670"), scaled("3,650")]
+}
+
+test "dates that pass as a year can be called part of one, and go by the calendar" {
+  tab = open_with(tables_of(two_days_in_three()))
+  expect headlines(tab) == [unscaled("2,440"), unscaled("2,440"), scaled("3,650")]
+
+  tab.type("Weekdays a year", "251")
+  tab.press("enter")
+  expect headlines(tab) == [unscaled("2,440"), unscaled("2,440"), scaled("3,660")]
+  tab.click("A whole year")
+  expect tab.count(css("#year input")) == 0
+}
+
+test "the baseline, the chart and Compare follow the choice" {
+  tab = open_town()
+  tab.click("Year")
+  tab.click("A whole year")
+  expect text_of(tab, "#annual") == "780"
+
+  tab.fire_event("Service type: 704", "click")
+  expect text_of(tab, "#annual, #shift strong") == "704 | −76 (−9.7%)"
+  tab.click("Compare")
+  expect text_of(tab, "#comparison tbody tr:nth-child(1) td")
+    == "No grouping | 748 | −32 (−4.1%) | 1 | 0%"
+}
+
+test "the sample's true figure follows the choice" {
+  tab = open_tab("/")
+  tab.click("Year")
+  tab.click("A whole year")
+  as_a_year = tab.attribute(css(".truth span"), "data-tip")
+  tab.click("Part of a year")
+  expect tab.attribute(css(".truth span"), "data-tip")?.starts_with("2,193,770") == true
+
+  // A calendar of just the sample's own days scales nothing.
+  for (days, count) in [("Weekdays", "19"), ("Saturdays", "4"), ("Sundays and holidays", "5")] {
+    tab.type("{days} a year", count)
+    tab.press("enter")
+  }
+
+  expect tab.attribute(css(".truth span"), "data-tip") == as_a_year
+}
+
+test "choices that were saved without an extent open, and go by the dates" {
+  tab = open_town()
+  calendar = `"calendar":{"weekdays":200,"saturdays":10,"sundays":63}`
+  tab.store(:local, "choices", `{"levels":[],"baseline":[],"minimum":3,` + calendar + "}")
+  tab.reload()
+  wait(1s)
+  tab.click("Year")
+  expect text_of(tab, "#annual") == (694 * 200 + 54 * 10).with_commas()
+  expect text_of(tab, "[aria-pressed=true]") == "Go by the dates"
 }
