@@ -46,4 +46,9 @@ pub fn set_minimum(tab: BrowserTab, minimum: Int) {
   tab.type("Slide the counts a group needs", "{minimum}")
 }
 
+pub fn choose_extent(tab: BrowserTab, label: Str) {
+  tab.click("Year")
+  tab.click(label)
+}
+
 pub fn text_of(tab: BrowserTab, selector: Str) -> Text { tab.texts(css(selector)).join(" | ") }

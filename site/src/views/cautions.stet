@@ -3,6 +3,7 @@ import ../choices
 import ../reading { Side }
 import ../sheet { Remark }
 import ../workspace
+import ../year { Extent }
 
 pub view Cautions() {
   figures = workspace.estimate.figures
@@ -37,13 +38,20 @@ view YearCautions() {
   }
   if workspace.is_whole_year and coverage.dates.size < 365 {
     <p id="short-year" class="alert warning">
-      "Your trips list only {coverage.dates.size} days, but are taken as a whole year, so the other days add nothing."
+      "Your trips list only {coverage.dates.size.with_noun("day", "days")}, but are taken as a whole year, so the other days add nothing. "
+      "To scale them, choose “{Extent.part_year.label}” under Year."
+    </p>
+  }
+  if workspace.is_whole_year and not coverage.is_within_a_year() {
+    <p id="long-year" class="alert warning">
+      "Your trips span more than a year, but are taken as one, so all their days are added up. "
+      "To scale them, choose “{Extent.by_dates.label}” under Year."
     </p>
   }
   if coverage.is_within_a_year() and not scaled_down.is_empty() {
     <p id="scaled-down" class="alert warning">
       "Your trips have more days than the calendar, so these are scaled down: {scaled_down.join("; ")}. "
-      "Mark holidays by a day type, or change the calendar under Year."
+      "Mark holidays by a day type, or under Year, change the calendar or choose “{Extent.whole_year.label}”."
     </p>
   }
 }

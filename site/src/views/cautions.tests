@@ -1,8 +1,8 @@
 import json
 import test_tabs { open_tab }
-import ../fixtures { year_round }
+import ../fixtures { every_day, fiscal_weekdays, year_round }
 import ../reading { Tables }
-import ../visits { open_with, save_record, tables_of, text_of }
+import ../visits { choose_extent, open_with, save_record, tables_of, text_of }
 
 test "a canceled trip's count adds nothing, and the page says what it left out" with test_tabs {
   tab = open_with(Tables {
@@ -21,7 +21,37 @@ test "a whole year that lacks a third of its dates says so" with test_tabs {
   tab = open_with(tables_of(year_round(:counted(10)).filter(trip => trip.id.date.day % 3 != 0)))
   expect text_of(tab, "#annual") == "2,460"
   expect text_of(tab, "#short-year")
-    == "Your trips list only 246 days, but are taken as a whole year, so the other days add nothing."
+    == "Your trips list only 246 days, but are taken as a whole year, so the other days add nothing. "
+      + "To scale them, choose “Part of a year” under Year."
+}
+
+test "a short year points to the choice, whether it's scaled down or called whole" with test_tabs {
+  tab = open_with(tables_of(fiscal_weekdays()))
+  expect text_of(tab, "#short-year, #scaled-down")
+    == "Your trips have more days than the calendar, so these are scaled down: Weekdays, from 254 to 250. "
+      + "Mark holidays by a day type, or under Year, change the calendar or choose “A whole year”."
+
+  choose_extent(tab, "A whole year")
+  expect text_of(tab, "#short-year").starts_with("Your trips list only 254 days")
+  expect text_of(tab, "#scaled-down, #long-year") == ""
+}
+
+test "a whole year whose trips ran over more than 366 days says so" with test_tabs {
+  tab = open_with(tables_of(every_day("2026-01-01", "2027-01-02", :counted(10))))
+  for choice in ["Go by the dates", "Part of a year"] {
+    choose_extent(tab, choice)
+    expect text_of(tab, ".alert") == ""
+  }
+
+  choose_extent(tab, "A whole year")
+  expect text_of(tab, ".alert")
+    == "Your trips span more than a year, but are taken as one, so all their days are added up. "
+      + "To scale them, choose “Go by the dates” under Year."
+
+  trips = every_day("2026-01-01", "2027-01-01", :counted(10))
+    + every_day("2027-01-02", "2027-01-02", :canceled)
+  save_record(tab, json.encode(tables_of(trips)))
+  expect text_of(tab, "#annual, .alert") == "3,660"
 }
 
 test "a calendar that drops counted boardings says so" with test_tabs {

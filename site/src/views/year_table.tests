@@ -2,7 +2,7 @@ import test_tabs { BrowserTab, css, open_tab, wait }
 import time
 import ../fixtures { every_day, fiscal_weekdays, strike_year, two_days_in_three }
 import ../reading { Tables }
-import ../visits { open_town, open_with, tables_of, text_of }
+import ../visits { choose_extent, open_town, open_with, tables_of, text_of }
 
 with test_tabs
 
@@ -42,9 +42,8 @@ test "a whole year that was all counted comes out as just its counts" {
 
 // The headline under "Go by the dates", "A whole year" and "Part of a year".
 fn headlines(tab: BrowserTab) -> List<Text> {
-  tab.click("Year")
   Extent.all.map(extent => {
-    tab.click(extent.label)
+    choose_extent(tab, extent.label)
     text_of(tab, ".headline h2, #annual")
   })
 }
@@ -87,8 +86,7 @@ test "dates that pass as a year can be called part of one, and go by the calenda
 
 test "the baseline, the chart and Compare follow the choice" {
   tab = open_town()
-  tab.click("Year")
-  tab.click("A whole year")
+  choose_extent(tab, "A whole year")
   expect text_of(tab, "#annual") == "780"
 
   tab.fire_event("Service type: 704", "click")
@@ -100,8 +98,7 @@ test "the baseline, the chart and Compare follow the choice" {
 
 test "the sample's true figure follows the choice" {
   tab = open_tab("/")
-  tab.click("Year")
-  tab.click("A whole year")
+  choose_extent(tab, "A whole year")
   as_a_year = tab.attribute(css(".truth span"), "data-tip")
   tab.click("Part of a year")
   expect tab.attribute(css(".truth span"), "data-tip")?.starts_with("2,193,770") == true
