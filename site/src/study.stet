@@ -1,4 +1,5 @@
 // A set of trips, and all that one method makes of it.
+import time
 import ./census { Census }
 import ./expansion { Group, Method, Minimum, all_boardings, expand, is_expansion }
 import ./figures { Figures }
@@ -18,6 +19,20 @@ pub fn Study.new(take trips: List<Trip>) -> Study {
 
   coverage = Coverage.of(trips)
   Study { census: Census(trips), coverage }
+}
+
+// The dates whose trips were all canceled, earliest first.
+pub fn Study.canceled_dates(self) -> List<time.Date> {
+  claim result.strictly_sorted((earlier, later) => earlier < later)
+  claim every date: time.Date { result.has(date) == is_wholly_canceled(date, @census.trips) }
+
+  served = Set.of(@coverage.served.map(((date, _)) => date))
+  @coverage.dates.map(((date, _)) => date).filter(date => not served.has(date))
+}
+
+spec fn is_wholly_canceled(date: time.Date, trips: [Trip]) -> Bool {
+  (any trip in trips { trip.id.date == date })
+    and every trip in trips { trip.id.date != date or trip.outcome is :canceled }
 }
 
 pub data Estimate { groups: List<Group>, figures: Figures, lines: List<year.Line> }

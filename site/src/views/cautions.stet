@@ -1,9 +1,12 @@
 // What the annual figure leaves out, which shows above everything else.
+import time
 import ../choices
 import ../reading { Side }
 import ../sheet { Remark }
 import ../workspace
 import ../year { Extent }
+
+const max_dates_named = 3
 
 pub view Cautions() {
   figures = workspace.estimate.figures
@@ -20,6 +23,7 @@ pub view Cautions() {
     </p>
   }
   <YearCautions/>
+  if not workspace.is_whole_year { <CanceledDates dates={workspace.canceled_dates}/> }
   if not workspace.notes.is_empty() { <Notes notes={workspace.notes}/> }
 }
 
@@ -54,6 +58,17 @@ view YearCautions() {
       "Mark holidays by a day type, or under Year, change the calendar or choose “{Extent.whole_year.label}”."
     </p>
   }
+}
+
+view CanceledDates(dates: [time.Date]) {
+  if dates.is_empty() { return }
+
+  <p id="canceled-dates" class="alert warning">
+    "Every trip is canceled on {dates.size.with_noun("date", "dates")}, which lowers the average day: "
+    {dates.first_items(max_dates_named).map(date => "{date}").join(", ")}
+    if dates.size > max_dates_named { " and {(dates.size - max_dates_named).with_commas()} more" }
+    "."
+  </p>
 }
 
 view Notes(notes: [(Side, Remark)]) {

@@ -1,6 +1,6 @@
 import json
 import test_tabs { open_tab }
-import ../fixtures { every_day, fiscal_weekdays, year_round }
+import ../fixtures { every_day, fiscal_weekdays, strike_year, year_round }
 import ../reading { Tables }
 import ../visits { choose_extent, open_with, save_record, tables_of, text_of }
 
@@ -64,6 +64,42 @@ test "a calendar that drops counted boardings says so" with test_tabs {
   tab.type("Weekdays a year", "256")
   tab.press("enter")
   expect text_of(tab, "#annual, #scaled-down") == "2,560"
+}
+
+test "a strike's dates get a warning just when the figure is scaled" with test_tabs {
+  tab = open_with(tables_of(strike_year().reversed()))
+  for choice in ["Go by the dates", "Part of a year"] {
+    choose_extent(tab, choice)
+    expect text_of(tab, "#canceled-dates")
+      == "Every trip is canceled on 30 dates, which lowers the average day: "
+        + "2026-04-01, 2026-04-02, 2026-04-03 and 27 more."
+  }
+
+  choose_extent(tab, "A whole year")
+  expect text_of(tab, ".alert") == ""
+}
+
+test "snow days in a year that's whole by its dates get no warning until it's scaled"
+    with test_tabs {
+  var trips = year_round(:counted(10))
+  for at in [9, 10, 40] { trips[at].outcome = :canceled }
+
+  tab = open_with(tables_of(trips))
+  expect text_of(tab, "#annual, .alert") == "3,620"
+  choose_extent(tab, "Part of a year")
+  expect text_of(tab, "#canceled-dates").ends_with("day: 2026-01-10, 2026-01-11, 2026-02-10.")
+}
+
+test "one stray canceled row lowers the average day, but not unseen" with test_tabs {
+  week = every_day("2026-10-05", "2026-10-11", :counted(10))
+  tab = open_with(tables_of(week + every_day("2026-10-26", "2026-10-26", :canceled)))
+  expect text_of(tab, "#annual, .alert")
+    == "3,233 | Every trip is canceled on 1 date, which lowers the average day: 2026-10-26."
+
+  for trips in [week, week + every_day("2026-10-05", "2026-10-05", :canceled)] {
+    save_record(tab, json.encode(tables_of(trips)))
+    expect text_of(tab, "#annual, .alert") == "3,650"
+  }
 }
 
 // The agency carries ten riders every day, so 3,650 a year, and each extract has some of its dates.
