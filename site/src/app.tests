@@ -22,7 +22,9 @@ test "the groups and the ranked list can be downloaded" {
       + "Counted boardings,Estimated boardings,Total boardings,Estimate"
   )
   expect groups.lines()[2] == "Local,1,Weekday,AM peak,5,3,1,150,100,250,Own average"
-  expect needs.lines()[1] == "Local,2,Weekday,Evening,1,150,2,Borrows from Local"
+  expect needs.lines()[0]
+    .ends_with("Period,Rank,Boardings borrowed,Borrowed a year,Extra counts needed,Estimate")
+  expect needs.lines()[1] == "Local,2,Weekday,Evening,1,150,37500,2,Borrows from Local"
 }
 
 test "a lender has the same name everywhere, under a nesting that isn't the baseline" {
@@ -41,7 +43,7 @@ test "a lender has the same name everywhere, under a nesting that isn't the base
 
   [groups, needs] = tab.downloads().map(file => file.text()) else panic("there should be two files")
   expect groups.lines()[4] == "Evening,Local,2,6,1,2,0,50,50,{evening}"
-  expect needs.lines()[2] == "Evening,Local,2,2,50,2,{evening}"
+  expect needs.lines()[2] == "Evening,Local,2,2,50,12500,2,{evening}"
 }
 
 test "every section fits a phone" {

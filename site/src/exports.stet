@@ -29,9 +29,12 @@ pub fn groups_csv(groups: [Group], levels: [Level]) -> Text {
 
 pub fn needs_csv(needs: [Need], levels: [Level]) -> Text {
   var sheet = csv.Writer.for_people(',')
-  sheet.write_row(headings(["Rank", "Boardings borrowed", "Extra counts needed"], levels))
+  figures: List<Text> = ["Rank", "Boardings borrowed", "Borrowed a year", "Extra counts needed"]
+  sheet.write_row(headings(figures, levels))
   for at, need in needs {
-    sheet.write_row(row(need.group, [at + 1, need.group.estimated, need.counts], levels))
+    sheet.write_row(
+      row(need.group, [at + 1, need.group.estimated, need.annual, need.counts], levels)
+    )
   }
 
   finish(sheet)

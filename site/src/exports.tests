@@ -3,7 +3,9 @@ import ./expansion { Method, expand }
 import ./fixtures { Drawn, town, trips_from }
 import ./outline { nodes_of }
 import ./priorities { Ranking, rank }
+import ./study { Study }
 import ./trips { Trip }
+import ./year { Calendar }
 
 fn rows_of(file: Str) -> List<List<Text>> { csv.rows(file, ',')[1..] }
 
@@ -56,14 +58,15 @@ test "the ranked list's file is in order, and names each lender" (
 ) {
   (trips, levels) = (trips_from(drawn) + town(), nesting.all[pick % 65])
   method = Method { levels, minimum: 3 }
-  needs = rank(expand(Census(trips), method), 3, ranking)
+  study = Study(trips)
+  needs = rank(study.census, study.estimate(method, Calendar {}), 3, ranking)
   rows = rows_of(needs_csv(needs, levels))
   expect rows.size == needs.size
   for at, need in needs {
     trip = trips.first_where(it => need.group.scope.holds(it.slot)) else panic("it has a trip")
     home = path(trip, levels)
     expect rows[at].join(",")
-      == "{home.join(",")},{at + 1},{need.group.estimated},{need.counts},"
+      == "{home.join(",")},{at + 1},{need.group.estimated},{need.annual},{need.counts},"
         + expected_basis(home, trips, method)
   }
 }

@@ -68,7 +68,8 @@ pub fn fiscal_weekdays() -> List<Trip> {
 }
 
 pub fn every_day(from: Str, to: Str, outcome: Outcome) -> List<Trip> {
-  (some(first), some(last)) = (time.Date.parse(from), time.Date.parse(to)) else panic("they're dates")
+  (some(first), some(last)) =
+    (time.Date.parse(from), time.Date.parse(to)) else panic("they're dates")
   first.through(last).map(date => {
     Trip {
       id: TripId { date, name: "t" },

@@ -1,14 +1,21 @@
 import ./census { Census }
-import ./expansion { Method, expand }
+import ./expansion { expand }
 import ./fixtures { Drawn, slot, town, trips_from, trips_in }
 import ./nesting
 import ./scopes { Scope }
 import ./trips { Boardings, Trip }
 
+const unscaled = Calendar { extent: :whole_year }
+
+fn ranked(trips: [Trip], method: Method, calendar: Calendar, ranking: Ranking) -> List<Need> {
+  study = Study(trips)
+  rank(study.census, study.estimate(method, calendar), method.minimum, ranking)
+}
+
 // The ferry borrows less than the town's larger groups do, but is only one count short.
-fn needs(ranking: Ranking) -> List<Need> {
+fn needs(ranking: Ranking, calendar: Calendar = Calendar {}) -> List<Need> {
   trips = town() + trips_in(slot("Ferry", "F", :weekday, "Midday"), [34, 34], 3)
-  rank(expand(Census(trips), Method { levels: nesting.standard, minimum: 3 }), 3, ranking)
+  ranked(trips, Method { levels: nesting.standard, minimum: 3 }, calendar, ranking)
 }
 
 test "groups are ranked by what they borrow, in all or for each count" {
@@ -18,7 +25,9 @@ test "groups are ranked by what they borrow, in all or for each count" {
 }
 
 test "plans add up from the top of the list" {
-  expect plans(needs(:in_all)).map(plan => (plan.counts, plan.replaced))
+  expect plans(needs(:in_all)).map(plan => plan.replaced)
+    == [0, 37_500, 71_500, 101_500, 127_000, 128_872]
+  expect plans(needs(:in_all, calendar: unscaled)).map(plan => (plan.counts, plan.replaced))
     == [(0, 0), (2, 150), (4, 286), (6, 406), (7, 508), (8, 544)]
 }
 
@@ -27,9 +36,19 @@ test "groups that differ by under a thousandth of a boarding a count are still i
   trips = trips_in(slot("Local", "1", :weekday, "Night"), [], 40)
     + trips_in(slot("Local", "2", :weekday, "Night"), [], 39)
     + trips_in(slot("Local", "3", :weekday, "Night"), List.filled(39, Boardings(1)) + [2], 0)
-  groups = expand(Census(trips), Method { levels: [:route], minimum: 40 })
-  expect rank(groups, 40, :per_count).map(need => (need.group.estimated, need.counts))
-    == [(40, 39), (41, 40)]
+  found = ranked(trips, Method { levels: [:route], minimum: 40 }, unscaled, :per_count)
+  expect found.map(need => (need.annual, need.counts)) == [(40, 39), (41, 40)]
+}
+
+test "groups that tie for the year stay in the order of their first trips" (ranking: Ranking) {
+  trips = trips_in(slot("Local", "1", :weekday, "Night"), [], 1)
+    + trips_in(slot("Local", "2", :saturday, "Night"), [], 5)
+    + trips_in(slot("Local", "3", :weekday, "Night"), [10], 0)
+  (method, calendar) = (Method { levels: [:route], minimum: 1 }, Calendar { saturdays: 50 })
+  expect ranked(trips, method, calendar, ranking).map(it => (it.group.estimated, it.annual))
+    == [(10, 2500), (50, 2500)]
+  expect ranked(trips.reversed(), method, calendar, ranking).map(it => it.group.estimated)
+    == [50, 10]
 }
 
 fn count_one_more(edit trips: List<Trip>, scope: Scope) {
@@ -49,7 +68,7 @@ test "each group stops borrowing at the last count that the list asks for" (
 ) {
   var trips = trips_from(drawn) + town()
   method = Method { levels: nesting.all[pick % 65], minimum: 3 }
-  for need in rank(expand(Census(trips), method), 3, ranking) {
+  for need in ranked(trips, method, Calendar {}, ranking) {
     for _ in 1..need.counts { count_one_more(edit trips, need.group.scope) }
     expect borrowers(trips, method).has(need.group.scope)
     count_one_more(edit trips, need.group.scope)

@@ -1,4 +1,5 @@
 import ./fixtures { Drawn, town, trips_from, year_round }
+import ./priorities { rank }
 import ./trips { Day, Outcome }
 
 // A slow model that goes trip by trip, and shares no code with the real one. It gives the boardings
@@ -96,6 +97,23 @@ test "a whole year's days are the model's, and aren't scaled unless it's called 
 
   expect estimate.lines.map(line => line.annual) == modeled_days(trips, levels, 2)
   expect estimate.annual() == estimate.figures.total()
+}
+
+test "what each listed group borrows in a year is the model's" (
+  drawn: List<Drawn>,
+  pick: u8,
+  calendar: Calendar,
+) {
+  trips = trips_from(drawn) + town()
+  method = Method { levels: nesting.all[pick % 65], minimum: 4 }
+  (study, lines) = (Study(trips), modeled_lines(trips, method, calendar))
+  for need in rank(study.census, study.estimate(method, calendar), 4, :in_all) {
+    uncounted = trips.filter(it => it.outcome == :uncounted and need.group.scope.holds(it.slot))
+    var shares: List<Int> = [0, 0, 0]
+    deal(need.group.estimated, uncounted, edit shares)
+    covered = lines.filter(line => line.dates > 0)
+    expect need.annual == covered.sum(it => nearest(shares[Int(it.day)] * it.days_a_year, it.dates))
+  }
 }
 
 test "every alternative's annual figure is the model's" {

@@ -154,6 +154,26 @@ fn total_on(day: Day, groups: [Group], census: Census) -> Int {
   census.tally(Scope { day }).boardings + groups.sum(group => estimated_on(day, group, census))
 }
 
+// What a group's estimate comes to in a year.
+pub fn annual_estimate(group: Group, census: Census, year_lines: [Line]) -> Int {
+  proved require keeps_counts(group, census.trips)
+  claim result == estimated_a_year(group, census.trips, year_lines)
+
+  year_lines.sum(line => scale(estimated_on(line.day, group, census), line.dates, line.days_a_year))
+}
+
+// Each kind of day's share is scaled as its line is. Half a boarding or more is rounded up.
+pub spec fn estimated_a_year(group: Group, trips: [Trip], year_lines: [Line]) -> Int {
+  year_lines.sum(line => scaled_share(share_on(line.day, group, trips), line))
+}
+
+spec fn scaled_share(share: Int, line: Line) -> Int {
+  if line.dates == 0 { return 0 }
+
+  product = share * line.days_a_year
+  product / line.dates + Int(2 * (product % line.dates) >= line.dates)
+}
+
 // To the nearest boarding. A kind of day that has no dates adds nothing to the year.
 pub fn scale(boardings: Int, dates: Int, days_a_year: Int) -> Int {
   claim if dates == 0 { result == 0 }

@@ -1,7 +1,8 @@
 import ../priorities { Plan }
 import ../wording { percent, share }
 
-// How much borrowing is replaced by counting the first `taken` groups of the ranked list.
+// How much of a year's borrowing is replaced by counting the first `taken` groups of the ranked
+// list.
 pub view Payoff(plans: [Plan], taken: Int, on.choose: Int) {
   whole = plans.last() else return
   plan = plans.get(taken) else return
@@ -16,10 +17,10 @@ pub view Payoff(plans: [Plan], taken: Int, on.choose: Int) {
       <strong>"{plan.counts.with_noun("extra count", "extra counts")} "</strong>
       "in {taken.with_noun("group", "groups")} would replace "
       <strong>{percent(plan.replaced, whole.replaced)}</strong>
-      " of the borrowing: {plan.replaced.with_commas()} of {whole.replaced.with_commas()} boardings."
+      " of the borrowing: {plan.replaced.with_commas()} of {whole.replaced.with_commas()} boardings a year."
     </p>
     <figure>
-      <small class="muted">"All borrowing replaced"</small>
+      <small class="muted">"All of a year's borrowing replaced"</small>
       <div class="plot">
         <svg
           viewBox="0 0 100 100"

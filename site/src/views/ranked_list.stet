@@ -1,4 +1,4 @@
-// The groups where extra counts would replace the most borrowing.
+// The groups where extra counts would replace the most borrowing in a year.
 import browser
 import fields
 import icons { Icon }
@@ -15,10 +15,21 @@ import ./payoff { Payoff }
 var ranking = Ranking.in_all
 var wanted = 10
 
-live needs = priorities.rank(workspace.estimate.groups, choices.minimum, @ranking)
+live needs =
+  priorities.rank(workspace.current.census, workspace.estimate, choices.minimum, @ranking)
+
 live taken = min(@wanted, @needs.size)
 
-data Entry { rank: Int, group: Text, basis: Text, borrowed: Int, counts: Int, per_count: Int }
+data Entry {
+  rank: Int,
+  group: Text,
+  basis: Text,
+  borrowed: Int,
+  annual: Int,
+  counts: Int,
+  per_count: Int,
+}
+
 Entry is fields.Fields
 
 live entries = List.filled_by(@needs.size, at => entry_for(@needs[at], at + 1))
@@ -29,13 +40,14 @@ fn entry_for(need: Need, rank: Int) -> Entry {
     group: name_of(need.group.scope, choices.levels),
     basis: describe_basis(need.group, choices.levels),
     borrowed: need.group.estimated,
+    annual: need.annual,
     counts: need.counts,
     per_count: need.per_count(),
   }
 }
 
 pub view RankingButtons() {
-  <div class="segmented" role="group" aria-label="Rank by borrowing replaced">
+  <div class="segmented" role="group" aria-label="Rank by borrowing replaced in a year">
     for choice in Ranking.all {
       <button aria-pressed={choice == @ranking} on.click={@ranking = choice}>{choice.label}</button>
     }
@@ -69,17 +81,22 @@ view NeedsTable() {
   live columns = [
     column("group", "Group", sortable: false, cell_class: "wrap"),
     column("borrowed", "Boardings borrowed", sortable: false),
+    column("annual", "Borrowed a year", sortable: false),
     column("counts", "Extra counts needed", sortable: false),
     column("per_count", "Replaced per count", sortable: false),
   ]
   live table = data_table.table(@entries, entry => "{entry.rank}", @columns)
 
   <div id="needs" class="stack">
+    <p class="muted">
+      "The order and “Replaced per count” are for a year. “Boardings borrowed” is for the days in the data."
+    </p>
     <data_table.Table table={@table} label="Where to count">
       view cell(entry, field) {
         match field {
           "group" => <GroupCell entry={entry}/>
           "borrowed" => "{entry.borrowed.with_commas()}"
+          "annual" => "{entry.annual.with_commas()}"
           "counts" => "{entry.counts.with_commas()}"
           else => "{entry.per_count.with_commas()}"
         }
