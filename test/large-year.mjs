@@ -57,7 +57,17 @@ async function visit() {
     find("#minimum").dispatchEvent(new Event("change", { bubbles: true }));
   });
 
-  return { trips: tables[0].length - 1, expected, shown: find("#annual").innerText, times };
+  // Every day carries the same riders, so scaling them gives the same figure.
+  const shown = [find("#annual").innerText];
+  await timed("year", () => button("Year").click());
+  for (const choice of ["A whole year", "Part of a year"]) {
+    await timed(choice, () => button(choice).click());
+    shown.push(find("#annual").innerText);
+  }
+  await timed("rank", () => button("Where to count").click());
+  await timed("rerank", () => button("Most per count").click());
+
+  return { trips: tables[0].length - 1, expected, shown, times };
 }
 
 const server = createServer(async (request, response) => {
@@ -105,7 +115,7 @@ try {
   const { result } = await send("Runtime.evaluate", call, sessionId);
   const { trips, expected, shown, times } = result.value;
   console.log(`${trips} trips, in milliseconds:`, times);
-  assert.equal(shown, expected.toLocaleString("en-US"));
+  assert.deepEqual(shown, Array(3).fill(expected.toLocaleString("en-US")));
 } finally {
   chromium.kill();
   await exited;

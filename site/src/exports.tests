@@ -58,8 +58,7 @@ test "the ranked list's file is in order, and names each lender" (
 ) {
   (trips, levels) = (trips_from(drawn) + town(), nesting.all[pick % 65])
   method = Method { levels, minimum: 3 }
-  study = Study(trips)
-  needs = rank(study.census, study.estimate(method, Calendar {}), 3, ranking)
+  needs = rank(Study(trips), method, Calendar {}, ranking)
   rows = rows_of(needs_csv(needs, levels))
   expect rows.size == needs.size
   for at, need in needs {

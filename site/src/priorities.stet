@@ -1,7 +1,6 @@
 // Where extra counts would replace the most borrowing in a year.
-import ./census { Census }
-import ./expansion { Group, Method, Minimum, is_rounded, keeps_counts }
-import ./study { Estimate, Study }
+import ./expansion { Group, Method, Minimum, is_rounded }
+import ./study { Study }
 import ./year { Calendar, annual_estimate, estimated_a_year, is_taken_whole }
 
 pub table Ranking | label: Str {
@@ -19,18 +18,17 @@ pub fn Need.per_count(self) -> Int {
   (2 * @annual + @counts) / (2 * @counts)
 }
 
-pub fn rank(census: Census, estimate: Estimate, minimum: Minimum, ranking: Ranking) -> List<Need> {
-  proved require every group in estimate.groups { keeps_counts(group, census.trips) }
-
-  // Each borrowing group is there once, with the fewest counts that would end its borrowing.
-  claim is_permutation(
-    result.map(need => need.group),
-    estimate.groups.filter(it => it.basis is :borrowed(_)),
-  )
-  claim every need in result { is_fewest(need, minimum) }
-  claim every need in result {
-    need.annual == estimated_a_year(need.group, census.trips, estimate.lines)
+pub fn rank(study: Study, method: Method, calendar: Calendar, ranking: Ranking) -> List<Need> {
+  // Each borrowing group is there once, with what it borrows in a year and the fewest counts that
+  // would end that.
+  claim if study.estimate(method, calendar) returns estimate {
+    borrowers = estimate.groups.filter(it => it.basis is :borrowed(_))
+    is_permutation(result.map(need => need.group), borrowers) and every need in result {
+      need.annual == estimated_a_year(need.group, study.census.trips, estimate.lines)
+    }
   }
+
+  claim every need in result { is_fewest(need, method.minimum) }
 
   // No group is above one that would replace more in a year, in all or for each count.
   claim every at, lower in result {
@@ -42,13 +40,15 @@ pub fn rank(census: Census, estimate: Estimate, minimum: Minimum, ranking: Ranki
     }
   }
 
+  estimate = study.estimate(method, calendar)
   groups = estimate.groups
   var needs = List<Need>()
   for at, group in groups {
     invariant needs.map(need => need.group) == groups[..at].filter(it => it.basis is :borrowed(_))
 
     if group.basis is :borrowed(_) {
-      needs.push(need_of(group, annual_estimate(group, census, estimate.lines), minimum))
+      annual = annual_estimate(group, study.census, estimate.lines)
+      needs.push(need_of(group, annual, method.minimum))
     }
   }
 
@@ -107,6 +107,30 @@ pub fn plans(needs: [Need]) -> List<Plan> {
   found
 }
 
+// Where nothing is scaled, what a group borrows in a year is just its estimate.
+pub proof fn whole_year_ranks_by_estimates(
+  study: Study,
+  method: Method,
+  calendar: Calendar,
+  ranking: Ranking,
+) {
+  require is_taken_whole(calendar.extent, study.coverage.served)
+  claim if study.estimate(method, calendar) returns _
+      and rank(study, method, calendar, ranking) returns needs {
+    every need in needs { need.annual == need.group.estimated }
+  }
+
+  if study.estimate(method, calendar) returns estimate
+      and rank(study, method, calendar, ranking) returns needs {
+    prove every need in needs { need.annual == need.group.estimated } by {
+      prove estimate.groups.has(need.group)
+      year.whole_year_keeps_estimate(
+        need.group, estimate.lines, study.census.trips, study.coverage.dates,
+      )
+    }
+  }
+}
+
 // The list has all the borrowing that the headline shows, and no more. The last plan replaces just
 // what that comes to in a year.
 pub proof fn last_plan_replaces_it_all(
@@ -115,27 +139,29 @@ pub proof fn last_plan_replaces_it_all(
   calendar: Calendar,
   ranking: Ranking,
 ) {
+  spec trips = study.census.trips
   claim if study.estimate(method, calendar) returns estimate
-      and rank(study.census, estimate, method.minimum, ranking) returns needs
+      and rank(study, method, calendar, ranking) returns needs
       and plans(needs) returns found {
     borrowers = estimate.groups.filter(it => it.basis is :borrowed(_))
-    replaced = found[needs.size].replaced
     needs.sum(need => need.group.estimated) == estimate.figures.borrowed
-      and replaced == borrowers.sum(it => estimated_a_year(it, study.census.trips, estimate.lines))
-      and if is_taken_whole(calendar.extent, study.coverage.served) {
-        replaced == estimate.figures.borrowed
-      }
+      and found[needs.size].replaced
+        == borrowers.sum(it => estimated_a_year(it, trips, estimate.lines))
   }
 
   if study.estimate(method, calendar) returns estimate
-      and rank(study.census, estimate, method.minimum, ranking) returns needs {
-    listed = needs.map(need => need.group)
+      and rank(study, method, calendar, ranking) returns needs {
     borrowers = estimate.groups.filter(it => it.basis is :borrowed(_))
-    permutation_sum(listed, borrowers, it => it.estimated)
-    permutation_sum(
-      listed,
-      borrowers,
-      it => estimated_a_year(it, study.census.trips, estimate.lines),
-    )
+    needs_add_up(needs, borrowers, it => estimated_a_year(it, trips, estimate.lines))
   }
+}
+
+proof fn needs_add_up(needs: [Need], borrowers: [Group], annual: fn(Group) -> Int) {
+  require is_permutation(needs.map(need => need.group), borrowers)
+  require every need in needs { need.annual == annual(need.group) }
+  claim needs.sum(need => need.group.estimated) == borrowers.sum(it => it.estimated)
+  claim needs.sum(need => need.annual) == borrowers.sum(annual)
+
+  permutation_sum(needs.map(need => need.group), borrowers, it => it.estimated)
+  permutation_sum(needs.map(need => need.group), borrowers, annual)
 }

@@ -7,15 +7,10 @@ import ./trips { Boardings, Trip }
 
 const unscaled = Calendar { extent: :whole_year }
 
-fn ranked(trips: [Trip], method: Method, calendar: Calendar, ranking: Ranking) -> List<Need> {
-  study = Study(trips)
-  rank(study.census, study.estimate(method, calendar), method.minimum, ranking)
-}
-
 // The ferry borrows less than the town's larger groups do, but is only one count short.
 fn needs(ranking: Ranking, calendar: Calendar = Calendar {}) -> List<Need> {
   trips = town() + trips_in(slot("Ferry", "F", :weekday, "Midday"), [34, 34], 3)
-  ranked(trips, Method { levels: nesting.standard, minimum: 3 }, calendar, ranking)
+  rank(Study(trips), Method { levels: nesting.standard, minimum: 3 }, calendar, ranking)
 }
 
 test "groups are ranked by what they borrow, in all or for each count" {
@@ -36,7 +31,7 @@ test "groups that differ by under a thousandth of a boarding a count are still i
   trips = trips_in(slot("Local", "1", :weekday, "Night"), [], 40)
     + trips_in(slot("Local", "2", :weekday, "Night"), [], 39)
     + trips_in(slot("Local", "3", :weekday, "Night"), List.filled(39, Boardings(1)) + [2], 0)
-  found = ranked(trips, Method { levels: [:route], minimum: 40 }, unscaled, :per_count)
+  found = rank(Study(trips), Method { levels: [:route], minimum: 40 }, unscaled, :per_count)
   expect found.map(need => (need.annual, need.counts)) == [(40, 39), (41, 40)]
 }
 
@@ -45,9 +40,9 @@ test "groups that tie for the year stay in the order of their first trips" (rank
     + trips_in(slot("Local", "2", :saturday, "Night"), [], 5)
     + trips_in(slot("Local", "3", :weekday, "Night"), [10], 0)
   (method, calendar) = (Method { levels: [:route], minimum: 1 }, Calendar { saturdays: 50 })
-  expect ranked(trips, method, calendar, ranking).map(it => (it.group.estimated, it.annual))
+  expect rank(Study(trips), method, calendar, ranking).map(it => (it.group.estimated, it.annual))
     == [(10, 2500), (50, 2500)]
-  expect ranked(trips.reversed(), method, calendar, ranking).map(it => it.group.estimated)
+  expect rank(Study(trips.reversed()), method, calendar, ranking).map(it => it.group.estimated)
     == [50, 10]
 }
 
@@ -68,7 +63,7 @@ test "each group stops borrowing at the last count that the list asks for" (
 ) {
   var trips = trips_from(drawn) + town()
   method = Method { levels: nesting.all[pick % 65], minimum: 3 }
-  for need in ranked(trips, method, Calendar {}, ranking) {
+  for need in rank(Study(trips), method, Calendar {}, ranking) {
     for _ in 1..need.counts { count_one_more(edit trips, need.group.scope) }
     expect borrowers(trips, method).has(need.group.scope)
     count_one_more(edit trips, need.group.scope)

@@ -106,8 +106,8 @@ test "what each listed group borrows in a year is the model's" (
 ) {
   trips = trips_from(drawn) + town()
   method = Method { levels: nesting.all[pick % 65], minimum: 4 }
-  (study, lines) = (Study(trips), modeled_lines(trips, method, calendar))
-  for need in rank(study.census, study.estimate(method, calendar), 4, :in_all) {
+  lines = modeled_lines(trips, method, calendar)
+  for need in rank(Study(trips), method, calendar, :in_all) {
     uncounted = trips.filter(it => it.outcome == :uncounted and need.group.scope.holds(it.slot))
     var shares: List<Int> = [0, 0, 0]
     deal(need.group.estimated, uncounted, edit shares)

@@ -122,7 +122,7 @@ spec fn is_a_year(dates: [(time.Date, Day)]) -> Bool {
 }
 
 // How one kind of day gets from the boardings in the data to its part of the year.
-pub data Line { key day: Day, dates: Int, boardings: Int, days_a_year: Int, annual: Int }
+pub data Line { key day: Day, dates: Size, boardings: Int, days_a_year: Size, annual: Int }
 pub Line is fields.Fields
 
 pub fn lines(
@@ -139,7 +139,7 @@ pub fn lines(
   Day.all.map(day => {
     dates = coverage.dates.count(((_, kind)) => kind == day)
     boardings = total_on(day, groups, census)
-    days_a_year: Int = if is_whole_year { dates } else { calendar.days(day) }
+    days_a_year: Size = if is_whole_year { dates } else { calendar.days(day) }
     proof boardings_have_a_date(day, groups, census.trips, coverage.dates)
     line = Line { day, dates, boardings, days_a_year, annual: scale(boardings, dates, days_a_year) }
     prove is_line_of(line, groups, census.trips, coverage, calendar)
@@ -159,7 +159,15 @@ pub fn annual_estimate(group: Group, census: Census, year_lines: [Line]) -> Int 
   proved require keeps_counts(group, census.trips)
   claim result == estimated_a_year(group, census.trips, year_lines)
 
-  year_lines.sum(line => scale(estimated_on(line.day, group, census), line.dates, line.days_a_year))
+  year_lines.sum(line => annual_share(group, census, line))
+}
+
+fn annual_share(group: Group, census: Census, line: Line) -> Int {
+  proved require keeps_counts(group, census.trips)
+  claim result == scaled_share(share_on(line.day, group, census.trips), line)
+
+  proof shares.shares_are_fair(line.day, group, census.trips)
+  scale(estimated_on(line.day, group, census), line.dates, line.days_a_year)
 }
 
 // Each kind of day's share is scaled as its line is. Half a boarding or more is rounded up.
@@ -274,4 +282,31 @@ proof fn days_add_up(groups: [Group], trips: [Trip]) {
       + boardings_on(:saturday, groups, trips)
       + boardings_on(:sunday, groups, trips)
     == all_boardings(groups, trips)
+}
+
+pub proof fn whole_year_keeps_estimate(
+  group: Group,
+  found: [Line],
+  trips: [Trip],
+  dates: [(time.Date, Day)],
+) {
+  require keeps_counts(group, trips) and are_dates_of(dates, trips)
+  require found.size == 3 and every at, line in found {
+    Int(line.day) == at
+      and line.dates == dates_on(line.day, dates)
+      and line.days_a_year == line.dates
+  }
+
+  claim estimated_a_year(group, trips, found) == group.estimated
+
+  prove every line in found {
+    scaled_share(share_on(line.day, group, trips), line) == share_on(line.day, group, trips)
+  } by {
+    shares.shares_are_fair(line.day, group, trips)
+    if line.dates == 0 {
+      prove every trip in trips { trip.slot.day != line.day }
+    }
+  }
+
+  prove found[0].day == :weekday and found[1].day == :saturday and found[2].day == :sunday
 }

@@ -15,8 +15,7 @@ import ./payoff { Payoff }
 var ranking = Ranking.in_all
 var wanted = 10
 
-live needs =
-  priorities.rank(workspace.current.census, workspace.estimate, choices.minimum, @ranking)
+live needs = priorities.rank(workspace.current, workspace.method, choices.calendar, @ranking)
 
 live taken = min(@wanted, @needs.size)
 

@@ -1,4 +1,4 @@
-import test_tabs { css }
+import test_tabs { css, open_tab }
 import ../fixtures { slot, town, trips_in }
 import ../reading { Tables }
 import ../visits { choose_extent, open_town, open_with, set_minimum, tables_of, text_of }
@@ -77,4 +77,12 @@ test "an empty list says why" {
   expect text_of(tab, ".empty").starts_with("No group borrows")
   set_minimum(tab, 8)
   expect text_of(tab, ".empty").starts_with("No group can borrow yet")
+}
+
+test "all the columns fit beside the plan in a narrow window" {
+  tab = open_tab("/")
+  tab.resize(980, 800)
+  tab.click("Where to count")
+  list = tab.bounding_box(css("#needs table"))
+  expect list.x + list.width <= tab.bounding_box(css("aside")).x
 }

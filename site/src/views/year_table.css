@@ -1,2 +1,6 @@
 input { display: inline-block; width: 4.5rem; text-align: right; }
 h2, p { margin: 0; }
+
+@media (max-width: 24rem) {
+  .segmented button { padding-inline: .4rem; font-size: .8rem; }
+}
