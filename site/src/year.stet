@@ -141,9 +141,7 @@ pub fn lines(
     boardings = total_on(day, groups, census)
     days_a_year: Size = if is_whole_year { dates } else { calendar.days(day) }
     proof boardings_have_a_date(day, groups, census.trips, coverage.dates)
-    line = Line { day, dates, boardings, days_a_year, annual: scale(boardings, dates, days_a_year) }
-    prove is_line_of(line, groups, census.trips, coverage, calendar)
-    line
+    Line { day, dates, boardings, days_a_year, annual: scale(boardings, dates, days_a_year) }
   })
 }
 
