@@ -19,6 +19,9 @@ test "a start time falls in one period" {
   expect read_start(each("7", "7:5", "7:60", "7:30 PM", "48:00", "-1:00", "")) is none
 }
 
+// A start past midnight ends its service day, even where the clock would say Early.
+expect read_start(each("24:00", "28:30", "47:59")) == :night
+
 expect read_day("Férié") == :sunday and read_day("SAT") == :saturday and read_day("Weekend") is none
 expect read_status("Cancelled") == true and read_status("") == false and read_status("?") is none
 
