@@ -11,8 +11,8 @@ It opens on four weeks of a made-up agency, whose true figure is known.
 1. **Paste your trips**, as two tables from a spreadsheet or two CSV files. Edits that you haven't used yet stay in the dialog until you discard them, and the browser asks before a reload loses them.
 2. **Nest them** by service type, route, day and period. Drag the levels, remove some, or pick one of the 65 nestings from the chart. The headline shows the shift from a baseline, which you can pin.
 3. **Outline** has every group. Select one to see its climb, its sum and the counts behind its average.
-4. **Where to count** ranks the groups by the borrowing that extra counts would replace, in all or per count. That list and the outline can be downloaded.
-5. **Compare** lists every nesting, and **Year** shows how your dates were scaled.
+4. **Where to count** ranks the groups by the borrowing that extra counts would replace in a year, in all or per count. That list and the outline can be downloaded.
+5. **Compare** lists every nesting, and **Year** shows how your dates were scaled, and lets you say whether they're a whole year.
 
 | Table | Needs | May have |
 |-|-|-|
@@ -23,7 +23,7 @@ Other usual headings work too, in English or French. Dates have the year first.
 
 ## The rules, and what's proved
 
-These are proved for any trips, nesting, minimum and calendar, whenever the calculation returns. The files are in site/src.
+These are proved for any trips, nesting, minimum and calendar, under each of the three choices for the year, whenever the calculation returns. The files are in site/src.
 
 ### The brief's rules
 
@@ -38,17 +38,19 @@ These are proved for any trips, nesting, minimum and calendar, whenever the calc
 - **The headline** has each counted boarding, each group's estimate and each trip once, under the right label. The number of trips that it's said to leave out is every uncounted one if the whole system has too few counts, and otherwise none. (study)
 - **The Year lines** add up to those same boardings. A counted boarding goes to its trip's kind of day. A group that mixes days shares out its estimate by their uncounted trips: each is less than one boarding from its exact part, and one with no such trips gets nothing. (year, shares)
 - **The annual figure** is the sum of the lines, each divided by the trips' dates of its kind and multiplied by its days in the calendar, to the nearest boarding. No line has boardings but no dates. (year, study)
-- **A whole year isn't scaled,** by just the limits given below. Its annual figure is each counted boarding and each estimate once, whatever the calendar says. (year, study)
+- **A whole year isn't scaled.** The trips always are one under "A whole year", and never under "Part of a year". Under "Go by the dates", just the limits given below decide. A whole year's annual figure is each counted boarding and each estimate once, whatever the calendar's days, so it's never below what was counted. (year, study)
+- **The wholly canceled dates** that are found for the warning are just those that list a trip and ran none, each once and earliest first. (study)
 
 ### The ranked list and the pasted tables
 
-- **The ranked list** has each borrowing group once, with the fewest extra counts that would end its borrowing. No group is above one that would replace more, in all or per count, and ratios are compared exactly. (priorities)
-- **A plan's totals** are those of the groups that it takes from the top. The last plan replaces just the boardings that the headline calls borrowed. (priorities)
+- **The ranked list** has each borrowing group once, with the fewest extra counts that would end its borrowing. No group is above one that would replace more in a year, in all or per count, and ratios are compared exactly. Its "Boardings borrowed" add up to the headline's. (priorities)
+- **What a group borrows in a year** is the sum of its estimate's shares, each scaled as its Year line is, to the nearest boarding. Where nothing is scaled, that's just its estimate. (priorities, year)
+- **A plan's totals** are those of the groups that it takes from the top. The last plan replaces just what all the borrowing groups borrow in a year. (priorities)
 - **Once the rows are read,** a count goes to the trip with its date and name, unless that was canceled. No trip is there twice, and no date has two kinds of day. (matching, reading)
 
 ### Where the proofs stop
 
-No claim says what a view draws, or that it passes these functions the nesting, minimum and calendar that you chose.
+No claim says what a view draws, or that it passes these functions the nesting, minimum, calendar and kind of year that you chose.
 
 | Only tested | By |
 |-|-|
@@ -60,9 +62,10 @@ No claim says what a view draws, or that it passes these functions the nesting, 
 | That no two lines of the outline have the same full name | Pairs of awkward names |
 | That no nesting repeats a level, which the proof of names supposes | All 65 |
 | The figures in Compare | The slow model, on all 65 nestings of a small town |
+| The order of groups that tie, and the sample's true figure | Examples |
 | The warnings, saving, drafts, and all that's drawn | Page tests, mostly of that town, which was worked out by hand |
 
-A slow model, in study.tests, also works out the Year lines and the annual figure for generated trips and calendars. Each limit of a whole year is tested from both sides. A script opens 525,600 trips in the built page, which holds it up for a few seconds.
+A slow model, in study.tests, also works out the Year lines, the annual figure and what each group borrows in a year, for generated trips, calendars and choices. Each limit of a whole year is tested from both sides. A script opens 525,600 trips in the built page, which holds it up for a few seconds.
 
 **Checked as it runs:** that no sum overflows, and that each group in the ranked list needs at least one count. A failure of either stops the calculation, and gives no figure.
 
@@ -79,7 +82,7 @@ A slow model, in study.tests, also works out the Year lines and the annual figur
 - **A row that would need a guess** stops both tables from being used until it's mended. That includes two rows for one trip that differ in any column, a date that's given two day types, a trip that's marked both operated and canceled, and a quote that runs on into a later row.
 - **Saved trips are read again on each visit.** If they have a mistake, there's no figure until it's mended. If they can't be opened, the page shows the sample and says so.
 - **A blank route, service type or period** makes a group of its own. Names that differ only in case or accents are one group. Extra spaces and invisible characters are dropped from every cell.
-- **The annual figure** is each schedule's average day times 250 weekdays, 52 Saturdays and 63 Sundays and holidays, which you can change. The page warns if that scales down trips that lie within one year. Seasons aren't adjusted for. The outline isn't scaled.
+- **The annual figure** is each schedule's average day times 250 weekdays, 52 Saturdays and 63 Sundays and holidays, which you can change, unless the trips are a whole year. The page warns if the calendar scales down trips that lie within one year. Seasons aren't adjusted for. The outline isn't scaled.
 - **You say whether the trips are a whole year,** under Year. The choice is kept with the calendar. Every annual figure follows it, including the baseline, the chart, Compare and the sample's true figure, and the headline says whether its figure is scaled. The warnings about a short, long or scaled-down year point to it.
   - **Go by the dates** is the default, also for choices that were saved without one. The trips are a whole year if they ran on at least 240 dates, spanning 360 to 366 days, with at most a week from one to the next.
   - **A whole year** scales nothing, whatever the dates.
