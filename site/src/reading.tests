@@ -1,4 +1,7 @@
+import ./expansion { Method }
 import ./fixtures { slot }
+import ./study { Study }
+import ./year { Calendar }
 
 const schedule = """
   Date,Trip ID,Service type,Route,Start time,Day type,Status
@@ -321,4 +324,21 @@ test "a count stays with its own trip, if either table has the heading that the 
   notes = said(reading.notes).join(" ")
   expect in_operated.filter(it => not notes.contains("“{it.operated}”")) == [for_operated]
   expect in_counted.filter(it => not notes.contains("“{it.counted}”")) == [for_counted]
+}
+
+test "a canceled row's spelling doesn't raise the annual figure" {
+  canceled = each("", "2026-10-05,x,NO ROUTE,Canceled")
+  reading = Reading.of(Tables {
+    operated: """
+      date,trip,route,status
+      {canceled}
+      2026-10-05,a,No route
+      2026-10-05,b,
+      2026-10-05,c,7
+      """,
+    counted: "date,trip,ons\n2026-10-05,a,10\n2026-10-05,c,90",
+  })
+
+  method = Method { levels: [:route], minimum: 1 }
+  expect Study(reading.trips).estimate(method, Calendar {}).annual() == 27_500
 }
