@@ -342,3 +342,23 @@ test "a canceled row's spelling doesn't raise the annual figure" {
   method = Method { levels: [:route], minimum: 1 }
   expect Study(reading.trips).estimate(method, Calendar {}).annual() == 27_500
 }
+
+// For each trip that ran, the first one that it can't be told from by any nesting.
+fn first_alike(rows: [(Pick, Bool)], heading: Str) -> List<Int?> {
+  names: List<Text> = ["", "No {heading}", "NO {heading}", "Other"]
+  var operated = "date,trip,status,{heading},line"
+  for at, (name, is_canceled) in rows {
+    operated.add("\n2026-10-05,{at},{if is_canceled { "Canceled" } else { "" }},{names[name]},7")
+  }
+
+  trips = Reading.of(Tables { operated, counted: "date,trip,ons" }).trips
+  slots = trips.filter(trip => trip.is_operated()).map(trip => trip.slot)
+  slots.map(it => slots.find(it))
+}
+
+test "canceled rows have no say in which trips share a group" (rows: List<(Pick, Bool)>) {
+  heading = each("service type", "route", "period")
+  ran = rows.filter(((_, is_canceled)) => not is_canceled)
+  expect first_alike(ran, heading).size == ran.size
+  expect first_alike(rows, heading) == first_alike(ran, heading)
+}
