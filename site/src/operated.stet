@@ -6,6 +6,10 @@ import ./sheet { Column, Opened, Remark, Row, Sheet }
 import ./trips { Day, Slot, TripId }
 import ./values
 
+const no_service = "No service type"
+const no_route = "No route"
+const no_period = "No period"
+
 // A mistake stops the table from being used, and a note only says what was done with a row.
 pub type Operated {
   pub readonly runs: Map<TripId, Run> = Map(),
@@ -19,7 +23,7 @@ pub type Operated {
 pub fn Operated.read(opened: Opened) -> Operated {
   sheet = usable_sheet(opened) catch mistake { return Operated { mistakes: [mistake] } }
   notes = sheet.note_unused(Column.all.filter(column => column != :boardings))
-  var operated = Operated { notes }, names = Names {}
+  var operated = Operated { notes }, names = Names()
   for row in sheet.rows {
     operated.add(read_run(sheet, row, edit names), row) catch mistake {
       operated.mistakes.push(mistake)
@@ -59,10 +63,10 @@ fn Operated.add(edit self, take run: Run, row: Row) {
 fn read_run(sheet: Sheet, row: Row, edit names: Names) -> Run {
   id = read_id(sheet, row)
   slot = Slot {
-    service: names.spelling(sheet.cell(row, :service), "No service type"),
-    route: names.spelling(sheet.cell(row, :route), "No route"),
+    service: names.spelling(sheet.cell(row, :service), no_service),
+    route: names.spelling(sheet.cell(row, :route), no_route),
     day: read_day(sheet, row, id.date),
-    period: names.spelling(read_period(sheet, row), "No period"),
+    period: names.spelling(read_period(sheet, row), no_period),
   }
 
   Run { id, slot, is_canceled: is_canceled(sheet, row) }
@@ -103,7 +107,13 @@ fn is_canceled(sheet: Sheet, row: Row) -> Bool {
 }
 
 // Keeps "Local" and "LOCAL" in one group, under the spelling that came first.
-type Names { first_spellings: Map<Text, Text> = Map() }
+type Names { first_spellings: Map<Text, Text> }
+
+// The names for blank cells come first, so that no row's spelling can split their groups.
+fn Names.new() -> Names {
+  blanks: List<Text> = [no_service, no_route, no_period]
+  Names { first_spellings: Map.of(blanks, name => (text_search.fold(name), name)) }
+}
 
 // A trip with a blank cell still has to belong to a group.
 fn Names.spelling(edit self, written: Str, if_blank: Str) -> Text {
