@@ -94,6 +94,20 @@ A slow model, in study.tests, also works out the Year lines, the annual figure a
 - **A name that could be misread** is quoted within a group's full name, as in Local › “Downtown › Airport”. That's one that has a ›, begins with “ or is "Whole system".
 - **A start time's period** begins at 4:00 (Early), 6:00 (AM peak), 9:00 (Midday), 15:00 (PM peak), 18:00 (Evening) or 22:00 (Night). A start from 24:00 to 47:59, such as 28:30, is Night too, since it ends its service day.
 
+## Months
+
+- **Month is a fifth level,** which isn't in the default nesting. A trip's month is that of its date, whatever its start time. Months are named like "Jul 2026", and go in order of time.
+- **The chart and Compare keep to 65 nestings,** which are all those of the other four levels. While Month is in yours, each has Month put in at that depth, or last if it's too short. The baseline stays as pinned, so it may not be among them.
+- **The Months tab** has a row for the whole system and one for each route, whatever the nesting. Each month that lists a trip has a column, even if all its trips were canceled. A dash means that no such trip is listed, and 0 that none carried anyone or all were canceled.
+- **A counted boarding** goes to its own trip's month and route. **A group's estimate** is shared by its uncounted trips. They're taken by kind of day, then month, then route, and the running total is rounded down. Months are never scaled.
+- **Routes go in the outline's order,** so 9 is before 12. Names that tie there, such as 07 and 7, go by their characters, so that the order of the pasted rows moves no boarding.
+- **"A year"** shares each Year line's annual figure among the routes, by their boardings on that kind of day, again rounding the running total down.
+- **An average day** is that kind of day's boardings divided by the whole system's dates of that kind in the column, wholly canceled ones included, to the nearest boarding. The bars, and the dates in each heading, are for all kinds of day whichever is shown.
+- **The tab warns that months share their averages** if trips ran in several months, some group has an estimate, even of 0, and Month isn't in the nesting. It does the same for routes and Route.
+- **"Download table"** has the table as shown, with all its rows, and blanks for dashes. **"Download details"** has a row for each month, route and kind of day that lists a trip, in that order. Its "Days" is the average's divisor.
+- **Months that aren't in the data aren't adjusted for their season,** even with Month in the nesting. A year that's scaled from October is a year of Octobers.
+- **Months change none of these:** the limits of matching, the warning about days that your trips don't cover, and that the choice under Year outlasts a paste.
+
 ## The code
 
     stet run --watch                  # serves the page
