@@ -1,5 +1,6 @@
 import test_tabs { css, open_blank_tab, open_tab, wait }
-import ./visits { open_town, set_minimum, text_of }
+import ./fixtures { two_seasons, two_seasons_and_routes }
+import ./visits { nest_by, open_town, open_with, tables_of, set_minimum, text_of }
 
 with test_tabs
 
@@ -44,6 +45,33 @@ test "a lender has the same name everywhere, under a nesting that isn't the base
   [groups, needs] = tab.downloads().map(file => file.text()) else panic("there should be two files")
   expect groups.lines()[4] == "Evening,Local,2,6,1,2,0,50,50,{evening}"
   expect needs.lines()[2] == "Evening,Local,2,2,50,12500,2,{evening}"
+}
+
+test "nesting by Month gives each month its own average" {
+  tab = open_with(tables_of(two_seasons()))
+  set_minimum(tab, 2)
+  nest_by(tab, [:route])
+  expect text_of(tab, "#annual") == "65,000"
+  tab.click("Add Month")
+  tab.click("Expand all")
+  expect text_of(tab, "#annual") == "50,000"
+  expect text_of(tab, ".rows .words") == "Whole system | 7 | Jul 2026 | Oct 2026"
+  expect text_of(tab, ".rows .total") == "400 | 400 | 100 | 300"
+}
+
+test "a month borrows and lends as any other group does" {
+  tab = open_with(tables_of(two_seasons_and_routes()))
+  set_minimum(tab, 3)
+  nest_by(tab, [:route, :month])
+  expect text_of(tab, ".rows .borrows") == "Borrows from 7"
+  expect text_of(tab, "#inspector h2, .sum .total dd") == "7 › Jul 2026 | 228"
+
+  nest_by(tab, [:month, :route])
+  expect text_of(tab, ".rows .borrows") == "Borrows from Jul 2026"
+  expect text_of(tab, "#inspector h2, .sum .total dd") == "Jul 2026 › 7 | 76"
+  tab.click("Where to count")
+  expect text_of(tab, ".need button") == "Jul 2026 › 7"
+  expect text_of(tab, "#needs td:not(:first-child)") == "56 | 7,000 | 1 | 7,000"
 }
 
 test "every section fits a phone" {

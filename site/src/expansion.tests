@@ -1,4 +1,4 @@
-import ./fixtures { Drawn, slot, town, trips_from, trips_in }
+import ./fixtures { Drawn, nesting_for, slot, town, trips_from, trips_in }
 import ./nesting
 
 fn outcomes(trips: [Trip], levels: [Level], minimum: Minimum) -> List<(Basis, Int)> {
@@ -41,16 +41,16 @@ test "an estimate is rounded once for the group, and not for each trip" {
     == [(:own, 3 + 5)]
 }
 
-test "leaving out the canceled trips changes no total" (drawn: List<Drawn>, pick: u8) {
-  (trips, levels, minimum) = (trips_from(drawn), nesting.all[pick % 65], each(1, 2, 4))
+test "leaving out the canceled trips changes no total" (drawn: List<Drawn>, pick: u16) {
+  (trips, levels, minimum) = (trips_from(drawn), nesting_for(pick), each(1, 2, 4))
   total = outcomes(trips, levels, minimum).sum(it => it.1)
   expect outcomes(trips.filter(trip => trip.is_operated()), levels, minimum).sum(it => it.1)
     == total
 }
 
-test "leaving out the canceled trips changes no group that ran" (drawn: List<Drawn>, pick: u8) {
+test "leaving out the canceled trips changes no group that ran" (drawn: List<Drawn>, pick: u16) {
   trips = trips_from(drawn)
-  method = Method { levels: nesting.all[pick % 65], minimum: each(1, 2, 4) }
+  method = Method { levels: nesting_for(pick), minimum: each(1, 2, 4) }
   ran = expand(Census(trips), method).filter(group => group.tally.operated() > 0)
   without = expand(Census(trips.filter(trip => trip.is_operated())), method)
   expect without.size == ran.size

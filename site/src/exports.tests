@@ -1,6 +1,6 @@
 import ./census { Census }
 import ./expansion { Method, expand }
-import ./fixtures { Drawn, town, trips_from }
+import ./fixtures { Drawn, nesting_for, town, trips_from }
 import ./outline { nodes_of }
 import ./priorities { Ranking, rank }
 import ./study { Study }
@@ -10,7 +10,8 @@ import ./year { Calendar }
 fn rows_of(file: Str) -> List<List<Text>> { csv.rows(file, ',')[1..] }
 
 fn path(trip: Trip, levels: [Level]) -> List<Text> {
-  names: List<Text> = [trip.slot.service, trip.slot.route, trip.slot.day.label, trip.slot.period]
+  (slot, month) = (trip.slot, ["Oct 2026", "Nov 2026", "Dec 2026"][trip.id.date.month - 10])
+  names: List<Text> = [slot.service, slot.route, slot.day.label, slot.period, month]
   levels.map(level => names[Int(level)])
 }
 
@@ -30,8 +31,8 @@ fn expected_basis(home: [Text], trips: [Trip], method: Method) -> Text {
   "Not estimated"
 }
 
-test "the groups' file has each trip once, and names each lender" (drawn: List<Drawn>, pick: u8) {
-  (trips, levels) = (trips_from(drawn), nesting.all[pick % 65])
+test "the groups' file has each trip once, and names each lender" (drawn: List<Drawn>, pick: u16) {
+  (trips, levels) = (trips_from(drawn), nesting_for(pick))
   method = Method { levels, minimum: each(1, 2, 4) }
   groups = expand(Census(trips), method)
   rows = rows_of(groups_csv(nodes_of(groups, levels).filter_map(node => node.group), levels))
@@ -53,10 +54,10 @@ test "the groups' file has each trip once, and names each lender" (drawn: List<D
 
 test "the ranked list's file is in order, and names each lender" (
   drawn: List<Drawn>,
-  pick: u8,
+  pick: u16,
   ranking: Ranking,
 ) {
-  (trips, levels) = (trips_from(drawn) + town(), nesting.all[pick % 65])
+  (trips, levels) = (trips_from(drawn) + town(), nesting_for(pick))
   method = Method { levels, minimum: 3 }
   needs = rank(Study(trips), method, Calendar {}, ranking)
   rows = rows_of(needs_csv(needs, levels))

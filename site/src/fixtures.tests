@@ -1,5 +1,7 @@
 // Small sets of trips that the tests share.
 import time
+import ./nesting
+import ./scopes { Level }
 import ./trips { Boardings, Day, Outcome, Slot, Trip, TripId }
 import ./values { usual_day }
 
@@ -7,27 +9,66 @@ import ./values { usual_day }
 pub data Drawn {
   is_express: Bool,
   route: RouteNumber,
-  week: Week,
+  fortnight: Fortnight,
   day: Day,
   is_peak: Bool,
   outcome: Outcome,
 }
 
 pub type RouteNumber = Int where 1 <= it <= 3
-pub type Week = Int where 0 <= it <= 2
+pub type Fortnight = Int where 0 <= it <= 5
 
 pub fn trips_from(drawn: [Drawn]) -> List<Trip> {
   drawn.map(it => {
     service = if it.is_express { "Express" } else { "Local" }
     period = if it.is_peak { "AM peak" } else { "Evening" }
-    trip(Slot { service, route: "{it.route}", day: it.day, period }, it.outcome, week: it.week)
+    trip(slot(service, "{it.route}", it.day, period), it.outcome, fortnight: it.fortnight)
   })
 }
 
-// Each kind of day falls on one date a week, from Friday 2 October 2026.
-fn trip(slot: Slot, outcome: Outcome, week: Week = 0) -> Trip {
-  date = time.Date.of(2026, 10, 2 + 7 * week + Int(slot.day)) else panic("that's a date")
-  Trip { id: TripId { date, name: "t" }, slot, outcome }
+// Any of the nestings. Half of the picks have Month.
+pub fn nesting_for(pick: u16) -> List<Level> {
+  choices = nesting.all.filter(levels => levels.has(:month) == (pick % 2 == 1))
+  choices[Int(pick) / 2 % choices.size]
+}
+
+// Each kind of day falls on one date a fortnight, from Friday 2 October 2026 into December.
+fn trip(slot: Slot, outcome: Outcome, fortnight: Fortnight = 0) -> Trip {
+  date = date_of("2026-10-02").plus_days(14 * fortnight + Int(slot.day)) else panic("it's in 2026")
+  trip_on(date, slot, outcome)
+}
+
+pub fn trip_on(date: time.Date, slot: Slot, outcome: Outcome) -> Trip {
+  Trip { id: TripId { date, name: "t" }, slot: Slot { ..slot, month: date.year_month() }, outcome }
+}
+
+fn date_of(text: Str) -> time.Date { time.Date.parse(text) else panic("that's a date") }
+
+// A route's trips on one date.
+pub fn route_on(
+  date: Str,
+  route: Str,
+  counts: [Boardings],
+  uncounted: Size = 0,
+  canceled: Size = 0,
+) -> List<Trip> {
+  trips_in(
+    slot("Local", route, usual_day(date_of(date)), "Midday"),
+    counts,
+    uncounted,
+    canceled: canceled,
+  ).map(it => trip_on(date_of(date), it.slot, it.outcome))
+}
+
+// Route 7 is quiet and thinly counted in July, and busy and well counted in October.
+pub fn two_seasons() -> List<Trip> {
+  route_on("2026-07-15", "7", [10, 10], uncounted: 8)
+    + route_on("2026-10-14", "7", List.filled(8, Boardings(30)), uncounted: 2)
+}
+
+// Route 8 brings July up to five counts.
+pub fn two_seasons_and_routes() -> List<Trip> {
+  two_seasons() + route_on("2026-07-15", "8", [5, 5, 5])
 }
 
 pub fn trips_in(
@@ -68,19 +109,14 @@ pub fn fiscal_weekdays() -> List<Trip> {
 }
 
 pub fn every_day(from: Str, to: Str, outcome: Outcome) -> List<Trip> {
-  (some(first), some(last)) =
-    (time.Date.parse(from), time.Date.parse(to)) else panic("they're dates")
-  first.through(last).map(date => {
-    Trip {
-      id: TripId { date, name: "t" },
-      slot: slot("Local", "1", usual_day(date), "Evening"),
-      outcome,
-    }
+  date_of(from).through(date_of(to)).map(date => {
+    trip_on(date, slot("Local", "1", usual_day(date), "Evening"), outcome)
   })
 }
 
+// It's in October 2026, until `trip_on` gives it a date.
 pub fn slot(service: Str, route: Str, day: Day, period: Str) -> Slot {
-  Slot { service, route, day, period }
+  Slot { service, route, day, period, month: time.YearMonth { year: 2026, month: 10 } }
 }
 
 // With a minimum of 3, the first group stands alone, and the next four each climb one level

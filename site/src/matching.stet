@@ -2,7 +2,7 @@
 import ./trips { Boardings, Slot, Trip, TripId }
 
 // One row of the trips operated.
-pub data Run { id: TripId, slot: Slot, is_canceled: Bool }
+pub data Run { id: TripId, slot: Slot, is_canceled: Bool } where slot.month == id.date.year_month()
 
 pub fn match_counts(runs: [Run], counts: Map<TripId, Boardings>) -> List<Trip> {
   claim result.size == runs.size

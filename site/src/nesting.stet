@@ -1,11 +1,14 @@
 // The order in which an outline divides the trips, outermost level first.
 import ./scopes { Level, Scope }
-import ./trips { Slot }
+import ./trips { Slot, month_name }
 
 pub const standard: List<Level> = [:service, :route, :day, :period]
 
-// Every order of every choice of levels, shortest first. There are 65.
+// Every order of every choice of levels, shortest first. There are 326.
 pub const all: List<List<Level>> = list_all()
+
+// The 65 that the chart and Compare show.
+pub const compared: List<List<Level>> = all.filter(levels => not levels.has(:month))
 
 fn list_all() -> List<List<Level>> {
   var found: List<List<Level>> = [[]]
@@ -80,6 +83,7 @@ fn label(scope: Scope, level: Level) -> Text? {
     :route => scope.route
     :day => scope.day.map(day => "{day.label}")
     :period => scope.period
+    :month => scope.month.map(month => month_name(month))
   }
 }
 
@@ -116,10 +120,12 @@ spec fn label_at(slot: Slot, level: Level) -> [u8] {
     :route => slot.route
     :day => slot.day.label
     :period => slot.period
+    :month => month_name(slot.month)
   }
 }
 
-expect all.size == 65 and Set.of(all).size == 65 and all.has(standard)
+expect all.size == 326 and Set.of(all).size == 326 and all.has(standard)
+expect compared.size == 65 and compared.has(standard)
 expect all.all(levels => Set.of(levels).size == levels.size)
 expect describe([:day, :service]) == "Day › Service type"
 expect name_of(Scope { route: "7", day: :saturday }, [:day, :route, :period]) == "Saturday › 7"

@@ -67,6 +67,7 @@ fn read_run(sheet: Sheet, row: Row, edit names: Names) -> Run {
     route: names.spelling(sheet.cell(row, :route), no_route),
     day: read_day(sheet, row, id.date),
     period: names.spelling(read_period(sheet, row), no_period),
+    month: id.date.year_month(),
   }
 
   Run { id, slot, is_canceled: is_canceled(sheet, row) }

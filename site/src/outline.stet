@@ -21,7 +21,8 @@ pub data Node {
 
 // A scope keeps its id under any nesting, so what's open or selected outlasts a regrouping.
 pub fn id_of(scope: Scope) -> Text {
-  json.encode((scope.service, scope.route, scope.day.map(day => Int(day)), scope.period))
+  (day, month) = (scope.day.map(day => Int(day)), scope.month.map(month => "{month}"))
+  json.encode((scope.service, scope.route, day, scope.period, month))
 }
 
 pub fn nodes_of(groups: [Group], levels: [Level]) -> List<Node> {
@@ -55,12 +56,13 @@ fn branch(
   nodes
 }
 
-// Days and periods go in the order that they happen, and route 9 comes before route 12.
+// Days, periods and months go in the order that they happen, and route 9 comes before route 12.
 fn place(scope: Scope, level: Level) -> (Int, Text) {
   name = nesting.short_name_of(scope, [level])
   rank = match level {
     :day => scope.day.map(day => Int(day)) else 0
     :period => time_of_day(simplify(name))
+    :month => scope.month.map(it => 12 * it.year + it.month) else 0
     :service | :route => 0
   }
 

@@ -1,6 +1,6 @@
 import ./census { Census }
 import ./expansion { Method, expand }
-import ./fixtures { Drawn, slot, trips_from, trips_in }
+import ./fixtures { Drawn, nesting_for, route_on, slot, trips_from, trips_in }
 import ./trips { Trip }
 
 fn nodes_for(trips: [Trip], levels: [Level]) -> List<Node> {
@@ -18,12 +18,19 @@ test "routes, days and periods are in their natural order" {
   expect names == ["9, 12, 100", "Weekday, Saturday, Sunday/holiday", "Early, Midday, Evening"]
 }
 
+test "months are in order of time, and the same month of two years is two groups" {
+  dates = ["2027-01-04", "2026-10-01", "2026-04-01", "2026-01-31", "2026-01-01", "2025-12-31"]
+  nodes = nodes_for(dates.flat_map(date => route_on(date, "7", [1])), [:month])
+  expect nodes[1..].map(node => nesting.name_of(node.scope, [:month]))
+    == ["Dec 2025", "Jan 2026", "Apr 2026", "Oct 2026", "Jan 2027"]
+}
+
 test "each line has its own trips, and is the sum of those under it" (
   drawn: List<Drawn>,
-  pick: u8,
+  pick: u16,
 ) {
   trips = trips_from(drawn)
-  nodes = nodes_for(trips, nesting.all[pick % 65])
+  nodes = nodes_for(trips, nesting_for(pick))
   expect Set.of(nodes.map(node => node.id)).size == nodes.size
   for node in nodes {
     held = trips.filter(trip => node.scope.holds(trip.slot))

@@ -1,6 +1,6 @@
 import ./census { Census }
 import ./expansion { expand }
-import ./fixtures { Drawn, slot, town, trips_from, trips_in }
+import ./fixtures { Drawn, nesting_for, slot, town, trips_from, trips_in }
 import ./nesting
 import ./scopes { Scope }
 import ./trips { Boardings, Trip }
@@ -58,11 +58,11 @@ fn borrowers(trips: [Trip], method: Method) -> List<Scope> {
 
 test "each group stops borrowing at the last count that the list asks for" (
   drawn: List<Drawn>,
-  pick: u8,
+  pick: u16,
   ranking: Ranking,
 ) {
   var trips = trips_from(drawn) + town()
-  method = Method { levels: nesting.all[pick % 65], minimum: 3 }
+  method = Method { levels: nesting_for(pick), minimum: 3 }
   for need in rank(Study(trips), method, Calendar {}, ranking) {
     for _ in 1..need.counts { count_one_more(edit trips, need.group.scope) }
     expect borrowers(trips, method).has(need.group.scope)

@@ -28,6 +28,11 @@ test "every trip gets a slot, even with blank cells" {
   ]
 }
 
+test "a trip's month is that of its date, even if it starts after midnight" {
+  trip = read_rows(operated: "2026-01-31,a,Local,7,25:30,,").trips[4]
+  expect trips.month_name(trip.slot.month) == "Jan 2026"
+}
+
 test "a count goes to its trip on its date, and zero is a count" {
   reading = read_rows(counted: "2026-10-12,a,0\n20261009,a,31")
   expect reading.trips.map(trip => trip.outcome)

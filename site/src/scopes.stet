@@ -1,4 +1,5 @@
 // Every group in an outline is a scope, such as "route 7 on Saturdays".
+import time
 import ./trips { Day, Slot }
 
 pub table Level | label: Str {
@@ -6,6 +7,7 @@ pub table Level | label: Str {
   route         | "Route"
   day           | "Day"
   period        | "Period"
+  month         | "Month"
 }
 
 // A field that's none takes in every trip, so `Scope {}` is the whole system.
@@ -14,10 +16,17 @@ pub data Scope {
   route: Text? = none,
   day: Day? = none,
   period: Text? = none,
+  month: time.YearMonth? = none,
 }
 
 pub fn Scope.of(slot: Slot) -> Scope {
-  Scope { service: slot.service, route: slot.route, day: slot.day, period: slot.period }
+  Scope {
+    service: slot.service,
+    route: slot.route,
+    day: slot.day,
+    period: slot.period,
+    month: slot.month,
+  }
 }
 
 pub fn Scope.holds(self, slot: Slot) -> Bool {
@@ -25,6 +34,7 @@ pub fn Scope.holds(self, slot: Slot) -> Bool {
     and (@route is none or @route == slot.route)
     and (@day is none or @day == slot.day)
     and (@period is none or @period == slot.period)
+    and (@month is none or @month == slot.month)
 }
 
 // Whether this is one of the groups that dividing the trips by just these levels gives.
@@ -33,6 +43,7 @@ pub fn Scope.is_divided_by(self, levels: [Level]) -> Bool {
     and (@route is not none) == levels.has(:route)
     and (@day is not none) == levels.has(:day)
     and (@period is not none) == levels.has(:period)
+    and (@month is not none) == levels.has(:month)
 }
 
 // Forgets the other levels. Given the first few levels of a nesting, this is a group's ancestor.
@@ -47,6 +58,7 @@ pub fn Scope.widened_to(self, levels: [Level]) -> Scope {
     route: if levels.has(:route) { @route } else { none },
     day: if levels.has(:day) { @day } else { none },
     period: if levels.has(:period) { @period } else { none },
+    month: if levels.has(:month) { @month } else { none },
   }
 }
 
@@ -64,10 +76,11 @@ pub proof fn groups_follow_the_levels(scope: Scope, levels: [Level], slot: Slot,
     == ((slot.service == other.service or not levels.has(:service))
       and (slot.route == other.route or not levels.has(:route))
       and (slot.day == other.day or not levels.has(:day))
-      and (slot.period == other.period or not levels.has(:period)))
+      and (slot.period == other.period or not levels.has(:period))
+      and (slot.month == other.month or not levels.has(:month)))
 }
 
-// The sixteen scopes that a trip is in, under one nesting or another.
+// The 32 scopes that a trip is in, under one nesting or another.
 pub fn scopes_holding(slot: Slot) -> Set<Scope> {
   claim every scope: Scope { result.has(scope) == scope.holds(slot) }
 
@@ -75,7 +88,11 @@ pub fn scopes_holding(slot: Slot) -> Set<Scope> {
   for service in [none, some(slot.service)] {
     for route in [none, some(slot.route)] {
       for day in [none, some(slot.day)] {
-        for period in [none, some(slot.period)] { found.add(Scope { service, route, day, period }) }
+        for period in [none, some(slot.period)] {
+          for month in [none, some(slot.month)] {
+            found.add(Scope { service, route, day, period, month })
+          }
+        }
       }
     }
   }

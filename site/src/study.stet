@@ -97,7 +97,7 @@ proof fn all_or_none_are_estimated(groups: [Group], trips: [Trip], method: Metho
 pub data Alternative { levels: List<Level>, annual: Int, figures: Figures }
 
 pub fn Study.alternatives(self, minimum: Minimum, calendar: Calendar) -> List<Alternative> {
-  nesting.all.map(levels => {
+  nesting.compared.map(levels => {
     estimate = @estimate(Method { levels, minimum }, calendar)
     Alternative { levels, annual: estimate.annual(), figures: estimate.figures }
   })

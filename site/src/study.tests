@@ -1,4 +1,4 @@
-import ./fixtures { Drawn, town, trips_from, year_round }
+import ./fixtures { Drawn, nesting_for, town, trips_from, year_round }
 import ./priorities { rank }
 import ./trips { Day, Outcome }
 
@@ -60,19 +60,26 @@ fn nearest(numerator: Int, denominator: Int) -> Int {
 }
 
 fn path(trip: Trip, levels: [Level]) -> List<Text> {
-  names: List<Text> = [trip.slot.service, trip.slot.route, trip.slot.day.name, trip.slot.period]
+  (slot, date) = (trip.slot, trip.id.date)
+  names: List<Text> = [
+    slot.service,
+    slot.route,
+    slot.day.name,
+    slot.period,
+    "{date.year}-{date.month}",
+  ]
   levels.map(level => names[Int(level)])
 }
 
-test "any nesting's total matches the model's" (drawn: List<Drawn>, pick: u8) {
-  (trips, levels, minimum) = (trips_from(drawn), nesting.all[pick % 65], each(1, 2, 4))
+test "any nesting's total matches the model's" (drawn: List<Drawn>, pick: u16) {
+  (trips, levels, minimum) = (trips_from(drawn), nesting_for(pick), each(1, 2, 4))
   estimate = Study(trips).estimate(Method { levels, minimum }, Calendar {})
   expect estimate.figures.total() == modeled_total(trips, levels, minimum)
 }
 
-test "any nesting's year matches the model's" (drawn: List<Drawn>, pick: u8, calendar: Calendar) {
+test "any nesting's year matches the model's" (drawn: List<Drawn>, pick: u16, calendar: Calendar) {
   trips = trips_from(drawn)
-  method = Method { levels: nesting.all[pick % 65], minimum: each(1, 2, 4) }
+  method = Method { levels: nesting_for(pick), minimum: each(1, 2, 4) }
   estimate = Study(trips).estimate(method, calendar)
   expected = modeled_lines(trips, method, calendar)
   expect estimate.lines == expected
@@ -82,10 +89,10 @@ test "any nesting's year matches the model's" (drawn: List<Drawn>, pick: u8, cal
 test "a whole year's days are the model's, and aren't scaled unless it's called part of one" (
   drawn: List<Drawn>,
   outcome: Outcome,
-  pick: u8,
+  pick: u16,
   calendar: Calendar,
 ) {
-  (trips, levels) = (trips_from(drawn) + year_round(outcome), nesting.all[pick % 65])
+  (trips, levels) = (trips_from(drawn) + year_round(outcome), nesting_for(pick))
   method = Method { levels, minimum: 2 }
   estimate = Study(trips).estimate(method, calendar)
 
@@ -101,11 +108,11 @@ test "a whole year's days are the model's, and aren't scaled unless it's called 
 
 test "what each listed group borrows in a year is the model's" (
   drawn: List<Drawn>,
-  pick: u8,
+  pick: u16,
   calendar: Calendar,
 ) {
   trips = trips_from(drawn) + town()
-  method = Method { levels: nesting.all[pick % 65], minimum: 4 }
+  method = Method { levels: nesting_for(pick), minimum: 4 }
   lines = modeled_lines(trips, method, calendar)
   for need in rank(Study(trips), method, calendar, :in_all) {
     uncounted = trips.filter(it => it.outcome == :uncounted and need.group.scope.holds(it.slot))
@@ -139,23 +146,23 @@ test "every alternative keeps the counts, and matches the model" {
 
 test "a canceled trip on a date that's covered changes nothing in the year" (
   drawn: List<Drawn>,
-  pick: u8,
+  pick: u16,
 ) {
   trips = trips_from(drawn)
   operated = trips.filter(trip => trip.is_operated())
   covered = trips.filter(trip => operated.any(other => other.id.date == trip.id.date))
-  method = Method { levels: nesting.all[pick % 65], minimum: each(1, 2, 4) }
+  method = Method { levels: nesting_for(pick), minimum: each(1, 2, 4) }
   expect Study(covered).estimate(method, Calendar {}).lines
     == Study(operated).estimate(method, Calendar {}).lines
 }
 
 test "canceled trips never raise the annual figure, under any choice" (
   drawn: List<Drawn>,
-  pick: u8,
+  pick: u16,
   calendar: Calendar,
 ) {
   trips = trips_from(drawn)
-  method = Method { levels: nesting.all[pick % 65], minimum: 2 }
+  method = Method { levels: nesting_for(pick), minimum: 2 }
   without = Study(trips.filter(trip => trip.is_operated())).estimate(method, calendar).annual()
   with_them = Study(trips).estimate(method, calendar).annual()
   expect with_them <= without

@@ -8,8 +8,12 @@ pub table Day | label: Str       | plural: Str {
   sunday      | "Sunday/holiday" | "Sundays and holidays"
 }
 
+pub fn month_name(month: time.YearMonth) -> Text {
+  "{time.month_names[month.month - 1].first_bytes(3)} {month.year}"
+}
+
 // All that a trip can be grouped by.
-pub data Slot { service: Text, route: Text, day: Day, period: Text }
+pub data Slot { service: Text, route: Text, day: Day, period: Text, month: time.YearMonth }
 
 // The limit is far above what any bus carries, and keeps every sum from overflowing.
 pub type Boardings = Int where 0 <= it <= 99_999
@@ -22,7 +26,8 @@ pub data TripId { date: time.Date, name: Text }
 
 pub fn TripId.describe(self) -> Text { "Trip {@name} on {@date}" }
 
-pub data Trip { id: TripId, slot: Slot, outcome: Outcome }
+// A trip's month is that of its date, whatever its start time.
+pub data Trip { id: TripId, slot: Slot, outcome: Outcome } where slot.month == id.date.year_month()
 
 // A date runs one schedule, so no two of its trips have different kinds of day.
 pub spec fn has_one_day_a_date(trips: [Trip]) -> Bool {

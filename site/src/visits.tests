@@ -2,6 +2,7 @@
 import test_tabs { BrowserTab, css, open_tab, wait }
 import ./fixtures { town }
 import ./reading { Tables }
+import ./scopes { Level }
 import ./trips { Trip }
 
 pub fn tables_of(trips: [Trip]) -> Tables {
@@ -44,6 +45,11 @@ pub fn save_record(tab: BrowserTab, record: Str) {
 
 pub fn set_minimum(tab: BrowserTab, minimum: Int) {
   tab.type("Slide the counts a group needs", "{minimum}")
+}
+
+pub fn nest_by(tab: BrowserTab, levels: [Level]) {
+  for label in tab.texts(css(".level-name")) { tab.click("Remove {label}") }
+  for level in levels { tab.click("Add {level.label}") }
 }
 
 pub fn choose_extent(tab: BrowserTab, label: Str) {

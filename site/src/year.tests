@@ -1,5 +1,5 @@
 import ./expansion { Method, expand }
-import ./fixtures { Drawn, slot, town, trips_from, trips_in, year_round }
+import ./fixtures { Drawn, nesting_for, trip_on, slot, town, trips_from, trips_in, year_round }
 import ./nesting
 import ./scopes { Level }
 
@@ -11,9 +11,8 @@ fn lines_for(trips: [Trip], levels: [Level], calendar: Calendar = Calendar {}) -
 // One trip of ten boardings on each of these days of 2026, which are numbered from 0.
 fn daily(days: Size, runs: fn(Int) -> Bool) -> List<Trip> {
   List.filled_by(days, number => number).filter(number => runs(number)).map(number => {
-    var trip = trips_in(slot("Local", "1", :weekday, "Midday"), [10], 0)[0]
-    trip.id.date = time.Date.of(2026, 1, 1)?.plus_days(number) else panic("that's a date")
-    trip
+    date = time.Date.of(2026, 1, 1)?.plus_days(number) else panic("that's a date")
+    trip_on(date, slot("Local", "1", :weekday, "Midday"), :counted(10))
   })
 }
 
@@ -86,8 +85,7 @@ test "a canceled date neither completes a whole year nor runs past one" {
 
 test "one canceled trip after a whole year adds no riders" {
   trips = year_round(:counted(10)).filter(trip => trip.id.date.day % 3 != 0)
-  var canceled = Trip { ..trips[0], outcome: :canceled }
-  canceled.id.date = time.Date { year: 2027, month: 1, day: 4 }
+  canceled = trip_on(time.Date { year: 2027, month: 1, day: 4 }, trips[0].slot, :canceled)
   expect (annual_of(trips), annual_of(trips + [canceled])) == (2460, 2460)
 }
 
@@ -103,8 +101,8 @@ test "a month's strike gets no riders, if its trips are listed as canceled" {
   expect lines_for(trips, [], calendar: own_calendar).sum(line => line.annual) == 3350
 }
 
-test "the days add up to the outline's total" (drawn: List<Drawn>, pick: u8) {
-  (trips, levels) = (trips_from(drawn), nesting.all[pick % 65])
+test "the days add up to the outline's total" (drawn: List<Drawn>, pick: u16) {
+  (trips, levels) = (trips_from(drawn), nesting_for(pick))
   total = expand(Census(trips), Method { levels, minimum: 3 }).sum(group => group.total())
   expect lines_for(trips, levels).sum(line => line.boardings) == total
 }

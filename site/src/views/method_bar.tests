@@ -18,7 +18,7 @@ test "the headline gives the town's figures" {
 
 test "removing levels shifts the figure from its baseline, until that's pinned" {
   tab = open_town()
-  for level in Level.all { tab.click("Remove {level.label}") }
+  for level in nesting.standard { tab.click("Remove {level.label}") }
 
   // Every uncounted trip now gets the system's average of 34.
   expect text_of(tab, "#annual") == (694 * 250 + 54 * 52).with_commas()

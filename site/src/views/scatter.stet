@@ -20,7 +20,7 @@ pub view Scatter() {
 
   <figure>
     <figcaption>
-      <h2 class="eyebrow">"All {nesting.all.size} ways to nest the same trips"</h2>
+      <h2 class="eyebrow">"All {nesting.compared.size} ways to nest the same trips"</h2>
       <small class="muted">"Annual figure across, share borrowed up. Pick a dot."</small>
     </figcaption>
     <div class="plot">
