@@ -3,16 +3,52 @@ import ./scopes { Level, Scope, scopes_holding }
 import ./tallies { Cell, Tally, cells_of, is_sum_of, is_tally_of }
 import ./trips { Trip }
 
-pub type Census { pub readonly trips: List<Trip>, tallies: Map<Scope, Tally> }
+// `divisions` lists the scopes by the levels that they're divided by. Most scopes have a month, and
+// a nesting without Month shouldn't have to look through those.
+pub type Census {
+  pub readonly trips: List<Trip>,
+  tallies: Map<Scope, Tally>,
+  divisions: Map<Division, List<Scope>>,
+}
   claim every scope: Scope {
     is_tally_of(@tallies.get(scope) else Tally {}, @trips, scope)
   }
+  claim every division: Division {
+    (@divisions.get(division) else []) == @tallies.keys().filter(it => Division.of(it) == division)
+  }
+
+// Which levels the trips are divided by, in no order.
+data Division { service: Bool, route: Bool, day: Bool, period: Bool, month: Bool }
+
+fn Division.of(scope: Scope) -> Division {
+  Division {
+    service: scope.service is not none,
+    route: scope.route is not none,
+    day: scope.day is not none,
+    period: scope.period is not none,
+    month: scope.month is not none,
+  }
+}
+
+fn Division.by(levels: [Level]) -> Division {
+  claim every scope: Scope {
+    (Division.of(scope) == result) == scope.is_divided_by(levels)
+  }
+
+  Division {
+    service: levels.has(:service),
+    route: levels.has(:route),
+    day: levels.has(:day),
+    period: levels.has(:period),
+    month: levels.has(:month),
+  }
+}
 
 pub fn Census.new(take trips: List<Trip>) -> Census {
   claim result.trips == trips
 
   tallies = roll_up(cells_of(trips))
-  Census { trips, tallies }
+  Census { trips, divisions: tallies.keys().group_by(Division.of), tallies }
 }
 
 fn roll_up(cells: [Cell]) -> Map<Scope, Tally> {
@@ -60,7 +96,7 @@ pub fn Census.divide(self, levels: [Level]) -> List<Scope> {
   claim every trip in @trips { result.count(scope => scope.holds(trip.slot)) == 1 }
   claim every scope in result { scope.is_divided_by(levels) }
 
-  found = @tallies.keys().filter(scope => scope.is_divided_by(levels))
+  found: List<Scope> = @divisions.get(Division.by(levels)) else []
   prove every trip in @trips { found.count(scope => scope.holds(trip.slot)) == 1 } by {
     has_one_home(self, trip, levels)
   }
