@@ -1,5 +1,5 @@
 // Tallies the trips once for every scope, so that regrouping never has to read them again.
-import ./scopes { Level, Scope, scopes_holding }
+import ./scopes { Level, Scope }
 import ./tallies { Cell, Tally, cells_of, is_sum_of, is_tally_of }
 import ./trips { Trip }
 
@@ -51,37 +51,37 @@ pub fn Census.new(take trips: List<Trip>) -> Census {
   Census { trips, divisions: tallies.keys().group_by(Division.of), tallies }
 }
 
+// Going a level at a time takes far fewer steps than adding each cell to its 32 scopes.
 fn roll_up(cells: [Cell]) -> Map<Scope, Tally> {
   claim every scope: Scope { is_sum_of(result.get(scope) else Tally {}, cells, scope) }
 
   var tallies = Map<Scope, Tally>()
-  for cell in cells { add_cell(edit tallies, cell) }
+  for at, cell in cells {
+    invariant is_rolled_up(tallies, cells[..at], Level.all.size)
+
+    tallies.get_or_insert(Scope.of(cell.slot), Tally {}).add(cell.tally)
+  }
+
+  for kept, level in reverse Level.all {
+    invariant is_rolled_up(tallies, cells, kept)
+
+    spec narrow = tallies
+    add_wider_scopes(edit tallies, level)
+    proof level_is_rolled_up(narrow, tallies, cells, level)
+  }
 
   tallies
 }
 
-spec fn is_added(after: Tally?, before: Tally?, added: Tally) -> Bool {
-  (now, was) = (after else Tally {}, before else Tally {})
-  now.counted == was.counted + added.counted
-    and now.uncounted == was.uncounted + added.uncounted
-    and now.canceled == was.canceled + added.canceled
-    and now.boardings == was.boardings + added.boardings
-}
+fn add_wider_scopes(edit tallies: Map<Scope, Tally>, level: Level) {
+  proved require every scope, _ in tallies { has_first_levels(scope, Int(level) + 1) }
+  claim is_widened(tallies, old tallies, (old tallies).keys(), level)
 
-fn add_cell(edit tallies: Map<Scope, Tally>, cell: Cell) {
-  claim every scope: Scope {
-    added = if scope.holds(cell.slot) { cell.tally } else { Tally {} }
-    is_added(tallies.get(scope), (old tallies).get(scope), added)
-  }
+  (scopes, parts) = (tallies.keys(), tallies.values())
+  for at, scope in scopes {
+    invariant is_widened(tallies, old tallies, scopes[..at], level)
 
-  holders = scopes_holding(cell.slot)
-  for holder in holders {
-    invariant every scope: Scope {
-      added = if scope.holds(cell.slot) and not _rest.has(scope) { cell.tally } else { Tally {} }
-      is_added(tallies.get(scope), (old tallies).get(scope), added)
-    }
-
-    tallies.get_or_insert(holder, Tally {}).add(cell.tally)
+    tallies.get_or_insert(scope.without(level), Tally {}).add(parts[at])
   }
 }
 
@@ -119,4 +119,150 @@ proof fn has_one_home(census: Census, trip: Trip, levels: [Level]) {
   prove not is_tally_of(Tally {}, census.trips, home)
   prove keys.count(scope => scope == home) == 1
   count_same(found, scope => scope.holds(trip.slot), scope => scope == home)
+}
+
+// The rest of this file is the proof of `roll_up`.
+
+// It has the tallies of just those scopes that are divided by the first few levels, at least.
+spec fn is_rolled_up(tallies: Map<Scope, Tally>, cells: [Cell], kept: Int) -> Bool {
+  every scope: Scope {
+    if has_first_levels(scope, kept) {
+      is_sum_of(tallies.get(scope) else Tally {}, cells, scope)
+    } else {
+      not tallies.has(scope)
+    }
+  }
+}
+
+spec fn has_first_levels(scope: Scope, kept: Int) -> Bool {
+  (kept < 1 or scope.service is not none)
+    and (kept < 2 or scope.route is not none)
+    and (kept < 3 or scope.day is not none)
+    and (kept < 4 or scope.period is not none)
+    and (kept < 5 or scope.month is not none)
+}
+
+// The narrow tallies are as they were, and these scopes have been added to the ones without
+// `level`.
+spec fn is_widened(
+  tallies: Map<Scope, Tally>,
+  narrow: Map<Scope, Tally>,
+  scopes: [Scope],
+  level: Level,
+) -> Bool {
+  every wider: Scope {
+    if has_first_levels(wider, Int(level) + 1) {
+      tallies.get(wider) == narrow.get(wider)
+    } else if has_first_levels(wider, Int(level)) {
+      is_sum_of_parts(tallies.get(wider) else Tally {}, narrow, scopes, level, wider)
+    } else {
+      not tallies.has(wider)
+    }
+  }
+}
+
+spec fn is_sum_of_parts(
+  tally: Tally,
+  narrow: Map<Scope, Tally>,
+  scopes: [Scope],
+  level: Level,
+  wider: Scope,
+) -> Bool {
+  tally.counted == scopes.sum(it => Int(part_of(wider, level, it, narrow).counted))
+    and tally.uncounted == scopes.sum(it => Int(part_of(wider, level, it, narrow).uncounted))
+    and tally.canceled == scopes.sum(it => Int(part_of(wider, level, it, narrow).canceled))
+    and tally.boardings == scopes.sum(it => Int(part_of(wider, level, it, narrow).boardings))
+}
+
+// What one scope adds to a wider one.
+spec fn part_of(wider: Scope, level: Level, scope: Scope, narrow: Map<Scope, Tally>) -> Tally {
+  if scope.without(level) == wider { narrow.get(scope) else Tally {} } else { Tally {} }
+}
+
+proof fn level_is_rolled_up(
+  narrow: Map<Scope, Tally>,
+  tallies: Map<Scope, Tally>,
+  cells: [Cell],
+  level: Level,
+) {
+  require is_rolled_up(narrow, cells, Int(level) + 1)
+  require is_widened(tallies, narrow, narrow.keys(), level)
+  claim is_rolled_up(tallies, cells, Int(level))
+
+  prove every wider: Scope {
+    if has_first_levels(wider, Int(level)) and not has_first_levels(wider, Int(level) + 1) {
+      is_sum_of(tallies.get(wider) else Tally {}, cells, wider)
+    }
+  } by {
+    parts_add_up(narrow, cells, level, wider, it => Int(it.counted))
+    parts_add_up(narrow, cells, level, wider, it => Int(it.uncounted))
+    parts_add_up(narrow, cells, level, wider, it => Int(it.canceled))
+    parts_add_up(narrow, cells, level, wider, it => Int(it.boardings))
+  }
+}
+
+// Each of a wider scope's cells is in just one of the scopes that were added up for it.
+proof fn parts_add_up(
+  narrow: Map<Scope, Tally>,
+  cells: [Cell],
+  level: Level,
+  wider: Scope,
+  amount: fn(Tally) -> Int,
+) {
+  require has_first_levels(wider, Int(level)) and not has_first_levels(wider, Int(level) + 1)
+  require every scope, _ in narrow { has_first_levels(scope, Int(level) + 1) }
+  require amount(Tally {}) == 0 and every cell in cells { amount(cell.tally) >= 0 }
+  require every scope: Scope {
+    if has_first_levels(scope, Int(level) + 1) {
+      amount(narrow.get(scope) else Tally {})
+        == cells.sum(cell => if scope.holds(cell.slot) { amount(cell.tally) } else { 0 })
+    }
+  }
+
+  claim narrow.keys().sum(it => amount(part_of(wider, level, it, narrow)))
+    == cells.sum(cell => if wider.holds(cell.slot) { amount(cell.tally) } else { 0 })
+
+  scopes = narrow.keys()
+  prove every cell in cells {
+    (if wider.holds(cell.slot) { amount(cell.tally) } else { 0 })
+      == scopes.sum(it => if it.without(level) == wider and it.holds(cell.slot) {
+        amount(cell.tally)
+      } else {
+        0
+      })
+  } by {
+    if wider.holds(cell.slot) and amount(cell.tally) > 0 {
+      home = match level {
+        :service => Scope { ..wider, service: cell.slot.service }
+        :route => Scope { ..wider, route: cell.slot.route }
+        :day => Scope { ..wider, day: cell.slot.day }
+        :period => Scope { ..wider, period: cell.slot.period }
+        :month => Scope { ..wider, month: cell.slot.month }
+      }
+
+      prove narrow.has(home)
+      prove scopes.count(it => it == home) == 1
+      sum_same(
+        scopes,
+        it => if it.without(level) == wider and it.holds(cell.slot) {
+          amount(cell.tally)
+        } else {
+          0
+        },
+        it => if it == home { amount(cell.tally) } else { 0 },
+      )
+    }
+  }
+
+  sum_by_rows_or_columns(
+    scopes,
+    cells,
+    (it, cell) => if it.without(level) == wider and it.holds(cell.slot) {
+      amount(cell.tally)
+    } else {
+      0
+    },
+    it => amount(part_of(wider, level, it, narrow)),
+    cell => if wider.holds(cell.slot) { amount(cell.tally) } else { 0 },
+  )
 }

@@ -22,3 +22,13 @@ test "no division loses a trip or a boarding" (drawn: List<Drawn>, levels: List<
   expect parts.sum(part => part.operated()) == census.trips.count(trip => trip.is_operated())
   expect parts.sum(part => Int(part.boardings)) == census.trips.sum(trip => trip.boardings())
 }
+
+// The ranked list leaves groups that tie in this order.
+test "the groups are in the order of their first trips" (drawn: List<Drawn>, levels: List<Level>) {
+  trips = trips_from(drawn)
+  homes = Set.of(trips.map(trip => Scope.of(trip.slot).widened_to(levels)))
+  var expected = List<Scope>()
+  for home in homes { expected.push(home) }
+
+  expect Census(trips).divide(levels) == expected
+}

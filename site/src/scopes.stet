@@ -62,6 +62,16 @@ pub fn Scope.widened_to(self, levels: [Level]) -> Scope {
   }
 }
 
+pub fn Scope.without(self, level: Level) -> Scope {
+  match level {
+    :service => Scope { ..self, service: none }
+    :route => Scope { ..self, route: none }
+    :day => Scope { ..self, day: none }
+    :period => Scope { ..self, period: none }
+    :month => Scope { ..self, month: none }
+  }
+}
+
 // An ancestor is divided by just the levels down to its own, so it's no wider than it should be.
 pub proof fn ancestor_is_at_its_depth(scope: Scope, levels: [Level], depth: Size) {
   require scope.is_divided_by(levels) and depth <= levels.size
@@ -78,24 +88,4 @@ pub proof fn groups_follow_the_levels(scope: Scope, levels: [Level], slot: Slot,
       and (slot.day == other.day or not levels.has(:day))
       and (slot.period == other.period or not levels.has(:period))
       and (slot.month == other.month or not levels.has(:month)))
-}
-
-// The 32 scopes that a trip is in, under one nesting or another.
-pub fn scopes_holding(slot: Slot) -> Set<Scope> {
-  claim every scope: Scope { result.has(scope) == scope.holds(slot) }
-
-  var found = Set<Scope>()
-  for service in [none, some(slot.service)] {
-    for route in [none, some(slot.route)] {
-      for day in [none, some(slot.day)] {
-        for period in [none, some(slot.period)] {
-          for month in [none, some(slot.month)] {
-            found.add(Scope { service, route, day, period, month })
-          }
-        }
-      }
-    }
-  }
-
-  found
 }
