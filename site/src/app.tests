@@ -92,6 +92,15 @@ test "saved choices that make no sense are ignored" {
   expect text_of(tab, ".level-name") == "Service type | Route | Day | Period"
 }
 
+test "choices that were saved before there was a Month level still open" {
+  tab = open_tab("/")
+  tab.store(:local, "choices", `{"levels":["period","day"],"baseline":["route"],"minimum":7}`)
+  tab.reload()
+  tab.click("Compare")
+  expect text_of(tab, ".level-name") == "Period | Day" and tab.is_visible("Baseline: Route")
+  expect tab.value("Counts a group needs") == "7" and tab.is_visible("Add Month")
+}
+
 test "random use doesn't break the page" {
   set_time_limit(2m)
   open_town().run_random_steps(60)

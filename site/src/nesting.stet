@@ -7,9 +7,6 @@ pub const standard: List<Level> = [:service, :route, :day, :period]
 // Every order of every choice of levels, shortest first. There are 326.
 pub const all: List<List<Level>> = list_all()
 
-// The 65 that the chart and Compare show.
-pub const compared: List<List<Level>> = all.filter(levels => not levels.has(:month))
-
 fn list_all() -> List<List<Level>> {
   var found: List<List<Level>> = [[]]
   var next = 0
@@ -23,6 +20,15 @@ fn list_all() -> List<List<Level>> {
 }
 
 pub fn unused(levels: [Level]) -> List<Level> { Level.all.filter(level => not levels.has(level)) }
+
+// The 65 that the chart and Compare show, which are those of the other four levels. Given a depth
+// for Month, each has it there, or last if it's too short.
+pub fn compared(month_depth: Size?) -> List<List<Level>> {
+  all.filter(levels => not levels.has(:month)).map(levels => {
+    depth = min(month_depth else return levels, levels.size)
+    levels[..depth] + [Level.month] + levels[depth..]
+  })
+}
 
 pub fn describe(levels: [Level]) -> Text {
   if levels.is_empty() { return "No grouping" }
@@ -125,7 +131,6 @@ spec fn label_at(slot: Slot, level: Level) -> [u8] {
 }
 
 expect all.size == 326 and Set.of(all).size == 326 and all.has(standard)
-expect compared.size == 65 and compared.has(standard)
 expect all.all(levels => Set.of(levels).size == levels.size)
 expect describe([:day, :service]) == "Day › Service type"
 expect name_of(Scope { route: "7", day: :saturday }, [:day, :route, :period]) == "Saturday › 7"

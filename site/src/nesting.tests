@@ -27,3 +27,18 @@ test "a name is only quoted where it could be misread" {
   expect name_of(scope, standard) == "Rider's “Rapid” › “Downtown › Airport”"
   expect short_name_of(scope, standard) == "Downtown › Airport"
 }
+
+test "any nesting is among the 65 that it's compared with" {
+  for mine in all {
+    others = compared(mine.find(:month))
+    expect others.size == 65 and Set.of(others).size == 65 and others.has(mine)
+    expect others.all(levels => levels.has(:month) == mine.has(:month))
+  }
+}
+
+test "each of them can be saved, and has Month at that depth, or last" {
+  depth = each(0..5)
+  for levels in compared(depth) {
+    expect all.has(levels) and levels.find(:month) == min(depth, levels.size - 1)
+  }
+}

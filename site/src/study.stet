@@ -96,8 +96,13 @@ proof fn all_or_none_are_estimated(groups: [Group], trips: [Trip], method: Metho
 // One nesting's result, without its groups.
 pub data Alternative { levels: List<Level>, annual: Int, figures: Figures }
 
-pub fn Study.alternatives(self, minimum: Minimum, calendar: Calendar) -> List<Alternative> {
-  nesting.compared.map(levels => {
+pub fn Study.alternatives(
+  self,
+  minimum: Minimum,
+  calendar: Calendar,
+  month_depth: Size?,
+) -> List<Alternative> {
+  nesting.compared(month_depth).map(levels => {
     estimate = @estimate(Method { levels, minimum }, calendar)
     Alternative { levels, annual: estimate.annual(), figures: estimate.figures }
   })

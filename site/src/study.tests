@@ -1,4 +1,4 @@
-import ./fixtures { Drawn, nesting_for, town, trips_from, year_round }
+import ./fixtures { Drawn, nesting_for, two_seasons_and_routes, town, trips_from, year_round }
 import ./priorities { rank }
 import ./trips { Day, Outcome }
 
@@ -131,14 +131,22 @@ test "every alternative's annual figure is the model's" {
     extent: year.Extent.all[each(0..3)],
   }
 
-  for alternative in Study(town()).alternatives(3, calendar) {
+  for alternative in Study(town()).alternatives(3, calendar, none) {
     expected = modeled_lines(town(), Method { levels: alternative.levels, minimum: 3 }, calendar)
     expect alternative.annual == expected.sum(line => line.annual)
   }
 }
 
+test "every alternative that has Month is the model's, at any depth" {
+  trips = town() + two_seasons_and_routes()
+  for alternative in Study(trips).alternatives(3, Calendar {}, each(0..5)) {
+    expected = modeled_lines(trips, Method { levels: alternative.levels, minimum: 3 }, Calendar {})
+    expect alternative.annual == expected.sum(line => line.annual)
+  }
+}
+
 test "every alternative keeps the counts, and matches the model" {
-  for alternative in Study(town()).alternatives(3, Calendar {}) {
+  for alternative in Study(town()).alternatives(3, Calendar {}, none) {
     expect alternative.figures.counted == 238
     expect alternative.figures.total() == modeled_total(town(), alternative.levels, 3)
   }

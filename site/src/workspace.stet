@@ -42,7 +42,9 @@ pub live nodes = Map.of(nodes_of(@estimate.groups, choices.levels), node => (nod
 live baseline_method = Method { levels: choices.baseline, minimum: choices.minimum }
 pub live baseline_annual = @current.estimate(@baseline_method, choices.calendar).annual()
 
-pub live alternatives = @current.alternatives(choices.minimum, choices.calendar)
+// A regrouping that leaves Month where it was doesn't work these out again.
+live month_depth: Size? = choices.levels.find(:month)
+pub live alternatives = @current.alternatives(choices.minimum, choices.calendar, @month_depth)
 
 pub live true_annual: Int? = if @own_tables is none {
   @example.true_annual(@estimate.lines)

@@ -20,7 +20,13 @@ pub view Scatter() {
 
   <figure>
     <figcaption>
-      <h2 class="eyebrow">"All {nesting.compared.size} ways to nest the same trips"</h2>
+      <h2 class="eyebrow">
+        if choices.levels.has(:month) {
+          "{workspace.alternatives.size} ways to nest the same trips with Month"
+        } else {
+          "All {workspace.alternatives.size} ways to nest the same trips"
+        }
+      </h2>
       <small class="muted">"Annual figure across, share borrowed up. Pick a dot."</small>
     </figcaption>
     <div class="plot">
