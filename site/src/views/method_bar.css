@@ -8,7 +8,9 @@
 }
 
 .levels { outline: none; }
-.levels :global(ul) { display: flex; flex-wrap: wrap; gap: .5rem .9rem; min-height: 0; }
+
+/* The clip hides the line to a level that begins a row. */
+.levels :global(ul) { display: flex; flex-wrap: wrap; gap: .5rem .9rem; min-height: 0; overflow-x: clip; }
 
 .levels :global(li) {
   position: relative;
@@ -37,7 +39,10 @@
 input[type=range] { width: 9rem; min-width: 0; }
 #minimum { width: 3.4rem; font-weight: 650; text-align: center; }
 
-@media (max-width: 72rem) {
-  .levels small { display: none; }
+@media (max-width: 86rem) {
   input[type=range] { width: 6rem; }
+}
+
+@media (max-width: 79rem) {
+  .levels small { display: none; }
 }
