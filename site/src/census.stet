@@ -1,18 +1,20 @@
 // Tallies the trips once for every scope, so that regrouping never has to read them again.
 import ./scopes { Level, Scope }
-import ./tallies { Cell, Tally, cells_of, is_sum_of, is_tally_of }
+import ./tallies { Cell, Tally, are_cells_of, cells_of, is_sum_of, is_tally_of }
 import ./trips { Trip }
 
 // `divisions` lists the scopes by the levels that they're divided by. Most scopes have a month, and
 // a nesting without Month shouldn't have to look through those.
 pub type Census {
   pub readonly trips: List<Trip>,
+  pub readonly cells: List<Cell>,
   tallies: Map<Scope, Tally>,
   divisions: Map<Division, List<Scope>>,
 }
   claim every scope: Scope {
     is_tally_of(@tallies.get(scope) else Tally {}, @trips, scope)
   }
+  claim are_cells_of(@cells, @trips)
   claim every division: Division {
     (@divisions.get(division) else []) == @tallies.keys().filter(it => Division.of(it) == division)
   }
@@ -47,8 +49,9 @@ fn Division.by(levels: [Level]) -> Division {
 pub fn Census.new(take trips: List<Trip>) -> Census {
   claim result.trips == trips
 
-  tallies = roll_up(cells_of(trips))
-  Census { trips, divisions: tallies.keys().group_by(Division.of), tallies }
+  cells = cells_of(trips)
+  tallies = roll_up(cells)
+  Census { trips, cells, divisions: tallies.keys().group_by(Division.of), tallies }
 }
 
 // Going a level at a time takes far fewer steps than adding each cell to its 32 scopes.

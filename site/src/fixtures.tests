@@ -22,7 +22,7 @@ pub fn trips_from(drawn: [Drawn]) -> List<Trip> {
   drawn.map(it => {
     service = if it.is_express { "Express" } else { "Local" }
     period = if it.is_peak { "AM peak" } else { "Evening" }
-    trip(slot(service, "{it.route}", it.day, period), it.outcome, fortnight: it.fortnight)
+    trip(slot(service, ["1", "2", "10"][it.route - 1], it.day, period), it.outcome, fortnight: it.fortnight)
   })
 }
 
@@ -64,6 +64,15 @@ pub fn route_on(
 pub fn two_seasons() -> List<Trip> {
   route_on("2026-07-15", "7", [10, 10], uncounted: 8)
     + route_on("2026-10-14", "7", List.filled(8, Boardings(30)), uncounted: 2)
+}
+
+// With no grouping, four uncounted trips share 42 boardings.
+pub fn month_end() -> List<Trip> {
+  route_on("2026-09-26", "9", [], uncounted: 1)
+    + route_on("2026-09-30", "9", [10, 11], uncounted: 1)
+    + route_on("2026-10-01", "9", [], uncounted: 1)
+    + route_on("2026-09-30", "12", [], uncounted: 1)
+    + route_on("2026-10-01", "12", [], canceled: 1)
 }
 
 // Route 8 brings July up to five counts.

@@ -1,5 +1,6 @@
 // Puts the bottom-level groups under their ancestors, in reading order.
 import json
+import text_search
 import extra/text_order
 import ./census { Census }
 import ./expansion { Group, Method, expand }
@@ -49,15 +50,22 @@ fn branch(
 
   children = groups.group_by(group => group.scope.widened_to(levels[..depth + 1]))
   var nodes: List<Node> = [node]
-  for child in children.keys().sorted_by(child => place(child, level)) {
+  for child in in_order(children.keys(), level) {
     nodes.append(branch(child, node.id, depth + 1, children[child], levels))
   }
 
   nodes
 }
 
+pub fn in_order(scopes: [Scope], level: Level) -> List<Scope> {
+  claim is_permutation(result, scopes)
+
+  scopes.sorted_by(scope => place(scope, level))
+}
+
 // Days, periods and months go in the order that they happen, and route 9 comes before route 12.
-fn place(scope: Scope, level: Level) -> (Int, Text) {
+// Routes 07 and 7 mustn't tie, or the order of the pasted rows could move a boarding between them.
+fn place(scope: Scope, level: Level) -> (Int, Text, Text) {
   name = nesting.short_name_of(scope, [level])
   rank = match level {
     :day => scope.day.map(day => Int(day)) else 0
@@ -66,7 +74,7 @@ fn place(scope: Scope, level: Level) -> (Int, Text) {
     :service | :route => 0
   }
 
-  (rank, text_order.sort_key(name))
+  (rank, text_order.sort_key(name), text_search.fold(name))
 }
 
 table time_of_day(period: Str) -> Int {

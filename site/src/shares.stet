@@ -30,6 +30,13 @@ pub fn estimated_on(day: Day, group: Group, census: Census) -> Int {
     - group.estimated * before / group.tally.uncounted
 }
 
+// The boardings that have been handed out once `through` of the `whole` weight has had its share.
+pub fn running_total(boardings: Int, through: Int, whole: Int) -> Int {
+  claim result == if whole == 0 { 0 } else { boardings * through / whole }
+
+  if whole == 0 { 0 } else { Int(i128(boardings) * through / whole) }
+}
+
 pub spec fn share_on(day: Day, group: Group, trips: [Trip]) -> Int {
   all = uncounted_in(trips, group.scope)
   if all == 0 { return 0 }
