@@ -77,7 +77,7 @@ test "a month borrows and lends as any other group does" {
 test "every section fits a phone" {
   tab = open_tab("/")
   tab.resize(360, 740)
-  for section in ["Where to count", "Compare", "Year", "Outline"] {
+  for section in ["Where to count", "Compare", "Year", "Months", "Outline"] {
     tab.click(section)
     expect not tab.overflows_horizontally(css("html"))
   }
@@ -128,7 +128,7 @@ test "whatever a pointer's tip says, the keyboard can find out" {
   shown_elsewhere = ".words, #shift small, #spread:has(summary) .bin"
   tab = open_tab("/")
   tab.click("Remove Day")
-  for section in ["Where to count", "Compare", "Year", "Outline"] {
+  for section in ["Where to count", "Compare", "Year", "Months", "Outline"] {
     tab.click(section)
     tips = ":is([title], [data-tip]):not(button, [tabindex='0'], {shown_elsewhere})"
     expect tab.count(css(tips)) == 0

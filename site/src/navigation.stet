@@ -7,6 +7,7 @@ pub table Section | label: Str {
   priorities      | "Where to count"
   comparison      | "Compare"
   year            | "Year"
+  months          | "Months"
 }
 
 pub var section = Section.outline

@@ -1,5 +1,6 @@
 // Ridership by route and month, which is the same table under any nesting.
 import ./census { Census }
+import ./nesting { name_of }
 import ./outline { in_order }
 import ./portions { Portions, Ridership }
 import ./scopes { Scope }
@@ -111,6 +112,11 @@ fn share_by_weight(boardings: Int, weights: [Int]) -> List<Int> {
 }
 
 pub fn Report.rows(self) -> List<Row> { [@system] + @routes }
+
+pub fn Report.headings(self) -> List<Text> {
+  months = @months.map(it => "{name_of(it.scope, [:month])} ({it.dates.with_noun("date", "dates")})")
+  if @measure == :boardings { months + ["Total", "A year"] } else { months + ["Total"] }
+}
 
 // A row's figures as they're shown, and as they're downloaded. An average has no year.
 pub fn Report.figures(self, row: Row) -> List<Int?> {

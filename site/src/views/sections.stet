@@ -4,6 +4,7 @@ import ../navigation { Section }
 import ../nesting
 import ./comparison { Comparison }
 import ./inspector { Inspector }
+import ./months { Months, MonthsButtons }
 import ./outline_tree { OutlineButtons, OutlineTree }
 import ./ranked_list { RankedList, RankingButtons }
 import ./year_table { ExtentButtons, YearTable }
@@ -25,6 +26,7 @@ pub view Sections() {
         :priorities => <RankingButtons/>
         :comparison => <small class="muted">"Baseline: {nesting.describe(choices.baseline)}"</small>
         :year => <ExtentButtons/>
+        :months => <MonthsButtons/>
       }
     </div>
   </div>
@@ -34,6 +36,7 @@ pub view Sections() {
       :priorities => <RankedList/>
       :comparison => <Comparison/>
       :year => <YearTable/>
+      :months => <Months/>
     }
   </tabs.Panel>
 }

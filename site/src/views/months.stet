@@ -1,0 +1,58 @@
+// Each route's ridership by month, and for a year.
+import fields
+import extra/data_table { column }
+import ../choices
+import ../nesting { name_of }
+import ../portions { Portions }
+import ../report { Measure, Report }
+import ../workspace
+
+var measure = Measure.boardings
+
+live portions = Portions.of(workspace.current.census, workspace.estimate.groups, choices.levels)
+live report = Report.of(workspace.current, @portions, workspace.estimate.lines, @measure)
+
+pub view MonthsButtons() {
+  <select aria-label="What the table shows" value={edit @measure}>
+    for choice in Measure.all { <option value={choice.name}>{choice.label}</option> }
+  </select>
+}
+
+pub view Months() {
+  <div class="stack"><RoutesTable/></div>
+}
+
+data Entry { route: Text, figures: List<Text> }
+Entry is fields.Fields
+
+view RoutesTable() {
+  live entries = @report.rows().map(row => Entry {
+    route: name_of(row.scope, [:route]),
+    figures: @report.figures(row).map(figure => figure?.with_commas() else "–"),
+  })
+
+  // A figure's column is named by its position, and a month's dates go on a line of their own.
+  live headings = @report.headings().map(heading => heading.replace(" (", "\n("))
+  live columns = [column("route", "Route", sortable: false)] + List.filled_by(
+    @headings.size,
+    at => column("{at}", @headings[at], numeric: true, has_data: false),
+  )
+  live table = data_table.table(@entries, entry => entry.route, @columns, is_paged: false)
+
+  <div id="months">
+    <data_table.Table
+      table={@table}
+      label="{@measure.label} by route and month"
+      cards={false}
+      class="routes pin-first"
+    >
+      view cell(entry, field) {
+        if field.to_int() is some(at) {
+          {entry.figures.get(at) else ""}
+        } else {
+          <span class="route">{entry.route}</span>
+        }
+      }
+    </data_table.Table>
+  </div>
+}

@@ -1,0 +1,102 @@
+import test_tabs { BrowserTab, css, open_tab }
+import ../fixtures { month_end, two_seasons }
+import ../reading { Tables }
+import ../trips { Trip }
+import ../scopes { Level }
+import ../visits { choose_extent, nest_by, open_with, set_minimum, tables_of, text_of }
+
+with test_tabs
+
+fn open_months(trips: [Trip], levels: [Level], minimum: Int) -> BrowserTab {
+  tab = open_with(tables_of(trips))
+  set_minimum(tab, minimum)
+  nest_by(tab, levels)
+  tab.click("Months")
+  tab
+}
+
+fn rows_of(tab: BrowserTab) -> List<Text> {
+  width = tab.count(css("#months thead th"))
+  tab.texts(css("#months tbody tr[aria-rowindex] > *"))
+    .chunks(width)
+    .map(cells => cells.join(" | "))
+}
+
+fn headings_of(tab: BrowserTab) -> Text { text_of(tab, "#months thead th").replace("\n", " ") }
+
+// Every trip that ran was counted, and one started after midnight on the last day of a month.
+fn two_januaries() -> Tables {
+  Tables {
+    operated: """
+      date,trip,route,start,status
+      2026-01-05,a,7,08:00,
+      2026-01-06,a,7,08:00,
+      2026-01-07,a,7,08:00,canceled
+      2026-01-31,a,7,25:30,
+      2026-04-01,a,7,08:00,
+      2027-01-04,a,7,08:00,
+      2026-01-05,b,8,08:00,
+      """,
+    counted: """
+      date,trip,boardings
+      2026-01-05,a,10
+      2026-01-06,a,21
+      2026-01-31,a,4
+      2026-04-01,a,40
+      2027-01-04,a,50
+      2026-01-05,b,8
+      """,
+  }
+}
+
+test "the table follows the nesting and the choice of year" {
+  tab = open_months(two_seasons(), [:route], 2)
+  expect headings_of(tab) == "Route | Jul 2026 (1 date) | Oct 2026 (1 date) | Total | A year"
+  expect rows_of(tab)[1] == "7 | 228 | 292 | 520 | 65,000"
+  tab.click("Add Month")
+  expect rows_of(tab)[1] == "7 | 100 | 300 | 400 | 50,000"
+  choose_extent(tab, "A whole year")
+  tab.click("Months")
+  expect rows_of(tab)[1] == "7 | 100 | 300 | 400 | 400"
+}
+
+test "there's a row for each route, even with no grouping" {
+  tab = open_months(month_end().reversed(), [], 2)
+  expect text_of(tab, "#annual") == "7,072"
+  expect rows_of(tab) == [
+    "Whole system | 53 | 10 | 63 | 7,072",
+    "9 | 42 | 10 | 52 | 5,697",
+    "12 | 11 | 0 | 11 | 1,375",
+  ]
+}
+
+test "an average is over the whole system's dates, and has no year" {
+  tab = open_with(two_januaries())
+  tab.click("Months")
+  headings = "Route | Jan 2026 (4 dates) | Apr 2026 (1 date) | Jan 2027 (1 date) | Total"
+  expect headings_of(tab) == "{headings} | A year"
+  expect rows_of(tab)[0] == "Whole system | 43 | 40 | 50 | 133 | 6,658"
+
+  tab.type("What the table shows", "Average weekday")
+  expect headings_of(tab) == headings
+  expect rows_of(tab)
+    == ["Whole system | 13 | 40 | 50 | 26", "7 | 10 | 40 | 50 | 24", "8 | 3 | – | – | 2"]
+  tab.type("What the table shows", "Average Saturday")
+  expect rows_of(tab)[0] == "Whole system | 4 | – | – | 4"
+  tab.type("What the table shows", "Average Sunday/holiday")
+  expect rows_of(tab)[0] == "Whole system | – | – | – | –"
+}
+
+fn column_of(tab: BrowserTab, number: Int) -> List<Int> {
+  tab.texts(css("#months tbody tr[aria-rowindex] > :nth-child({number})"))
+    .map(text => text.replace(",", "").to_int() else panic("it's a figure"))
+}
+
+test "the sample's months and routes add up to its headline" {
+  tab = open_tab("/")
+  tab.click("Months")
+  expect text_of(tab, "#annual") == "2,397,320"
+  expect headings_of(tab) == "Route | Sep 2026 (3 dates) | Oct 2026 (25 dates) | Total | A year"
+  expect column_of(tab, 2)[0] + column_of(tab, 3)[0] == 183_255
+  expect column_of(tab, 5).size == 11 and column_of(tab, 5)[1..].sum() == 2_397_320
+}
