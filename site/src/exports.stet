@@ -1,9 +1,10 @@
 // The results as CSV files, for a spreadsheet.
 import csv
 import ./expansion { Group }
-import ./nesting { short_name_of }
+import ./nesting { name_of, short_name_of }
 import ./outline { describe_basis, names_lender }
 import ./priorities { Need }
+import ./report { Detail, Report }
 import ./scopes { Level }
 
 // Only the bottom-level groups have rows, so a column's sum counts nothing twice.
@@ -35,6 +36,40 @@ pub fn needs_csv(needs: [Need], levels: [Level]) -> Text {
     sheet.write_row(
       row(need.group, [at + 1, need.group.estimated, need.annual, need.counts], levels)
     )
+  }
+
+  finish(sheet)
+}
+
+pub fn report_csv(report: Report) -> Text {
+  var sheet = csv.Writer.for_people(',')
+  sheet.write_row(["Route"] + report.headings())
+  for line in report.rows() {
+    figures = report.figures(line).map(figure => figure.map(it => "{it}") else "")
+    sheet.write_row([name_of(line.scope, [:route])] + figures)
+  }
+
+  finish(sheet)
+}
+
+pub fn details_csv(details: [Detail]) -> Text {
+  var sheet = csv.Writer.for_people(',')
+  levels: List<Level> = [:month, :route, :day]
+  labels: List<Text> = [
+    "Days",
+    "Trips operated",
+    "Trips counted",
+    "Counted boardings",
+    "Own average",
+    "Borrowed",
+    "Total boardings",
+  ]
+  sheet.write_row(levels.map(level => "{level.label}") + labels)
+  for detail in details {
+    (found, tally) = (detail.ridership, detail.ridership.tally)
+    trips: List<Int> = [detail.days, tally.operated(), tally.counted]
+    figures = trips + [tally.boardings, found.own, found.borrowed, found.total()]
+    sheet.write_row(levels.map(level => short_name_of(detail.scope, [level])) + figures.map(it => "{it}"))
   }
 
   finish(sheet)

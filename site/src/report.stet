@@ -9,11 +9,11 @@ import ./study { Study }
 import ./trips { Day }
 import ./year { Coverage, Line, scale }
 
-pub table Measure | label: Str {
-  boardings       | "Boardings"
-  weekday         | "Average weekday"
-  saturday        | "Average Saturday"
-  sunday          | "Average Sunday/holiday"
+pub table Measure | label: Str | file_name: Str {
+  boardings | "Boardings" | "boardings-by-month.csv"
+  weekday | "Average weekday" | "average-weekday-by-month.csv"
+  saturday | "Average Saturday" | "average-saturday-by-month.csv"
+  sunday | "Average Sunday/holiday" | "average-sunday-by-month.csv"
 }
 
 table averaged_day(measure: Measure) -> Day? {

@@ -1,10 +1,13 @@
 // Each route's ridership by month, and for a year.
+import browser
 import fields
+import icons { Icon }
 import extra/data_table { column }
 import ../choices
+import ../exports
 import ../nesting { name_of }
 import ../portions { Portions }
-import ../report { Measure, Report }
+import ../report { Measure, Report, details }
 import ../workspace
 
 var measure = Measure.boardings
@@ -16,6 +19,21 @@ pub view MonthsButtons() {
   <select aria-label="What the table shows" value={edit @measure}>
     for choice in Measure.all { <option value={choice.name}>{choice.label}</option> }
   </select>
+  <button class="ghost small" on.click={download_table()}>
+    <Icon name={icons.download}/>"Download table"
+  </button>
+  <button class="ghost small" on.click={download_details()}>
+    <Icon name={icons.download}/>"Download details"
+  </button>
+}
+
+fn download_table() {
+  Files.download(File([exports.report_csv(@report)], @measure.file_name))
+}
+
+fn download_details() {
+  sheet = exports.details_csv(details(workspace.current, @portions))
+  Files.download(File([sheet], "details-by-month.csv"))
 }
 
 pub view Months() {

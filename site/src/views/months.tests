@@ -1,5 +1,6 @@
+import csv
 import test_tabs { BrowserTab, css, open_tab }
-import ../fixtures { month_end, two_seasons }
+import ../fixtures { month_end, route_on, two_seasons, two_seasons_and_routes }
 import ../reading { Tables }
 import ../trips { Trip }
 import ../scopes { Level }
@@ -99,4 +100,50 @@ test "the sample's months and routes add up to its headline" {
   expect headings_of(tab) == "Route | Sep 2026 (3 dates) | Oct 2026 (25 dates) | Total | A year"
   expect column_of(tab, 2)[0] + column_of(tab, 3)[0] == 183_255
   expect column_of(tab, 5).size == 11 and column_of(tab, 5)[1..].sum() == 2_397_320
+}
+
+fn download(tab: BrowserTab, button: Str) -> List<Text> {
+  tab.click(button)
+  file = tab.downloads().last() else panic("there should be a file")
+  csv.rows(file.text(), ',').map(cells => cells.join(","))
+}
+
+test "the table is downloaded as it's shown, with blanks for dashes" {
+  tab = open_with(two_januaries())
+  tab.click("Months")
+  headings = "Route,Jan 2026 (4 dates),Apr 2026 (1 date),Jan 2027 (1 date),Total"
+  expect download(tab, "Download table")
+    == ["{headings},A year", "Whole system,43,40,50,133,6658", "7,35,40,50,125,6258", "8,8,,,8,400"]
+  tab.type("What the table shows", "Average weekday")
+  expect download(tab, "Download table")
+    == [headings, "Whole system,13,40,50,26", "7,10,40,50,24", "8,3,,,2"]
+}
+
+test "the download has the rows that are out of view, and tells a route from the system" {
+  trips = List.filled_by(120, at => route_on("2026-10-05", "{at + 1}", [1])[0])
+  tab = open_months(trips + route_on("2026-10-05", "Whole system", [2]), [], 1)
+  rows = download(tab, "Download table")
+  expect rows.size == 123 and rows[1] == "Whole system,122,122,30500"
+  expect rows[121..] == ["120,1,1,250", "“Whole system”,2,2,500"]
+}
+
+test "the details go by month, route and kind of day" {
+  expect download(open_months(month_end(), [], 2), "Download details") == [
+    "Month,Route,Day,Days,Trips operated,Trips counted,Counted boardings,Own average,Borrowed,Total boardings",
+    "Sep 2026,9,Weekday,1,3,2,21,10,0,31",
+    "Sep 2026,9,Saturday,1,1,0,0,11,0,11",
+    "Sep 2026,12,Weekday,1,1,0,0,11,0,11",
+    "Oct 2026,9,Weekday,1,1,0,0,10,0,10",
+    "Oct 2026,12,Weekday,1,0,0,0,0,0,0",
+  ]
+}
+
+test "the details tell what's borrowed from a group's own average" {
+  tab = open_months(two_seasons_and_routes(), [:month, :route], 3)
+  expect rows_of(tab)[0] == "Whole system | 91 | 300 | 391 | 48,875"
+  expect download(tab, "Download details")[1..] == [
+    "Jul 2026,7,Weekday,1,10,2,20,0,56,76",
+    "Jul 2026,8,Weekday,1,3,3,15,0,0,15",
+    "Oct 2026,7,Weekday,1,10,8,240,60,0,300",
+  ]
 }
