@@ -1,19 +1,20 @@
 // Ridership by route and month, which is the same table under any nesting.
 import ./census { Census }
+import ./expansion { Group }
 import ./nesting { name_of }
 import ./outline { in_order }
 import ./portions { Portions, Ridership }
-import ./scopes { Scope }
+import ./scopes { Level, Scope }
 import ./shares { running_total }
 import ./study { Study }
 import ./trips { Day }
 import ./year { Coverage, Line, scale }
 
-pub table Measure | label: Str | file_name: Str {
-  boardings | "Boardings" | "boardings-by-month.csv"
-  weekday | "Average weekday" | "average-weekday-by-month.csv"
-  saturday | "Average Saturday" | "average-saturday-by-month.csv"
-  sunday | "Average Sunday/holiday" | "average-sunday-by-month.csv"
+pub table Measure | label: Str               | file_name: Str {
+  boardings       | "Boardings"              | "boardings-by-month.csv"
+  weekday         | "Average weekday"        | "average-weekday-by-month.csv"
+  saturday        | "Average Saturday"       | "average-saturday-by-month.csv"
+  sunday          | "Average Sunday/holiday" | "average-sunday-by-month.csv"
 }
 
 table averaged_day(measure: Measure) -> Day? {
@@ -114,7 +115,8 @@ fn share_by_weight(boardings: Int, weights: [Int]) -> List<Int> {
 pub fn Report.rows(self) -> List<Row> { [@system] + @routes }
 
 pub fn Report.headings(self) -> List<Text> {
-  months = @months.map(it => "{name_of(it.scope, [:month])} ({it.dates.with_noun("date", "dates")})")
+  months =
+    @months.map(it => "{name_of(it.scope, [:month])} ({it.dates.with_noun("date", "dates")})")
   if @measure == :boardings { months + ["Total", "A year"] } else { months + ["Total"] }
 }
 
@@ -135,4 +137,11 @@ pub fn details(study: Study, portions: Portions) -> List<Detail> {
     days: dates_in(scope, study.coverage),
     ridership: portions.ridership(study.census, scope),
   })
+}
+
+// Whether the table tells apart months, or routes, that the estimates don't.
+pub fn shares_averages(level: Level, census: Census, groups: [Group], levels: [Level]) -> Bool {
+  not levels.has(level)
+    and groups.any(group => group.source() is not none)
+    and census.divide([level]).count(scope => census.tally(scope).operated() > 0) > 1
 }

@@ -141,3 +141,15 @@ test "every detail is the model's, and they're in order" (drawn: List<Drawn>, pi
     expect detail.ridership.total() == held.sum(it => it.total())
   }
 }
+
+fn is_warned_of(level: Level, trips: [Trip]) -> Bool {
+  study = Study(trips)
+  groups = study.estimate(Method { levels: [], minimum: 1 }, Calendar {}).groups
+  shares_averages(level, study.census, groups, [])
+}
+
+test "a month or a route that ran no trips shares no average, and an average of 0 is one" {
+  (level, trips) = (each(Level.month, Level.route), route_on("2026-10-05", "7", [0], uncounted: 1))
+  expect not is_warned_of(level, trips + route_on("2026-11-02", "8", [], canceled: 1))
+  expect is_warned_of(level, trips + route_on("2026-11-02", "8", [0]))
+}

@@ -5,3 +5,5 @@ select { width: auto; }
 
 /* A long name wraps, so that the column that's pinned leaves room for the figures. */
 .route { display: block; width: max-content; max-width: min(16rem, 30vw); overflow-wrap: anywhere; white-space: normal; }
+
+p { margin: 0; }

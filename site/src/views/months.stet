@@ -7,7 +7,8 @@ import ../choices
 import ../exports
 import ../nesting { name_of }
 import ../portions { Portions }
-import ../report { Measure, Report, details }
+import ../report { Measure, Report, details, shares_averages }
+import ../scopes { Level }
 import ../workspace
 
 var measure = Measure.boardings
@@ -37,7 +38,20 @@ fn download_details() {
 }
 
 pub view Months() {
-  <div class="stack"><RoutesTable/></div>
+  <div class="stack">
+    <SharedAverages level={:month} plural="Months"/>
+    <SharedAverages level={:route} plural="Routes"/>
+    <RoutesTable/>
+  </div>
+}
+
+view SharedAverages(level: Level, plural: Str) {
+  if shares_averages(level, workspace.current.census, workspace.estimate.groups, choices.levels) {
+    <p class="shared alert warning">
+      "{plural} share their averages, so a quiet {level.name} may get a busy one's riders. "
+      "Add {level.label} to the nesting."
+    </p>
+  }
 }
 
 data Entry { route: Text, figures: List<Text> }

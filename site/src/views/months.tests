@@ -147,3 +147,33 @@ test "the details tell what's borrowed from a group's own average" {
     "Oct 2026,7,Weekday,1,10,8,240,60,0,300",
   ]
 }
+
+// The levels that the tab says to add.
+fn advised(tab: BrowserTab) -> List<Text> {
+  tab.texts(css(".shared")).map(text => "{(text.cut_text("Add ").1 else "").cut(' ').0}")
+}
+
+test "the tab says to add Month or Route, until each is in the nesting" {
+  tab = open_months(month_end(), [], 2)
+  expect advised(tab) == ["Month", "Route"]
+  tab.click("Add Route")
+  expect text_of(tab, ".shared")
+    == "Months share their averages, so a quiet month may get a busy one's riders. Add Month to the nesting."
+  nest_by(tab, [:month])
+  expect advised(tab) == ["Route"]
+  tab.click("Add Route")
+  expect advised(tab) == []
+}
+
+test "it says nothing if nothing is estimated" {
+  tab = open_months(two_seasons_and_routes(), [], 13)
+  expect advised(tab) == ["Month", "Route"]
+  set_minimum(tab, 14)
+  expect advised(tab) == []
+}
+
+test "it says nothing if every trip was counted" {
+  tab = open_with(two_januaries())
+  tab.click("Months")
+  expect rows_of(tab).size == 3 and advised(tab) == []
+}
