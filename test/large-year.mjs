@@ -1,6 +1,6 @@
 #!/usr/bin/env node
-// Opens a year of a large agency's trips in the built page, checks the annual figure, and prints
-// how long each step took. SITE is the built site's folder.
+// Opens a year of a large agency's trips in the built page, checks the annual figure and the
+// months, and prints how long each step took. SITE is the built site's folder.
 import assert from "node:assert/strict";
 import { spawn } from "node:child_process";
 import { once } from "node:events";
@@ -15,6 +15,8 @@ async function visit() {
   const button = text => [...document.querySelectorAll("button")].find(it => it.innerText == text);
   const drawn = () => new Promise(done => requestAnimationFrame(() => setTimeout(done)));
   const until = async isReady => { do await drawn(); while (!isReady()); };
+  const rowAt = index =>
+    [...find(`#months tr[aria-rowindex='${index}']`).cells].map(cell => cell.innerText.trim());
   const times = {};
   const timed = async (name, step) => {
     const start = performance.now();
@@ -67,7 +69,32 @@ async function visit() {
   await timed("rank", () => button("Where to count").click());
   await timed("rerank", () => button("Most per count").click());
 
-  return { trips: tables[0].length - 1, expected, shown, times };
+  await timed("months", () => button("Months").click());
+  const rows = [rowAt(2), rowAt(3)];
+  await timed("add Month", () => find("[aria-label='Add Month']").click());
+  shown.push(find("#annual").innerText);
+  await timed("regroup with Month", () => find("[aria-label='Add Service type']").click());
+  await timed("average", () => {
+    find("select").value = "weekday";
+    find("select").dispatchEvent(new Event("input", { bubbles: true }));
+  });
+  rows.push(rowAt(122));
+  await timed("details", () => button("Download details").click());
+  await timed("outline with Month", () => button("Outline").click());
+  await timed("remove Month", () => find("[aria-label='Remove Month']").click());
+
+  return { trips: tables[0].length - 1, expected, shown, rows, times };
+}
+
+// This runs in the page too. It counts the rows of levels, and those whose line sticks out to the
+// left. Page tests can't see the line, since it's no element.
+function wrappedLevels() {
+  const list = document.querySelector(".levels ul");
+  list.scrollIntoView({ block: "center", behavior: "instant" });
+  const edge = list.getBoundingClientRect().left;
+  const firsts = [...list.children].map(it => it.getBoundingClientRect()).filter(it => it.left == edge);
+  const isLine = box => list.contains(document.elementFromPoint(edge - 5, box.top + box.height / 2));
+  return { rows: firsts.length, stray: firsts.filter(isLine).length };
 }
 
 const server = createServer(async (request, response) => {
@@ -107,15 +134,32 @@ try {
   const { targetId } = await send("Target.createTarget", { url: "about:blank" });
   const { sessionId } = await send("Target.attachToTarget", { targetId, flatten: true });
   await send("Page.enable", {}, sessionId);
+  await send("Browser.setDownloadBehavior", { behavior: "deny" });
   const loaded = once(chromium, "Page.loadEventFired", deadline);
   await send("Page.navigate", { url: `http://127.0.0.1:${server.address().port}/` }, sessionId);
   await loaded;
 
   const call = { expression: `(${visit})()`, awaitPromise: true, returnByValue: true };
   const { result } = await send("Runtime.evaluate", call, sessionId);
-  const { trips, expected, shown, times } = result.value;
+  const { trips, expected, shown, rows, times } = result.value;
   console.log(`${trips} trips, in milliseconds:`, times);
-  assert.deepEqual(shown, Array(3).fill(expected.toLocaleString("en-US")));
+  assert.deepEqual(shown, Array(4).fill(expected.toLocaleString("en-US")));
+
+  // Each month's days, and then those of Total and A year.
+  const days = [31, 28, 31, 30, 31, 30, 31, 31, 30, 31, 30, 31, 365, 365];
+  const carrying = daily => days.map(count => (count * daily).toLocaleString("en-US"));
+  assert.deepEqual(rows, [
+    ["Whole system", ...carrying(expected / 365)],
+    ["Route 1", ...carrying(12)],
+    ["Route 120", ...Array(13).fill("1,440")],
+  ]);
+
+  const phone = { width: 360, height: 740, deviceScaleFactor: 1, mobile: false };
+  await send("Emulation.setDeviceMetricsOverride", phone, sessionId);
+  const look = { expression: `(${wrappedLevels})()`, returnByValue: true };
+  const levels = (await send("Runtime.evaluate", look, sessionId)).result.value;
+  assert.ok(levels.rows > 1, "the levels should wrap on a phone");
+  assert.equal(levels.stray, 0);
 } finally {
   chromium.kill();
   await exited;

@@ -10,6 +10,7 @@ import ../portions { Portions }
 import ../report { Measure, Report, details, shares_averages }
 import ../scopes { Level }
 import ../workspace
+import ./month_bars { MonthBars }
 
 var measure = Measure.boardings
 
@@ -41,6 +42,7 @@ pub view Months() {
   <div class="stack">
     <SharedAverages level={:month} plural="Months"/>
     <SharedAverages level={:route} plural="Routes"/>
+    <MonthBars months={@report.months}/>
     <RoutesTable/>
   </div>
 }
@@ -69,9 +71,13 @@ view RoutesTable() {
     @headings.size,
     at => column("{at}", @headings[at], numeric: true, has_data: false),
   )
-  live table = data_table.table(@entries, entry => entry.route, @columns, is_paged: false)
 
-  <div id="months">
+  // One page holds most agencies. A list without pages can't fit its columns to the figures.
+  var query = data_table.Query { page_size: 200 }
+  live table =
+    data_table.table(@entries, entry => entry.route, @columns, @query, on.query: @query = value)
+
+  <div id="months" class="stack">
     <data_table.Table
       table={@table}
       label="{@measure.label} by route and month"
@@ -86,5 +92,6 @@ view RoutesTable() {
         }
       }
     </data_table.Table>
+    <data_table.Footer table={@table}/>
   </div>
 }

@@ -1,5 +1,5 @@
 import csv
-import test_tabs { BrowserTab, css, open_tab }
+import test_tabs { BrowserTab, css, open_tab, wait }
 import ../fixtures { month_end, route_on, two_seasons, two_seasons_and_routes }
 import ../reading { Tables }
 import ../trips { Trip }
@@ -119,12 +119,12 @@ test "the table is downloaded as it's shown, with blanks for dashes" {
     == [headings, "Whole system,13,40,50,26", "7,10,40,50,24", "8,3,,,2"]
 }
 
-test "the download has the rows that are out of view, and tells a route from the system" {
-  trips = List.filled_by(120, at => route_on("2026-10-05", "{at + 1}", [1])[0])
+test "the download has the rows of every page, and tells a route from the system" {
+  trips = List.filled_by(220, at => route_on("2026-10-05", "{at + 1}", [1])[0])
   tab = open_months(trips + route_on("2026-10-05", "Whole system", [2]), [], 1)
   rows = download(tab, "Download table")
-  expect rows.size == 123 and rows[1] == "Whole system,122,122,30500"
-  expect rows[121..] == ["120,1,1,250", "“Whole system”,2,2,500"]
+  expect rows.size == 223 and rows[1] == "Whole system,222,222,55500"
+  expect rows[221..] == ["220,1,1,250", "“Whole system”,2,2,500"]
 }
 
 test "the details go by month, route and kind of day" {
@@ -176,4 +176,45 @@ test "it says nothing if every trip was counted" {
   tab = open_with(two_januaries())
   tab.click("Months")
   expect rows_of(tab).size == 3 and advised(tab) == []
+}
+
+test "a bar splits its month's boardings, on the scale of the busiest month" {
+  tab = open_months(two_seasons_and_routes(), [:month, :route], 3)
+  expect text_of(tab, ".month small") == "Jul 2026 | Oct 2026"
+  expect tab.attribute(css(".month:first-child"), "aria-label")
+    == "Jul 2026: 35 counted, 0 own average, 56 borrowed"
+  for (part, height) in [
+    (":first-child .counted", "11.66"),
+    (":first-child .own", "0"),
+    (":first-child .borrowed", "18.66"),
+    (":last-child .counted", "80"),
+    (":last-child .own", "20"),
+    (":last-child .borrowed", "0"),
+  ] {
+    expect tab.attribute(css(".month{part}"), "style")?.contains("height: {height}") == true
+  }
+}
+
+test "on a phone, each route's name and each month's stay in view as the table scrolls" {
+  set_time_limit(2m)
+  trips = List.filled_by(120 * 12, at => {
+    route = "{at / 12 + 1} Downtown to the Airport by way of the University"
+    route_on("2026-{(at % 12 + 1).zero_pad(2)}-15", route, [99_999])[0]
+  })
+
+  tab = open_with(tables_of(trips))
+  tab.resize(360, 740)
+  tab.click("Months")
+  for box in ["html", "[role=tablist]", ".bars"] { expect not tab.overflows_horizontally(css(box)) }
+
+  tab.scroll_by(css(".routes"), 5000.0, 50_000.0)
+  wait(1s)
+  (box, heading) =
+    (tab.bounding_box(css(".routes")), tab.bounding_box(css("#months th:last-child")))
+  name = tab.bounding_box(css("#months tbody tr:last-child > :first-child"))
+  expect (name.x - box.x).abs() < 1.0 and name.width < box.width / 2.0
+  expect name.y + name.height <= box.y + box.height
+
+  // A box scrolls by whole pixels, and a column's width isn't whole.
+  expect (heading.y - box.y).abs() < 1.0 and heading.x + heading.width < box.x + box.width + 1.0
 }
