@@ -1,6 +1,6 @@
 // Tallies the trips once for every scope, so that regrouping never has to read them again.
 import ./scopes { Level, Scope }
-import ./tallies { Cell, Tally, are_cells_of, cells_of, is_sum_of, is_tally_of }
+import ./tallies { Cell, Tally, agree, cells_of, is_sum_of, is_tally_of }
 import ./trips { Trip }
 
 // `divisions` lists the scopes by the levels that they're divided by. Most scopes have a month, and
@@ -14,7 +14,7 @@ pub type Census {
   claim every scope: Scope {
     is_tally_of(@tallies.get(scope) else Tally {}, @trips, scope)
   }
-  claim are_cells_of(@cells, @trips)
+  claim every scope: Scope { agree(@cells, @trips, scope) }
   claim every division: Division {
     (@divisions.get(division) else []) == @tallies.keys().filter(it => Division.of(it) == division)
   }

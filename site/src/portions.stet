@@ -1,11 +1,11 @@
 // Which month and route gets a group's estimate.
 import ./census { Census }
-import ./expansion { Group }
+import ./expansion { Group, Method, expand, keeps_counts }
 import ./outline { in_order }
 import ./scopes { Level, Scope }
-import ./shares { running_total }
-import ./tallies { Cell, Tally }
-import ./trips { Slot }
+import ./shares { running_total, share_on, uncounted_on }
+import ./tallies { Cell, Tally, is_tally_of, uncounted_in, uncounted_over }
+import ./trips { Day, Slot, Trip }
 
 pub data Estimated { own: Int = 0, borrowed: Int = 0 }
 
@@ -13,31 +13,108 @@ pub data Estimated { own: Int = 0, borrowed: Int = 0 }
 pub data Portion { slot: Slot, estimated: Estimated }
 
 // The portions are added up by route, month and kind of day, and by any of those.
-pub type Portions { sums: Map<Scope, Estimated> }
+pub type Portions { pub readonly all: List<Portion>, sums: Map<Scope, Estimated> }
+  claim are_sums_of(@sums, @all)
 
-pub fn Portions.of(census: Census, groups: [Group], levels: [Level]) -> Portions {
+pub fn Portions.of(census: Census, method: Method) -> Portions {
+  claim if expand(census, method) returns groups { is_sharing(result.all, groups, census.trips) }
+
+  all = share_out(census, expand(census, method), method.levels)
   var sums = Map<Scope, Estimated>()
-  for portion in share_out(census, groups, levels) { add_portion(edit sums, portion) }
+  for at, portion in all {
+    invariant are_sums_of(sums, all[..at])
 
-  Portions { sums }
+    add_portion(edit sums, portion)
+  }
+
+  Portions { all, sums }
+}
+
+// The portions have each estimate once, under its own label, and each kind of day has what its Year
+// line does.
+pub spec fn is_sharing(portions: [Portion], groups: [Group], trips: [Trip]) -> Bool {
+  go_to_uncounted_trips(portions, trips)
+    and own_in(portions, Scope {})
+      == groups.sum(it => if it.basis is :own { it.estimated } else { 0 })
+    and borrowed_in(portions, Scope {})
+      == groups.sum(it => if it.basis is :own { 0 } else { it.estimated })
+    and every day: Day {
+      own_in(portions, Scope { day }) + borrowed_in(portions, Scope { day })
+        == groups.sum(it => share_on(day, it, trips))
+    }
+}
+
+pub spec fn go_to_uncounted_trips(portions: [Portion], trips: [Trip]) -> Bool {
+  every portion in portions {
+    portion.estimated.own >= 0
+      and portion.estimated.borrowed >= 0
+      and any trip in trips { trip.slot == portion.slot and trip.outcome is :uncounted }
+  }
+}
+
+pub spec fn own_in(portions: [Portion], scope: Scope) -> Int {
+  portions.sum(it => if scope.holds(it.slot) { it.estimated.own } else { 0 })
+}
+
+pub spec fn borrowed_in(portions: [Portion], scope: Scope) -> Int {
+  portions.sum(it => if scope.holds(it.slot) { it.estimated.borrowed } else { 0 })
 }
 
 fn share_out(census: Census, groups: [Group], levels: [Level]) -> List<Portion> {
-  by_group = in_sharing_order(census).group_by(cell => Scope.of(cell.slot).widened_to(levels))
-  groups.flat_map(group => share_among(by_group.get(group.scope) else [], group))
+  proved require every group in groups {
+    group.scope.is_divided_by(levels) and keeps_counts(group, census.trips)
+  }
+
+  claim is_sharing(result, groups, census.trips)
+
+  cells = in_sharing_order(census)
+  by_group = cells.group_by(cell => Scope.of(cell.slot).widened_to(levels))
+  var portions = List<Portion>()
+  for at, group in groups {
+    invariant is_sharing(portions, groups[..at], census.trips)
+
+    members: [Cell] = by_group.get(group.scope) else []
+    prove members == cells.filter(cell => group.scope.holds(cell.slot)) by {
+      filter_same(
+        cells,
+        it => Scope.of(it.slot).widened_to(levels) == group.scope,
+        it => group.scope.holds(it.slot),
+      )
+    }
+
+    found = share_among(members, group)
+    proof group_is_shared(found, group, members, cells, census.trips)
+    portions.append(found)
+  }
+
+  portions
 }
 
 // Kind of day comes first, so that each gets just what its Year line does.
 fn in_sharing_order(census: Census) -> List<Cell> {
+  claim are_uncounted_cells(result, census.trips) and are_by_day(result)
+
   var places = Map<Text?, Int>()
   for at, scope in in_order(census.divide([:route]), :route) { places[scope.route] = at }
 
-  census.cells.sorted_by(it => (Int(it.slot.day), it.slot.month, places[some(it.slot.route)]))
+  census.cells
+    .filter(it => it.tally.uncounted > 0)
+    .sorted_by(it => (Int(it.slot.day), it.slot.month, places[some(it.slot.route)]))
 }
 
 fn share_among(cells: [Cell], group: Group) -> List<Portion> {
+  proved require are_by_day(cells) and group.estimated >= 0
+  claim is_split(result, cells, group)
+
   var portions = List<Portion>(), through = 0, given = 0
-  for cell in cells {
+  for at, cell in cells {
+    invariant through == uncounted_up_to(:sunday, cells[..at])
+    invariant given == part_for(through, group) and is_split(portions, cells[..at], group)
+
+    prove every last: Day {
+      Int(last) < Int(cell.slot.day) or uncounted_up_to(last, cells[..at]) == through
+    }
+
     through += cell.tally.uncounted
     share = running_total(group.estimated, through, group.tally.uncounted) - given
     given += share
@@ -54,16 +131,40 @@ fn share_among(cells: [Cell], group: Group) -> List<Portion> {
 }
 
 fn add_portion(edit sums: Map<Scope, Estimated>, portion: Portion) {
-  slot = portion.slot
-  for route in [none, some(slot.route)] {
-    for month in [none, some(slot.month)] {
-      for day in [none, some(slot.day)] {
-        edit sum = sums.get_or_insert(Scope { route, month, day }, Estimated {})
-        sum.own += portion.estimated.own
-        sum.borrowed += portion.estimated.borrowed
-      }
+  claim every scope: Scope {
+    added = if is_reported(scope) and scope.holds(portion.slot) {
+      portion.estimated
+    } else {
+      Estimated {}
     }
+
+    is_added(sums.get(scope), (old sums).get(scope), added)
   }
+
+  holders = scopes_reporting(portion.slot)
+  for at, holder in holders {
+    invariant every scope: Scope {
+      added = if holders[..at].has(scope) { portion.estimated } else { Estimated {} }
+      is_added(sums.get(scope), (old sums).get(scope), added)
+    }
+
+    edit sum = sums.get_or_insert(holder, Estimated {})
+    sum.own += portion.estimated.own
+    sum.borrowed += portion.estimated.borrowed
+  }
+}
+
+fn scopes_reporting(slot: Slot) -> List<Scope> {
+  claim result.all_distinct(scope => scope)
+  claim every scope: Scope {
+    result.has(scope) == (is_reported(scope) and scope.holds(slot))
+  }
+
+  (route, month, day) = (slot.route, slot.month, slot.day)
+  [
+    Scope {}, Scope { route }, Scope { month }, Scope { route, month },
+    Scope { day }, Scope { route, day }, Scope { month, day }, Scope { route, month, day },
+  ]
 }
 
 // A scope's trips, and its boardings by how they're known.
@@ -72,8 +173,137 @@ pub data Ridership { tally: Tally, own: Int, borrowed: Int }
 pub fn Ridership.total(self) -> Int { @tally.boardings + @own + @borrowed }
 
 pub fn Portions.ridership(self, census: Census, scope: Scope) -> Ridership {
-  require scope.service is none and scope.period is none
+  proved require is_reported(scope)
+  claim is_ridership_of(result, scope, census.trips, @all)
 
   sum = @sums.get(scope) else Estimated {}
   Ridership { tally: census.tally(scope), own: sum.own, borrowed: sum.borrowed }
+}
+
+pub spec fn is_reported(scope: Scope) -> Bool { scope.service is none and scope.period is none }
+
+pub spec fn is_ridership_of(
+  found: Ridership,
+  scope: Scope,
+  trips: [Trip],
+  portions: [Portion],
+) -> Bool {
+  is_tally_of(found.tally, trips, scope)
+    and found.own == own_in(portions, scope)
+    and found.borrowed == borrowed_in(portions, scope)
+}
+
+// The rest of this file is the steps of those proofs.
+
+spec fn are_sums_of(sums: Map<Scope, Estimated>, portions: [Portion]) -> Bool {
+  every scope: Scope {
+    sum = sums.get(scope) else Estimated {}
+    if is_reported(scope) {
+      sum.own == own_in(portions, scope) and sum.borrowed == borrowed_in(portions, scope)
+    }
+  }
+}
+
+spec fn is_added(after: Estimated?, before: Estimated?, added: Estimated) -> Bool {
+  (now, was) = (after else Estimated {}, before else Estimated {})
+  now.own == was.own + added.own and now.borrowed == was.borrowed + added.borrowed
+}
+
+spec fn are_uncounted_cells(cells: [Cell], trips: [Trip]) -> Bool {
+  (every cell in cells { cell.tally.uncounted > 0 })
+    and every scope: Scope { uncounted_over(cells, scope) == uncounted_in(trips, scope) }
+}
+
+spec fn are_by_day(cells: [Cell]) -> Bool {
+  every at, cell in cells {
+    every earlier in cells[..at] { Int(earlier.slot.day) <= Int(cell.slot.day) }
+  }
+}
+
+spec fn uncounted_up_to(last: Day, cells: [Cell]) -> Int {
+  cells.sum(it => if Int(it.slot.day) <= Int(last) { Int(it.tally.uncounted) } else { 0 })
+}
+
+spec fn given_up_to(last: Day, portions: [Portion]) -> Int {
+  portions.sum(it => if Int(it.slot.day) <= Int(last) {
+    it.estimated.own + it.estimated.borrowed
+  } else {
+    0
+  })
+}
+
+spec fn part_for(uncounted: Int, group: Group) -> Int {
+  if group.tally.uncounted == 0 { 0 } else { group.estimated * uncounted / group.tally.uncounted }
+}
+
+// Each cell has a portion, and at the end of each kind of day the running total is rounded down.
+spec fn is_split(portions: [Portion], cells: [Cell], group: Group) -> Bool {
+  portions.size == cells.size
+    and (every at, portion in portions {
+      (own, borrowed) = (portion.estimated.own, portion.estimated.borrowed)
+      portion.slot == cells[at].slot
+        and own >= 0
+        and borrowed >= 0
+        and if group.basis is :own { borrowed == 0 } else { own == 0 }
+    })
+    and every last: Day {
+      given_up_to(last, portions) == part_for(uncounted_up_to(last, cells), group)
+    }
+}
+
+proof fn group_is_shared(
+  portions: [Portion],
+  group: Group,
+  members: [Cell],
+  cells: [Cell],
+  trips: [Trip],
+) {
+  require keeps_counts(group, trips) and are_uncounted_cells(cells, trips)
+  require members == cells.filter(cell => group.scope.holds(cell.slot))
+  require is_split(portions, members, group)
+  claim go_to_uncounted_trips(portions, trips)
+  claim own_in(portions, Scope {}) == if group.basis is :own { group.estimated } else { 0 }
+  claim borrowed_in(portions, Scope {}) == if group.basis is :own { 0 } else { group.estimated }
+  claim every day: Day {
+    own_in(portions, Scope { day }) + borrowed_in(portions, Scope { day })
+      == share_on(day, group, trips)
+  }
+
+  prove every cell in members {
+    any trip in trips { trip.slot == cell.slot and trip.outcome is :uncounted }
+  } by {
+    prove uncounted_over(cells, Scope.of(cell.slot)) > 0
+  }
+
+  (weekdays, saturdays) =
+    (uncounted_on(:weekday, trips, group.scope), uncounted_on(:saturday, trips, group.scope))
+  day_has_its_cells(:weekday, group.scope, cells, trips)
+  day_has_its_cells(:saturday, group.scope, cells, trips)
+  prove uncounted_up_to(:weekday, members) == weekdays
+  prove uncounted_up_to(:saturday, members) == weekdays + saturdays
+  prove uncounted_up_to(:sunday, members) == uncounted_over(cells, group.scope)
+  prove given_up_to(:sunday, portions) == group.estimated
+  prove own_in(portions, Scope {}) + borrowed_in(portions, Scope {})
+    == given_up_to(:sunday, portions)
+  prove own_in(portions, Scope { day: :weekday }) + borrowed_in(portions, Scope { day: :weekday })
+    == given_up_to(:weekday, portions)
+  prove own_in(portions, Scope { day: :saturday }) + borrowed_in(portions, Scope { day: :saturday })
+    == given_up_to(:saturday, portions) - given_up_to(:weekday, portions)
+  prove own_in(portions, Scope { day: :sunday }) + borrowed_in(portions, Scope { day: :sunday })
+    == given_up_to(:sunday, portions) - given_up_to(:saturday, portions)
+}
+
+proof fn day_has_its_cells(day: Day, scope: Scope, cells: [Cell], trips: [Trip]) {
+  require are_uncounted_cells(cells, trips)
+  claim uncounted_on(day, trips, scope)
+    == cells.sum(it => if scope.holds(it.slot) and it.slot.day == day {
+      Int(it.tally.uncounted)
+    } else {
+      0
+    })
+
+  if scope.day is none or scope.day == day {
+    prove uncounted_on(day, trips, scope) == uncounted_in(trips, Scope { ..scope, day })
+    prove uncounted_on(day, trips, scope) == uncounted_over(cells, Scope { ..scope, day })
+  }
 }

@@ -1,4 +1,3 @@
-import ./expansion { Method, expand }
 import ./fixtures { Drawn, month_end, nesting_for, route_on, trips_from }
 import ./trips { Trip }
 
@@ -53,7 +52,7 @@ fn path(trip: Trip, levels: [Level]) -> List<Text> {
 // What each trip's route gets in its month, on its kind of day.
 fn riderships(trips: [Trip], method: Method) -> Map<Scope, Ridership> {
   census = Census(trips)
-  portions = Portions.of(census, expand(census, method), method.levels)
+  portions = Portions.of(census, method)
   Map.of(census.divide([:month, :route, :day]), scope => (scope, portions.ridership(census, scope)))
 }
 

@@ -11,12 +11,7 @@ import ./year { Calendar }
 fn report_for(trips: [Trip], method: Method, measure: Measure, calendar: Calendar) -> Report {
   study = Study(trips)
   estimate = study.estimate(method, calendar)
-  Report.of(
-    study,
-    Portions.of(study.census, estimate.groups, method.levels),
-    estimate.lines,
-    measure,
-  )
+  Report.of(study, Portions.of(study.census, method), estimate.lines, measure)
 }
 
 fn shown(
@@ -127,10 +122,7 @@ test "every figure in the table is the model's" (
 test "every detail is the model's, and they're in order" (drawn: List<Drawn>, pick: u16) {
   (trips, method) = (trips_from(drawn), Method { levels: nesting_for(pick), minimum: 2 })
   (rides, study) = (modeled_rides(trips, method), Study(trips))
-  found = details(
-    study,
-    Portions.of(study.census, study.estimate(method, Calendar {}).groups, method.levels),
-  )
+  found = details(study, Portions.of(study.census, method))
   expected = rides.group_by(it => (month_of(it), route_number(it.trip), Int(it.trip.slot.day)))
   expect found.size == expected.size
   for at, place in expected.keys().sorted() {

@@ -78,7 +78,7 @@ pub spec fn boardings_over(cells: [Cell], scope: Scope) -> Int {
 }
 
 pub fn cells_of(trips: [Trip]) -> List<Cell> {
-  claim are_cells_of(result, trips)
+  claim every scope: Scope { agree(result, trips, scope) }
 
   var cells = Map<Slot, Cell>()
   for at, trip in trips {
@@ -90,11 +90,6 @@ pub fn cells_of(trips: [Trip]) -> List<Cell> {
   }
 
   cells.values()
-}
-
-pub spec fn are_cells_of(cells: [Cell], trips: [Trip]) -> Bool {
-  (every scope: Scope { agree(cells, trips, scope) })
-    and every cell in cells { any trip in trips { trip.slot == cell.slot } }
 }
 
 // Adding up a scope's cells gives what counting its trips does.

@@ -14,7 +14,7 @@ import ./month_bars { MonthBars }
 
 var measure = Measure.boardings
 
-live portions = Portions.of(workspace.current.census, workspace.estimate.groups, choices.levels)
+live portions = Portions.of(workspace.current.census, workspace.method)
 live report = Report.of(workspace.current, @portions, workspace.estimate.lines, @measure)
 
 pub view MonthsButtons() {
