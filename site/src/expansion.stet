@@ -75,7 +75,10 @@ fn nearest_lender(census: Census, scope: Scope, method: Method) -> Scope? {
     invariant are_thin_from(depth + 1, scope, census.trips, method)
 
     ancestor = scope.widened_to(method.levels[..depth])
-    if census.tally(ancestor).counted >= method.minimum { return ancestor }
+    if census.tally(ancestor).counted >= method.minimum {
+      proof lender_is_nearest(depth, scope, census.trips, method)
+      return ancestor
+    }
   }
 
   none
@@ -134,6 +137,16 @@ spec fn is_nearest_lender(lender: Scope, scope: Scope, trips: [Trip], method: Me
     lender == scope.widened_to(method.levels[..depth])
       and are_thin_from(depth + 1, scope, trips, method)
   }
+}
+
+proof fn lender_is_nearest(depth: Size, scope: Scope, trips: [Trip], method: Method) {
+  require depth < method.levels.size and are_thin_from(depth + 1, scope, trips, method)
+
+  spec lender = scope.widened_to(method.levels[..depth])
+
+  require counted_in(trips, lender) >= method.minimum
+
+  claim is_nearest_lender(lender, scope, trips, method)
 }
 
 spec fn are_thin_from(top: Int, scope: Scope, trips: [Trip], method: Method) -> Bool {

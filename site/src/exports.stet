@@ -69,7 +69,9 @@ pub fn details_csv(details: [Detail]) -> Text {
     (found, tally) = (detail.ridership, detail.ridership.tally)
     trips: List<Int> = [detail.days, tally.operated(), tally.counted]
     figures = trips + [tally.boardings, found.own, found.borrowed, found.total()]
-    sheet.write_row(levels.map(level => short_name_of(detail.scope, [level])) + figures.map(it => "{it}"))
+    sheet.write_row(
+      levels.map(level => short_name_of(detail.scope, [level])) + figures.map(it => "{it}")
+    )
   }
 
   finish(sheet)

@@ -22,7 +22,11 @@ pub fn trips_from(drawn: [Drawn]) -> List<Trip> {
   drawn.map(it => {
     service = if it.is_express { "Express" } else { "Local" }
     period = if it.is_peak { "AM peak" } else { "Evening" }
-    trip(slot(service, ["1", "2", "10"][it.route - 1], it.day, period), it.outcome, fortnight: it.fortnight)
+    trip(
+      slot(service, ["1", "2", "10"][it.route - 1], it.day, period),
+      it.outcome,
+      fortnight: it.fortnight,
+    )
   })
 }
 

@@ -6,7 +6,7 @@ import ./census { Census }
 import ./expansion { Group, Method, expand }
 import ./figures { Figures }
 import ./nesting
-import ./scopes { Level, Scope }
+import ./scopes { Level, Scope, ancestor_is_at_its_depth }
 import ./sheet { simplify }
 import ./trips { Slot }
 
@@ -59,6 +59,9 @@ fn branch(
 
 pub fn in_order(scopes: [Scope], level: Level) -> List<Scope> {
   claim is_permutation(result, scopes)
+  claim every slot: Slot {
+    result.count(it => it.holds(slot)) == scopes.count(it => it.holds(slot))
+  }
 
   scopes.sorted_by(scope => place(scope, level))
 }
@@ -125,6 +128,19 @@ pub proof fn every_lender_is_named(census: Census, method: Method, group: Group,
     any depth in 0..levels.size {
       lender == Scope.of(slot).widened_to(levels[..depth])
         and text == "Borrows from " + nesting.path_to(slot, levels[..depth])
+    }
+  }
+
+  if expand(census, method) returns groups
+      and groups.has(group)
+      and group.basis is :borrowed(lender) {
+    prove group.scope.is_divided_by(levels)
+    prove every depth in 0..levels.size {
+      ancestor = group.scope.widened_to(levels[..depth])
+      ancestor == Scope.of(slot).widened_to(levels[..depth])
+        and nesting.is_on_the_way(ancestor, slot, levels, depth)
+    } by {
+      ancestor_is_at_its_depth(group.scope, levels, depth)
     }
   }
 }

@@ -15,9 +15,16 @@ pub data Portion { slot: Slot, estimated: Estimated }
 // The portions are added up by route, month and kind of day, and by any of those.
 pub type Portions { pub readonly all: List<Portion>, sums: Map<Scope, Estimated> }
   claim are_sums_of(@sums, @all)
+  claim every portion in @all {
+    portion.estimated.own >= 0 and portion.estimated.borrowed >= 0
+  }
 
 pub fn Portions.of(census: Census, method: Method) -> Portions {
-  claim if expand(census, method) returns groups { is_sharing(result.all, groups, census.trips) }
+  claim go_to_uncounted_trips(result.all, census.trips)
+  claim if expand(census, method) returns groups {
+    is_sharing(result.all, groups, census.trips)
+      and stay_in_their_groups(result.all, groups, method.levels)
+  }
 
   all = share_out(census, expand(census, method), method.levels)
   var sums = Map<Scope, Estimated>()
@@ -44,6 +51,16 @@ pub spec fn is_sharing(portions: [Portion], groups: [Group], trips: [Trip]) -> B
     }
 }
 
+// No group's trips get any of another's estimate, so under Month, July gets none of October's.
+pub spec fn stay_in_their_groups(portions: [Portion], groups: [Group], levels: [Level]) -> Bool {
+  every scope: Scope {
+    if scope.is_divided_by(levels) {
+      own_in(portions, scope) + borrowed_in(portions, scope)
+        == groups.sum(it => if it.scope == scope { it.estimated } else { 0 })
+    }
+  }
+}
+
 pub spec fn go_to_uncounted_trips(portions: [Portion], trips: [Trip]) -> Bool {
   every portion in portions {
     portion.estimated.own >= 0
@@ -65,13 +82,14 @@ fn share_out(census: Census, groups: [Group], levels: [Level]) -> List<Portion> 
     group.scope.is_divided_by(levels) and keeps_counts(group, census.trips)
   }
 
-  claim is_sharing(result, groups, census.trips)
+  claim is_sharing(result, groups, census.trips) and stay_in_their_groups(result, groups, levels)
 
   cells = in_sharing_order(census)
   by_group = cells.group_by(cell => Scope.of(cell.slot).widened_to(levels))
   var portions = List<Portion>()
   for at, group in groups {
     invariant is_sharing(portions, groups[..at], census.trips)
+    invariant stay_in_their_groups(portions, groups[..at], levels)
 
     members: [Cell] = by_group.get(group.scope) else []
     prove members == cells.filter(cell => group.scope.holds(cell.slot)) by {
@@ -84,6 +102,7 @@ fn share_out(census: Census, groups: [Group], levels: [Level]) -> List<Portion> 
 
     found = share_among(members, group)
     proof group_is_shared(found, group, members, cells, census.trips)
+    proof group_keeps_its_portions(found, group, levels)
     portions.append(found)
   }
 
@@ -291,6 +310,20 @@ proof fn group_is_shared(
     == given_up_to(:saturday, portions) - given_up_to(:weekday, portions)
   prove own_in(portions, Scope { day: :sunday }) + borrowed_in(portions, Scope { day: :sunday })
     == given_up_to(:sunday, portions) - given_up_to(:saturday, portions)
+}
+
+proof fn group_keeps_its_portions(portions: [Portion], group: Group, levels: [Level]) {
+  require group.scope.is_divided_by(levels)
+    and every portion in portions { group.scope.holds(portion.slot) }
+  require own_in(portions, Scope {}) + borrowed_in(portions, Scope {}) == group.estimated
+  claim every scope: Scope {
+    if scope.is_divided_by(levels) {
+      own_in(portions, scope) + borrowed_in(portions, scope)
+        == if scope == group.scope { group.estimated } else { 0 }
+    }
+  } by {
+    prove every portion in portions { scope.holds(portion.slot) == (scope == group.scope) }
+  }
 }
 
 proof fn day_has_its_cells(day: Day, scope: Scope, cells: [Cell], trips: [Trip]) {
