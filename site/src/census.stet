@@ -243,7 +243,6 @@ proof fn parts_add_up(
         :month => Scope { ..wider, month: cell.slot.month }
       }
 
-      prove narrow.has(home)
       prove scopes.count(it => it == home) == 1
       sum_same(
         scopes,

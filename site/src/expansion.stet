@@ -72,6 +72,7 @@ fn nearest_lender(census: Census, scope: Scope, method: Method) -> Scope? {
   }
 
   for depth in reverse 0..method.levels.size {
+    // Every ancestor that the climb has passed was too thin.
     invariant are_thin_from(depth + 1, scope, census.trips, method)
 
     ancestor = scope.widened_to(method.levels[..depth])

@@ -134,7 +134,6 @@ pub proof fn every_lender_is_named(census: Census, method: Method, group: Group,
   if expand(census, method) returns groups
       and groups.has(group)
       and group.basis is :borrowed(lender) {
-    prove group.scope.is_divided_by(levels)
     prove every depth in 0..levels.size {
       ancestor = group.scope.widened_to(levels[..depth])
       ancestor == Scope.of(slot).widened_to(levels[..depth])

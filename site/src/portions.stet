@@ -321,8 +321,6 @@ proof fn group_keeps_its_portions(portions: [Portion], group: Group, levels: [Le
       own_in(portions, scope) + borrowed_in(portions, scope)
         == if scope == group.scope { group.estimated } else { 0 }
     }
-  } by {
-    prove every portion in portions { scope.holds(portion.slot) == (scope == group.scope) }
   }
 }
 
@@ -337,6 +335,5 @@ proof fn day_has_its_cells(day: Day, scope: Scope, cells: [Cell], trips: [Trip])
 
   if scope.day is none or scope.day == day {
     prove uncounted_on(day, trips, scope) == uncounted_in(trips, Scope { ..scope, day })
-    prove uncounted_on(day, trips, scope) == uncounted_over(cells, Scope { ..scope, day })
   }
 }

@@ -131,10 +131,6 @@ spec fn keeps_counts(scope: Scope, trips: [Trip], portions: [Portion]) -> Bool {
 proof fn scope_keeps_counts(scope: Scope, trips: [Trip], portions: [Portion]) {
   require go_to_uncounted_trips(portions, trips)
   claim keeps_counts(scope, trips, portions)
-
-  if uncounted_in(trips, scope) == 0 {
-    prove every portion in portions { not scope.holds(portion.slot) }
-  }
 }
 
 proof fn portions_agree(study: Study, method: Method, calendar: Calendar) {
@@ -384,17 +380,12 @@ proof fn row_adds_up(
   claim has_totals(row, months, trips, portions) and adds_up_across(row)
 
   route = row.scope.route
-  scope_keeps_counts(Scope { route }, trips, portions)
   prove every at, it in months {
     month_of(row, at) == total_in(Scope { route, month: it.month }, trips, portions)
   } by {
     scope_keeps_counts(Scope { route, month: it.month }, trips, portions)
   }
 
-  prove identical(
-    row.months.map(figure => figure else 0),
-    months.map(it => total_in(Scope { route, month: it.month }, trips, portions)),
-  )
   totals_add_up(months, Scope { route }, it => Scope { route, month: it.month }, trips, portions)
 }
 
@@ -423,10 +414,6 @@ proof fn lines_are_shared(rows: [Row], lines: [Line], trips: [Trip], portions: [
     at => lines.sum(line => annual_share(at, routes, line, trips, portions)),
     line => line.annual,
   )
-  prove identical(
-    rows.map(row => row.annual),
-    places.map(at => lines.sum(line => annual_share(at, routes, line, trips, portions))),
-  )
 }
 
 proof fn line_is_shared(line: Line, routes: [Scope], trips: [Trip], portions: [Portion]) {
@@ -443,6 +430,8 @@ proof fn line_is_shared(line: Line, routes: [Scope], trips: [Trip], portions: [P
     trips,
     portions,
   )
+
+  // The routes' boardings are all of the line's, so the last running total is its whole figure.
   prove weights.sum() == line.boardings
   shares_add_up(
     routes.size,
@@ -450,7 +439,6 @@ proof fn line_is_shared(line: Line, routes: [Scope], trips: [Trip], portions: [P
     weights,
     at => annual_share(at, routes, line, trips, portions),
   )
-  prove handed_out(routes.size, line.annual, weights) == line.annual
 }
 
 proof fn shares_add_up(taken: Int, boardings: Int, weights: [Int], share: fn(Int) -> Int) {

@@ -151,8 +151,6 @@ fn share_by_weight(boardings: Int, weights: [Int]) -> List<Int> {
   var shares = List<Int>(), through = 0, given = 0
   for at, weight in weights {
     invariant through == weights[..at].sum() and given == handed_out(at, boardings, weights)
-    invariant shares.size == at
-      and every done, share in shares { share == share_at(done, boardings, weights) }
 
     through += weight
     share = running_total(boardings, through, whole) - given
