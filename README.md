@@ -9,10 +9,11 @@ It's written in Stet, whose pages are experimental. It has only been tried in Ch
 It opens on four weeks of a made-up agency, whose true figure is known.
 
 1. **Paste your trips**, as two tables from a spreadsheet or two CSV files. Edits that you haven't used yet stay in the dialog until you discard them, and the browser asks before a reload loses them.
-2. **Nest them** by service type, route, day and period. Drag the levels, remove some, or pick one of the 65 nestings from the chart. The headline shows the shift from a baseline, which you can pin.
+2. **Nest them** by service type, route, day, period and month. Drag the levels, remove some, or pick one of the 65 nestings from the chart. The headline shows the shift from a baseline, which you can pin.
 3. **Outline** has every group. Select one to see its climb, its sum and the counts behind its average.
 4. **Where to count** ranks the groups by the borrowing that extra counts would replace in a year, in all or per count. That list and the outline can be downloaded.
-5. **Compare** lists every nesting, and **Year** shows how your dates were scaled, and lets you say whether they're a whole year.
+5. **Compare** lists those 65 nestings, and **Year** shows how your dates were scaled, and lets you say whether they're a whole year.
+6. **Months** gives each route's boardings by month and for a year, or its average weekday, Saturday or Sunday. The table and its details can be downloaded.
 
 | Table | Needs | May have |
 |-|-|-|
@@ -23,7 +24,7 @@ Other usual headings work too, in English or French. Dates have the year first.
 
 ## The rules, and what's proved
 
-These are proved for any trips, nesting, minimum and calendar, under each of the three choices for the year, whenever the calculation returns. The files are in site/src.
+These are proved for any trips, minimum and calendar, and any nesting, with Month anywhere in it or not at all, under each of the three choices for the year, whenever the calculation returns. The files are in site/src.
 
 ### The brief's rules
 
@@ -41,6 +42,16 @@ These are proved for any trips, nesting, minimum and calendar, under each of the
 - **A whole year isn't scaled.** The trips always are one under "A whole year", and never under "Part of a year". Under "Go by the dates", just the limits given below decide. A whole year's annual figure is each counted boarding and each estimate once, whatever the calendar's days, so it's never below what was counted. (year, study)
 - **The wholly canceled dates** that are found for the warning are just those that list a trip and ran none, each once and earliest first. (study)
 
+### Routes and months
+
+- **The details add up** exactly to the headline's counted, own and borrowed boardings, and to each Year line's boardings. Each trip is in just one of their rows. (reconciliation, report)
+- **The table of boardings adds up.** Each row's months come to its total, each column's routes to the system's figure, and the system's total is the headline's. The bars' three parts come to the headline's three. (reconciliation)
+- **The routes' "A year" figures add up** exactly to the annual figure. Each is the sum of its shares of the Year lines, by its boardings on that kind of day, with the running total rounded down. (reconciliation, report)
+- **A route's month never has fewer boardings than were counted on it,** and has just those if it has no uncounted trips. (reconciliation)
+- **A group's whole estimate goes to its own uncounted trips,** and none of another's does. How it's split among their months and routes is only tested. (portions)
+- **An average** is its boardings over the whole system's dates of that kind in the column, to the nearest boarding. A figure is missing just where no such trip is listed. (report)
+- **A trip's month is that of its date.** No trip can be made with another. (trips)
+
 ### The ranked list and the pasted tables
 
 - **The ranked list** has each borrowing group once, with the fewest extra counts that would end its borrowing. No group is above one that would replace more in a year, in all or per count, and ratios are compared exactly. Its "Boardings borrowed" add up to the headline's. (priorities)
@@ -50,7 +61,7 @@ These are proved for any trips, nesting, minimum and calendar, under each of the
 
 ### Where the proofs stop
 
-No claim says what a view draws, or that it passes these functions the nesting, minimum, calendar and kind of year that you chose.
+No claim says what a view draws, or that it passes these functions the nesting, minimum, calendar, kind of year and average that you chose.
 
 | Only tested | By |
 |-|-|
@@ -59,14 +70,18 @@ No claim says what a view draws, or that it passes these functions the nesting, 
 | That a canceled row's spelling regroups no other trip | Generated tables |
 | That good tables are accepted, and that all their rows go to be matched | Examples |
 | Adding groups up into the outline's higher lines | Generated trips |
-| That a download has each group once, with its figures, and survives being written as CSV | Reading back both files, for generated trips |
+| That the outline's and the ranked list's downloads have each group once, with its figures, and survive being written as CSV | Reading back both files, for generated trips |
 | That no two lines of the outline have the same full name | Pairs of awkward names |
-| That no nesting repeats a level, which the proof of names supposes | All 65 |
-| The figures in Compare | The slow model, on all 65 nestings of a small town |
+| That no nesting repeats a level, which the proof of names supposes | All 326 |
+| That the 65 nestings have yours, and Month at its depth | All 326 |
+| The figures in Compare | The slow model, on all 65 nestings of a small town, with Month at each depth and without it |
+| How an estimate is split among months and routes, and that canceled trips don't change that | A slow model that goes trip by trip, in portions.tests, for generated trips |
+| The order of the months, routes and details, and that each lists a trip | That model, and examples |
+| The months' names, the table's headings, and its two downloads | Examples, read back from the page |
 | The order of groups that tie, and the sample's true figure | Examples |
 | The warnings, saving, drafts, and all that's drawn | Page tests, mostly of that town, which was worked out by hand |
 
-A slow model, in study.tests, also works out the Year lines, the annual figure and what each group borrows in a year, for generated trips, calendars and choices. Each limit of a whole year is tested from both sides. A script opens 525,600 trips in the built page, which holds it up for a few seconds.
+A slow model, in study.tests, also works out the Year lines, the annual figure and what each group borrows in a year, for generated trips, calendars and choices. Each limit of a whole year is tested from both sides. A script opens 525,600 trips in the built page, which holds it up for a few seconds, and reads back their months. With that many, it takes a second or two to add or move Month, or while it's in the nesting, to change the minimum or the calendar.
 
 **Checked as it runs:** that no sum overflows, and that each group in the ranked list needs at least one count. A failure of either stops the calculation, and gives no figure.
 
@@ -83,7 +98,7 @@ A slow model, in study.tests, also works out the Year lines, the annual figure a
 - **A row that would need a guess** stops both tables from being used until it's mended. That includes two rows for one trip that differ in any column, a date that's given two day types, a trip that's marked both operated and canceled, and a quote that runs on into a later row.
 - **Saved trips are read again on each visit.** If they have a mistake, there's no figure until it's mended. If they can't be opened, the page shows the sample and says so.
 - **A blank route, service type or period** makes a group of its own, such as "No route", which a cell that has those words joins. Names that differ only in case or accents are one group. Extra spaces and invisible characters are dropped from every cell.
-- **The annual figure** is each schedule's average day times 250 weekdays, 52 Saturdays and 63 Sundays and holidays, which you can change, unless the trips are a whole year. The page warns if the calendar scales down trips that lie within one year. Seasons aren't adjusted for. The outline isn't scaled.
+- **The annual figure** is each schedule's average day times 250 weekdays, 52 Saturdays and 63 Sundays and holidays, which you can change, unless the trips are a whole year. The page warns if the calendar scales down trips that lie within one year. Months that aren't in the data aren't adjusted for their season. The outline isn't scaled.
 - **You say whether the trips are a whole year,** under Year. The choice is kept with the calendar. Every annual figure follows it, including the baseline, the chart, Compare and the sample's true figure, and the headline says whether its figure is scaled. The warnings about a short, long or scaled-down year point to it.
   - **Go by the dates** is the default, also for choices that were saved without one. The trips are a whole year if they ran on at least 240 dates, spanning 360 to 366 days, with at most a week from one to the next.
   - **A whole year** scales nothing, whatever the dates.
@@ -98,13 +113,13 @@ A slow model, in study.tests, also works out the Year lines, the annual figure a
 
 - **Month is a fifth level,** which isn't in the default nesting. A trip's month is that of its date, whatever its start time. Months are named like "Jul 2026", and go in order of time.
 - **The chart and Compare keep to 65 nestings,** which are all those of the other four levels. While Month is in yours, each has Month put in at that depth, or last if it's too short. The baseline stays as pinned, so it may not be among them.
-- **The Months tab** has a row for the whole system and one for each route, whatever the nesting. Each month that lists a trip has a column, even if all its trips were canceled. A dash means that no such trip is listed, and 0 that none carried anyone or all were canceled.
+- **The Months tab** has a row for the whole system and one for each route, whatever the nesting. Each month that lists a trip has a column, even if all its trips were canceled. A dash means that no such trip is listed, and trips that were all canceled give 0. The table scrolls under its headings and its routes, and a page of it has 200 rows.
 - **A counted boarding** goes to its own trip's month and route. **A group's estimate** is shared by its uncounted trips. They're taken by kind of day, then month, then route, and the running total is rounded down. Months are never scaled.
-- **Routes go in the outline's order,** so 9 is before 12. Names that tie there, such as 07 and 7, go by their characters, so that the order of the pasted rows moves no boarding.
+- **Routes go in the outline's order,** so 9 is before 12. Names that tie there, such as 07 and 7, go by their characters, both here and in the outline, so that the order of the pasted rows moves no boarding. A name that could be misread is quoted in the table, as it is in a full name.
 - **"A year"** shares each Year line's annual figure among the routes, by their boardings on that kind of day, again rounding the running total down.
 - **An average day** is that kind of day's boardings divided by the whole system's dates of that kind in the column, wholly canceled ones included, to the nearest boarding. The bars, and the dates in each heading, are for all kinds of day whichever is shown.
 - **The tab warns that months share their averages** if trips ran in several months, some group has an estimate, even of 0, and Month isn't in the nesting. It does the same for routes and Route.
-- **"Download table"** has the table as shown, with all its rows, and blanks for dashes. **"Download details"** has a row for each month, route and kind of day that lists a trip, in that order. Its "Days" is the average's divisor.
+- **"Download table"** has the table as shown, with all its rows, blanks for dashes, and headings such as "Jul 2026 (31 dates)". **"Download details"** has a row for each month, route and kind of day that lists a trip, in that order. Its "Days" is the average's divisor.
 - **Months that aren't in the data aren't adjusted for their season,** even with Month in the nesting. A year that's scaled from October is a year of Octobers.
 - **Months change none of these:** the limits of matching, the warning about days that your trips don't cover, and that the choice under Year outlasts a paste.
 
@@ -118,8 +133,8 @@ A slow model, in study.tests, also works out the Year lines, the annual figure a
 | In site/src | Has |
 |-|-|
 | trips, scopes, tallies, census, expansion | the rules, in the order to read them |
-| cancellations | only proofs, that canceled trips add nothing |
-| nesting, figures, shares, year, study, outline, priorities, climb, histogram, exports | what's worked out from them |
+| cancellations, reconciliation | only proofs, that canceled trips add nothing and that the months add up |
+| nesting, figures, shares, year, study, outline, priorities, climb, histogram, portions, report, exports | what's worked out from them |
 | sheet, values, operated, counted, matching, reading, sample | the pasted tables |
 | choices, workspace, selection, navigation | the page's state |
 | app, views/, axis, wording | what it draws |
