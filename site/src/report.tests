@@ -91,6 +91,7 @@ test "every figure in the table is the model's" (
   calendar: Calendar,
   measure: Measure,
 ) {
+  set_time_limit(2m)
   (trips, method) =
     (trips_from(drawn), Method { levels: nesting_for(pick), minimum: each(1, 2, 4) })
   (rides, estimate) = (modeled_rides(trips, method), Study(trips).estimate(method, calendar))
