@@ -4,6 +4,10 @@ Only some of a transit agency's buses carry passenger counters. This page expand
 
 It's written in Stet, whose pages are experimental. It has only been tried in Chromium.
 
+## A question for the owner
+
+**Should a whole year be adjusted for the season?** The season's ticket multiplies every Year line. But an earlier rule, which it doesn't name, says that a whole year's figure is each counted boarding and each estimate once, and at 80% it could be less than was counted. That rule stands, so a whole year isn't adjusted, whether you chose it or its dates make it one. To adjust such trips, choose "Part of a year".
+
 ## Using it
 
 It opens on four weeks of a made-up agency, whose true figure is known.
@@ -12,7 +16,7 @@ It opens on four weeks of a made-up agency, whose true figure is known.
 2. **Nest them** by service type, route, day, period and month. Drag the levels, remove some, or pick one of the 65 nestings from the chart. The headline shows the shift from a baseline, which you can pin.
 3. **Outline** has every group. Select one to see its climb, its sum and the counts behind its average.
 4. **Where to count** ranks the groups by the borrowing that extra counts would replace in a year, in all or per count. That list and the outline can be downloaded.
-5. **Compare** lists those 65 nestings, and **Year** shows how your dates were scaled, and lets you say whether they're a whole year.
+5. **Compare** lists those 65 nestings, and **Year** shows how your dates were scaled, and lets you say whether they're a whole year, or adjust them for the season.
 6. **Months** gives each route's boardings by month and for a year, or its average weekday, Saturday or Sunday. The table and its details can be downloaded.
 
 | Table | Needs | May have |
@@ -98,7 +102,7 @@ A slow model, in study.tests, also works out the Year lines, the annual figure a
 - **A row that would need a guess** stops both tables from being used until it's mended. That includes two rows for one trip that differ in any column, a date that's given two day types, a trip that's marked both operated and canceled, and a quote that runs on into a later row.
 - **Saved trips are read again on each visit.** If they have a mistake, there's no figure until it's mended. If they can't be opened, the page shows the sample and says so.
 - **A blank route, service type or period** makes a group of its own, such as "No route", which a cell that has those words joins. Names that differ only in case or accents are one group. Extra spaces and invisible characters are dropped from every cell.
-- **The annual figure** is each schedule's average day times 250 weekdays, 52 Saturdays and 63 Sundays and holidays, which you can change, unless the trips are a whole year. The page warns if the calendar scales down trips that lie within one year. Months that aren't in the data aren't adjusted for their season. The outline isn't scaled.
+- **The annual figure** is each schedule's average day times 250 weekdays, 52 Saturdays and 63 Sundays and holidays, which you can change, unless the trips are a whole year. The page warns if the calendar scales down trips that lie within one year. It's then adjusted for the season, if you ask. The outline isn't scaled.
 - **You say whether the trips are a whole year,** under Year. The choice is kept with the calendar. Every annual figure follows it, including the baseline, the chart, Compare and the sample's true figure, and the headline says whether its figure is scaled. The warnings about a short, long or scaled-down year point to it.
   - **Go by the dates** is the default, also for choices that were saved without one. The trips are a whole year if they ran on at least 240 dates, spanning 360 to 366 days, with at most a week from one to the next.
   - **A whole year** scales nothing, whatever the dates.
@@ -120,8 +124,18 @@ A slow model, in study.tests, also works out the Year lines, the annual figure a
 - **An average day** is that kind of day's boardings divided by the whole system's dates of that kind in the column, wholly canceled ones included, to the nearest boarding. The bars, and the dates in each heading, are for all kinds of day whichever is shown.
 - **The tab warns that months share their averages** if trips ran in several months, some group has an estimate, even of 0, and Month isn't in the nesting. It does the same for routes and Route.
 - **"Download table"** has the table as shown, with all its rows, blanks for dashes, and headings such as "Jul 2026 (31 dates)". **"Download details"** has a row for each month, route and kind of day that lists a trip, in that order. Its "Days" is the average's divisor.
-- **Months that aren't in the data aren't adjusted for their season,** even with Month in the nesting. A year that's scaled from October is a year of Octobers.
+- **Nesting by Month doesn't fill in the months that aren't in the data.** A year that's scaled from October is a year of Octobers, until you set the season adjustment.
 - **Months change none of these:** the limits of matching, the warning about days that your trips don't cover, and that the choice under Year outlasts a paste.
+
+## The season
+
+- **"Season adjustment",** under Year, is a whole percentage from 50 to 200. It starts at 100, also for choices that were saved without it. It's kept with the calendar, so it outlasts a reload and a paste.
+- **Anything else is refused** with "Enter from 50 to 200 percent.", and the field goes back to the last good value, which stays in use.
+- **Each Year line is multiplied by it,** and rounded just once, at the end, to the nearest boarding, with a half going up. So is each kind of day's share in "Borrowed a year" and in the sample's true figure. The Year table has a column for the step.
+- **Every annual figure follows it:** the headline, the baseline, the chart, Compare, the sample's true figure, the routes' "A year", "Borrowed a year", the plans and the downloads. The outline, "Boardings borrowed", and the months' boardings and averages don't.
+- **The headline says when its figure is adjusted,** as in "Adjusted to 80% for the season." Otherwise it says nothing of the season.
+- **A whole year isn't adjusted,** since it has every season. Its lines show 100%, and the page says why beside the field. Your percentage is kept for trips that are scaled.
+- **The page warns if the adjustment takes a Year line below its boardings in the data,** for trips that lie within one year, as it does when the calendar scales them down.
 
 ## The code
 
