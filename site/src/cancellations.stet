@@ -341,7 +341,7 @@ proof fn same_dates_are_served(study: Study, other: Study) {
 proof fn scales_alike(line: Line, other: Line) {
   require is_scaled(line) and is_scaled(other)
   require line.boardings == other.boardings and line.days_a_year == other.days_a_year
-  require line.dates == other.dates
+  require line.dates == other.dates and line.season == other.season
   claim line.annual == other.annual
 }
 
@@ -357,7 +357,7 @@ proof fn has_no_fewer_dates(day: Day, dates: [(time.Date, Day)], more: [(time.Da
 
 proof fn more_dates_scale_lower(line: Line, longer: Line) {
   require is_scaled(line) and is_scaled(longer) and line.boardings == longer.boardings
-  require 0 <= line.dates <= longer.dates
+  require 0 <= line.dates <= longer.dates and line.season == longer.season
   require (line.days_a_year >= 0 and line.days_a_year == longer.days_a_year)
     or (line.days_a_year == line.dates and longer.days_a_year == longer.dates)
   claim longer.annual <= line.annual

@@ -104,5 +104,5 @@ fn day_of(date: time.Date) -> Day {
 
 // The annual figure that a counter on every bus would have given, scaled as the sample's lines are.
 pub fn Sample.true_annual(self, lines: [Line]) -> Int {
-  lines.sum(line => year.scale(@carried[line.day], line.dates, line.days_a_year))
+  lines.sum(line => year.annualize(@carried[line.day], line.dates, line.days_a_year, line.season))
 }

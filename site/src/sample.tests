@@ -19,3 +19,13 @@ test "the sample reads cleanly, and grouping brings it much nearer the truth" {
     expect (grouped.annual() - truth).abs() < truth * 10 / 100
   }
 }
+
+test "the sample's lines and its true figure follow the season" {
+  sample = Sample()
+  method = Method { levels: nesting.standard, minimum: 5 }
+  estimate = Study(Reading.of(sample.tables).trips).estimate(method, Calendar { season: 82 })
+  expect estimate.lines.map(line => line.annual) == [1_548_333, 219_767, 197_703]
+
+  // It carried 134,639 on 19 weekdays, 16,450 on 4 Saturdays and 16,536 on the other 5 days.
+  expect sample.true_annual(estimate.lines) == 1_798_891
+}

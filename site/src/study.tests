@@ -46,12 +46,13 @@ fn modeled_lines(trips: [Trip], method: Method, calendar: Calendar) -> List<year
     boardings = days[Int(day)]
     dates = Set.of(trips.filter(trip => trip.slot.day == day).map(trip => trip.id.date)).size
     if calendar.extent == :whole_year {
-      return year.Line { day, dates, boardings, days_a_year: dates, annual: boardings }
+      return year.Line { day, dates, boardings, days_a_year: dates, season: 100, annual: boardings }
     }
 
     days_a_year: Int = [calendar.weekdays, calendar.saturdays, calendar.sundays][Int(day)]
-    annual = if dates == 0 { 0 } else { nearest(boardings * days_a_year, dates) }
-    year.Line { day, dates, boardings, days_a_year, annual }
+    season = calendar.season
+    annual = if dates == 0 { 0 } else { nearest(boardings * days_a_year * season, dates * 100) }
+    year.Line { day, dates, boardings, days_a_year, season, annual }
   })
 }
 
@@ -119,7 +120,9 @@ test "what each listed group borrows in a year is the model's" (
     var shares: List<Int> = [0, 0, 0]
     deal(need.group.estimated, uncounted, edit shares)
     covered = lines.filter(line => line.dates > 0)
-    expect need.annual == covered.sum(it => nearest(shares[Int(it.day)] * it.days_a_year, it.dates))
+    expect need.annual == covered.sum(
+      it => nearest(shares[Int(it.day)] * it.days_a_year * it.season, it.dates * 100)
+    )
   }
 }
 
@@ -129,6 +132,7 @@ test "every alternative's annual figure is the model's" {
     saturdays: 9,
     sundays: 0,
     extent: year.Extent.all[each(0..3)],
+    season: each(100, 77),
   }
 
   for alternative in Study(town()).alternatives(3, calendar, none) {

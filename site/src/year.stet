@@ -11,6 +11,9 @@ import ./trips { Day, Trip, has_one_day_a_date }
 
 pub type DayCount = Int where 0 <= it <= 366, "Enter from 0 to 366 days."
 
+// An average day of the year, as a percentage of one on the trips' dates.
+pub type Season = Int where 50 <= it <= 200, "Enter from 50 to 200 percent."
+
 // How much of a year the analyst says that the trips are.
 pub table Extent | label: Str {
   by_dates       | "Go by the dates"
@@ -20,13 +23,14 @@ pub table Extent | label: Str {
 
 pub Extent is Json
 
-// How many days a year run each schedule, and whether the trips are scaled to them. The default
-// moves eleven holidays to Sunday's.
+// How many days a year run each schedule, whether the trips are scaled to them, and how they're
+// then adjusted for the season. The default moves eleven holidays to Sunday's.
 pub data Calendar {
   weekdays: DayCount = 250,
   saturdays: DayCount = 52,
   sundays: DayCount = 63,
   extent: Extent = :by_dates,
+  season: Season = 100,
 }
 
 pub Calendar is Json
@@ -122,7 +126,15 @@ spec fn is_a_year(dates: [(time.Date, Day)]) -> Bool {
 }
 
 // How one kind of day gets from the boardings in the data to its part of the year.
-pub data Line { key day: Day, dates: Size, boardings: Int, days_a_year: Size, annual: Int }
+pub data Line {
+  key day: Day,
+  dates: Size,
+  boardings: Int,
+  days_a_year: Size,
+  season: Season,
+  annual: Int,
+}
+
 pub Line is fields.Fields
 
 pub fn lines(
@@ -136,12 +148,16 @@ pub fn lines(
   claim are_lines_of(result, groups, census.trips, coverage, calendar)
 
   is_whole_year = coverage.is_whole_year(calendar.extent)
+
+  // A whole year has every season, and adjusting it could give less than was counted.
+  season: Season = if is_whole_year { 100 } else { calendar.season }
   Day.all.map(day => {
     dates = coverage.dates.count(((_, kind)) => kind == day)
     boardings = total_on(day, groups, census)
     days_a_year: Size = if is_whole_year { dates } else { calendar.days(day) }
     proof boardings_have_a_date(day, groups, census.trips, coverage.dates)
-    Line { day, dates, boardings, days_a_year, annual: scale(boardings, dates, days_a_year) }
+    annual = annualize(boardings, dates, days_a_year, season)
+    Line { day, dates, boardings, days_a_year, season, annual }
   })
 }
 
@@ -165,7 +181,7 @@ fn annual_share(group: Group, census: Census, line: Line) -> Int {
   claim result == scaled_share(share_on(line.day, group, census.trips), line)
 
   proof shares.shares_are_fair(line.day, group, census.trips)
-  scale(estimated_on(line.day, group, census), line.dates, line.days_a_year)
+  annualize(estimated_on(line.day, group, census), line.dates, line.days_a_year, line.season)
 }
 
 // Each kind of day's share is scaled as its line is. Half a boarding or more is rounded up.
@@ -176,8 +192,18 @@ pub spec fn estimated_a_year(group: Group, trips: [Trip], year_lines: [Line]) ->
 spec fn scaled_share(share: Int, line: Line) -> Int {
   if line.dates == 0 { return 0 }
 
-  product = share * line.days_a_year
-  product / line.dates + Int(2 * (product % line.dates) >= line.dates)
+  (product, divisor) = (share * line.days_a_year * line.season, 100 * line.dates)
+  product / divisor + Int(2 * (product % divisor) >= divisor)
+}
+
+// Scales and adjusts in one division, so that the figure is rounded just once.
+pub fn annualize(boardings: Int, dates: Int, days_a_year: Int, season: Season) -> Int {
+  claim if dates == 0 { result == 0 }
+  claim if boardings >= 0 and days_a_year >= 0 and dates > 0 {
+    is_rounded(result, boardings * days_a_year * season, 100 * dates)
+  }
+
+  scale(boardings, 100 * dates, days_a_year * season)
 }
 
 // To the nearest boarding. A kind of day that has no dates adds nothing to the year.
@@ -193,7 +219,8 @@ pub fn scale(boardings: Int, dates: Int, days_a_year: Int) -> Int {
   if dates == 0 { 0 } else { (2 * boardings * days_a_year + dates) / (2 * dates) }
 }
 
-// There's a line for each kind of day, which has its average date times its days in a year.
+// There's a line for each kind of day, which has its average date times its days in a year,
+// adjusted for the season.
 pub spec fn are_lines_of(
   found: [Line],
   groups: [Group],
@@ -217,13 +244,15 @@ spec fn is_line_of(
   line.boardings == boardings_on(line.day, groups, trips)
     and line.dates == dates_on(line.day, coverage.dates)
     and line.days_a_year == (if is_whole { line.dates } else { days_on(line.day, calendar) })
+    and line.season == (if is_whole { 100 } else { calendar.season })
     and is_scaled(line)
 }
 
 // Boardings are never dropped for want of a date to divide them by.
 pub spec fn is_scaled(line: Line) -> Bool {
   if line.dates == 0 { return line.boardings == 0 and line.annual == 0 }
-  line.boardings >= 0 and is_rounded(line.annual, line.boardings * line.days_a_year, line.dates)
+  line.boardings >= 0
+    and is_rounded(line.annual, line.boardings * line.days_a_year * line.season, 100 * line.dates)
 }
 
 pub spec fn boardings_on(day: Day, groups: [Group], trips: [Trip]) -> Int {
@@ -293,6 +322,7 @@ pub proof fn whole_year_keeps_estimate(
     Int(line.day) == at
       and line.dates == dates_on(line.day, dates)
       and line.days_a_year == line.dates
+      and line.season == 100
   }
 
   claim estimated_a_year(group, trips, found) == group.estimated

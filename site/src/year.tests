@@ -1,5 +1,7 @@
 import ./expansion { Method, expand }
-import ./fixtures { Drawn, nesting_for, trip_on, slot, town, trips_from, trips_in, year_round }
+import ./fixtures {
+  Drawn, nesting_for, route_on, trip_on, slot, town, trips_from, trips_in, year_round,
+}
 import ./nesting
 import ./scopes { Level }
 
@@ -18,9 +20,16 @@ fn daily(days: Size, runs: fn(Int) -> Bool) -> List<Trip> {
 
 test "each kind of day is scaled by itself" {
   expect lines_for(town(), nesting.standard) == [
-    Line { day: :weekday, dates: 1, boardings: 724, days_a_year: 250, annual: 181_000 },
-    Line { day: :saturday, dates: 1, boardings: 56, days_a_year: 52, annual: 2912 },
-    Line { day: :sunday, dates: 0, boardings: 0, days_a_year: 63, annual: 0 },
+    Line {
+      day: :weekday,
+      dates: 1,
+      boardings: 724,
+      days_a_year: 250,
+      season: 100,
+      annual: 181_000,
+    },
+    Line { day: :saturday, dates: 1, boardings: 56, days_a_year: 52, season: 100, annual: 2912 },
+    Line { day: :sunday, dates: 0, boardings: 0, days_a_year: 63, season: 100, annual: 0 },
   ]
 }
 
@@ -105,4 +114,29 @@ test "the days add up to the outline's total" (drawn: List<Drawn>, pick: u16) {
   (trips, levels) = (trips_from(drawn), nesting_for(pick))
   total = expand(Census(trips), Method { levels, minimum: 3 }).sum(group => group.total())
   expect lines_for(trips, levels).sum(line => line.boardings) == total
+}
+
+fn annual_at(season: Season, trips: [Trip], extent: Extent = :by_dates) -> Int {
+  lines_for(trips, [], calendar: Calendar { extent, season }).sum(line => line.annual)
+}
+
+test "the season multiplies the year, and a half goes up" {
+  seasons: List<Season> = [100, 80, 77, 50, 200]
+  expect seasons.map(season => annual_at(season, route_on("2026-10-05", "7", [101])))
+    == [25_250, 20_200, 19_443, 12_625, 50_500]
+}
+
+test "an adjusted line is rounded just once" {
+  trips = route_on("2026-10-05", "7", [1])
+    + route_on("2026-10-06", "7", [1])
+    + route_on("2026-10-07", "7", [2])
+  expect (annual_at(100, trips), annual_at(200, trips)) == (333, 667)
+}
+
+test "a whole year isn't adjusted, unless it's called part of one" {
+  trips = year_round(:counted(10))
+  for (season, adjusted) in [(Season(80), 2920), (Season(200), 7300)] {
+    expect Extent.all.map(extent => annual_at(season, trips, extent: extent))
+      == [3650, 3650, adjusted]
+  }
 }
