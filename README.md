@@ -130,7 +130,7 @@ A slow model, in study.tests, also works out the Year lines, the annual figure a
 ## The season
 
 - **"Season adjustment",** under Year, is a whole percentage from 50 to 200. It starts at 100, also for choices that were saved without it. It's kept with the calendar, so it outlasts a reload and a paste.
-- **Anything else is refused** with "Enter from 50 to 200 percent.", and the field goes back to the last good value, which stays in use.
+- **Anything else is refused** with "Enter from 50 to 200 percent.", and stays in the field to be mended. The last good value stays in use.
 - **Each Year line is multiplied by it,** and rounded just once, at the end, to the nearest boarding, with a half going up. So is each kind of day's share in "Borrowed a year" and in the sample's true figure. The Year table has a column for the step.
 - **Every annual figure follows it:** the headline, the baseline, the chart, Compare, the sample's true figure, the routes' "A year", "Borrowed a year", the plans and the downloads. The outline, "Boardings borrowed", and the months' boardings and averages don't.
 - **The headline says when its figure is adjusted,** as in "Adjusted to 80% for the season." Otherwise it says nothing of the season.

@@ -5,7 +5,7 @@ import ./expansion { Minimum }
 import ./nesting
 import ./scopes { Level }
 import ./trips { Day }
-import ./year { Calendar, DayCount, Extent }
+import ./year { Calendar, DayCount, Extent, Season }
 
 type Levels = List<Level> where nesting.all.has(it)
 
@@ -35,3 +35,5 @@ pub fn set_minimum(count: Minimum) { @saved.change(it => it.minimum = count) }
 pub fn set_days(day: Day, count: DayCount) { @saved.change(it => it.calendar.set_days(day, count)) }
 
 pub fn set_extent(extent: Extent) { @saved.change(it => it.calendar.extent = extent) }
+
+pub fn set_season(season: Season) { @saved.change(it => it.calendar.season = season) }

@@ -7,7 +7,7 @@ import ./nesting
 import ./scopes { Level, Scope }
 import ./tallies { boardings_in, canceled_in, counted_in, uncounted_in }
 import ./trips { Trip, has_one_day_a_date }
-import ./year { Calendar, Coverage }
+import ./year { Calendar, Coverage, Season }
 
 pub type Study { pub readonly census: Census, pub readonly coverage: Coverage }
   claim year.are_dates_of(@coverage.dates, @census.trips)
@@ -38,6 +38,9 @@ spec fn is_wholly_canceled(date: time.Date, trips: [Trip]) -> Bool {
 pub data Estimate { groups: List<Group>, figures: Figures, lines: List<year.Line> }
 
 pub fn Estimate.annual(self) -> Int { @lines.sum(line => line.annual) }
+
+// The percentage that the annual figure was adjusted by, which every line shares.
+pub fn Estimate.season(self) -> Season { @lines[0].season }
 
 pub fn Study.estimate(self, method: Method, calendar: Calendar) -> Estimate {
   spec trips = @census.trips

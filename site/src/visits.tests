@@ -23,12 +23,16 @@ pub fn tables_of(trips: [Trip]) -> Tables {
 
 pub fn open_with(tables: Tables) -> BrowserTab {
   tab = open_tab("/")
+  paste_tables(tab, tables)
+  tab
+}
+
+pub fn paste_tables(tab: BrowserTab, tables: Tables) {
   tab.click("Paste your trips")
   tab.paste("Trips operated", tables.operated)
   tab.paste("Trips counted", tables.counted)
   tab.click("Use these trips")
   wait(1s)
-  tab
 }
 
 pub fn open_town() -> BrowserTab {
@@ -55,6 +59,12 @@ pub fn nest_by(tab: BrowserTab, levels: [Level]) {
 pub fn choose_extent(tab: BrowserTab, label: Str) {
   tab.click("Year")
   tab.click(label)
+}
+
+pub fn set_season(tab: BrowserTab, entry: Str) {
+  tab.click("Year")
+  tab.type("Season adjustment", entry)
+  tab.press("enter")
 }
 
 pub fn text_of(tab: BrowserTab, selector: Str) -> Text { tab.texts(css(selector)).join(" | ") }

@@ -7,6 +7,8 @@ import ../workspace
 import ./mix { Mix }
 
 pub view Headline() {
+  season = workspace.estimate.season()
+
   <section class="headline" aria-label="Annual boardings">
     <h2 class="eyebrow">
       "Annual boardings, "
@@ -16,6 +18,7 @@ pub view Headline() {
       <output id="annual">{workspace.estimate.annual().with_commas()}</output>
       <Shift annual={workspace.estimate.annual()} baseline={workspace.baseline_annual}/>
     </div>
+    if season != 100 { <p id="adjusted">"Adjusted to {season}% for the season."</p> }
     <Sources figures={workspace.estimate.figures} dates={workspace.current.coverage.dates.size}/>
   </section>
 }

@@ -1,8 +1,8 @@
-// How the dates in the data are scaled to a year.
+// How the dates in the data are scaled to a year, and adjusted for the season.
 import extra/data_table { column }
 import ../choices
 import ../workspace
-import ../year { Extent, Line }
+import ../year { Extent, Line, Season }
 
 pub view ExtentButtons() {
   <div class="segmented" role="group" aria-label="How much of a year your trips are">
@@ -23,6 +23,7 @@ pub view YearTable() {
     column("boardings", "Boardings", sortable: false),
     column("dates", "÷ Days in the data", sortable: false),
     column("days_a_year", "× Days a year", sortable: false),
+    column("season", "× Season", sortable: false),
     column("annual", "= Annual boardings", sortable: false),
   ]
   live table = data_table.table(workspace.estimate.lines, line => "{line.day.name}", @columns)
@@ -37,6 +38,7 @@ pub view YearTable() {
             "dates" => "{line.dates}"
             "days_a_year" if workspace.is_whole_year => "{line.days_a_year}"
             "days_a_year" => <DaysField line={line}/>
+            "season" => "{line.season}%"
             else => <b>{line.annual.with_commas()}</b>
           }
         }
@@ -68,14 +70,54 @@ view Explanation() {
       <p>
         "Each schedule's average day is multiplied by the days that run it. The usual calendar moves eleven holidays to Sunday's, so change it to suit your province."
       </p>
-      <p class="muted">
-        "Nothing is adjusted for the season. If your trips need no scaling, choose “{Extent.whole_year.label}”."
-      </p>
+      <p class="muted">"If your trips need no scaling, choose “{Extent.whole_year.label}”."</p>
       if days is not 365..=366 {
         <p id="odd-year" class="alert warning">
           "This calendar has {days.with_noun("day", "days")}."
         </p>
       }
     }
+    <SeasonField/>
   </aside>
+}
+
+// This reads its own text, since a field that holds a number refuses in the browser's words, and
+// says nothing when it's left empty.
+view SeasonField() {
+  var refused: Text? = none
+
+  fn enter(text: Str) {
+    if text.trim().to_int() is some(number) and Season.of(number) is some(season) {
+      choices.set_season(season)
+      @refused = none
+    } else {
+      @refused = text
+    }
+  }
+
+  <div class="season">
+    <div class="row">
+      <label for="season">"Season adjustment"</label>
+      <input
+        id="season"
+        inputmode="numeric"
+        aria-invalid={@refused is not none}
+        aria-describedby="season-notes"
+        value={@refused else "{choices.calendar.season}"}
+        on.change={enter(value)}
+      />
+      "%"
+    </div>
+    <div id="season-notes">
+      if @refused is not none {
+        <p class="danger" role="alert">"Enter from 50 to 200 percent."</p>
+      }
+      <p class="muted">"80 suits dates that are a quarter busier than usual."</p>
+      if workspace.is_whole_year {
+        <p id="not-adjusted">
+          "A whole year has every season, so it isn't adjusted. To adjust it, choose “{Extent.part_year.label}”."
+        </p>
+      }
+    </div>
+  </div>
 }

@@ -1,8 +1,12 @@
 import test_tabs { BrowserTab, css, open_tab, wait }
 import time
-import ../fixtures { every_day, fiscal_weekdays, strike_year, two_days_in_three }
+import ../fixtures {
+  every_day, fiscal_weekdays, route_on, strike_year, two_days_in_three, year_round,
+}
 import ../reading { Tables }
-import ../visits { choose_extent, open_town, open_with, tables_of, text_of }
+import ../visits {
+  choose_extent, open_town, open_with, paste_tables, set_season, tables_of, text_of,
+}
 
 with test_tabs
 
@@ -121,4 +125,92 @@ test "choices that were saved without an extent open, and go by the dates" {
   tab.click("Year")
   expect text_of(tab, "#annual") == (694 * 200 + 54 * 10).with_commas()
   expect text_of(tab, "[aria-pressed=true]") == "Go by the dates"
+}
+
+fn one_trip() -> Tables { tables_of(route_on("2026-10-05", "7", [101])) }
+
+test "the season changes the annual figure and says so, but leaves the outline" {
+  tab = open_with(one_trip())
+  expect text_of(tab, "#annual, #adjusted") == "25,250"
+  for (season, annual) in [
+    ("77", "19,443"), ("50", "12,625"), ("200", "50,500"), ("80", "20,200"),
+  ] {
+    set_season(tab, season)
+    expect text_of(tab, "#annual, #adjusted") == "{annual} | Adjusted to {season}% for the season."
+    tab.click("Outline")
+    expect Set.of(tab.texts(css(".rows .total"))) == Set.of(["101"])
+  }
+
+  choose_extent(tab, "Part of a year")
+  tab.type("Weekdays a year", "200")
+  tab.press("enter")
+  expect text_of(tab, "#annual") == "16,160"
+  expect text_of(tab, "#year th:nth-child(n+5)") == "× Season | = Annual boardings"
+  expect text_of(tab, "#year tbody tr:first-child td:nth-child(n+5)") == "80% | 16,160"
+  expect text_of(tab, "#season-notes") == "80 suits dates that are a quarter busier than usual."
+}
+
+test "anything but a whole percentage from 50 to 200 is refused, and the last good one stays" {
+  tab = open_with(one_trip())
+  tab.click("Year")
+  for entry in ["49", "201", "82.5", "-80", "abc", "", "99999999999999999999"] {
+    set_season(tab, " 80 ")
+    expect text_of(tab, "#annual, .season [role=alert]") == "20,200"
+    set_season(tab, entry)
+    expect text_of(tab, "#annual, .season [role=alert]") == "20,200 | Enter from 50 to 200 percent."
+    expect tab.attribute("Season adjustment", "aria-invalid") == "true"
+  }
+
+  set_season(tab, "100")
+  expect text_of(tab, "#annual, .season [role=alert]") == "25,250"
+  expect not text_of(tab, ".headline").contains("season")
+}
+
+test "the sample's season outlasts a reload and a paste" {
+  tab = open_tab("/")
+  tab.click("Year")
+  expect text_of(tab, "#annual") == "2,397,320" and tab.value("Season adjustment") == "100"
+  set_season(tab, "82")
+  expect text_of(tab, "#year b") == "1,548,333 | 219,767 | 197,703"
+  expect text_of(tab, "#annual, #shift strong") == "1,965,803 | Your baseline"
+  expect tab.attribute(css(".truth span"), "data-tip")?.starts_with("1,798,891") == true
+
+  tab.reload()
+  wait(1s)
+  tab.click("Year")
+  expect text_of(tab, "#annual") == "1,965,803" and tab.value("Season adjustment") == "82"
+  paste_tables(tab, one_trip())
+  expect text_of(tab, "#annual") == "20,705"
+}
+
+test "choices that were saved without a season open at 100" {
+  tab = open_with(one_trip())
+  calendar = `{"weekdays":200,"saturdays":52,"sundays":63,"extent":"part_year"}`
+  tab.store(:local, "choices", `{"calendar":` + calendar + "}")
+  tab.reload()
+  wait(1s)
+  tab.click("Year")
+  expect text_of(tab, "#annual, #adjusted") == "20,200" and tab.value("Season adjustment") == "100"
+}
+
+test "a whole year keeps its counts whatever the season, and the page says why" {
+  tab = open_with(tables_of(year_round(:counted(10))))
+  set_season(tab, "80")
+  shown = "#annual, #adjusted, #year tbody tr:first-child td:nth-child(5), #not-adjusted"
+  for choice in ["Go by the dates", "A whole year"] {
+    tab.click(choice)
+    expect text_of(tab, shown)
+      == "3,650 | 100% | A whole year has every season, so it isn't adjusted. To adjust it, choose “Part of a year”."
+  }
+
+  tab.click("Part of a year")
+  expect text_of(tab, shown) == "2,920 | Adjusted to 80% for the season. | 80%"
+}
+
+test "all the columns fit beside the field in a narrow window" {
+  tab = open_tab("/")
+  tab.resize(980, 800)
+  tab.click("Year")
+  lines = tab.bounding_box(css("#year table"))
+  expect lines.x + lines.width <= tab.bounding_box(css("aside")).x
 }
