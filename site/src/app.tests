@@ -1,6 +1,6 @@
 import test_tabs { css, open_blank_tab, open_tab, wait }
 import ./fixtures { two_seasons, two_seasons_and_routes }
-import ./visits { nest_by, open_town, open_with, tables_of, set_minimum, text_of }
+import ./visits { nest_by, open_town, open_with, tables_of, set_minimum, set_season, text_of }
 
 with test_tabs
 
@@ -72,6 +72,25 @@ test "a month borrows and lends as any other group does" {
   tab.click("Where to count")
   expect text_of(tab, ".need button") == "Jul 2026 › 7"
   expect text_of(tab, "#needs td:not(:first-child)") == "56 | 7,000 | 1 | 7,000"
+}
+
+test "the baseline, the chart, Compare and the ranked list follow the season" {
+  tab = open_with(tables_of(two_seasons_and_routes()))
+  tab.store(:local, "choices", `{"levels":["month","route"],"baseline":["route"],"minimum":3}`)
+  set_season(tab, "80")
+
+  // By route alone there are 535 boardings in two weekdays, so the baseline is 53,500.
+  expect text_of(tab, "#annual, #shift strong") == "39,100 | −14,400 (−26.9%)"
+  expect tab.count(css(".dot[aria-label='Month › Route: 39,100']")) == 1
+  tab.click("Compare")
+  expect text_of(tab, "#comparison tr:has(.badge.warning) td:nth-child(2)") == "39,100"
+
+  tab.click("Where to count")
+  expect text_of(tab, ".need button, #needs td:not(:first-child)")
+    == "Jul 2026 › 7 | 56 | 5,600 | 1 | 5,600"
+  expect text_of(tab, "#plan").ends_with("5,600 of 5,600 boardings a year.")
+  tab.click("Download CSV")
+  expect tab.downloads()[0].text().lines()[1] == "Jul 2026,7,1,56,5600,1,Borrows from Jul 2026"
 }
 
 test "every section fits a phone" {

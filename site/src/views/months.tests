@@ -4,7 +4,7 @@ import ../fixtures { month_end, route_on, two_seasons, two_seasons_and_routes }
 import ../reading { Tables }
 import ../trips { Trip }
 import ../scopes { Level }
-import ../visits { choose_extent, nest_by, open_with, set_minimum, tables_of, text_of }
+import ../visits { choose_extent, nest_by, open_with, set_minimum, set_season, tables_of, text_of }
 
 with test_tabs
 
@@ -117,6 +117,25 @@ test "the table is downloaded as it's shown, with blanks for dashes" {
   tab.type("What the table shows", "Average weekday")
   expect download(tab, "Download table")
     == [headings, "Whole system,13,40,50,26", "7,10,40,50,24", "8,3,,,2"]
+}
+
+test "only “A year” follows the season, in the table and its download" {
+  tab = open_months(month_end(), [], 2)
+  details = download(tab, "Download details")
+  set_season(tab, "80")
+  expect text_of(tab, "#annual, #year b") == "5,658 | 5,200 | 458 | 0"
+  tab.click("Months")
+  expect rows_of(tab) == [
+    "Whole system | 53 | 10 | 63 | 5,658",
+    "9 | 42 | 10 | 52 | 4,558",
+    "12 | 11 | 0 | 11 | 1,100",
+  ]
+  expect download(tab, "Download table")[1..]
+    == ["Whole system,53,10,63,5658", "9,42,10,52,4558", "12,11,0,11,1100"]
+  expect download(tab, "Download details") == details
+
+  tab.type("What the table shows", "Average weekday")
+  expect rows_of(tab)[0] == "Whole system | 42 | 10 | 26"
 }
 
 test "the download has the rows of every page, and tells a route from the system" {
