@@ -33,6 +33,11 @@ view YearCautions() {
   scaled_down = lines
     .filter(line => line.days_a_year < line.dates)
     .map(line => "{line.day.plural}, from {line.dates} to {line.days_a_year}")
+  adjusted_down = lines
+    .filter(line => line.season < 100 and line.annual < line.boardings)
+    .map(
+      line => "{line.day.plural}, from {line.boardings.with_commas()} to {line.annual.with_commas()}"
+    )
 
   if not missing.is_empty() {
     <p id="missing-days" class="alert warning">
@@ -56,6 +61,12 @@ view YearCautions() {
     <p id="scaled-down" class="alert warning">
       "Your trips have more days than the calendar, so these are scaled down: {scaled_down.join("; ")}. "
       "Mark holidays by a day type, or under Year, change the calendar or choose “{Extent.whole_year.label}”."
+    </p>
+  }
+  if coverage.is_within_a_year() and not adjusted_down.is_empty() {
+    <p id="adjusted-down" class="alert warning">
+      "Adjusted for the season, a year has fewer boardings than your trips already have: {adjusted_down.join("; ")}. "
+      "Check the season adjustment under Year."
     </p>
   }
 }

@@ -2,7 +2,7 @@ import json
 import test_tabs { open_tab }
 import ../fixtures { every_day, fiscal_weekdays, strike_year, year_round }
 import ../reading { Tables }
-import ../visits { choose_extent, open_with, save_record, tables_of, text_of }
+import ../visits { choose_extent, open_with, save_record, set_season, tables_of, text_of }
 
 test "a canceled trip's count adds nothing, and the page says what it left out" with test_tabs {
   tab = open_with(Tables {
@@ -64,6 +64,25 @@ test "a calendar that drops counted boardings says so" with test_tabs {
   tab.type("Weekdays a year", "256")
   tab.press("enter")
   expect text_of(tab, "#annual, #scaled-down") == "2,560"
+}
+
+test "a season that drops counted boardings says so" with test_tabs {
+  weekdays =
+    every_day("2026-01-01", "2027-12-31", :counted(10)).filter(it => it.slot.day == :weekday)
+  tab = open_with(tables_of(weekdays[..200]))
+  set_season(tab, "80")
+  expect text_of(tab, "#annual, #adjusted-down") == "2,000"
+  set_season(tab, "79")
+  expect text_of(tab, "#adjusted-down")
+    == "Adjusted for the season, a year has fewer boardings than your trips already have: "
+      + "Weekdays, from 2,000 to 1,975. Check the season adjustment under Year."
+
+  // Two years are meant to come to less, and at 100 it's the calendar that lowers the figure.
+  save_record(tab, json.encode(tables_of(weekdays)))
+  expect text_of(tab, "#annual, #adjusted-down") == "1,975"
+  save_record(tab, json.encode(tables_of(weekdays[..256])))
+  set_season(tab, "100")
+  expect text_of(tab, "#annual, #adjusted-down") == "2,500"
 }
 
 test "a strike's dates get a warning just when the figure is scaled" with test_tabs {
