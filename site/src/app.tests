@@ -98,7 +98,7 @@ test "every section fits a phone" {
   tab.resize(360, 740)
   for section in ["Where to count", "Compare", "Year", "Months", "Outline"] {
     tab.click(section)
-    expect not tab.overflows_horizontally(css("html"))
+    for box in ["html", "[role=tablist]"] { expect not tab.overflows_horizontally(css(box)) }
   }
 }
 

@@ -3,6 +3,6 @@
 .panel { margin: 0; padding: 0; }
 
 @media (max-width: 26rem) {
-  .tab-bar :global([role=tablist]) { flex: 1; justify-content: space-between; gap: .4rem; }
+  .tab-bar :global([role=tablist]) { flex: 1 1 100%; justify-content: space-between; gap: .4rem; }
   .tab-bar :global([role=tab]) { font-size: .82rem; }
 }
