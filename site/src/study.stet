@@ -1,7 +1,7 @@
 // A set of trips, and all that one method makes of it.
 import time
 import ./census { Census }
-import ./expansion { Group, Method, Minimum, all_boardings, expand, is_expansion }
+import ./expansion { Group, Method, Minimum, all_boardings, expand, is_expansion, is_rounded }
 import ./figures { Figures }
 import ./nesting
 import ./scopes { Level, Scope }
@@ -63,6 +63,16 @@ pub fn Study.estimate(self, method: Method, calendar: Calendar) -> Estimate {
         annual == all_boardings(result.groups, trips)
       }
   }
+
+  // At 100, each line is only scaled, as it was before there was a season.
+  claim if calendar.season == 100 {
+    every line in result.lines {
+      line.dates == 0 or is_rounded(line.annual, line.boardings * line.days_a_year, line.dates)
+    }
+  }
+
+  // The percentage that the headline gives is the one that every line was adjusted by.
+  claim if result.season() returns season { every line in result.lines { line.season == season } }
 
   // An analyst who says that it's a whole year never gets less than was counted.
   claim if calendar.extent == :whole_year and result.annual() returns annual {
