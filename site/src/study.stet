@@ -72,7 +72,9 @@ pub fn Study.estimate(self, method: Method, calendar: Calendar) -> Estimate {
   }
 
   // The percentage that the headline gives is the one that every line was adjusted by.
-  claim if result.season() returns season { every line in result.lines { line.season == season } }
+  claim if result.season() returns season {
+    every line in result.lines { line.season == season }
+  }
 
   // An analyst who says that it's a whole year never gets less than was counted.
   claim if calendar.extent == :whole_year and result.annual() returns annual {
