@@ -80,10 +80,23 @@ async function visit() {
   });
   rows.push(rowAt(122));
   await timed("details", () => button("Download details").click());
+
+  const adjusted = [];
+  const adjust = async (name, season) => {
+    button("Year").click();
+    await until(() => find("#season"));
+    await timed(name, () => {
+      find("#season").value = season;
+      find("#season").dispatchEvent(new Event("change", { bubbles: true }));
+    });
+    adjusted.push(find("#annual").innerText);
+  };
+  await adjust("season with Month", "200");
   await timed("outline with Month", () => button("Outline").click());
   await timed("remove Month", () => find("[aria-label='Remove Month']").click());
+  await adjust("season", "80");
 
-  return { trips: tables[0].length - 1, expected, shown, rows, times };
+  return { trips: tables[0].length - 1, expected, shown, adjusted, rows, times };
 }
 
 // This runs in the page too. It counts the rows of levels, and those whose line sticks out to the
@@ -141,9 +154,10 @@ try {
 
   const call = { expression: `(${visit})()`, awaitPromise: true, returnByValue: true };
   const { result } = await send("Runtime.evaluate", call, sessionId);
-  const { trips, expected, shown, rows, times } = result.value;
+  const { trips, expected, shown, adjusted, rows, times } = result.value;
   console.log(`${trips} trips, in milliseconds:`, times);
   assert.deepEqual(shown, Array(4).fill(expected.toLocaleString("en-US")));
+  assert.deepEqual(adjusted, [200, 80].map(it => (expected * it / 100).toLocaleString("en-US")));
 
   // Each month's days, and then those of Total and A year.
   const days = [31, 28, 31, 30, 31, 30, 31, 31, 30, 31, 30, 31, 365, 365];
