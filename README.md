@@ -28,7 +28,7 @@ Other usual headings work too, in English or French. Dates have the year first.
 
 ## The rules, and what's proved
 
-These are proved for any trips, minimum and calendar, and any nesting, with Month anywhere in it or not at all, under each of the three choices for the year, whenever the calculation returns. The files are in site/src.
+These are proved for any trips, minimum, calendar and season adjustment, and any nesting, with Month anywhere in it or not at all, under each of the three choices for the year, whenever the calculation returns. The files are in site/src.
 
 ### The brief's rules
 
@@ -42,8 +42,9 @@ These are proved for any trips, minimum and calendar, and any nesting, with Mont
 
 - **The headline** has each counted boarding, each group's estimate and each trip once, under the right label. The number of trips that it's said to leave out is every uncounted one if the whole system has too few counts, and otherwise none. (study)
 - **The Year lines** add up to those same boardings. A counted boarding goes to its trip's kind of day. A group that mixes days shares out its estimate by their uncounted trips: each is less than one boarding from its exact part, and one with no such trips gets nothing. (year, shares)
-- **The annual figure** is the sum of the lines, each divided by the trips' dates of its kind and multiplied by its days in the calendar, to the nearest boarding. No line has boardings but no dates. (year, study)
-- **A whole year isn't scaled.** The trips always are one under "A whole year", and never under "Part of a year". Under "Go by the dates", just the limits given below decide. A whole year's annual figure is each counted boarding and each estimate once, whatever the calendar's days, so it's never below what was counted. (year, study)
+- **The annual figure** is the sum of the lines, each divided by the trips' dates of its kind, multiplied by its days in the calendar and by the season's percentage, and then rounded once, with a half going up. No line has boardings but no dates. (year, study)
+- **At 100, each line is only scaled,** by its dates and its days in a year. The percentage that's worked out for the headline is the one that every line was adjusted by. (study)
+- **A whole year isn't scaled or adjusted.** The trips always are one under "A whole year", and never under "Part of a year". Under "Go by the dates", just the limits given below decide. A whole year's annual figure is each counted boarding and each estimate once, whatever the calendar's days and the season, so it's never below what was counted. (year, study)
 - **The wholly canceled dates** that are found for the warning are just those that list a trip and ran none, each once and earliest first. (study)
 
 ### Routes and months
@@ -59,13 +60,13 @@ These are proved for any trips, minimum and calendar, and any nesting, with Mont
 ### The ranked list and the pasted tables
 
 - **The ranked list** has each borrowing group once, with the fewest extra counts that would end its borrowing. No group is above one that would replace more in a year, in all or per count, and ratios are compared exactly. Its "Boardings borrowed" add up to the headline's. (priorities)
-- **What a group borrows in a year** is the sum of its estimate's shares, each scaled as its Year line is, to the nearest boarding. Where nothing is scaled, that's just its estimate. (priorities, year)
+- **What a group borrows in a year** is the sum of its estimate's shares, each scaled and adjusted as its Year line is, to the nearest boarding. Where nothing is scaled, that's just its estimate. (priorities, year)
 - **A plan's totals** are those of the groups that it takes from the top. The last plan replaces just what all the borrowing groups borrow in a year. (priorities)
 - **Once the rows are read,** a count goes to the trip with its date and name, unless that was canceled. No trip is there twice, and no date has two kinds of day. (matching, reading)
 
 ### Where the proofs stop
 
-No claim says what a view draws, or that it passes these functions the nesting, minimum, calendar, kind of year and average that you chose.
+No claim says what a view draws, or that it passes these functions the nesting, minimum, calendar, season, kind of year and average that you chose.
 
 | Only tested | By |
 |-|-|
@@ -83,9 +84,10 @@ No claim says what a view draws, or that it passes these functions the nesting, 
 | The order of the months, routes and details, and that each lists a trip | That model, and examples |
 | The months' names, the table's headings, and its two downloads | Examples, read back from the page |
 | The order of groups that tie, and the sample's true figure | Examples |
+| Reading and refusing what's typed for the season | Page tests |
 | The warnings, saving, drafts, and all that's drawn | Page tests, mostly of that town, which was worked out by hand |
 
-A slow model, in study.tests, also works out the Year lines, the annual figure and what each group borrows in a year, for generated trips, calendars and choices. Each limit of a whole year is tested from both sides. A script opens 525,600 trips in the built page, which holds it up for a few seconds, and reads back their months. With that many, it takes a second or two to add or move Month, or while it's in the nesting, to change the minimum or the calendar.
+A slow model, in study.tests, also works out the Year lines, the annual figure and what each group borrows in a year, for generated trips, calendars, seasons and choices. Each limit of a whole year is tested from both sides. A script opens 525,600 trips in the built page, which holds it up for a few seconds, reads back their months, and adjusts them for the season. With that many, it takes a second or two to add or move Month, or while it's in the nesting, to change the minimum, the calendar or the season.
 
 **Checked as it runs:** that no sum overflows, and that each group in the ranked list needs at least one count. A failure of either stops the calculation, and gives no figure.
 
@@ -109,7 +111,7 @@ A slow model, in study.tests, also works out the Year lines, the annual figure a
   - **Part of a year** always scales by the calendar.
 - **A whole year gets a warning** if it lists fewer than 365 days, since the others add nothing, or if the dates on which trips ran span more than 366.
 - **A date whose trips were all canceled** is a day with no riders, so it lowers the average day. Whenever the figure is scaled, the page warns of such dates, says how many there are, and names the earliest three. They don't help the dates to pass as a year, so for the exact figure of a year with a strike of a week or more, choose "A whole year".
-- **The ranked list goes by what each group borrows in a year.** Its estimate is shared among the kinds of day as in the Year lines, each share is scaled as its line is, to the nearest boarding, and they're added up. Both orders, "Replaced per count" and the plan's totals go by that figure, "Borrowed a year". "Boardings borrowed" isn't scaled, and adds up to the headline's. Groups that tie stay in the order of their first rows in the trips operated.
+- **The ranked list goes by what each group borrows in a year.** Its estimate is shared among the kinds of day as in the Year lines, each share is scaled and adjusted as its line is, to the nearest boarding, and they're added up. Both orders, "Replaced per count" and the plan's totals go by that figure, "Borrowed a year". "Boardings borrowed" isn't scaled, and adds up to the headline's. Groups that tie stay in the order of their first rows in the trips operated.
 - **A name that could be misread** is quoted within a group's full name, as in Local › “Downtown › Airport”. That's one that has a ›, begins with “ or is "Whole system".
 - **A start time's period** begins at 4:00 (Early), 6:00 (AM peak), 9:00 (Midday), 15:00 (PM peak), 18:00 (Evening) or 22:00 (Night). A start from 24:00 to 47:59, such as 28:30, is Night too, since it ends its service day.
 
