@@ -28,50 +28,52 @@ Other usual headings work too, in English or French. Dates have the year first.
 
 ## The rules, and what's proved
 
-These are proved for any trips, minimum, calendar and season adjustment, and any nesting, with Month anywhere in it or not at all, under each of the three choices for the year, whenever the calculation returns. The files are in site/src.
+These rules are proved for any trips, nesting, minimum, calendar, season adjustment and choice of year, whenever the calculation finishes. The names in parentheses are files in site/src.
+
+**The proofs begin once your tables have been read.** They don't show that the right columns were picked. A count that matches no trip that ran is left out, with a note, and isn't among the "counted boardings" below.
 
 ### The brief's rules
 
 - **Counted boardings are never replaced by estimates.** Each group keeps exactly the boardings counted on its trips, and together the groups have each counted boarding once. An estimate is for the uncounted trips alone, and is never negative. (expansion)
-- **Canceled trips add nothing.** Adding or removing them changes no group's boardings, estimate or lender, none of the headline's counted, own and borrowed boardings, and no kind of day's boardings. They reach the annual figure only through the dates that they cover. If the dates are the same, so is the figure. More canceled dates never raise it. (cancellations)
+- **Canceled trips add nothing.** Adding or removing them changes no group's boardings, estimate or lender, none of the headline's counted, own and borrowed boardings, and no kind of day's boardings. They can change the annual figure only by adding a date on which nothing ran. That can lower the figure, but never raises it. (cancellations)
 - **A group borrows only from its nearest sufficiently sampled ancestor.** It borrows just when it has uncounted trips, has too few counts, and has such an ancestor. Its estimate is its uncounted trips at that ancestor's average, to the nearest boarding. A group with enough counts uses its own average. (expansion)
-- **It names that ancestor.** The words are "Borrows from" and what its own trips have at each level down to the lender's, or "Whole system". No other group is said to borrow. A row that's built for a download ends with those words, and the climb marks the same ancestor. (nesting, outline, exports, climb)
+- **It names that ancestor.** The name is given in full, as in "Borrows from Local › 7 Harbour" or "Borrows from Whole system", and no other group is said to borrow. A group's row in the outline's or the ranked list's download ends with the same words, and its climb marks the same ancestor. (nesting, outline, exports, climb)
 - **Every operated trip belongs to exactly one bottom-level group.** Two trips share one just when they agree at each level of the nesting. (expansion, scopes)
 
 ### From the groups to the annual figure
 
-- **The headline** has each counted boarding, each group's estimate and each trip once, under the right label. The number of trips that it's said to leave out is every uncounted one if the whole system has too few counts, and otherwise none. (study)
-- **The Year lines** add up to those same boardings. A counted boarding goes to its trip's kind of day. A group that mixes days shares out its estimate by their uncounted trips: each is less than one boarding from its exact part, and one with no such trips gets nothing. (year, shares)
-- **The annual figure** is the sum of the lines, each divided by the trips' dates of its kind, multiplied by its days in the calendar and by the season's percentage, and then rounded once, with a half going up. No line has boardings but no dates. (year, study)
-- **At 100, each line is only scaled,** by its dates and its days in a year. The percentage that's worked out for the headline is the one that every line was adjusted by. (study)
-- **A whole year isn't scaled or adjusted.** The trips always are one under "A whole year", and never under "Part of a year". Under "Go by the dates", just the limits given below decide. A whole year's annual figure is each counted boarding and each estimate once, whatever the calendar's days and the season, so it's never below what was counted. (year, study)
-- **The wholly canceled dates** that are found for the warning are just those that list a trip and ran none, each once and earliest first. (study)
+- **The headline** has each counted boarding, each group's estimate and each trip once, under the right label. If the whole system has too few counts, it reports every uncounted trip as left out. Otherwise it leaves out none. (study)
+- **The Year lines,** one for each kind of day, add up to those same boardings before they're scaled. A counted boarding goes to its trip's kind of day. A group's estimate is shared among the kinds of day by their uncounted trips. Each share is less than one boarding from exact, and a kind with no such trips gets nothing. (year, shares)
+- **The annual figure** is the sum of the scaled lines. Unless the trips are a whole year, each line is divided by its dates in the data, multiplied by its days in the calendar and by the season's percentage, and rounded once, with a half going up. That can come to less than was counted. No line has boardings but no dates. (year, study)
+- **A season adjustment of 100 changes nothing.** At any percentage, every line is adjusted by the one that's worked out for the headline. (study)
+- **A whole year isn't scaled or adjusted.** Its figure is each counted boarding and each estimate once, so it's never below what was counted. The trips always count as a whole year under "A whole year", and never under "Part of a year". Under "Go by the dates", the limits given below decide. (year, study)
+- **A wholly canceled date** is one that lists a trip and ran none. Each is found once for the warning, earliest first, and no other date is. (study)
 
 ### Routes and months
 
-- **The details add up** exactly to the headline's counted, own and borrowed boardings, and to each Year line's boardings. Each trip is in just one of their rows. (reconciliation, report)
+- **The rows for "Download details" add up** exactly to the headline's counted, own and borrowed boardings, and to each Year line's boardings. Each trip is in just one row. (reconciliation, report)
 - **The table of boardings adds up.** Each row's months come to its total, each column's routes to the system's figure, and the system's total is the headline's. The bars' three parts come to the headline's three. (reconciliation)
 - **The routes' "A year" figures add up** exactly to the annual figure. Each is the sum of its shares of the Year lines, by its boardings on that kind of day, with the running total rounded down. (reconciliation, report)
 - **A route's month never has fewer boardings than were counted on it,** and has just those if it has no uncounted trips. (reconciliation)
 - **A group's whole estimate goes to its own uncounted trips,** and none of another's does. How it's split among their months and routes is only tested. (portions)
-- **An average** is its boardings over the whole system's dates of that kind in the column, to the nearest boarding. A figure is missing just where no such trip is listed. (report)
+- **An average** is its boardings over the whole system's dates of that kind in the column, to the nearest boarding. The table lacks a figure just where no such trip is listed. (report)
 - **A trip's month is that of its date.** No trip can be made with another. (trips)
 
 ### The ranked list and the pasted tables
 
 - **The ranked list** has each borrowing group once, with the fewest extra counts that would end its borrowing. No group is above one that would replace more in a year, in all or per count, and ratios are compared exactly. Its "Boardings borrowed" add up to the headline's. (priorities)
 - **What a group borrows in a year** is the sum of its estimate's shares, each scaled and adjusted as its Year line is, to the nearest boarding. Where nothing is scaled, that's just its estimate. (priorities, year)
-- **A plan's totals** are those of the groups that it takes from the top. The last plan replaces just what all the borrowing groups borrow in a year. (priorities)
-- **Once the rows are read,** a count goes to the trip with its date and name, unless that was canceled. No trip is there twice, and no date has two kinds of day. (matching, reading)
+- **A plan's totals** are those of the groups that it takes from the top of the list. The plan that takes them all replaces exactly what they borrow in a year. (priorities)
+- **Once the rows are read,** a count goes to the trip that was read with the same date and name, unless that was canceled. No trip is there twice, and no date has two kinds of day. Each table picks its own date column, so if one has both "date" and "service date", a count can go to the wrong day's trip (REVIEWS.md). (matching, reading)
 
 ### Where the proofs stop
 
-No claim says what a view draws, or that it passes these functions the nesting, minimum, calendar, season, kind of year and average that you chose.
+The proofs don't reach the screen. That the page runs these calculations with the settings that you chose, and shows their answers in the right places, is only tested.
 
 | Only tested | By |
 |-|-|
 | Reading the pasted text into rows, and that none is lost | Examples, and generated tables with stray quotes, near repeats and odd spaces |
-| Which column names each table's trips | Examples, and generated pairs of headings |
+| Which column each heading stands for | Examples, and for the trip's column, generated pairs of headings |
 | That a canceled row's spelling regroups no other trip | Generated tables |
 | That good tables are accepted, and that all their rows go to be matched | Examples |
 | Adding groups up into the outline's higher lines | Generated trips |
@@ -79,9 +81,10 @@ No claim says what a view draws, or that it passes these functions the nesting, 
 | That no two lines of the outline have the same full name | Pairs of awkward names |
 | That no nesting repeats a level, which the proof of names supposes | All 326 |
 | That the 65 nestings have yours, and Month at its depth | All 326 |
-| The figures in Compare | The slow model, on all 65 nestings of a small town, with Month at each depth and without it |
+| The figures in Compare and the chart | A slow model, on all 65 nestings of a small town, with Month at each depth and without it |
+| The baseline's figure, and the shift from it | Page tests |
 | How an estimate is split among months and routes, and that canceled trips don't change that | A slow model that goes trip by trip, in portions.tests, for generated trips |
-| The order of the months, routes and details, and that each lists a trip | That model, and examples |
+| The order of the months, routes and details, that each lists a trip, and which kind of day an average takes | That model, and examples |
 | The months' names, the table's headings, and its two downloads | Examples, read back from the page |
 | The order of groups that tie, and the sample's true figure | Examples |
 | Reading and refusing what's typed for the season | Page tests |
