@@ -43,3 +43,57 @@ These follow README.md, or look deliberate, but could hurt.
 4. **Should "id" come before "voyage"?** If both tables number their rows under "id" and name their trips under "voyage", they're matched by row number, and counts go to the wrong routes. Renaming "voyage" to "trip" avoids that.
 5. **Should a row that's cut short be noted?** A last row of just `2026-10-05,2`, under `date,trip,route,status`, is a trip that ran on "No route", and gets an estimate with no note.
 6. **Should a whole year be adjusted for the season?** This is README.md's open question. At 80, with 10 boardings a day, 359 dates give 2,920, 360 give 3,600, and 367 give 2,920 again. The first two are warned of, and the headline says which are adjusted.
+
+## 2027-01-08, second review, of ca65bd0
+
+The code is the same as above, so that review's bugs and questions are still open. This one looked where it didn't.
+
+### What was tried
+
+All of it was in the built page, in Chromium, with real clicks and keys.
+
+- **The outline and its side panel.** 450 random steps of selecting, regrouping, changing the minimum and replacing the trips, against a separate model. The outline's lines, the climb, the sums, the loans, the histogram and the outline's download all agreed.
+- **The other controls:** dragging levels by mouse and by keyboard, the chart's dots, pinning, sorting Compare, turning pages as a list shrinks, the plan's slider, and odd entries for the minimum and the days.
+- **Getting tables in:** the clipboard, dropped files, the same file twice, and a reload straight after using 525,600 trips. About 35 more odd pairs of tables, many with two columns that could mean the same.
+- **Many groups.** With 25,650 that borrow, a regrouping takes 4 seconds, and the last plan agrees with the download. 230 routes and 5,152 notes were fine too.
+- **How it's shown:** long French names, widths from 320 to 1366, dark mode, printing, and Vancouver's time zone.
+
+### Bugs
+
+**1. Pasting a large year freezes the page for minutes.** Copy a table of tab-separated rows, as a spreadsheet gives them, and press Ctrl+V in "Trips operated". These had twelve trips a route on each date of 2026, like this:
+
+    date        trip  service type  route    day type  start  status
+    2026-01-01  1-5   Service 1     Route 1  Weekday   5:00   Operated
+
+- *Right:* the dialog takes it in a few seconds, as it does the same text from a file. Pasting is the way in that SPEC.md names, the dialog says to "copy each table from a spreadsheet", and each of these fits in one. Refusing it at once, and asking for a file, would also do.
+- *Seen:* the tab stops answering, with no message, before "Use these trips" can be pressed. The largest was tried three times, and never finished. The large year's script opens files, so it doesn't meet this.
+
+| Trips | From a file | Pasted |
+|-|-|-|
+| 100,740 | not timed | 8 seconds |
+| 525,600 | 0.4 seconds | 46 to 62 seconds |
+| 998,640 | 0.7 seconds | still frozen after 7 minutes, and near 12 GB of memory after 3 |
+
+**2. "% boardings" is read as the counts, though there's a column headed "boardings".** Paste:
+
+    date,trip,route          date,trip,% boardings,boardings
+    2026-10-05,1,7           2026-10-05,1,25,10
+    2026-10-05,2,7           2026-10-05,2,75,30
+
+- *Right:* 40 boardings are counted, and the annual figure is 10,000. "boardings" is the very heading that the dialog asks for. Refusing the tables would also do.
+- *Seen:* 100 are counted, and the figure is 25,000. The only sign is a folded note, that nothing is read from "boardings". With the two columns swapped, it's 10,000. It takes whole percentages with no % sign in their cells, so it's rare.
+
+**3. A long name pushes the climb's count off the screen.** In a window of 1366 × 768, nest by Route, with a minimum of 2. List two trips on `95 Sainte-Anne-de-Bellevue / Côte-Vertu` and one on `7`, and count one on each.
+
+- *Right:* the side panel's climb has "1 count, too few" beside that route, inside the panel. It's the reason that the group borrows.
+- *Seen:* those words run 70 pixels past the panel, the window's edge cuts them off, and the page scrolls sideways. A phone's page does too. This is small, and no figure is wrong.
+
+### For the owner to decide
+
+1. **Should two columns that could mean the same be refused, or warned of?** One is picked by an order that README.md gives only for the trip, and the other gets a folded note. This goes further than the first review's question 3, since the page knows both headings.
+   - "day" beats "service day". Head the sample's day types "service day", and add a "day" column of Monday to Sunday. Thanksgiving becomes a weekday, and the figure goes from 2,397,320 to 2,370,697.
+   - "route_name" beats "route_id", so routes 29 and 329, both named Dufferin, are one group, with one average.
+   - "status" beats "trip status", so a trip that's "OK" in the first and "Canceled" in the second gets riders.
+   - "count" beats "passengers", and of two columns headed "boardings", only the first is read.
+2. **Should the counts' own route and status be checked?** A count whose row says route 8 goes to route 7, if that's where its trip is listed. A count of 0 whose row says "Canceled" is an empty bus, and lowers the average. Each has only the folded note that its column isn't read.
+3. **Should the minimum and the days a year say what they take?** Entering 0 for the first, or 367 for the second, gets just "This isn't valid." The code has better words for both, such as "Enter from 0 to 366 days.", which the built page never shows. The last good value stays in use.
