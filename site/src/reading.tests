@@ -367,3 +367,89 @@ test "canceled rows have no say in which trips share a group" (rows: List<(Pick,
   expect first_alike(ran, heading).size == ran.size
   expect first_alike(rows, heading) == first_alike(ran, heading)
 }
+
+fn annual_by_route(reading: Reading) -> Int {
+  Study(reading.trips).estimate(Method { levels: [:route], minimum: 1 }, Calendar {}).annual()
+}
+
+fn rivalry(side: Side, headings: Str, thing: Str) -> Text {
+  "{side.name} 1: {headings} could each be the {thing}. Rename or remove all but one."
+}
+
+fn owls(date_heading: Str) -> Tables {
+  Tables {
+    operated: """
+      {date_heading},service date,trip,route
+      2026-10-06,2026-10-05,owl,7
+      2026-10-07,2026-10-06,owl,8
+      """,
+    counted: "service date,trip,boardings\n2026-10-05,owl,10\n2026-10-06,owl,50",
+  }
+}
+
+test "two date columns are refused in either table, until one is renamed" {
+  expect said(Reading.of(owls("date")).mistakes)
+    == [rivalry(:operated, "“date” and “service date”", "date")]
+
+  mended = Reading.of(owls("clock date"))
+  expect counts_by_route(mended) == [("7", 10), ("8", 50)] and annual_by_route(mended) == 7500
+
+  counted = "date,service date,trip,boardings\n2026-10-06,2026-10-05,owl,10"
+  expect said(Reading.of(Tables { ..owls("clock date"), counted }).mistakes)
+    == [rivalry(:counted, "“date” and “service date”", "date")]
+}
+
+fn read_counts_under(first: Str, second: Str) -> Reading {
+  Reading.of(Tables {
+    operated: "date,trip,route\n2026-10-05,1,7\n2026-10-05,2,7",
+    counted: "date,trip,{first},{second}\n2026-10-05,1,25,10\n2026-10-05,2,75,30",
+  })
+}
+
+test "two columns of counts are refused, unless just one is headed “boardings”" {
+  for (first, second) in [
+    ("% boardings", "boardings"), ("boardings", "% boardings"), ("count", "passengers"),
+  ] {
+    expect said(read_counts_under(first, second).mistakes)
+      == [rivalry(:counted, "“{first}” and “{second}”", "boardings")]
+  }
+
+  expect annual_by_route(read_counts_under("share", "boardings")) == 10_000
+}
+
+test "trips are refused with each set of rival headings, if the dialog asks for none of them" {
+  reading = Reading.of(Tables {
+    operated: """
+      date,trip,day,route_id,service day,route_name,Ligne
+      2026-10-12,1,Monday,29,Holiday,Dufferin,D
+      """,
+    counted: "date,trip,boardings",
+  })
+
+  expect said(reading.mistakes) == [
+    rivalry(:operated, "“route_id”, “route_name” and “Ligne”", "route")
+      + " “day” and “service day” could each be the day type. Rename or remove all but one.",
+  ]
+}
+
+test "the heading that the dialog asks for is read, and its rivals are noted" {
+  reading = Reading.of(Tables {
+    operated: """
+      date,trip,route,route name,day,day type
+      2026-10-12,1,29,Dufferin,Monday,Holiday
+      2026-10-13,1,329,Dufferin,Tuesday,Weekday
+      """,
+    counted: """
+      date,trip,boardings,count,route,line
+      2026-10-12,1,10,1,29,x
+      2026-10-13,1,50,1,329,y
+      """,
+  })
+
+  expect counts_by_route(reading) == [("29", 10), ("329", 50)]
+  expect annual_by_route(reading) == 13_130
+  expect said(reading.notes) == [
+    "operated 1: Nothing is read from “route name”, “day”.",
+    "counted 1: Nothing is read from “count”, “route”, “line”.",
+  ]
+}

@@ -142,3 +142,23 @@ test "trips that couldn't be saved aren't lost without a question" {
   tab.reload()
   expect tab.browser_messages() == ["Leave site?"]
 }
+
+test "saved trips that have rival columns give no figure, and keep their text to be mended" {
+  rows = "trip,route\n2026-10-06,2026-10-05,owl,7"
+  counted = "service date,trip,boardings\n2026-10-05,owl,10"
+  tab = open_tab("/")
+  save_record(tab, json.encode(Tables { operated: "date,service date,{rows}", counted }))
+  tab.reload()
+  wait(1s)
+  expect text_of(tab, "#annual, #unusable")
+    == "There's no figure until you edit your trips. Trips operated, line 1: "
+      + "“date” and “service date” could each be the date. Rename or remove all but one."
+
+  tab.click("Edit your trips")
+  expect tab.value("Trips operated") == "date,service date,{rows}"
+  expect tab.value("Trips counted") == counted
+  tab.type("Trips operated", "clock date,service date,{rows}")
+  tab.click("Use these trips")
+  wait(1s)
+  expect text_of(tab, "#annual, #unusable") == "2,500"
+}
