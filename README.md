@@ -64,7 +64,7 @@ These rules are proved for any trips, nesting, minimum, calendar, season adjustm
 - **The ranked list** has each borrowing group once, with the fewest extra counts that would end its borrowing. No group is above one that would replace more in a year, in all or per count, and ratios are compared exactly. Its "Boardings borrowed" add up to the headline's. (priorities)
 - **What a group borrows in a year** is the sum of its estimate's shares, each scaled and adjusted as its Year line is, to the nearest boarding. Where nothing is scaled, that's just its estimate. (priorities, year)
 - **A plan's totals** are those of the groups that it takes from the top of the list. The plan that takes them all replaces exactly what they borrow in a year. (priorities)
-- **Once the rows are read,** a count goes to the trip that was read with the same date and name, unless that was canceled. No trip is there twice, and no date has two kinds of day. Each table picks its own date column, so if one has both "date" and "service date", a count can go to the wrong day's trip (REVIEWS.md). (matching, reading)
+- **Once the rows are read,** a count goes to the trip that was read with the same date and name, unless that was canceled. No trip is there twice, and no date has two kinds of day. (matching, reading)
 
 ### Where the proofs stop
 
@@ -73,7 +73,8 @@ The proofs don't reach the screen. That the page runs these calculations with th
 | Only tested | By |
 |-|-|
 | Reading the pasted text into rows, and that none is lost | Examples, and generated tables with stray quotes, near repeats and odd spaces |
-| Which column each heading stands for | Examples, and for the trip's column, generated pairs of headings |
+| Which column each heading stands for | Examples, and generated mixes of headings, for the trip's column in pairs of tables |
+| That rival columns are refused, and that the order of the columns, apart from the trip's, changes no figure | Those mixes, in several orders |
 | That a canceled row's spelling regroups no other trip | Generated tables |
 | That good tables are accepted, and that all their rows go to be matched | Examples |
 | Adding groups up into the outline's higher lines | Generated trips |
@@ -98,6 +99,11 @@ A slow model, in study.tests, also works out the Year lines, the annual figure a
 
 - **Enough** is five counted trips, until you change it. An ancestor's average is that of all its counted trips.
 - **If even the whole system has too few counts,** nothing is estimated, and the page says how many trips that leaves out.
+- **Where a table has several columns for one thing that's read from it,** the one that's headed as the dialog asks is read, and the others are noted. The dialog asks for route, service type, period, start time, day type, status and boardings. If none is headed so, or two are, the tables are refused, with those headings named, until you rename or remove all but one. Several date columns are always refused in that way. The trip's column has its own rule, below. This has limits:
+  - Headings ignore case, accents and punctuation, so "% boardings" is "boardings". Beside "boardings" it's refused, but alone or beside "count", it's read as the counts.
+  - Only the headings that the page knows are rivals, which are listed in site/src/sheet.stet. "clock date" is just noted. The cells aren't compared, so two columns that agree are refused too.
+  - The counts are read only for their date, trip and boardings, so they may have any number of columns for a route.
+  - A period and a start time are two things, and so are a status and a yes-or-no column such as "canceled". The dialog doesn't ask for that last one, so two of them are always refused.
 - **Each table picks its trip column,** which is the first that it has of trip, trip id, trip number, trip no, id and voyage. Where they pick different headings, and one also has the heading that the other picked, both use that one. The columns that aren't read are noted. This has limits:
   - Trip names must match exactly, so `a1` isn't `A1`, and `007` isn't `7`.
   - If neither table has the other's pick, the two picks are taken to hold the same names. A heading that neither picks is never used, even if both have it.
@@ -105,7 +111,7 @@ A slow model, in study.tests, also works out the Year lines, the annual figure a
   - The heading that's used has to tell a date's trips apart. If it's "trip number", two trips with one number are refused, even if their ids differ.
 - **A count for a canceled trip** is left out, and so is one for a trip that isn't listed. Each is noted, as are repeated rows, blank counts and columns that weren't read. A count of 0 is a real count.
 - **A row that would need a guess** stops both tables from being used until it's mended. That includes two rows for one trip that differ in any column, a date that's given two day types, a trip that's marked both operated and canceled, and a quote that runs on into a later row.
-- **Saved trips are read again on each visit.** If they have a mistake, there's no figure until it's mended. If they can't be opened, the page shows the sample and says so.
+- **Saved trips are read again on each visit.** If they have a mistake, such as rival columns that an earlier version took, there's no figure until it's mended. Their text is kept under "Edit your trips". A table that's too long to edit there has to be mended where it came from, and pasted or opened again. If they can't be opened, the page shows the sample and says so.
 - **A blank route, service type or period** makes a group of its own, such as "No route", which a cell that has those words joins. Names that differ only in case or accents are one group. Extra spaces and invisible characters are dropped from every cell.
 - **The annual figure** is each schedule's average day times 250 weekdays, 52 Saturdays and 63 Sundays and holidays, which you can change, unless the trips are a whole year. The page warns if the calendar scales down trips that lie within one year. It's then adjusted for the season, if you ask. The outline isn't scaled.
 - **You say whether the trips are a whole year,** under Year. The choice is kept with the calendar. Every annual figure follows it, including the baseline, the chart, Compare and the sample's true figure, and the headline says whether its figure is scaled. The warnings about a short, long or scaled-down year point to it.

@@ -27,7 +27,7 @@ pub fn Counted.read(opened: Opened, runs: Map<TripId, Run>) -> Counted {
 
 fn usable_sheet(opened: Opened) -> read Sheet {
   sheet = opened.sheet()
-  sheet.need(columns)
+  sheet.check_headings(columns, columns)
   sheet
 }
 

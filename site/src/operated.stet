@@ -6,6 +6,8 @@ import ./sheet { Column, Opened, Remark, Row, Sheet }
 import ./trips { Day, Slot, TripId }
 import ./values
 
+const columns: List<Column> = Column.all.filter(column => column != :boardings)
+
 const no_service = "No service type"
 const no_route = "No route"
 const no_period = "No period"
@@ -22,8 +24,7 @@ pub type Operated {
 
 pub fn Operated.read(opened: Opened) -> Operated {
   sheet = usable_sheet(opened) catch mistake { return Operated { mistakes: [mistake] } }
-  notes = sheet.note_unused(Column.all.filter(column => column != :boardings))
-  var operated = Operated { notes }, names = Names()
+  var operated = Operated { notes: sheet.note_unused(columns) }, names = Names()
   for row in sheet.rows {
     operated.add(read_run(sheet, row, edit names), row) catch mistake {
       operated.mistakes.push(mistake)
@@ -35,7 +36,7 @@ pub fn Operated.read(opened: Opened) -> Operated {
 
 fn usable_sheet(opened: Opened) -> read Sheet {
   sheet = opened.sheet()
-  sheet.need([:date, :trip, :route])
+  sheet.check_headings(columns, [:date, :trip, :route])
   if sheet.rows.is_empty() {
     fail sheet.header.remark("There are headings, but no trips.")
   }

@@ -4,18 +4,19 @@ import text_search
 import unicode
 import ./values { read_date }
 
-// `names` are written as `simplify` leaves them, and the last few are French.
-pub table Column | names: Str {
-  date           | "date servicedate tripdate operatingdate"
-  trip           | "trip tripid tripnumber tripno id voyage"
-  route          | "route routename routeshortname routeid line ligne circuit"
-  service        | "servicetype service routetype type typedeservice"
-  day            | "daytype day serviceday typedejour jour"
-  period         | "period timeperiod timeofday periode"
-  start          | "start starttime departure departuretime time heure depart"
-  status         | "status tripstatus statut etat"
-  canceled       | "canceled cancelled iscanceled iscancelled annule"
-  boardings      | "boardings ons count passengers riders montants embarquements"
+// `label` is the heading that the dialog asks for, though it asks for no canceled flag. `names` are
+// written as `simplify` leaves them, and the last few are French.
+pub table Column | label: Str      | names: Str {
+  date           | "date"          | "date servicedate tripdate operatingdate"
+  trip           | "trip"          | "trip tripid tripnumber tripno id voyage"
+  route          | "route"         | "route routename routeshortname routeid line ligne circuit"
+  service        | "service type"  | "servicetype service routetype type typedeservice"
+  day            | "day type"      | "daytype day serviceday typedejour jour"
+  period         | "period"        | "period timeperiod timeofday periode"
+  start          | "start time"    | "start starttime departure departuretime time heure depart"
+  status         | "status"        | "status tripstatus statut etat"
+  canceled       | "canceled flag" | "canceled cancelled iscanceled iscancelled annule"
+  boardings      | "boardings"     | "boardings ons count passengers riders montants embarquements"
 }
 
 // Something to tell the analyst about one line of a table.
@@ -92,10 +93,24 @@ fn Sheet.adopt_heading(edit self, column: Column, other: Sheet) {
   @positions[Int(column)] = position
 }
 
-pub fn Sheet.need(self, columns: [Column]) {
-  missing = columns.filter(column => @positions[Int(column)] is none).map(column => "{column.name}")
-  if missing.is_empty() { return }
-  fail @header.remark("The headings need to include {missing.join(" and ")}.")
+// Refuses a table that lacks a column that's needed, or leaves it to a guess which one to read.
+pub fn Sheet.check_headings(self, columns: [Column], needed: [Column]) {
+  var missing = List<Text>(), faults = List<Text>()
+  for column in columns.filter(column => @positions[Int(column)] is none) {
+    rivals = candidates(column, @header.cells).map(at => "“{@header.cells[at]}”")
+    if rivals.last() is some(last) {
+      listed = "{rivals[..rivals.size - 1].join(", ")} and {last}"
+      faults.push("{listed} could each be the {column.label}. Rename or remove all but one.")
+    } else if needed.has(column) {
+      missing.push(column.label)
+    }
+  }
+
+  if not missing.is_empty() {
+    faults.push("The headings need to include {missing.join(" and ")}.")
+  }
+
+  if not faults.is_empty() { fail @header.remark(faults.join(" ")) }
 }
 
 // Names the headings that aren't among these columns. One of them may be how the agency marks its
@@ -170,13 +185,34 @@ fn is_wider(row: Row, width: Size) -> Bool {
   row.cells.size > width and row.cells[width..].any(cell => not cell.is_empty())
 }
 
-// If a table has several of a column's names, the one that's listed first wins.
+// The position to read a column from. There's none if choosing among several would be a guess.
 fn find(column: Column, headings: [Text]) -> Int? {
-  for name in column.names.words() {
-    if headings.find_where(heading => simplify(heading) == name) is some(position) {
-      return position
+  found = candidates(column, headings)
+  if found.size == 1 { return found[0] }
+  match column {
+    // The name that's listed first wins, unless `open_pair` finds a better.
+    :trip => found.min_by(at => column.rank(headings[at]) else panic("it's a candidate"))
+
+    // Where there's a service date too, the plain "date" may be the clock's.
+    :date => none
+    else => {
+      asked = found.filter(at => simplify(headings[at]) == simplify(column.label))
+      if asked.size == 1 { asked[0] } else { none }
     }
   }
+}
 
-  none
+fn candidates(column: Column, headings: [Text]) -> List<Int> {
+  var found = List<Int>()
+  for at, heading in headings {
+    if column.rank(heading) is not none { found.push(at) }
+  }
+
+  found
+}
+
+// Where a heading comes among a column's names.
+fn Column.rank(self, heading: Str) -> Int? {
+  simple = simplify(heading)
+  try @names.words().list().find_where(name => name == simple)
 }

@@ -13,8 +13,9 @@ test "blank rows are skipped, and the rest keep their line numbers" {
   expect routes("\ntrip,route\n\n,\n1,7\n2") == [(5, "7"), (6, "")]
 }
 
-test "a route's name is preferred to its id" {
-  expect routes("route_id,route_name\n881,Harbour") == [(2, "Harbour")]
+test "neither a route's name nor its id is preferred to the other" {
+  sheet = Sheet.read("route_id,route_name\n881,Harbour")
+  expect sheet.check_headings([:route], []) fails Remark { line: 1, .. }
 }
 
 test "text that can't be split safely is refused" {
