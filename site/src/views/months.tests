@@ -197,6 +197,47 @@ test "it says nothing if every trip was counted" {
   expect rows_of(tab).size == 3 and advised(tab) == []
 }
 
+fn across_months(boardings: Str) -> Text {
+  "Borrowed across months: {boardings}, so a quiet month may get a busy one's riders."
+}
+
+// The tab's warnings, and then route 7's July.
+fn warnings_and_july(tab: BrowserTab) -> Text {
+  text_of(tab, ".shared, #months tr[aria-rowindex='3'] > :nth-child(2)")
+}
+
+test "with Month in the nesting, the tab warns while a group borrows across months" {
+  tab = open_months(two_seasons_and_routes(), [:route, :month], 3)
+  expect warnings_and_july(tab)
+    == "{across_months("208 boardings")} Move Month up the nesting. | 228"
+  set_minimum(tab, 2)
+  expect warnings_and_july(tab) == "100"
+
+  nest_by(tab, [:month, :route])
+  set_minimum(tab, 3)
+  expect warnings_and_july(tab) == "76"
+  set_minimum(tab, 6)
+  expect warnings_and_july(tab) == "{across_months("169 boardings")} | 189"
+}
+
+test "nothing is borrowed from a month whose trips were all canceled" {
+  var trips = two_seasons_and_routes()
+  for edit trip in trips {
+    if trip.id.date.month == 10 { trip.outcome = :canceled }
+  }
+
+  expect warnings_and_july(open_months(trips, [:route, :month], 3)) == "76"
+}
+
+test "what's borrowed across months is added up, and is warned of even if it's 0" {
+  count = each(0, 600)
+  trips = route_on("2026-07-15", "7", [], uncounted: 1)
+    + route_on("2026-08-12", "7", [], uncounted: 2)
+    + route_on("2026-10-14", "7", [count], uncounted: 4)
+  expect text_of(open_months(trips, [:month, :route], 1), ".shared")
+    == across_months(if count == 0 { "0 boardings" } else { "1,800 boardings" })
+}
+
 test "a bar splits its month's boardings, on the scale of the busiest month" {
   tab = open_months(two_seasons_and_routes(), [:month, :route], 3)
   expect text_of(tab, ".month small") == "Jul 2026 | Oct 2026"
