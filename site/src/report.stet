@@ -1,7 +1,7 @@
 // Ridership by route and month, which is the same table under any nesting.
 import time
 import ./census { Census }
-import ./expansion { Group, is_rounded }
+import ./expansion { Group, Method, is_expansion, is_rounded }
 import ./nesting { name_of }
 import ./outline { in_order }
 import ./portions {
@@ -203,6 +203,25 @@ pub fn shares_averages(level: Level, census: Census, groups: [Group], levels: [L
   not levels.has(level)
     and groups.any(group => group.source() is not none)
     and census.divide([level]).count(scope => census.tally(scope).operated() > 0) > 1
+}
+
+// Unless there's a warning, no trip is estimated from a count that was taken in another month.
+pub proof fn months_share_no_average_unwarned(
+  census: Census,
+  groups: [Group],
+  method: Method,
+  group: Group,
+  uncounted: Trip,
+  counted: Trip,
+) {
+  require is_expansion(groups, census.trips, method) and groups.has(group)
+  require census.trips.has(uncounted) and uncounted.outcome is :uncounted
+  require census.trips.has(counted) and counted.outcome is :counted(_)
+  require group.scope.holds(uncounted.slot)
+  require group.source() is some(source) and source.holds(counted.slot)
+  claim if shares_averages(:month, census, groups, method.levels) returns false {
+    counted.slot.month == uncounted.slot.month
+  }
 }
 
 // The rest of this file is what those claims go by. reconciliation.stet shows that it all adds up.
