@@ -56,6 +56,7 @@ These rules are proved for any trips, nesting, minimum, calendar, season adjustm
 - **The routes' "A year" figures add up** exactly to the annual figure. Each is the sum of its shares of the Year lines, by its boardings on that kind of day, with the running total rounded down. (reconciliation, report)
 - **A route's month never has fewer boardings than were counted on it,** and has just those if it has no uncounted trips. (reconciliation)
 - **A group's whole estimate goes to its own uncounted trips,** and none of another's does. How it's split among their months and routes is only tested. (portions)
+- **Months never share an average without a warning.** If an uncounted trip is estimated from an average that has another month's count, then one of the Months tab's two warnings about months is due. That there's none when it isn't needed, and the boardings that it gives, are only tested. (report)
 - **An average** is its boardings over the whole system's dates of that kind in the column, to the nearest boarding. The table lacks a figure just where no such trip is listed. (report)
 - **A trip's month is that of its date.** No trip can be made with another. (trips)
 
@@ -85,6 +86,7 @@ The proofs don't reach the screen. That the page runs these calculations with th
 | The figures in Compare and the chart | A slow model, on all 65 nestings of a small town, with Month at each depth and without it |
 | The baseline's figure, and the shift from it | Page tests |
 | How an estimate is split among months and routes, and that canceled trips don't change that | A slow model that goes trip by trip, in portions.tests, for generated trips |
+| That the warning about borrowing across months is given only when it's needed, and its boardings | That model, and page tests |
 | The order of the months, routes and details, that each lists a trip, and which kind of day an average takes | That model, and examples |
 | The months' names, the table's headings, and its two downloads | Examples, read back from the page |
 | The order of groups that tie, and the sample's true figure | Examples |
@@ -134,6 +136,7 @@ A slow model, in study.tests, also works out the Year lines, the annual figure a
 - **"A year"** shares each Year line's annual figure among the routes, by their boardings on that kind of day, again rounding the running total down.
 - **An average day** is that kind of day's boardings divided by the whole system's dates of that kind in the column, wholly canceled ones included, to the nearest boarding. The bars, and the dates in each heading, are for all kinds of day whichever is shown.
 - **The tab warns that months share their averages** if trips ran in several months, some group has an estimate, even of 0, and Month isn't in the nesting. It does the same for routes and Route.
+- **While Month is in the nesting, it warns of borrowing across months** if any group borrows, even 0, from an ancestor whose trips ran in more than one month. A month whose trips were all canceled isn't one of those. The warning gives those groups' estimates, added up and unscaled, and unless Month is first, says to move it up.
 - **"Download table"** has the table as shown, with all its rows, blanks for dashes, and headings such as "Jul 2026 (31 dates)". **"Download details"** has a row for each month, route and kind of day that lists a trip, in that order. Its "Days" is the average's divisor.
 - **Nesting by Month doesn't fill in the months that aren't in the data.** A year that's scaled from October is a year of Octobers, until you set the season adjustment.
 - **Months change none of these:** the limits of matching, the warning about days that your trips don't cover, and that the choice under Year outlasts a paste.

@@ -43,7 +43,7 @@ pub fn nearest(numerator: Int, denominator: Int) -> Int {
 
 pub fn route_number(trip: Trip) -> Int { trip.slot.route.to_int() else panic("it's a number") }
 
-fn path(trip: Trip, levels: [Level]) -> List<Text> {
+pub fn path(trip: Trip, levels: [Level]) -> List<Text> {
   (slot, date) = (trip.slot, trip.id.date)
   names: List<Text> = [slot.service, slot.route, slot.day.name, slot.period, "{date}"[..7]]
   levels.map(level => names[Int(level)])

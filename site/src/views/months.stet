@@ -7,7 +7,7 @@ import ../choices
 import ../exports
 import ../nesting { name_of }
 import ../portions { Portions }
-import ../report { Measure, Report, details, shares_averages }
+import ../report { Measure, Report, borrowed_across_months, details, shares_averages }
 import ../scopes { Level }
 import ../workspace
 import ./month_bars { MonthBars }
@@ -41,6 +41,7 @@ fn download_details() {
 pub view Months() {
   <div class="stack">
     <SharedAverages level={:month} plural="Months"/>
+    <BorrowedAcrossMonths/>
     <SharedAverages level={:route} plural="Routes"/>
     <MonthBars months={@report.months}/>
     <RoutesTable/>
@@ -54,6 +55,17 @@ view SharedAverages(level: Level, plural: Str) {
       "Add {level.label} to the nesting."
     </p>
   }
+}
+
+view BorrowedAcrossMonths() {
+  (census, groups) = (workspace.current.census, workspace.estimate.groups)
+  boardings = borrowed_across_months(census, groups, choices.levels) else return
+
+  <p class="shared alert warning">
+    "Borrowed across months: {boardings.with_noun("boarding", "boardings")}, "
+    "so a quiet month may get a busy one's riders."
+    if choices.levels.first() != :month { " Move Month up the nesting." }
+  </p>
 }
 
 data Entry { route: Text, figures: List<Text> }

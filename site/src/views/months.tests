@@ -179,9 +179,11 @@ test "the tab says to add Month or Route, until each is in the nesting" {
   expect text_of(tab, ".shared")
     == "Months share their averages, so a quiet month may get a busy one's riders. Add Month to the nesting."
   nest_by(tab, [:month])
-  expect advised(tab) == ["Route"]
+  expect text_of(tab, ".shared")
+    == "{across_months("11 boardings")} | "
+      + "Routes share their averages, so a quiet route may get a busy one's riders. Add Route to the nesting."
   tab.click("Add Route")
-  expect advised(tab) == []
+  expect text_of(tab, ".shared") == across_months("11 boardings")
 }
 
 test "it says nothing if nothing is estimated" {
