@@ -1,13 +1,8 @@
 #!/usr/bin/env node
 // Opens a year of a large agency's trips in the built page, checks the annual figure and the
-// months, and prints how long each step took. SITE is the built site's folder.
+// months, and prints how long each step took.
 import assert from "node:assert/strict";
-import { spawn } from "node:child_process";
-import { once } from "node:events";
-import { mkdtemp, readFile, rm } from "node:fs/promises";
-import { createServer } from "node:http";
-import { tmpdir } from "node:os";
-import { join } from "node:path";
+import { withPage } from "./support/chromium.mjs";
 
 // This runs in the page. Every trip on a route has the same boardings, so the true total is known.
 async function visit() {
@@ -110,51 +105,8 @@ function wrappedLevels() {
   return { rows: firsts.length, stray: firsts.filter(isLine).length };
 }
 
-const server = createServer(async (request, response) => {
-  const name = request.url == "/" ? "index.html" : request.url;
-  response.setHeader("content-type", name.endsWith(".js") ? "text/javascript" : "text/html");
-  response.end(await readFile(join(process.env.SITE, name)).catch(() => ""));
-}).listen(0, "127.0.0.1");
-await once(server, "listening");
-
-const profile = await mkdtemp(join(tmpdir(), "ridership-"));
-const chromium = spawn(
-  process.env.CHROME_PATH ?? "chromium",
-  ["--headless", "--no-sandbox", "--remote-debugging-pipe", `--user-data-dir=${profile}`],
-  { stdio: ["ignore", "ignore", "ignore", "pipe", "pipe"] },
-);
-
-const exited = once(chromium, "exit");
-const deadline = { signal: AbortSignal.timeout(240_000) };
-
-// Sends one command of the DevTools protocol, whose messages each end in a zero byte.
-let lastId = 0, unread = "";
-chromium.stdio[4].on("data", chunk => {
-  const messages = (unread + chunk).split("\0");
-  unread = messages.pop();
-  for (const message of messages.map(it => JSON.parse(it))) {
-    chromium.emit(message.method ?? `reply ${message.id}`, message);
-  }
-});
-async function send(method, params, sessionId) {
-  chromium.stdio[3].write(JSON.stringify({ id: ++lastId, method, params, sessionId }) + "\0");
-  const [reply] = await once(chromium, `reply ${lastId}`, deadline);
-  assert.ifError(reply.error ?? reply.result.exceptionDetails);
-  return reply.result;
-}
-
-try {
-  const { targetId } = await send("Target.createTarget", { url: "about:blank" });
-  const { sessionId } = await send("Target.attachToTarget", { targetId, flatten: true });
-  await send("Page.enable", {}, sessionId);
-  await send("Browser.setDownloadBehavior", { behavior: "deny" });
-  const loaded = once(chromium, "Page.loadEventFired", deadline);
-  await send("Page.navigate", { url: `http://127.0.0.1:${server.address().port}/` }, sessionId);
-  await loaded;
-
-  const call = { expression: `(${visit})()`, awaitPromise: true, returnByValue: true };
-  const { result } = await send("Runtime.evaluate", call, sessionId);
-  const { trips, expected, shown, adjusted, rows, times } = result.value;
+await withPage(async page => {
+  const { trips, expected, shown, adjusted, rows, times } = await page.run(visit);
   console.log(`${trips} trips, in milliseconds:`, times);
   assert.deepEqual(shown, Array(4).fill(expected.toLocaleString("en-US")));
   assert.deepEqual(adjusted, [200, 80].map(it => (expected * it / 100).toLocaleString("en-US")));
@@ -169,14 +121,8 @@ try {
   ]);
 
   const phone = { width: 360, height: 740, deviceScaleFactor: 1, mobile: false };
-  await send("Emulation.setDeviceMetricsOverride", phone, sessionId);
-  const look = { expression: `(${wrappedLevels})()`, returnByValue: true };
-  const levels = (await send("Runtime.evaluate", look, sessionId)).result.value;
+  await page.send("Emulation.setDeviceMetricsOverride", phone);
+  const levels = await page.run(wrappedLevels);
   assert.ok(levels.rows > 1, "the levels should wrap on a phone");
   assert.equal(levels.stray, 0);
-} finally {
-  chromium.kill();
-  await exited;
-  server.close();
-  await rm(profile, { recursive: true, force: true, maxRetries: 10 });
-}
+});
