@@ -10,6 +10,14 @@ async function openDialog() {
   const drawn = () => new Promise(done => requestAnimationFrame(() => setTimeout(done)));
   const until = async isReady => { do await drawn(); while (!isReady()); };
   const find = (side, selector) => document.querySelectorAll(".side")[side].querySelector(selector);
+  const linesIn = side => find(side, "textarea")?.value.split("\n").filter(Boolean).length
+    ?? parseInt(find(side, ".too-long").innerText.replaceAll(",", ""));
+  const open = (side, contents) => {
+    const chosen = new DataTransfer(), field = find(side, "input[type=file]");
+    chosen.items.add(new File([contents], "trips.tsv"));
+    field.files = chosen.files;
+    field.dispatchEvent(new Event("change", { bubbles: true }));
+  };
   let text, started;
 
   window.dialog = {
@@ -28,24 +36,21 @@ async function openDialog() {
       text = rows.join("\n");
       return rows.length;
     },
-    async clear(side) {
-      find(side, "[aria-label^=Clear]").click();
-      await until(() => find(side, "textarea")?.value == "");
+    async fill(side, lines) {
+      open(side, "old\n".repeat(lines));
+      await until(() => linesIn(side) == lines);
     },
     openFile(side) {
-      const chosen = new DataTransfer(), field = find(side, "input[type=file]");
-      chosen.items.add(new File([text], "trips.tsv"));
       started = performance.now();
-      field.files = chosen.files;
-      field.dispatchEvent(new Event("change", { bubbles: true }));
+      open(side, text);
     },
     async copyFor(side) {
       await navigator.clipboard.writeText(text);
-      find(side, "textarea").focus();
+      find(side, "textarea, .too-long").focus();
       started = performance.now();
     },
     async timeUntilShown(side, lines) {
-      await until(() => find(side, ".too-long")?.innerText.startsWith(`${lines.toLocaleString("en-US")} lines`));
+      await until(() => linesIn(side) == lines);
       return Math.round(performance.now() - started);
     },
     async annual() {
@@ -65,20 +70,20 @@ const [operated, counted] = [0, 1];
 await withPage(async page => {
   const step = (name, ...inputs) => page.run((name, inputs) => dialog[name](...inputs), name, inputs);
 
-  async function compare(side, routes) {
+  async function compare(side, routes, linesBefore = 0) {
     const lines = await step("makeTable", side, routes);
-    await step("clear", side);
+    await step("fill", side, linesBefore);
     await step("openFile", side);
     const opened = await step("timeUntilShown", side, lines);
 
-    await step("clear", side);
+    await step("fill", side, linesBefore);
     await step("copyFor", side);
     const key = { key: "v", code: "KeyV", windowsVirtualKeyCode: 86, modifiers: 2 };
     await page.send("Input.dispatchKeyEvent", { type: "rawKeyDown", ...key });
     await page.send("Input.dispatchKeyEvent", { type: "keyUp", ...key });
     const pasted = await step("timeUntilShown", side, lines);
 
-    const times = `${lines} lines: ${opened} ms from a file, and ${pasted} ms pasted`;
+    const times = `${lines} lines over ${linesBefore}: ${opened} ms from a file, and ${pasted} ms pasted`;
     console.log(times);
 
     // The margin is for a busy machine. A text area takes about a hundred times as long.
@@ -86,6 +91,13 @@ await withPage(async page => {
   }
 
   await page.run(openDialog);
+
+  // A million rows go into each table when it's empty, has a few, or has too many to edit.
+  for (const linesBefore of [0, 3, 200_000]) {
+    await compare(operated, 229, linesBefore);
+    await compare(counted, 2740, linesBefore);
+  }
+
   await compare(operated, 120);
   await compare(counted, 120);
   assert.equal(await step("annual"), "5,256,000");

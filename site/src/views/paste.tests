@@ -162,3 +162,53 @@ test "saved trips that have rival columns give no figure, and keep their text to
   wait(1s)
   expect text_of(tab, "#annual, #unusable") == "2,500"
 }
+
+fn line_of(bytes: Int) -> Text { "x".repeat(bytes) }
+
+test "a paste replaces what's in its field just when it's too long to edit" {
+  tab = open_tab("/")
+  tab.click("Paste your trips")
+  tab.type("Trips operated", "kept")
+  tab.type("Trips counted", "old\n")
+  tab.paste("Trips counted", "new\n")
+  expect tab.value("Trips counted") == "old\nnew\n"
+
+  for (size, lines) in [(max_editable_bytes, "3 lines"), (max_editable_bytes + 1, "1 lines")] {
+    tab.click("Clear trips counted")
+    tab.type("Trips counted", "old\nnew\n")
+    tab.paste("Trips counted", line_of(size))
+    expect text_of(tab, ".too-long").starts_with(lines)
+  }
+
+  tab.paste(css(".too-long"), "a\n" + line_of(max_editable_bytes))
+  tab.paste(css(".too-long"), "a\nb\nc\n")
+  expect text_of(tab, ".too-long").starts_with("2 lines")
+  expect tab.value("Trips operated") == "kept"
+}
+
+// A text area changes line ends, and a file loses its byte-order mark.
+test "a table gives the same figure whether it's pasted or opened, however it's written" {
+  set_time_limit(2m)
+  tab = open_tab("/")
+  for (first, second) in [
+    ("\n", "\n"), ("\r\n", "\r\n"), ("\r", "\r"), ("\n", "\r"), ("\r", "\r\n"),
+  ] {
+    for padding in [0, max_editable_bytes] {
+      text = "\u{feff}\"remark, if any\",date,trip,route,ons{first}"
+        + "\"late,{second}full\",2026-10-05,a,7,10{second}"
+        + "{"x".repeat(padding)},2026-10-05,b,7,30{first}"
+      tab.add_file("trips.csv", "text/csv", text.bytes)
+      for is_pasted in [false, true] {
+        tab.click("Paste your trips")
+        for field in ["Trips operated", "Trips counted"] {
+          if is_pasted { tab.paste(field, text) } else { tab.drop_files(field, ["trips.csv"]) }
+        }
+
+        tab.click("Use these trips")
+        wait(1s)
+        expect text_of(tab, "#annual, .mistakes") == "10,000"
+        for control in ["Back to the sample", "Remove"] { tab.click(control) }
+      }
+    }
+  }
+}
