@@ -76,6 +76,7 @@ The proofs don't reach the screen. That the page runs these calculations with th
 | Reading the pasted text into rows, and that none is lost | Examples, and generated tables with stray quotes, near repeats and odd spaces |
 | Which column each heading stands for | Examples, and generated mixes of headings, for the trip's column in pairs of tables |
 | That rival columns are refused, and that the order of the columns, apart from the trip's, changes no figure | Those mixes, in several orders |
+| That a table gives the same figures whether it's pasted or opened | Page tests of each kind of line end, in long tables and short |
 | That a canceled row's spelling regroups no other trip | Generated tables |
 | That good tables are accepted, and that all their rows go to be matched | Examples |
 | Adding groups up into the outline's higher lines | Generated trips |
@@ -93,7 +94,7 @@ The proofs don't reach the screen. That the page runs these calculations with th
 | Reading and refusing what's typed for the season | Page tests |
 | The warnings, saving, drafts, and all that's drawn | Page tests, mostly of that town, which was worked out by hand |
 
-A slow model, in study.tests, also works out the Year lines, the annual figure and what each group borrows in a year, for generated trips, calendars, seasons and choices. Each limit of a whole year is tested from both sides. A script opens 525,600 trips in the built page, which holds it up for a few seconds, reads back their months, and adjusts them for the season. With that many, it takes a second or two to add or move Month, or while it's in the nesting, to change the minimum, the calendar or the season.
+A slow model, in study.tests, also works out the Year lines, the annual figure and what each group borrows in a year, for generated trips, calendars, seasons and choices. Each limit of a whole year is tested from both sides. A script opens 525,600 trips in the built page, which holds it up for a few seconds, reads back their months, and adjusts them for the season. With that many, it takes a second or two to add or move Month, or while it's in the nesting, to change the minimum, the calendar or the season. Another script pastes a million rows into each table by Ctrl+V, and times that against a file. The dialog takes them in about two seconds, of which one is the browser's reading of the clipboard.
 
 **Checked as it runs:** that no sum overflows, and that each group in the ranked list needs at least one count. A failure of either stops the calculation, and gives no figure.
 
@@ -113,6 +114,7 @@ A slow model, in study.tests, also works out the Year lines, the annual figure a
   - The heading that's used has to tell a date's trips apart. If it's "trip number", two trips with one number are refused, even if their ids differ.
 - **A count for a canceled trip** is left out, and so is one for a trip that isn't listed. Each is noted, as are repeated rows, blank counts and columns that weren't read. A count of 0 is a real count.
 - **A row that would need a guess** stops both tables from being used until it's mended. That includes two rows for one trip that differ in any column, a date that's given two day types, a trip that's marked both operated and canceled, and a quote that runs on into a later row.
+- **A table of more than 600,000 bytes is too long to edit** in the dialog, which gives just its number of lines. A paste that long replaces what's in its field, as a file does, and so does text that's dragged in. A shorter paste goes in at the cursor, and does nothing to a table that's too long to edit. Lines may end in any mix of CR and LF, so a table reads the same whether it's pasted or opened.
 - **Saved trips are read again on each visit.** If they have a mistake, such as rival columns that an earlier version took, there's no figure until it's mended. Their text is kept under "Edit your trips". A table that's too long to edit there has to be mended where it came from, and pasted or opened again. If they can't be opened, the page shows the sample and says so.
 - **A blank route, service type or period** makes a group of its own, such as "No route", which a cell that has those words joins. Names that differ only in case or accents are one group. Extra spaces and invisible characters are dropped from every cell.
 - **The annual figure** is each schedule's average day times 250 weekdays, 52 Saturdays and 63 Sundays and holidays, which you can change, unless the trips are a whole year. The page warns if the calendar scales down trips that lie within one year. It's then adjusted for the season, if you ask. The outline isn't scaled.

@@ -21,6 +21,8 @@ async function openDialog() {
   let text, started;
 
   window.dialog = {
+    linesIn: side => drawn().then(() => linesIn(side)),
+
     // Twelve trips a route on each date of 2026, with the first of them counted.
     makeTable(side, routes) {
       const rows = [["date\ttrip\tservice type\troute\tstart\tstatus", "date\ttrip\tboardings"][side]];
@@ -48,6 +50,11 @@ async function openDialog() {
       await navigator.clipboard.writeText(text);
       find(side, "textarea, .too-long").focus();
       started = performance.now();
+    },
+    middleOf(side) {
+      find(side, "textarea").scrollIntoView({ block: "center" });
+      const box = find(side, "textarea").getBoundingClientRect();
+      return { x: box.x + box.width / 2, y: box.y + box.height / 2 };
     },
     async timeUntilShown(side, lines) {
       await until(() => linesIn(side) == lines);
@@ -97,6 +104,15 @@ await withPage(async page => {
     await compare(operated, 229, linesBefore);
     await compare(counted, 2740, linesBefore);
   }
+
+  // Text that's dragged in goes the same way, so it replaces what's there.
+  await step("fill", counted, 3);
+  const data = { items: [{ mimeType: "text/plain", data: "dragged\n".repeat(80_000) }], dragOperationsMask: 1 };
+  const place = await step("middleOf", counted);
+  for (const type of ["dragEnter", "dragOver", "drop"]) {
+    await page.send("Input.dispatchDragEvent", { type, data, ...place });
+  }
+  assert.equal(await step("linesIn", counted), 80_000);
 
   await compare(operated, 120);
   await compare(counted, 120);

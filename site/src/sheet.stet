@@ -147,7 +147,9 @@ pub fn simplify(text: Str) -> Text {
   simple
 }
 
-fn split(text: Str) -> List<Row> {
+fn split(written: Str) -> List<Row> {
+  // A text area does this to what's pasted in it, and a table has to read the same from anywhere.
+  text = written.replace("\r\n", "\n").replace("\r", "\n")
   separator = csv.guess_separator(text)
   repaired = csv.repair(text, separator, csv.Leniency { quotes: :allow_bare })
   var reader = csv.reader(repaired, separator)
@@ -176,8 +178,8 @@ fn as_seen(cell: Str) -> Text {
 // All that lies between two stray quotes is read as one cell. Every row has a date, which tells
 // that from a remark of several lines.
 fn holds_a_row(cell: Str, separator: csv.Separator) -> Bool {
-  if not cell.has('\n') and not cell.has('\r') { return false }
-  pieces = unicode.split_where(cell, char => char is '\n' | '\r' or char == Char(separator))
+  if not cell.has('\n') { return false }
+  pieces = unicode.split_where(cell, char => char == '\n' or char == Char(separator))
   pieces.any(piece => read_date(as_seen(piece)) is not none)
 }
 

@@ -1,4 +1,5 @@
 // The dialog where an analyst pastes or opens the two tables.
+import browser
 import icons { Icon }
 import router
 import uploads
@@ -111,7 +112,24 @@ view TableField(side: Side, edit text: Text, mistakes: [(Side, Remark)]) {
     }
   }
 
-  <uploads.DropZone class="side" on.files={open(value)}>
+  // A text area would take minutes to lay out a large year, so the text never gets to it. Nor to an
+  // `on.paste`, such as the drop zone's, which would fetch a spreadsheet's far larger HTML too.
+  fn catch_long_text(zone: HTMLElement) {
+    zone.on_paste(event => take_if_long(event, event.clipboard_data), capture: true)
+    zone.on_drop(event => take_if_long(event, event.data_transfer), capture: true)
+  }
+
+  fn take_if_long(event: Event, offered: DataTransfer?) {
+    content = offered?.get_data("text/plain") else return
+    if content.size <= max_editable_bytes { return }
+    event.prevent_default()
+    event.stop_propagation()
+    open.stop()
+    @text = content
+    Window.focus("too-long-{side.name}")
+  }
+
+  <uploads.DropZone class="side" on.files={open(value)} on.mount={catch_long_text(element)}>
     <div class="row">
       <h3>{side.label}</h3>
       <uploads.FileButton
@@ -134,7 +152,7 @@ view TableField(side: Side, edit text: Text, mistakes: [(Side, Remark)]) {
       </button>
     </div>
     if @text.size > max_editable_bytes {
-      <p class="too-long">
+      <p id="too-long-{side.name}" class="too-long" tabindex="0">
         "{@text.lines().size.with_commas()} lines, which is too many to edit here."
       </p>
     } else {

@@ -180,6 +180,7 @@ test "a paste replaces what's in its field just when it's too long to edit" {
     expect text_of(tab, ".too-long").starts_with(lines)
   }
 
+  expect tab.is_focused(css(".too-long"))
   tab.paste(css(".too-long"), "a\n" + line_of(max_editable_bytes))
   tab.paste(css(".too-long"), "a\nb\nc\n")
   expect text_of(tab, ".too-long").starts_with("2 lines")
