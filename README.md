@@ -92,6 +92,7 @@ The proofs don't reach the screen. That the page runs these calculations with th
 | The months' names, the table's headings, and its two downloads | Examples, read back from the page |
 | The order of groups that tie, and the sample's true figure | Examples |
 | Reading and refusing what's typed for the season | Page tests |
+| That the first click after typing works | Page tests of each field and each kind of control, by mouse and by finger |
 | The warnings, saving, drafts, and all that's drawn | Page tests, mostly of that town, which was worked out by hand |
 
 A slow model, in study.tests, also works out the Year lines, the annual figure and what each group borrows in a year, for generated trips, calendars, seasons and choices. Each limit of a whole year is tested from both sides. A script opens 525,600 trips in the built page, which holds it up for a few seconds, reads back their months, and adjusts them for the season. With that many, it takes a second or two to add or move Month, or while it's in the nesting, to change the minimum, the calendar or the season. Another script pastes a million rows into each table by Ctrl+V, and times that against a file. The dialog takes them in about two seconds, of which one is the browser's reading of the clipboard.
@@ -101,6 +102,7 @@ A slow model, in study.tests, also works out the Year lines, the annual figure a
 ## Where the brief is silent
 
 - **Enough** is five counted trips, until you change it. An ancestor's average is that of all its counted trips.
+- **What you type for the minimum, the days or the season** is used or refused when you press Enter or leave the field. If you leave it by a click, the page stays still until you let go, so that the click works. A download has your entry.
 - **If even the whole system has too few counts,** nothing is estimated, and the page says how many trips that leaves out.
 - **Where a table has several columns for one thing that's read from it,** the one that's headed as the dialog asks is read, and the others are noted. The dialog asks for route, service type, period, start time, day type, status and boardings. If none is headed so, or two are, the tables are refused, with those headings named, until you rename or remove all but one. Several date columns are always refused in that way. The trip's column has its own rule, below. This has limits:
   - Headings ignore case, accents and punctuation, so "% boardings" is "boardings". Beside "boardings" it's refused, but alone or beside "count", it's read as the counts.

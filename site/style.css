@@ -46,6 +46,9 @@
   .with-aside > aside { position: sticky; top: 1rem; }
 }
 
+/* A refusal appears as the pointer goes down elsewhere, and mustn't take that click. */
+:root:active #notices:not(:active), :root:active #notices:not(:active) * { pointer-events: none; }
+
 @media (prefers-reduced-motion: reduce) {
   :root { --pace: 0s; }
 }

@@ -121,7 +121,7 @@ test "whatever is clicked after typing, it does what it would after Enter" {
   // At 8 nothing is estimated, and a warning appears. At 4 the ranked list has another order.
   for (entry, section, target) in [
     ("8", "Outline", "Remove Day"),
-    ("8", "Outline", "Slide the counts a group needs"),
+    ("2000", "Outline", "Slide the counts a group needs"),
     ("8", "Outline", css(".words", text: "Local")),
     ("8", "Outline", "Download CSV"),
     ("4", "Where to count", "Download CSV"),
@@ -154,4 +154,19 @@ test "a refusal doesn't take the click, when it appears under the pointer" {
   expect tab.attribute(line, "aria-selected") == "true"
   tab.click("Dismiss")
   expect not tab.is_visible("Dismiss")
+}
+
+test "an entry stays in its field while the mouse is down, and is used if no click comes" {
+  tab = open_year(1366, 768)
+  for field in ["Counts a group needs", "Weekdays a year", "Season adjustment"] {
+    before = text_of(tab, "#annual")
+    tab.type(field, "80")
+    tab.hover("Months")
+    tab.pointer_down()
+    wait(200ms)
+    expect tab.value(field) == "80" and text_of(tab, "#annual") == before
+    tab.point_at(css("h1"), 5.0, 5.0)
+    tab.pointer_up()
+    expect tab.value(field) == "80" and text_of(tab, "#annual") != before
+  }
 }

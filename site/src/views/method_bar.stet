@@ -2,7 +2,9 @@
 import icons { Icon }
 import extra/sortable { Sortable }
 import ../choices
+import ../expansion { Minimum }
 import ../nesting
+import ../pressing
 import ../scopes { Level }
 
 pub view MethodBar() {
@@ -53,7 +55,11 @@ view Levels() {
   </div>
 }
 
+// A typed minimum arrives just after the slider's `on.input`, so the slider needs `on.change` too.
 view MinimumField() {
+  var waiting: Minimum? = none
+  live shown: Minimum = @waiting else choices.minimum
+
   <div class="minimum">
     <label class="eyebrow" for="minimum">"Counts a group needs"</label>
     <input
@@ -63,12 +69,17 @@ view MinimumField() {
       max="30"
       value={choices.minimum}
       on.input={choices.set_minimum(value)}
+      on.change={choices.set_minimum(value)}
     />
     <input
       id="minimum"
       inputmode="numeric"
-      value={choices.minimum}
-      on.change={choices.set_minimum(value)}
+      value={@shown}
+      on.change={
+        @waiting = value
+        await pressing.after_click(() => choices.set_minimum(value))
+        @waiting = none
+      }
     />
   </div>
 }

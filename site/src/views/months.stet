@@ -1,7 +1,6 @@
 // Each route's ridership by month, and for a year.
 import browser
 import fields
-import icons { Icon }
 import extra/data_table { column }
 import ../choices
 import ../exports
@@ -10,6 +9,7 @@ import ../portions { Portions }
 import ../report { Measure, Report, borrowed_across_months, details, shares_averages }
 import ../scopes { Level }
 import ../workspace
+import ./download_button { DownloadButton }
 import ./month_bars { MonthBars }
 
 var measure = Measure.boardings
@@ -21,12 +21,8 @@ pub view MonthsButtons() {
   <select aria-label="What the table shows" value={edit @measure}>
     for choice in Measure.all { <option value={choice.name}>{choice.label}</option> }
   </select>
-  <button class="ghost small" on.click={download_table()}>
-    <Icon name={icons.download}/>"Download table"
-  </button>
-  <button class="ghost small" on.click={download_details()}>
-    <Icon name={icons.download}/>"Download details"
-  </button>
+  <DownloadButton label="Download table" on.download={download_table()}/>
+  <DownloadButton label="Download details" on.download={download_details()}/>
 }
 
 fn download_table() {

@@ -1,6 +1,5 @@
 // The outline, as a tree with a column for each figure.
 import browser
-import icons { Icon }
 import extra/tree_view
 import extra/viewers/trees
 import ../choices
@@ -10,6 +9,7 @@ import ../outline { Node, describe_basis, id_of }
 import ../scopes { Scope }
 import ../selection
 import ../workspace
+import ./download_button { DownloadButton }
 import ./mix { Mix }
 
 var open_ids: List<Text> = [id_of(Scope {})]
@@ -17,9 +17,7 @@ var open_ids: List<Text> = [id_of(Scope {})]
 pub view OutlineButtons() {
   <button class="ghost small" on.click={@open_ids = workspace.nodes.keys()}>"Expand all"</button>
   <button class="ghost small" on.click={@open_ids = [id_of(Scope {})]}>"Collapse"</button>
-  <button class="ghost small" on.click={download()}>
-    <Icon name={icons.download}/>"Download CSV"
-  </button>
+  <DownloadButton label="Download CSV" on.download={download()}/>
 }
 
 fn download() {

@@ -1,7 +1,6 @@
 // The groups where extra counts would replace the most borrowing in a year.
 import browser
 import fields
-import icons { Icon }
 import extra/data_table { column }
 import ../choices
 import ../exports
@@ -10,6 +9,7 @@ import ../nesting { name_of }
 import ../outline { describe_basis }
 import ../priorities { Need, Ranking }
 import ../workspace
+import ./download_button { DownloadButton }
 import ./payoff { Payoff }
 
 var ranking = Ranking.in_all
@@ -51,9 +51,7 @@ pub view RankingButtons() {
       <button aria-pressed={choice == @ranking} on.click={@ranking = choice}>{choice.label}</button>
     }
   </div>
-  <button class="ghost small" on.click={download()}>
-    <Icon name={icons.download}/>"Download CSV"
-  </button>
+  <DownloadButton label="Download CSV" on.download={download()}/>
 }
 
 fn download() {

@@ -1,8 +1,9 @@
 // How the dates in the data are scaled to a year, and adjusted for the season.
 import extra/data_table { column }
 import ../choices
+import ../pressing
 import ../workspace
-import ../year { Extent, Line, Season }
+import ../year { DayCount, Extent, Line, Season }
 
 pub view ExtentButtons() {
   <div class="segmented" role="group" aria-label="How much of a year your trips are">
@@ -49,11 +50,18 @@ pub view YearTable() {
 }
 
 view DaysField(line: Line) {
+  var waiting: DayCount? = none
+  live shown: DayCount = @waiting else choices.calendar.days(line.day)
+
   <input
     inputmode="numeric"
     aria-label="{line.day.plural} a year"
-    value={choices.calendar.days(line.day)}
-    on.change={choices.set_days(line.day, value)}
+    value={@shown}
+    on.change={
+      @waiting = value
+      await pressing.after_click(() => choices.set_days(line.day, value))
+      @waiting = none
+    }
   />
 }
 
@@ -84,6 +92,7 @@ view Explanation() {
 // This reads its own text, since a field that holds a number refuses in the browser's words, and
 // says nothing when it's left empty.
 view SeasonField() {
+  var waiting: Text? = none
   var refused: Text? = none
 
   fn enter(text: Str) {
@@ -103,8 +112,12 @@ view SeasonField() {
         inputmode="numeric"
         aria-invalid={@refused is not none}
         aria-describedby="season-notes"
-        value={@refused else "{choices.calendar.season}"}
-        on.change={enter(value)}
+        value={@waiting else @refused else "{choices.calendar.season}"}
+        on.change={
+          @waiting = value
+          await pressing.after_click(() => enter(value))
+          @waiting = none
+        }
       />
       "%"
     </div>
