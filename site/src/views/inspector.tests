@@ -1,5 +1,6 @@
 import test_tabs { css }
-import ../visits { open_town, set_minimum, text_of }
+import ../fixtures { route_on }
+import ../visits { nest_by, open_town, open_with, set_minimum, tables_of, text_of }
 
 with test_tabs
 
@@ -47,4 +48,20 @@ test "the keyboard can read the chart's bars" {
   tab.press_in("The bars in figures", "enter")
   expect text_of(tab, "#spread li")
     == "39 to 41 boardings: 1 trip | 48 to 50 boardings: 1 trip | 60 to 62 boardings: 1 trip"
+}
+
+test "a long route's count stays inside the panel" {
+  name = ["95 Sainte-Anne-de-Bellevue / Côte-Vertu", "x".repeat(80)][each(0, 1)]
+  trips = route_on("2026-10-05", name, [10], uncounted: 1) + route_on("2026-10-05", "7", [20])
+  tab = open_with(tables_of(trips))
+  set_minimum(tab, 2)
+  nest_by(tab, [:route])
+  tab.click(css(".words", text: name))
+  for width in [1366, 390] {
+    tab.resize(width, 768)
+    panel = tab.bounding_box(css("#inspector"))
+    count = tab.bounding_box(css(".climb small", text: "1 count, too few"))
+    expect panel.x <= count.x and count.x + count.width <= panel.x + panel.width
+    expect not tab.overflows_horizontally(css("html"))
+  }
 }
