@@ -1,6 +1,10 @@
+import json
 import test_tabs { css, open_blank_tab, open_tab, wait }
-import ./fixtures { two_seasons, two_seasons_and_routes }
-import ./visits { nest_by, open_town, open_with, tables_of, set_minimum, set_season, text_of }
+import ./fixtures { town, two_seasons, two_seasons_and_routes }
+import ./reading { Tables }
+import ./visits {
+  nest_by, open_town, open_with, save_record, tables_of, set_minimum, set_season, text_of,
+}
 
 with test_tabs
 
@@ -100,6 +104,39 @@ test "every section fits a phone" {
     tab.click(section)
     for box in ["html", "[role=tablist]"] { expect not tab.overflows_horizontally(css(box)) }
   }
+}
+
+test "whatever the names, the page fits its window, and the side panel holds all that's in it" {
+  set_time_limit(2m)
+  padding = each(" by way of Sainte-Anne-de-Bellevue".repeat(3), "W".repeat(80))
+  var trips = town()
+  for edit trip in trips {
+    trip.slot.service += padding
+    trip.slot.route += padding
+    trip.slot.period += padding
+  }
+
+  // The extra count gets a note, and the second pair of tables is refused. Both quote a name.
+  tables = tables_of(trips)
+  tab = open_with(Tables { ..tables, counted: "{tables.counted}2026-10-02,{padding},5" })
+  set_minimum(tab, 3)
+  tab.click(css("#notes summary"))
+  for width in [1366, 390] {
+    tab.resize(width, 768)
+    for section in ["Where to count", "Compare", "Year", "Months", "Outline"] {
+      tab.click(section)
+      expect not tab.overflows_horizontally(css("html"))
+    }
+
+    panel = tab.bounding_box(css("#inspector"))
+    expect tab.count(css(".climb small")) == 5
+    for box in tab.bounding_boxes(css("#inspector :is(h2, li, button, small, dt, dd)")) {
+      expect box.x + box.width <= panel.x + panel.width
+    }
+  }
+
+  save_record(tab, json.encode(Tables { ..tables, counted: "date,trip,ons\n{padding},a,5" }))
+  expect tab.is_visible(css("#unusable")) and not tab.overflows_horizontally(css("html"))
 }
 
 test "saved choices that make no sense are ignored" {
