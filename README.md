@@ -128,6 +128,7 @@ A slow model, in study.tests, also works out the Year lines, the annual figure a
 - **A date whose trips were all canceled** is a day with no riders, so it lowers the average day. Whenever the figure is scaled, the page warns of such dates, says how many there are, and names the earliest three. They don't help the dates to pass as a year, so for the exact figure of a year with a strike of a week or more, choose "A whole year".
 - **The ranked list goes by what each group borrows in a year.** Its estimate is shared among the kinds of day as in the Year lines, each share is scaled and adjusted as its line is, to the nearest boarding, and they're added up. Both orders, "Replaced per count" and the plan's totals go by that figure, "Borrowed a year". "Boardings borrowed" isn't scaled, and adds up to the headline's. Groups that tie stay in the order of their first rows in the trips operated.
 - **A name that could be misread** is quoted within a group's full name, as in Local › “Downtown › Airport”. That's one that has a ›, begins with “ or is "Whole system".
+- **A name that's too long for the climb** is cut short there, so that its count stays in the side panel. The panel's heading has it in full.
 - **A start time's period** begins at 4:00 (Early), 6:00 (AM peak), 9:00 (Midday), 15:00 (PM peak), 18:00 (Evening) or 22:00 (Night). A start from 24:00 to 47:59, such as 28:30, is Night too, since it ends its service day.
 
 ## Months

@@ -25,6 +25,7 @@ h1 { display: flex; align-items: center; gap: .6rem; margin: 0; font-size: 1.05r
 .hero { display: grid; grid-template-columns: 1fr 1fr; gap: 1.5rem 3rem; padding: 1.1rem 0; }
 
 main { display: grid; grid-template-columns: minmax(0, 1fr); gap: .75rem; padding: .75rem var(--gutter) 3rem; }
+#unusable { overflow-wrap: anywhere; }
 
 @media (max-width: 60rem) {
   .hero { grid-template-columns: minmax(0, 1fr); }

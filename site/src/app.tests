@@ -128,11 +128,16 @@ test "whatever the names, the page fits its window, and the side panel holds all
       expect not tab.overflows_horizontally(css("html"))
     }
 
+    expect not tab.overflows_horizontally(css(".rows"))
     panel = tab.bounding_box(css("#inspector"))
     expect tab.count(css(".climb small")) == 5
     for box in tab.bounding_boxes(css("#inspector :is(h2, li, button, small, dt, dd)")) {
       expect box.x + box.width <= panel.x + panel.width
     }
+
+    tab.click("Where to count")
+    (list, figures) = (tab.bounding_box(css("#needs")), tab.bounding_box(css("#needs table")))
+    expect figures.width <= list.width
   }
 
   save_record(tab, json.encode(Tables { ..tables, counted: "date,trip,ons\n{padding},a,5" }))

@@ -32,7 +32,7 @@ h2 { margin: 0; font-size: .95rem; overflow-wrap: anywhere; }
   background: var(--background);
 }
 
-.climb button { display: block; min-width: 0; overflow: hidden; text-overflow: ellipsis; white-space: nowrap; }
+.climb button { display: block; flex-shrink: 1; min-width: 0; overflow: hidden; text-overflow: ellipsis; white-space: nowrap; }
 .climb button:hover { text-decoration: underline; }
 .climb small { color: var(--muted-foreground); white-space: nowrap; }
 .climb .beyond { color: var(--muted-foreground); }

@@ -31,7 +31,7 @@
 .words { overflow: hidden; text-overflow: ellipsis; }
 .branch .words, .branch .total { font-weight: 650; }
 .trips, .total { text-align: right; }
-.rows .basis { color: var(--muted-foreground); font-size: .8rem; line-height: 1.2; white-space: normal; }
+.rows .basis { color: var(--muted-foreground); font-size: .8rem; line-height: 1.2; overflow-wrap: anywhere; white-space: normal; }
 .rows .basis.borrows { color: var(--borrowed-text); }
 .rows .basis.missing { color: var(--destructive); }
 

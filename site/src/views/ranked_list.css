@@ -2,6 +2,7 @@
 #needs :global(thead th) { white-space: normal; }
 .need { display: grid; grid-template-columns: auto 1fr; gap: 0 .75rem; align-items: center; padding-block: .2rem; }
 .need button { justify-self: start; font-weight: 600; text-align: start; white-space: normal; }
+.need button, .need small { overflow-wrap: anywhere; }
 .need button:hover { text-decoration: underline; }
 .need small { font-weight: 400; }
 
