@@ -4,10 +4,6 @@ Only some of a transit agency's buses carry passenger counters. This page expand
 
 It's written in Stet, whose pages are experimental. It has only been tried in Chromium.
 
-## A question for the owner
-
-**Should a whole year be adjusted for the season?** The season's ticket multiplies every Year line. But an earlier rule, which it doesn't name, says that a whole year's figure is each counted boarding and each estimate once, and at 80% it could be less than was counted. That rule stands, so a whole year isn't adjusted, whether you chose it or its dates make it one. To adjust such trips, choose "Part of a year".
-
 ## Using it
 
 It opens on four weeks of a made-up agency, whose true figure is known.
@@ -24,7 +20,7 @@ It opens on four weeks of a made-up agency, whose true figure is known.
 | Trips operated | date, trip, route | service type, period or start time, day type, status or canceled |
 | Trips counted | date, trip, boardings | |
 
-Other usual headings work too, in English or French. Dates have the year first.
+Other usual headings work too, in English or French, but two for one thing may be refused, as told below. Dates have the year first.
 
 ## The rules, and what's proved
 
@@ -115,7 +111,9 @@ A slow model, in study.tests, also works out the Year lines, the annual figure a
   - A heading is taken to mean the same in both tables. If one names its trips under "id", and the other numbers its rows under it, rename one of them.
   - The heading that's used has to tell a date's trips apart. If it's "trip number", two trips with one number are refused, even if their ids differ.
 - **A count for a canceled trip** is left out, and so is one for a trip that isn't listed. Each is noted, as are repeated rows, blank counts and columns that weren't read. A count of 0 is a real count.
-- **A row that would need a guess** stops both tables from being used until it's mended. That includes two rows for one trip that differ in any column, a date that's given two day types, a trip that's marked both operated and canceled, and a quote that runs on into a later row.
+- **A row with a blank count** is only noted, and isn't compared with other rows for its trip.
+- **The counts' own route and status aren't checked.** A count goes to the trip with its date and name, and the trips operated give that trip's route and say whether it ran.
+- **A row that would need a guess** stops both tables from being used until it's mended. That includes two rows for one trip that differ in any column, unless one has a blank count, a date that's given two day types, a trip that's marked both operated and canceled, and a quote that runs on into a later row.
 - **A table of more than 600,000 bytes is too long to edit** in the dialog, which gives just its number of lines. A paste that long replaces what's in its field, as a file does, and so does text that's dragged in. A shorter paste goes in at the cursor, and does nothing to a table that's too long to edit. Lines may end in any mix of CR and LF, so a table reads the same whether it's pasted or opened.
 - **Saved trips are read again on each visit.** If they have a mistake, such as rival columns that an earlier version took, there's no figure until it's mended. Their text is kept under "Edit your trips". A table that's too long to edit there has to be mended where it came from, and pasted or opened again. If they can't be opened, the page shows the sample and says so.
 - **A blank route, service type or period** makes a group of its own, such as "No route", which a cell that has those words joins. Names that differ only in case or accents are one group. Extra spaces and invisible characters are dropped from every cell.
@@ -125,6 +123,7 @@ A slow model, in study.tests, also works out the Year lines, the annual figure a
   - **A whole year** scales nothing, whatever the dates.
   - **Part of a year** always scales by the calendar.
 - **A whole year gets a warning** if it lists fewer than 365 days, since the others add nothing, or if the dates on which trips ran span more than 366.
+- **A stray trip that ran makes a whole day.** One trip on a mistyped date, or dated by the clock after the last midnight, adds that date to the data and lowers the average day, with no warning.
 - **A date whose trips were all canceled** is a day with no riders, so it lowers the average day. Whenever the figure is scaled, the page warns of such dates, says how many there are, and names the earliest three. They don't help the dates to pass as a year, so for the exact figure of a year with a strike of a week or more, choose "A whole year".
 - **The ranked list goes by what each group borrows in a year.** Its estimate is shared among the kinds of day as in the Year lines, each share is scaled and adjusted as its line is, to the nearest boarding, and they're added up. Both orders, "Replaced per count" and the plan's totals go by that figure, "Borrowed a year". "Boardings borrowed" isn't scaled, and adds up to the headline's. Groups that tie stay in the order of their first rows in the trips operated.
 - **A name that could be misread** is quoted within a group's full name, as in Local › “Downtown › Airport”. That's one that has a ›, begins with “ or is "Whole system".
@@ -153,7 +152,7 @@ A slow model, in study.tests, also works out the Year lines, the annual figure a
 - **Each Year line is multiplied by it,** and rounded just once, at the end, to the nearest boarding, with a half going up. So is each kind of day's share in "Borrowed a year" and in the sample's true figure. The Year table has a column for the step.
 - **Every annual figure follows it:** the headline, the baseline, the chart, Compare, the sample's true figure, the routes' "A year", "Borrowed a year", the plans and the downloads. The outline, "Boardings borrowed", and the months' boardings and averages don't.
 - **The headline says when its figure is adjusted,** as in "Adjusted to 80% for the season." Otherwise it says nothing of the season.
-- **A whole year isn't adjusted,** since it has every season. Its lines show 100%, and the page says why beside the field. Your percentage is kept for trips that are scaled.
+- **A whole year isn't adjusted,** since it has every season. Its lines show 100%, and the page says why beside the field. Your percentage is kept for trips that are scaled, so to adjust such trips, choose "Part of a year".
 - **The page warns if the adjustment takes a Year line below its boardings in the data,** for trips that lie within one year, as it does when the calendar scales them down.
 
 ## The code
@@ -169,7 +168,7 @@ A slow model, in study.tests, also works out the Year lines, the annual figure a
 | cancellations, reconciliation | only proofs, that canceled trips add nothing and that the months add up |
 | nesting, figures, shares, year, study, outline, priorities, climb, histogram, portions, report, exports | what's worked out from them |
 | sheet, values, operated, counted, matching, reading, sample | the pasted tables |
-| choices, workspace, selection, navigation | the page's state |
+| choices, workspace, selection, navigation, pressing | the page's state |
 | app, views/, axis, wording | what it draws |
 
 The page uses Stet's look, tree_view, sortable, data_table, uploads, icons, tabs, dialog, toasts and tooltips. The outline is a tree_view because data_table groups by only one level. It leaves out panes, which fill a parent of fixed size, since this page scrolls and its side panel moves below the outline on a phone. There's no part for charts, so those are drawn by hand.

@@ -1,5 +1,7 @@
 # Reviews
 
+The bugs in these two reviews have since been mended, or made the rule, and the owner has decided their questions. README.md has the rules that hold today.
+
 ## 2027-01-08, of cf3f4f2
 
 ### What was tried

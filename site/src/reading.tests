@@ -453,3 +453,16 @@ test "the heading that the dialog asks for is read, and its rivals are noted" {
     "counted 1: Nothing is read from “count”, “route”, “line”.",
   ]
 }
+
+test "a blank count isn't compared with its trip's other rows, nor a count's route and status" {
+  reading = Reading.of(Tables {
+    operated: "date,trip,route\n2026-10-05,1,7",
+    counted: "date,trip,boardings,route,status\n2026-10-05,1,,7,\n2026-10-05,1,10,8,Canceled",
+  })
+
+  expect counts_by_route(reading) == [("7", 10)]
+  expect said(reading.notes) == [
+    "counted 1: Nothing is read from “route”, “status”.",
+    "counted 2: Trip 1 on 2026-10-05 has a blank count, which isn't taken as zero.",
+  ]
+}
