@@ -113,7 +113,7 @@ A slow model, in study.tests, also works out the Year lines, the annual figure a
 - **A count for a canceled trip** is left out, and so is one for a trip that isn't listed. Each is noted, as are repeated rows, blank counts and columns that weren't read. A count of 0 is a real count.
 - **A row with a blank count** is only noted, and isn't compared with other rows for its trip.
 - **The counts' own route and status aren't checked.** A count goes to the trip with its date and name, and the trips operated give that trip's route and say whether it ran.
-- **A row that would need a guess** stops both tables from being used until it's mended. That includes two rows for one trip that differ in any column, unless one has a blank count, a date that's given two day types, a trip that's marked both operated and canceled, and a quote that runs on into a later row.
+- **A row that would need a guess** stops both tables from being used until it's mended. That includes two rows for one trip that differ in any column (unless one has a blank count), a date that's given two day types, a trip that's marked both operated and canceled, and a quote that runs on into a later row.
 - **A table of more than 600,000 bytes is too long to edit** in the dialog, which gives just its number of lines. A paste that long replaces what's in its field, as a file does, and so does text that's dragged in. A shorter paste goes in at the cursor, and does nothing to a table that's too long to edit. Lines may end in any mix of CR and LF, so a table reads the same whether it's pasted or opened.
 - **Saved trips are read again on each visit.** If they have a mistake, such as rival columns that an earlier version took, there's no figure until it's mended. Their text is kept under "Edit your trips". A table that's too long to edit there has to be mended where it came from, and pasted or opened again. If they can't be opened, the page shows the sample and says so.
 - **A blank route, service type or period** makes a group of its own, such as "No route", which a cell that has those words joins. Names that differ only in case or accents are one group. Extra spaces and invisible characters are dropped from every cell.
