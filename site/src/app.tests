@@ -32,6 +32,30 @@ test "the groups and the ranked list can be downloaded" {
   expect needs.lines()[1] == "Local,2,Weekday,Evening,1,150,37500,2,Borrows from Local"
 }
 
+test "each download has its name, and begins with a byte-order mark" {
+  tab = open_tab("/")
+  for control in ["Download CSV", "Where to count", "Download CSV", "Months", "Download details"] {
+    tab.click(control)
+  }
+
+  for measure in ["Boardings", "Average weekday", "Average Saturday", "Average Sunday/holiday"] {
+    tab.type("What the table shows", measure)
+    tab.click("Download table")
+  }
+
+  wait(1s)
+  expect tab.downloads().map(file => file.name) == [
+    "ridership-by-group.csv",
+    "where-to-count.csv",
+    "details-by-month.csv",
+    "boardings-by-month.csv",
+    "average-weekday-by-month.csv",
+    "average-saturday-by-month.csv",
+    "average-sunday-by-month.csv",
+  ]
+  expect tab.downloads().all(file => file.body.starts_with([0xef, 0xbb, 0xbf]))
+}
+
 test "a lender has the same name everywhere, under a nesting that isn't the baseline" {
   tab = open_town()
   tab.store(:local, "choices", `{"levels":["period","service","route"],"minimum":3}`)

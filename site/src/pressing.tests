@@ -170,3 +170,17 @@ test "an entry stays in its field while the mouse is down, and is used if no cli
     expect tab.value(field) == "80" and text_of(tab, "#annual") != before
   }
 }
+
+test "a minimum or a number of days that's refused gets a notice, and the field goes back" {
+  tab = open_year(1366, 768)
+  for (field, entry, kept) in [
+    ("Counts a group needs", "0", "5"),
+    ("Weekdays a year", "367", "250"),
+  ] {
+    tab.type(field, entry)
+    tab.press("tab")
+    expect text_of(tab, "#notices") == "{field}: This isn't valid. Dismiss"
+    expect tab.value(field) == kept and text_of(tab, "#annual") == "2,397,320"
+    tab.click("Dismiss")
+  }
+}

@@ -1,9 +1,9 @@
 // Steps that the page tests share.
 import test_tabs { BrowserTab, css, open_tab, wait }
-import ./fixtures { town }
+import ./fixtures { route_on, town }
 import ./reading { Tables }
 import ./scopes { Level }
-import ./trips { Trip }
+import ./trips { Day, Trip }
 
 pub fn tables_of(trips: [Trip]) -> Tables {
   var tables = Tables {
@@ -41,6 +41,16 @@ pub fn open_town() -> BrowserTab {
   tab
 }
 
+// Route 8 borrows an average of 10.5 for its two trips, and nothing is scaled.
+pub fn open_one_borrower() -> BrowserTab {
+  trips = route_on("2026-10-05", "7", [10, 11]) + route_on("2026-10-05", "8", [], uncounted: 2)
+  tab = open_with(tables_of(trips))
+  set_minimum(tab, 2)
+  nest_by(tab, [:route])
+  choose_extent(tab, "A whole year")
+  tab
+}
+
 // Saves the tables' record as another tab would, or another version of the page.
 pub fn save_record(tab: BrowserTab, record: Str) {
   tab.store_file("tables/current", record.bytes)
@@ -59,6 +69,12 @@ pub fn nest_by(tab: BrowserTab, levels: [Level]) {
 pub fn choose_extent(tab: BrowserTab, label: Str) {
   tab.click("Year")
   tab.click(label)
+}
+
+pub fn set_days(tab: BrowserTab, day: Day, entry: Str) {
+  tab.click("Year")
+  tab.type("{day.plural} a year", entry)
+  tab.press("enter")
 }
 
 pub fn set_season(tab: BrowserTab, entry: Str) {

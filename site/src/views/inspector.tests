@@ -1,6 +1,8 @@
 import test_tabs { css }
 import ../fixtures { route_on }
-import ../visits { nest_by, open_town, open_with, set_minimum, tables_of, text_of }
+import ../visits {
+  nest_by, open_one_borrower, open_town, open_with, set_minimum, tables_of, text_of,
+}
 
 with test_tabs
 
@@ -64,4 +66,18 @@ test "a long route's count stays inside the panel" {
     expect panel.x <= count.x and count.x + count.width <= panel.x + panel.width
     expect not tab.overflows_horizontally(css("html"))
   }
+}
+
+test "a higher line says what it lends, if anything" {
+  tab = open_one_borrower()
+  tab.click("Outline")
+  tab.click(css(".words", text: "Whole system"))
+  expect text_of(tab, "#loans") == "Lends its average to 1 group, for 21 boardings."
+  tab.click("The bars in figures")
+  expect text_of(tab, "#spread li") == "10 boardings: 1 trip | 11 boardings: 1 trip"
+
+  tab.click("Add Day")
+  tab.click("Expand all")
+  tab.click(css(".words", text: "7"))
+  expect text_of(tab, "#loans") == "No group borrows from this one."
 }

@@ -1,5 +1,6 @@
 import test_tabs { css }
-import ../visits { open_town, set_minimum, text_of }
+import ../fixtures { route_on }
+import ../visits { nest_by, open_town, open_with, set_days, set_minimum, tables_of, text_of }
 
 with test_tabs
 
@@ -57,4 +58,14 @@ test "a minimum that nothing reaches leaves only the counts, and says so" {
   expect text_of(tab, "#annual") == (218 * 250 + 20 * 52).with_commas()
   expect text_of(tab, "#too-thin")
     == "The figure leaves out 15 uncounted trips. A group needs 8 counts, and the whole system has 7."
+}
+
+test "a shift from a baseline of 0 has no percentage" {
+  trips = route_on("2026-10-05", "7", [0], uncounted: 1) + route_on("2026-10-10", "7", [10])
+  tab = open_with(tables_of(trips))
+  set_minimum(tab, 1)
+  set_days(tab, :saturday, "0")
+  expect text_of(tab, "#annual") == "0"
+  nest_by(tab, [])
+  expect text_of(tab, "#annual, #shift strong") == "1,250 | +1,250 (from zero)"
 }

@@ -1,6 +1,7 @@
 import test_tabs { css }
 import ../fixtures { slot, trips_in }
-import ../visits { open_town, open_with, tables_of, text_of }
+import ../reading { Tables }
+import ../visits { nest_by, open_town, open_with, set_minimum, tables_of, text_of }
 
 with test_tabs
 
@@ -47,4 +48,22 @@ test "a group with no estimate says why" {
   tab.click("Expand all")
   expect text_of(tab, ".rows .line:not(.branch) .basis")
     == "All canceled | All counted | Not estimated"
+}
+
+test "a named period outranks a start time, and periods go in the order of the day" {
+  tab = open_with(Tables {
+    operated: """
+      date,trip,route,period,start time
+      2026-10-05,a,7,Owl,07:00
+      2026-10-05,b,7,Afternoon,07:00
+      2026-10-05,c,7,,12:00
+      2026-10-05,d,7,Morning,
+      """,
+    counted: "date,trip,boardings\n2026-10-05,a,10",
+  })
+
+  set_minimum(tab, 1)
+  nest_by(tab, [:period])
+  expect text_of(tab, ".rows .words") == "Whole system | Morning | Midday | Afternoon | Owl"
+  expect text_of(tab, "#annual") == "10,000"
 }

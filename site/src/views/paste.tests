@@ -1,7 +1,7 @@
 import json
 import test_tabs { css, open_tab, wait }
 import ../fixtures { slot, town, trips_in }
-import ../visits { open_town, open_with, save_record, tables_of, text_of }
+import ../visits { open_town, open_with, save_record, set_minimum, tables_of, text_of }
 
 with test_tabs
 
@@ -212,4 +212,40 @@ test "a table gives the same figure whether it's pasted or opened, however it's 
       }
     }
   }
+}
+
+test "tables in French are read with no notes" {
+  tab = open_with(Tables {
+    operated: """
+      Date;Voyage;Ligne;Type de jour;Heure;Statut
+      2026-10-12;a;7;Férié;07:00;Effectué
+      2026-10-12;b;7;Férié;07:30;
+      2026-10-12;c;7;Férié;08:00;Annulé
+      """,
+    counted: "Date;Voyage;Montants\n2026-10-12;a;12",
+  })
+
+  set_minimum(tab, 1)
+  expect text_of(tab, "#annual, #notes") == "1,512"
+  expect text_of(tab, "#basis").starts_with("From 24 boardings in 1 day.")
+}
+
+const no_counts = "date,trip,boardings"
+
+test "rival headings and missing ones are refused together" {
+  operated = "date,day,service day\n2026-10-05,Monday,Weekday"
+  expect text_of(open_with(Tables { operated, counted: no_counts }), ".mistakes p")
+    == "Line 1: “day” and “service day” could each be the day type. Rename or remove all but one. "
+      + "The headings need to include trip and route."
+}
+
+test "there have to be trips, but there needn't be counts" {
+  tab = open_with(Tables { operated: "date,trip,route", counted: no_counts })
+  expect text_of(tab, ".mistakes p") == "Line 1: There are headings, but no trips."
+
+  tab.type("Trips operated", "date,trip,route\n2026-10-05,a,7")
+  tab.click("Use these trips")
+  wait(1s)
+  expect text_of(tab, "#annual, .mistakes") == "0"
+  expect text_of(tab, "#too-thin").starts_with("The figure leaves out 1 uncounted trip.")
 }

@@ -1,7 +1,9 @@
 import test_tabs { css, open_tab }
 import ../fixtures { slot, town, trips_in }
 import ../reading { Tables }
-import ../visits { choose_extent, open_town, open_with, set_minimum, tables_of, text_of }
+import ../visits {
+  choose_extent, open_one_borrower, open_town, open_with, set_minimum, tables_of, text_of,
+}
 
 with test_tabs
 
@@ -85,4 +87,11 @@ test "all the columns fit beside the plan in a narrow window" {
   tab.click("Where to count")
   list = tab.bounding_box(css("#needs table"))
   expect list.x + list.width <= tab.bounding_box(css("aside")).x
+}
+
+test "what's replaced per count is rounded, and a half goes up" {
+  tab = open_one_borrower()
+  tab.click("Where to count")
+  expect text_of(tab, "#annual") == "42"
+  expect text_of(tab, ".need button, #needs td:not(:first-child)") == "8 | 21 | 21 | 2 | 11"
 }

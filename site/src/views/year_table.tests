@@ -5,7 +5,7 @@ import ../fixtures {
 }
 import ../reading { Tables }
 import ../visits {
-  choose_extent, open_town, open_with, paste_tables, set_season, tables_of, text_of,
+  choose_extent, open_town, open_with, paste_tables, set_days, set_season, tables_of, text_of,
 }
 
 with test_tabs
@@ -213,4 +213,17 @@ test "all the columns fit beside the field in a narrow window" {
   tab.click("Year")
   lines = tab.bounding_box(css("#year table"))
   expect lines.x + lines.width <= tab.bounding_box(css("aside")).x
+}
+
+test "a schedule runs from 0 to 366 days, and one that never runs isn't missed" {
+  tab = open_with(tables_of(route_on("2026-10-05", "7", [10])))
+  expect tab.is_visible(css("#missing-days"))
+  set_days(tab, :saturday, "0")
+  set_days(tab, :sunday, "0")
+  expect text_of(tab, "#annual, .alert") == "2,500 | This calendar has 250 days."
+
+  set_days(tab, :weekday, "366")
+  expect text_of(tab, "#annual, .alert") == "3,660"
+  set_days(tab, :weekday, "367")
+  expect text_of(tab, "#annual") == "3,660"
 }
