@@ -7,7 +7,7 @@ import ./expansion { Group, Method, expand }
 import ./figures { Figures }
 import ./nesting
 import ./scopes { Level, Scope, ancestor_is_at_its_depth }
-import ./sheet { simplify }
+import ./spelling { simplify }
 import ./trips { Slot }
 
 // One line of the outline. Only those at the bottom level have a `group`.

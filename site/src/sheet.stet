@@ -2,6 +2,7 @@
 import csv
 import text_search
 import unicode
+import ./spelling { simplify }
 import ./values { read_date }
 
 // `label` is the heading that the dialog asks for, though it asks for no canceled flag. `names` are
@@ -134,17 +135,6 @@ pub fn Sheet.note_unused(self, columns: [Column]) -> List<Remark> {
 pub fn Sheet.cell(self, row: Row, column: Column) -> Text {
   position = @positions[Int(column)] else return ""
   row.cell(position)
-}
-
-// Drops case, accents and punctuation, so that "Trip ID" and "trip_id" are one name.
-pub fn simplify(text: Str) -> Text {
-  var simple = ""
-  folded = text_search.fold(text)
-  for char in folded.chars {
-    if char is 'a'..='z' | '0'..='9' { simple.push_char(char) }
-  }
-
-  simple
 }
 
 fn split(written: Str) -> List<Row> {

@@ -1,6 +1,6 @@
 // Reads the value in one cell. Each function gives none for text that it would have to guess at.
 import time
-import ./sheet { simplify }
+import ./spelling { simplify }
 import ./trips { Boardings, Day }
 
 // The year has to come first, since Canada writes 03/04 both ways round.
