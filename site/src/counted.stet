@@ -1,11 +1,12 @@
 // Reads the table of trips counted, and checks it against the trips operated.
+import ./columns { Column, Columns }
 import ./matching { Run }
 import ./operated { read_id }
-import ./sheet { Column, Opened, Remark, Row, Sheet }
+import ./sheet { Opened, Remark, Row, Sheet }
 import ./trips { Boardings, TripId }
 import ./values
 
-const columns: List<Column> = [:date, :trip, :boardings]
+const needed: List<Column> = [:date, :trip, :boardings]
 
 // A mistake stops the table from being used, and a note only says what was done with a row.
 pub type Counted {
@@ -15,24 +16,23 @@ pub type Counted {
   rows: Map<TripId, Row> = Map(),
 }
 
-pub fn Counted.read(opened: Opened, runs: Map<TripId, Run>) -> Counted {
-  sheet = usable_sheet(opened) catch mistake { return Counted { mistakes: [mistake] } }
-  var counted = Counted { notes: sheet.note_unused(columns) }
+pub fn Counted.read(opened: Opened, other_headings: [Text], runs: Map<TripId, Run>) -> Counted {
+  read_sheet(opened.sheet(), other_headings, runs) catch mistake { Counted { mistakes: [mistake] } }
+}
+
+// This fails if no row can be read. Otherwise it gathers each row's mistake, and goes on.
+fn read_sheet(sheet: Sheet, other_headings: [Text], runs: Map<TripId, Run>) -> Counted {
+  columns = Columns.choose(sheet.header, other_headings, needed)
+  var counted = Counted { notes: columns.note_unused(sheet) }
   for row in sheet.rows {
-    counted.add(sheet, row, runs) catch mistake { counted.mistakes.push(mistake) }
+    counted.add(columns, row, runs) catch mistake { counted.mistakes.push(mistake) }
   }
 
   counted
 }
 
-fn usable_sheet(opened: Opened) -> read Sheet {
-  sheet = opened.sheet()
-  sheet.check_headings(columns, columns)
-  sheet
-}
-
-fn Counted.add(edit self, sheet: Sheet, row: Row, runs: Map<TripId, Run>) {
-  (id, written) = (read_id(sheet, row), sheet.cell(row, :boardings))
+fn Counted.add(edit self, columns: Columns, row: Row, runs: Map<TripId, Run>) {
+  (id, written) = (read_id(columns, row), columns.cell(row, :boardings))
   if written.is_empty() {
     return @note(row, id, "has a blank count, which isn't taken as zero")
   }

@@ -1,12 +1,14 @@
 // Reads the table of trips operated.
 import text_search
 import time
+import ./columns { Column, Columns }
 import ./matching { Run }
-import ./sheet { Column, Opened, Remark, Row, Sheet }
+import ./sheet { Opened, Remark, Row, Sheet }
 import ./trips { Day, Slot, TripId }
 import ./values
 
-const columns: List<Column> = Column.all.filter(column => column != :boardings)
+const needed: List<Column> = [:date, :trip, :route]
+const optional: List<Column> = [:service, :day, :period, :start, :status, :canceled]
 
 const no_service = "No service type"
 const no_route = "No route"
@@ -22,26 +24,25 @@ pub type Operated {
 }
   claim every id, run in @runs { run.id == id and @days.get(id.date) == run.slot.day }
 
-pub fn Operated.read(opened: Opened) -> Operated {
-  sheet = usable_sheet(opened) catch mistake { return Operated { mistakes: [mistake] } }
-  var operated = Operated { notes: sheet.note_unused(columns) }, names = Names()
+pub fn Operated.read(opened: Opened, other_headings: [Text]) -> Operated {
+  read_sheet(opened.sheet(), other_headings) catch mistake { Operated { mistakes: [mistake] } }
+}
+
+// This fails if no row can be read. Otherwise it gathers each row's mistake, and goes on.
+fn read_sheet(sheet: Sheet, other_headings: [Text]) -> Operated {
+  columns = Columns.choose(sheet.header, other_headings, needed, optional: optional)
+  if sheet.rows.is_empty() {
+    fail sheet.header.remark("There are headings, but no trips.")
+  }
+
+  var operated = Operated { notes: columns.note_unused(sheet) }, names = Names()
   for row in sheet.rows {
-    operated.add(read_run(sheet, row, edit names), row) catch mistake {
+    operated.add(read_run(columns, row, edit names), row) catch mistake {
       operated.mistakes.push(mistake)
     }
   }
 
   operated
-}
-
-fn usable_sheet(opened: Opened) -> read Sheet {
-  sheet = opened.sheet()
-  sheet.check_headings(columns, [:date, :trip, :route])
-  if sheet.rows.is_empty() {
-    fail sheet.header.remark("There are headings, but no trips.")
-  }
-
-  sheet
 }
 
 fn Operated.add(edit self, take run: Run, row: Row) {
@@ -61,43 +62,43 @@ fn Operated.add(edit self, take run: Run, row: Row) {
   }
 }
 
-fn read_run(sheet: Sheet, row: Row, edit names: Names) -> Run {
-  id = read_id(sheet, row)
+fn read_run(columns: Columns, row: Row, edit names: Names) -> Run {
+  id = read_id(columns, row)
   slot = Slot {
-    service: names.spelling(sheet.cell(row, :service), no_service),
-    route: names.spelling(sheet.cell(row, :route), no_route),
-    day: read_day(sheet, row, id.date),
-    period: names.spelling(read_period(sheet, row), no_period),
+    service: names.spelling(columns.cell(row, :service), no_service),
+    route: names.spelling(columns.cell(row, :route), no_route),
+    day: read_day(columns, row, id.date),
+    period: names.spelling(read_period(columns, row), no_period),
     month: id.date.year_month(),
   }
 
-  Run { id, slot, is_canceled: is_canceled(sheet, row) }
+  Run { id, slot, is_canceled: is_canceled(columns, row) }
 }
 
-pub fn read_id(sheet: Sheet, row: Row) -> TripId {
-  (written, name) = (sheet.cell(row, :date), sheet.cell(row, :trip))
+pub fn read_id(columns: Columns, row: Row) -> TripId {
+  (written, name) = (columns.cell(row, :date), columns.cell(row, :trip))
   date = values.read_date(written) else fail row.remark("“{written}” isn't a date like 2026-10-31.")
   if name.is_empty() { fail row.remark("This row doesn't name its trip.") }
   TripId { date, name }
 }
 
-fn read_day(sheet: Sheet, row: Row, date: time.Date) -> Day {
-  written = sheet.cell(row, :day)
+fn read_day(columns: Columns, row: Row, date: time.Date) -> Day {
+  written = columns.cell(row, :day)
   if written.is_empty() { return values.usual_day(date) }
   values.read_day(written)
     else fail row.remark("“{written}” isn't Weekday, Saturday, Sunday or Holiday.")
 }
 
-fn read_period(sheet: Sheet, row: Row) -> Text {
-  (named, start) = (sheet.cell(row, :period), sheet.cell(row, :start))
+fn read_period(columns: Columns, row: Row) -> Text {
+  (named, start) = (columns.cell(row, :period), columns.cell(row, :start))
   if not named.is_empty() or start.is_empty() { return named }
   period =
     values.read_start(start) else fail row.remark("“{start}” isn't a 24-hour time like 17:05.")
   period.label
 }
 
-fn is_canceled(sheet: Sheet, row: Row) -> Bool {
-  (status, flag) = (sheet.cell(row, :status), sheet.cell(row, :canceled))
+fn is_canceled(columns: Columns, row: Row) -> Bool {
+  (status, flag) = (columns.cell(row, :status), columns.cell(row, :canceled))
   by_status =
     values.read_status(status) else fail row.remark("“{status}” isn't Operated or Canceled.")
   by_flag = values.read_yes_or_no(flag) else fail row.remark("“{flag}” isn't Yes or No.")

@@ -3,7 +3,7 @@ import json { Json }
 import ./counted { Counted }
 import ./matching { match_counts }
 import ./operated { Operated }
-import ./sheet { Remark, open_pair }
+import ./sheet { Opened, Remark }
 import ./trips { Trip, has_one_day_a_date }
 
 pub data Tables { operated: Text = "", counted: Text = "" }
@@ -24,9 +24,9 @@ pub type Reading {
   claim @trips.all_distinct(trip => trip.id)
 
 pub fn Reading.of(tables: Tables) -> Reading {
-  (operated_sheet, counted_sheet) = open_pair(tables.operated, tables.counted)
-  operated = Operated.read(operated_sheet)
-  counted = Counted.read(counted_sheet, operated.runs)
+  (operated_sheet, counted_sheet) = (Opened.of(tables.operated), Opened.of(tables.counted))
+  operated = Operated.read(operated_sheet, counted_sheet.headings())
+  counted = Counted.read(counted_sheet, operated_sheet.headings(), operated.runs)
   mistakes = by_side(operated.mistakes, counted.mistakes)
   if not mistakes.is_empty() { return Reading { mistakes } }
 

@@ -158,9 +158,9 @@ test "each different line is a trip with its count, or the tables are refused" (
 
   different = Set.of(lines).into_list()
   is_clear = Set.of(lines.map(it => it.trip)).size == different.size and not has_stray_quotes
-  (operated_sheet, counted_sheet) = open_pair(text, text)
-  operated = Operated.read(operated_sheet)
-  counted = Counted.read(counted_sheet, operated.runs)
+  opened = Opened.of(text)
+  operated = Operated.read(opened, opened.headings())
+  counted = Counted.read(opened, opened.headings(), operated.runs)
   if is_clear { expect operated.mistakes + counted.mistakes == [] }
   if operated.mistakes.is_empty() { expect operated.runs.size == different.size }
   if counted.mistakes.is_empty() {

@@ -110,3 +110,24 @@ test "the order of the columns changes no trip" (drawn: List<Drawn>) {
   expect read_columns(columns.reversed()).trips == trips
   expect read_columns(columns.sorted_by(it => it.place)).trips == trips
 }
+
+test "neither a route's name nor its id is preferred to the other" {
+  header = Sheet.read("route_id,route_name\n881,Harbour").header
+  expect Columns.choose(header, [], [], optional: [:route]) fails Remark { line: 1, .. }
+}
+
+test "whatever is in a cell is read, or is noted or refused at the headings' line" {
+  heading = each("", " ", "?", "Bus", "route", "Line", "trip")
+  (is_first, blank_lines) = (each(false, true), each(0, 2))
+  rows = if is_first { "{heading},route\nx,7" } else { "route,{heading}\n7,x" }
+  sheet = Sheet.read("\n".repeat(blank_lines) + rows)
+  wanted: List<Column> = [:route, :trip]
+  columns = Columns.choose(sheet.header, [], [], optional: wanted) catch refusal {
+    expect heading == "route" and refusal.line == blank_lines + 1
+    return
+  }
+
+  is_all_read = wanted.map(column => columns.cell(sheet.rows[0], column)) == ["7", "x"]
+  expected: List<Int> = if is_all_read { [] } else { [blank_lines + 1] }
+  expect columns.note_unused(sheet).map(note => note.line) == expected
+}
