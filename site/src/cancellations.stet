@@ -3,9 +3,9 @@
 import time
 import ./census { Census }
 import ./expansion {
-  Group, Method, canceled_trips_add_nothing, expand, has_right_basis, is_expansion, is_rounded,
-  keeps_counts,
+  Group, Method, canceled_trips_add_nothing, expand, has_right_basis, is_expansion, keeps_counts,
 }
+import ./rounding { is_rounded }
 import ./scopes { Scope }
 import ./shares { share_on, uncounted_on }
 import ./study { Study }

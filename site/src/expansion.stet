@@ -1,5 +1,6 @@
 // Expands partial counts into totals. The page's three rules are claimed here.
 import ./census { Census }
+import ./rounding { divide_rounded, is_rounded }
 import ./scopes { Level, Scope }
 import ./tallies { Tally, boardings_in, canceled_in, counted_in, is_tally_of, uncounted_in }
 import ./trips { Trip }
@@ -90,7 +91,7 @@ fn at_average(trips: Size, sample: Tally) -> Int {
   require sample.counted > 0
   claim result >= 0 and is_rounded(result, trips * sample.boardings, sample.counted)
 
-  (2 * trips * sample.boardings + sample.counted) / (2 * sample.counted)
+  divide_rounded(trips * sample.boardings, sample.counted)
 }
 
 // The rules that `expand` claims, under one name for the claims that build on them.
@@ -159,10 +160,6 @@ spec fn are_thin_from(top: Int, scope: Scope, trips: [Trip], method: Method) -> 
 spec fn uses_average_of(source: Scope, group: Group, trips: [Trip]) -> Bool {
   boardings = uncounted_in(trips, group.scope) * boardings_in(trips, source)
   is_rounded(group.estimated, boardings, counted_in(trips, source))
-}
-
-pub spec fn is_rounded(whole: Int, numerator: Int, denominator: Int) -> Bool {
-  -denominator < 2 * (whole * denominator - numerator) <= denominator
 }
 
 // The claims above fix a group's basis and total by three figures, and canceled trips are in none.

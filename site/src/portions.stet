@@ -2,8 +2,9 @@
 import ./census { Census }
 import ./expansion { Group, Method, expand, keeps_counts }
 import ./outline { in_order }
+import ./rounding { share_by_weight }
 import ./scopes { Level, Scope }
-import ./shares { running_total, share_on, uncounted_on }
+import ./shares { share_on, uncounted_on }
 import ./tallies { Cell, Tally, is_tally_of, uncounted_in, uncounted_over }
 import ./trips { Day, Slot, Trip }
 
@@ -100,7 +101,7 @@ fn share_out(census: Census, groups: [Group], levels: [Level]) -> List<Portion> 
       )
     }
 
-    found = share_among(members, group)
+    found = portions_for(members, group)
     proof group_is_shared(found, group, members, cells, census.trips)
     proof group_keeps_its_portions(found, group, levels)
     portions.append(found)
@@ -121,26 +122,25 @@ fn in_sharing_order(census: Census) -> List<Cell> {
     .sorted_by(it => (Int(it.slot.day), it.slot.month, places[some(it.slot.route)]))
 }
 
-fn share_among(cells: [Cell], group: Group) -> List<Portion> {
+fn portions_for(cells: [Cell], group: Group) -> List<Portion> {
   proved require are_by_day(cells) and group.estimated >= 0
+  proved require uncounted_up_to(:sunday, cells) == group.tally.uncounted
   claim is_split(result, cells, group)
 
-  var portions = List<Portion>(), through = 0, given = 0
+  shares = share_by_weight(group.estimated, cells.map(cell => Int(cell.tally.uncounted)))
+  var portions = List<Portion>()
   for at, cell in cells {
-    invariant through == uncounted_up_to(:sunday, cells[..at])
-    invariant given == part_for(through, group) and is_split(portions, cells[..at], group)
+    invariant is_split(portions, cells[..at], group)
 
     prove every last: Day {
-      Int(last) < Int(cell.slot.day) or uncounted_up_to(last, cells[..at]) == through
+      Int(last) < Int(cell.slot.day)
+        or uncounted_up_to(last, cells[..at]) == uncounted_up_to(:sunday, cells[..at])
     }
 
-    through += cell.tally.uncounted
-    share = running_total(group.estimated, through, group.tally.uncounted) - given
-    given += share
     estimated = if group.basis is :own {
-      Estimated { own: share }
+      Estimated { own: shares[at] }
     } else {
-      Estimated { borrowed: share }
+      Estimated { borrowed: shares[at] }
     }
 
     portions.push(Portion { slot: cell.slot, estimated })

@@ -1,5 +1,6 @@
 // Where extra counts would replace the most borrowing in a year.
-import ./expansion { Group, Method, Minimum, is_rounded }
+import ./expansion { Group, Method, Minimum }
+import ./rounding { divide_rounded, is_rounded }
 import ./study { Study }
 import ./year { Calendar, annual_estimate, estimated_a_year, is_taken_whole }
 
@@ -15,7 +16,7 @@ pub data Need { group: Group, annual: Int, counts: Int } where counts >= 1
 pub fn Need.per_count(self) -> Int {
   claim if @annual >= 0 { is_rounded(result, @annual, @counts) }
 
-  (2 * @annual + @counts) / (2 * @counts)
+  divide_rounded(@annual, @counts)
 }
 
 pub fn rank(study: Study, method: Method, calendar: Calendar, ranking: Ranking) -> List<Need> {

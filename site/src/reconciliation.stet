@@ -4,9 +4,10 @@ import ./expansion { Method }
 import ./figures { Figures }
 import ./portions { Portion, Portions, borrowed_in, go_to_uncounted_trips, is_ridership_of, own_in }
 import ./report {
-  Detail, Report, Row, annual_share, details, handed_out, is_division, is_report_of, is_row_of,
-  share_at, total_in, weights_on,
+  Detail, Report, Row, annual_share, details, is_division, is_report_of, is_row_of, total_in,
+  weights_on,
 }
+import ./rounding { handed_out, share_at }
 import ./scopes { Scope }
 import ./study { Study }
 import ./tallies { boardings_in, uncounted_in }

@@ -1,18 +1,18 @@
 // Ridership by route and month, which is the same table under any nesting.
 import time
 import ./census { Census }
-import ./expansion { Group, Method, is_expansion, is_rounded }
+import ./expansion { Group, Method, is_expansion }
 import ./nesting { name_of }
 import ./outline { in_order }
 import ./portions {
   Portion, Portions, Ridership, borrowed_in, is_reported, is_ridership_of, own_in,
 }
+import ./rounding { divide_rounded, is_rounded, share_at, share_by_weight }
 import ./scopes { Level, Scope }
-import ./shares { running_total }
 import ./study { Study }
 import ./tallies { boardings_in }
 import ./trips { Day, Trip }
-import ./year { Coverage, Line, scale }
+import ./year { Coverage, Line }
 
 pub table Measure | label: Str               | file_name: Str {
   boardings       | "Boardings"              | "boardings-by-month.csv"
@@ -108,7 +108,7 @@ fn figure(scope: Scope, study: Study, portions: Portions) -> Int? {
   if scope.day is none {
     found.total()
   } else {
-    scale(found.total(), dates_in(scope, study.coverage), 1)
+    divide_rounded(found.total(), dates_in(scope, study.coverage))
   }
 }
 
@@ -141,24 +141,6 @@ fn share_line(line: Line, routes: [Scope], census: Census, portions: Portions) -
     routes.map(it => portions.ridership(census, Scope { route: it.route, day: line.day }).total())
   prove identical(weights, weights_on(line.day, routes, census.trips, portions.all))
   share_by_weight(line.annual, weights)
-}
-
-fn share_by_weight(boardings: Int, weights: [Int]) -> List<Int> {
-  claim result.size == weights.size
-    and every at, share in result { share == share_at(at, boardings, weights) }
-
-  whole = weights.sum()
-  var shares = List<Int>(), through = 0, given = 0
-  for at, weight in weights {
-    invariant through == weights[..at].sum() and given == handed_out(at, boardings, weights)
-
-    through += weight
-    share = running_total(boardings, through, whole) - given
-    given += share
-    shares.push(share)
-  }
-
-  shares
 }
 
 pub fn Report.rows(self) -> List<Row> { [@system] + @routes }
@@ -359,17 +341,4 @@ pub spec fn annual_share(
 ) -> Int {
   weights = weights_on(line.day, routes, trips, portions)
   if 0 <= at < routes.size { share_at(at, line.annual, weights) } else { 0 }
-}
-
-pub spec fn share_at(at: Int, boardings: Int, weights: [Int]) -> Int {
-  require 0 <= at < weights.size
-
-  handed_out(at + 1, boardings, weights) - handed_out(at, boardings, weights)
-}
-
-// The running total after the first few weights, rounded down.
-pub spec fn handed_out(taken: Int, boardings: Int, weights: [Int]) -> Int {
-  require 0 <= taken <= weights.size
-
-  if weights.sum() == 0 { 0 } else { boardings * weights[..taken].sum() / weights.sum() }
 }

@@ -1,12 +1,12 @@
 // Which kind of day gets a group's estimate.
 import ./census { Census }
 import ./expansion { Group, keeps_counts }
+import ./rounding { share_by_weight }
 import ./scopes { Scope }
 import ./tallies { uncounted_in }
 import ./trips { Day, Trip }
 
-// A group that mixes days shares out its estimate by their uncounted trips. Rounding the running
-// total, and not each share, makes the shares add up exactly.
+// A group that mixes days shares out its estimate by their uncounted trips.
 pub fn estimated_on(day: Day, group: Group, census: Census) -> Int {
   proved require keeps_counts(group, census.trips)
   claim result == share_on(day, group, census.trips)
@@ -25,16 +25,7 @@ pub fn estimated_on(day: Day, group: Group, census: Census) -> Int {
   prove trips[..1].sum() == trips[0]
   prove trips[..2].sum() == trips[0] + trips[1]
   prove trips[..3].sum() == group.tally.uncounted
-  (before, through) = (trips[..Int(day)].sum(), trips[..Int(day) + 1].sum())
-  group.estimated * through / group.tally.uncounted
-    - group.estimated * before / group.tally.uncounted
-}
-
-// The boardings that have been handed out once `through` of the `whole` weight has had its share.
-pub fn running_total(boardings: Int, through: Int, whole: Int) -> Int {
-  claim result == if whole == 0 { 0 } else { boardings * through / whole }
-
-  if whole == 0 { 0 } else { Int(i128(boardings) * through / whole) }
+  share_by_weight(group.estimated, trips)[Int(day)]
 }
 
 pub spec fn share_on(day: Day, group: Group, trips: [Trip]) -> Int {

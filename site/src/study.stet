@@ -1,9 +1,10 @@
 // A set of trips, and all that one method makes of it.
 import time
 import ./census { Census }
-import ./expansion { Group, Method, Minimum, all_boardings, expand, is_expansion, is_rounded }
+import ./expansion { Group, Method, Minimum, all_boardings, expand, is_expansion }
 import ./figures { Figures }
 import ./nesting
+import ./rounding { is_rounded }
 import ./scopes { Level, Scope }
 import ./tallies { boardings_in, canceled_in, counted_in, uncounted_in }
 import ./trips { Trip, has_one_day_a_date }

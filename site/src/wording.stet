@@ -1,9 +1,10 @@
 // How figures are written.
+import ./rounding { divide_rounded }
 
 // A share never rounds to 0% or 100% unless it's exactly that.
 pub fn percent(part: Int, whole: Int) -> Text {
   if part == 0 or whole == 0 { return "0%" }
-  match (200 * part + whole) / (2 * whole) {
+  match divide_rounded(100 * part, whole) {
     0 => "<1%"
     100 if part < whole => ">99%"
     rounded => "{rounded}%"

@@ -3,7 +3,8 @@ import fields
 import json { Json }
 import time
 import ./census { Census }
-import ./expansion { Group, all_boardings, is_rounded, keeps_counts }
+import ./expansion { Group, all_boardings, keeps_counts }
+import ./rounding { divide_rounded, is_rounded }
 import ./scopes { Scope }
 import ./shares { estimated_on, share_on, uncounted_on }
 import ./tallies { boardings_in }
@@ -196,27 +197,24 @@ spec fn scaled_share(share: Int, line: Line) -> Int {
   product / divisor + Int(2 * (product % divisor) >= divisor)
 }
 
-// Scales and adjusts in one division, so that the figure is rounded just once.
+// Scales and adjusts in one division, so that the figure is rounded just once. A kind of day that
+// has no dates adds nothing to the year.
 pub fn annualize(boardings: Int, dates: Int, days_a_year: Int, season: Season) -> Int {
   claim if dates == 0 { result == 0 }
   claim if boardings >= 0 and days_a_year >= 0 and dates > 0 {
     is_rounded(result, boardings * days_a_year * season, 100 * dates)
   }
 
-  scale(boardings, 100 * dates, days_a_year * season)
-}
-
-// To the nearest boarding. A kind of day that has no dates adds nothing to the year.
-pub fn scale(boardings: Int, dates: Int, days_a_year: Int) -> Int {
-  claim if dates == 0 { result == 0 }
-  claim if boardings >= 0 and days_a_year >= 0 and dates > 0 {
-    is_rounded(result, boardings * days_a_year, dates)
+  // A year's own figure comes through exactly.
+  claim if boardings >= 0 and days_a_year == dates and dates > 0 and season == 100 {
+    result == boardings
   }
 
-  // A year's own figure comes through exactly.
-  claim if boardings >= 0 and days_a_year == dates and dates > 0 { result == boardings }
-
-  if dates == 0 { 0 } else { (2 * boardings * days_a_year + dates) / (2 * dates) }
+  if dates == 0 {
+    0
+  } else {
+    divide_rounded(boardings * days_a_year * season, 100 * dates)
+  }
 }
 
 // There's a line for each kind of day, which has its average date times its days in a year,
