@@ -1,4 +1,4 @@
-import ./fixtures { Drawn, town, trips_from }
+import ./fixtures { DrawnTrip, town, trips_from }
 
 test "a scope's tally covers just its trips" {
   census = Census(town())
@@ -16,7 +16,7 @@ test "dividing gives the groups that have trips" {
   expect Census([]).divide([:route]).is_empty()
 }
 
-test "no division loses a trip or a boarding" (drawn: List<Drawn>, levels: List<Level>) {
+test "no division loses a trip or a boarding" (drawn: List<DrawnTrip>, levels: List<Level>) {
   census = Census(trips_from(drawn))
   parts = census.divide(levels).map(scope => census.tally(scope))
   expect parts.sum(part => part.operated()) == census.trips.count(trip => trip.is_operated())
@@ -24,7 +24,10 @@ test "no division loses a trip or a boarding" (drawn: List<Drawn>, levels: List<
 }
 
 // The ranked list leaves groups that tie in this order.
-test "the groups are in the order of their first trips" (drawn: List<Drawn>, levels: List<Level>) {
+test "the groups are in the order of their first trips" (
+  drawn: List<DrawnTrip>,
+  levels: List<Level>,
+) {
   trips = trips_from(drawn)
   homes = Set.of(trips.map(trip => Scope.of(trip.slot).widened_to(levels)))
   var expected = List<Scope>()

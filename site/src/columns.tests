@@ -36,10 +36,10 @@ table Heading  | text: Str      | thing: Thing | is_asked: Bool {
 }
 
 // Columns for one thing mostly differ in their cells, so that reading the wrong one shows.
-data Drawn { heading: Heading, version: Version, place: u8 }
+data DrawnColumn { heading: Heading, version: Version, place: u8 }
 type Version = Int where 0 <= it <= 2
 
-fn Drawn.cell(self) -> Text {
+fn DrawnColumn.cell(self) -> Text {
   match @heading.thing {
     :date => "2026-10-0{@version + 5}"
     :day => ["Weekday", "Saturday", "Holiday"][@version]
@@ -51,18 +51,18 @@ fn Drawn.cell(self) -> Text {
 }
 
 // The same text serves as both tables.
-fn read_columns(columns: [Drawn]) -> Reading {
+fn read_columns(columns: [DrawnColumn]) -> Reading {
   headings = columns.map(it => "{it.heading.text}").join(",")
   text = "trip,{headings}\na,{columns.map(it => it.cell()).join(",")}"
   Reading.of(Tables { operated: text, counted: text })
 }
 
 // A few columns, and any that a table can't do without.
-fn completed(drawn: [Drawn]) -> List<Drawn> {
-  var columns: List<Drawn> = drawn.first_items(6)
+fn completed(drawn: [DrawnColumn]) -> List<DrawnColumn> {
+  var columns: List<DrawnColumn> = drawn.first_items(6)
   for heading in [Heading.service_date, Heading.route_id, Heading.count] {
     if columns.any(it => it.heading.thing == heading.thing) { continue }
-    columns.push(Drawn { heading, version: 0, place: 0 })
+    columns.push(DrawnColumn { heading, version: 0, place: 0 })
   }
 
   columns
@@ -73,11 +73,11 @@ fn is_read_from(side: Side, thing: Thing) -> Bool {
 }
 
 test "a column with rivals is read only if the dialog asks for it alone, or they're all named" (
-  drawn: List<Drawn>,
+  drawn: List<DrawnColumn>,
 ) {
   columns = completed(drawn)
   reading = read_columns(columns)
-  var chosen = List<Drawn>(), disputed = List<Drawn>()
+  var chosen = List<DrawnColumn>(), disputed = List<DrawnColumn>()
   for thing, rivals in columns.group_by(it => it.heading.thing) {
     asked = rivals.filter(it => it.heading.is_asked)
     if rivals.size == 1 {
@@ -104,7 +104,7 @@ test "a column with rivals is read only if the dialog asks for it alone, or they
   }
 }
 
-test "the order of the columns changes no trip" (drawn: List<Drawn>) {
+test "the order of the columns changes no trip" (drawn: List<DrawnColumn>) {
   columns = completed(drawn)
   trips = read_columns(columns).trips
   expect read_columns(columns.reversed()).trips == trips

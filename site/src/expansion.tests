@@ -1,4 +1,4 @@
-import ./fixtures { Drawn, nesting_for, slot, town, trips_from, trips_in }
+import ./fixtures { DrawnTrip, nesting_for, slot, town, trips_from, trips_in }
 import ./nesting
 
 fn outcomes(trips: [Trip], levels: [Level], minimum: Minimum) -> List<(Basis, Int)> {
@@ -41,14 +41,17 @@ test "an estimate is rounded once for the group, and not for each trip" {
     == [(:own, 3 + 5)]
 }
 
-test "leaving out the canceled trips changes no total" (drawn: List<Drawn>, pick: u16) {
+test "leaving out the canceled trips changes no total" (drawn: List<DrawnTrip>, pick: u16) {
   (trips, levels, minimum) = (trips_from(drawn), nesting_for(pick), each(1, 2, 4))
   total = outcomes(trips, levels, minimum).sum(it => it.1)
   expect outcomes(trips.filter(trip => trip.is_operated()), levels, minimum).sum(it => it.1)
     == total
 }
 
-test "leaving out the canceled trips changes no group that ran" (drawn: List<Drawn>, pick: u16) {
+test "leaving out the canceled trips changes no group that ran" (
+  drawn: List<DrawnTrip>,
+  pick: u16,
+) {
   trips = trips_from(drawn)
   method = Method { levels: nesting_for(pick), minimum: each(1, 2, 4) }
   ran = expand(Census(trips), method).filter(group => group.tally.operated() > 0)

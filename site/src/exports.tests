@@ -1,19 +1,14 @@
 import ./census { Census }
 import ./expansion { Method, expand }
-import ./fixtures { Drawn, nesting_for, town, trips_from }
+import ./fixtures { DrawnTrip, nesting_for, town, trips_from }
 import ./outline { nodes_of }
 import ./priorities { Ranking, rank }
+import ./slow_model { path }
 import ./study { Study }
 import ./trips { Trip }
 import ./year { Calendar }
 
 fn rows_of(file: Str) -> List<List<Text>> { csv.rows(file, ',')[1..] }
-
-fn path(trip: Trip, levels: [Level]) -> List<Text> {
-  (slot, month) = (trip.slot, ["Oct 2026", "Nov 2026", "Dec 2026"][trip.id.date.month - 10])
-  names: List<Text> = [slot.service, slot.route, slot.day.label, slot.period, month]
-  levels.map(level => names[Int(level)])
-}
 
 // What a reader of the file would work out from a row's first cells and the trips.
 fn expected_basis(home: [Text], trips: [Trip], method: Method) -> Text {
@@ -31,7 +26,10 @@ fn expected_basis(home: [Text], trips: [Trip], method: Method) -> Text {
   "Not estimated"
 }
 
-test "the groups' file has each trip once, and names each lender" (drawn: List<Drawn>, pick: u16) {
+test "the groups' file has each trip once, and names each lender" (
+  drawn: List<DrawnTrip>,
+  pick: u16,
+) {
   (trips, levels) = (trips_from(drawn), nesting_for(pick))
   method = Method { levels, minimum: each(1, 2, 4) }
   groups = expand(Census(trips), method)
@@ -53,7 +51,7 @@ test "the groups' file has each trip once, and names each lender" (drawn: List<D
 }
 
 test "the ranked list's file is in order, and names each lender" (
-  drawn: List<Drawn>,
+  drawn: List<DrawnTrip>,
   pick: u16,
   ranking: Ranking,
 ) {

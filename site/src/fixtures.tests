@@ -6,7 +6,7 @@ import ./trips { Boardings, Day, Outcome, Slot, Trip, TripId }
 import ./values { usual_day }
 
 // A trip that's drawn from so few names that generated trips often share a group.
-pub data Drawn {
+pub data DrawnTrip {
   is_express: Bool,
   route: RouteNumber,
   fortnight: Fortnight,
@@ -18,7 +18,7 @@ pub data Drawn {
 pub type RouteNumber = Int where 1 <= it <= 3
 pub type Fortnight = Int where 0 <= it <= 5
 
-pub fn trips_from(drawn: [Drawn]) -> List<Trip> {
+pub fn trips_from(drawn: [DrawnTrip]) -> List<Trip> {
   drawn.map(it => {
     service = if it.is_express { "Express" } else { "Local" }
     period = if it.is_peak { "AM peak" } else { "Evening" }

@@ -1,6 +1,6 @@
 import ./census { Census }
 import ./expansion { Method, expand }
-import ./fixtures { Drawn, nesting_for, route_on, slot, trips_from, trips_in }
+import ./fixtures { DrawnTrip, nesting_for, route_on, slot, trips_from, trips_in }
 import ./trips { Trip }
 
 fn nodes_for(trips: [Trip], levels: [Level]) -> List<Node> {
@@ -26,7 +26,7 @@ test "months are in order of time, and the same month of two years is two groups
 }
 
 test "each line has its own trips, and is the sum of those under it" (
-  drawn: List<Drawn>,
+  drawn: List<DrawnTrip>,
   pick: u16,
 ) {
   trips = trips_from(drawn)

@@ -1,6 +1,6 @@
 import ./census { Census }
 import ./expansion { expand }
-import ./fixtures { Drawn, nesting_for, slot, town, trips_from, trips_in }
+import ./fixtures { DrawnTrip, nesting_for, slot, town, trips_from, trips_in }
 import ./nesting
 import ./scopes { Scope }
 import ./trips { Boardings, Trip }
@@ -57,7 +57,7 @@ fn borrowers(trips: [Trip], method: Method) -> List<Scope> {
 }
 
 test "each group stops borrowing at the last count that the list asks for" (
-  drawn: List<Drawn>,
+  drawn: List<DrawnTrip>,
   pick: u16,
   ranking: Ranking,
 ) {

@@ -1,10 +1,10 @@
 import ./expansion { Method, Minimum }
 import ./fixtures {
-  Drawn, month_end, nesting_for, route_on, trips_from, two_seasons, two_seasons_and_routes,
+  DrawnTrip, month_end, nesting_for, route_on, trips_from, two_seasons, two_seasons_and_routes,
 }
 import ./nesting
-import ./portions { Ride, modeled_rides, nearest, path, route_number }
 import ./scopes { Level }
+import ./slow_model { Ride, modeled_rides, nearest, path, route_number }
 import ./trips { Trip }
 import ./year { Calendar }
 
@@ -86,7 +86,7 @@ fn modeled_annual(route: Int, rides: [Ride], lines: [Line]) -> Int {
 }
 
 test "every figure in the table is the model's" (
-  drawn: List<Drawn>,
+  drawn: List<DrawnTrip>,
   pick: u16,
   calendar: Calendar,
   measure: Measure,
@@ -120,7 +120,7 @@ test "every figure in the table is the model's" (
     == routes.map(route => modeled_annual(route, rides, estimate.lines))
 }
 
-test "every detail is the model's, and they're in order" (drawn: List<Drawn>, pick: u16) {
+test "every detail is the model's, and they're in order" (drawn: List<DrawnTrip>, pick: u16) {
   (trips, method) = (trips_from(drawn), Method { levels: nesting_for(pick), minimum: 2 })
   (rides, study) = (modeled_rides(trips, method), Study(trips))
   found = details(study, Portions.of(study.census, method))
@@ -148,7 +148,7 @@ test "a month or a route that ran no trips shares no average, and an average of 
 }
 
 test "what's borrowed across months is what the model's trips take from such lenders" (
-  drawn: List<Drawn>,
+  drawn: List<DrawnTrip>,
   pick: u16,
 ) {
   (trips, method) =

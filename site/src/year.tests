@@ -1,6 +1,6 @@
 import ./expansion { Method, expand }
 import ./fixtures {
-  Drawn, nesting_for, route_on, trip_on, slot, town, trips_from, trips_in, year_round,
+  DrawnTrip, nesting_for, route_on, trip_on, slot, town, trips_from, trips_in, year_round,
 }
 import ./nesting
 import ./scopes { Level }
@@ -110,7 +110,7 @@ test "a month's strike gets no riders, if its trips are listed as canceled" {
   expect lines_for(trips, [], calendar: own_calendar).sum(line => line.annual) == 3350
 }
 
-test "the days add up to the outline's total" (drawn: List<Drawn>, pick: u16) {
+test "the days add up to the outline's total" (drawn: List<DrawnTrip>, pick: u16) {
   (trips, levels) = (trips_from(drawn), nesting_for(pick))
   total = expand(Census(trips), Method { levels, minimum: 3 }).sum(group => group.total())
   expect lines_for(trips, levels).sum(line => line.boardings) == total
