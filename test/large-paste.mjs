@@ -6,9 +6,7 @@ import { withPage } from "./support/chromium.mjs";
 
 // This runs in the page, and leaves the steps there as `dialog`.
 async function openDialog() {
-  const button = text => [...document.querySelectorAll("button")].find(it => it.innerText == text);
-  const drawn = () => new Promise(done => requestAnimationFrame(() => setTimeout(done)));
-  const until = async isReady => { do await drawn(); while (!isReady()); };
+  const { button, drawn, until } = window.helpers;
   const find = (side, selector) => document.querySelectorAll(".side")[side].querySelector(selector);
   const linesIn = side => find(side, "textarea")?.value.split("\n").filter(Boolean).length
     ?? parseInt(find(side, ".too-long").innerText.replaceAll(",", ""));

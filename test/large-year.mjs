@@ -7,9 +7,7 @@ import { withPage } from "./support/chromium.mjs";
 // This runs in the page. Every trip on a route has the same boardings, so the true total is known.
 async function visit() {
   const find = selector => document.querySelector(selector);
-  const button = text => [...document.querySelectorAll("button")].find(it => it.innerText == text);
-  const drawn = () => new Promise(done => requestAnimationFrame(() => setTimeout(done)));
-  const until = async isReady => { do await drawn(); while (!isReady()); };
+  const { button, drawn, until } = window.helpers;
   const rowAt = index =>
     [...find(`#months tr[aria-rowindex='${index}']`).cells].map(cell => cell.innerText.trim());
   const times = {};

@@ -7,6 +7,14 @@ import { createServer } from "node:http";
 import { tmpdir } from "node:os";
 import { join } from "node:path";
 
+// This runs in the page, and leaves what every script needs there as `helpers`.
+function addHelpers() {
+  const button = text => [...document.querySelectorAll("button")].find(it => it.innerText == text);
+  const drawn = () => new Promise(done => requestAnimationFrame(() => setTimeout(done)));
+  const until = async isReady => { do await drawn(); while (!isReady()); };
+  window.helpers = { button, drawn, until };
+}
+
 // `steps` gets a page, which can `send` a command of the DevTools protocol, or `run` a function.
 export async function withPage(steps) {
   const server = createServer(async (request, response) => {
@@ -51,14 +59,16 @@ export async function withPage(steps) {
     await send("Page.navigate", { url: `http://127.0.0.1:${server.address().port}/` }, sessionId);
     await loaded;
 
-    return await steps({
+    const page = {
       send: (method, params) => send(method, params, sessionId),
       async run(code, ...inputs) {
         const expression = `(${code})(...${JSON.stringify(inputs)})`;
         const call = { expression, awaitPromise: true, returnByValue: true, userGesture: true };
         return (await send("Runtime.evaluate", call, sessionId)).result.value;
       },
-    });
+    };
+    await page.run(addHelpers);
+    return await steps(page);
   } finally {
     chromium.kill();
     await exited;
