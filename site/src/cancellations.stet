@@ -1,7 +1,9 @@
 // Proves that canceled trips add nothing, by comparing any two sets of trips that differ only in
 // their canceled ones. None of this runs.
 import time
+import ./calendar { Calendar }
 import ./census { Census }
+import ./coverage { are_dates_of, dates_on }
 import ./expansion {
   Group, Method, canceled_trips_add_nothing, expand, has_right_basis, is_expansion, keeps_counts,
 }
@@ -11,7 +13,7 @@ import ./shares { share_on, uncounted_on }
 import ./study { Study }
 import ./tallies { boardings_in, counted_in, uncounted_in }
 import ./trips { Day, Trip }
-import ./year { Calendar, Line, are_dates_of, are_lines_of, boardings_on, dates_on, is_scaled }
+import ./year { Line, are_lines_of, boardings_on, is_scaled }
 
 spec fn operate_alike(trips: [Trip], others: [Trip]) -> Bool {
   trips.filter(trip => trip.outcome is not :canceled)

@@ -1,11 +1,11 @@
 // What the analyst has chosen, which is kept from one visit to the next.
 import json { Json }
 import storage
+import ./calendar { Calendar, DayCount, Extent, Season }
 import ./expansion { Minimum }
 import ./nesting
 import ./scopes { Level }
 import ./trips { Day }
-import ./year { Calendar, DayCount, Extent, Season }
 
 type Levels = List<Level> where nesting.all.has(it)
 

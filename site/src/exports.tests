@@ -1,3 +1,4 @@
+import ./calendar { Calendar }
 import ./census { Census }
 import ./expansion { Method, expand }
 import ./fixtures { DrawnTrip, nesting_for, town, trips_from }
@@ -6,7 +7,6 @@ import ./priorities { Ranking, rank }
 import ./slow_model { path }
 import ./study { Study }
 import ./trips { Trip }
-import ./year { Calendar }
 
 fn rows_of(file: Str) -> List<List<Text>> { csv.rows(file, ',')[1..] }
 

@@ -1,8 +1,10 @@
 // Where extra counts would replace the most borrowing in a year.
+import ./calendar { Calendar }
+import ./coverage { is_taken_whole }
 import ./expansion { Group, Method, Minimum }
+import ./group_year { annual_estimate, estimated_a_year }
 import ./rounding { divide_rounded, is_rounded }
 import ./study { Study }
-import ./year { Calendar, annual_estimate, estimated_a_year, is_taken_whole }
 
 pub table Ranking | label: Str {
   in_all          | "Most in all"
@@ -125,7 +127,7 @@ pub proof fn whole_year_ranks_by_estimates(
       and rank(study, method, calendar, ranking) returns needs {
     prove every need in needs { need.annual == need.group.estimated } by {
       prove estimate.groups.has(need.group)
-      year.whole_year_keeps_estimate(
+      group_year.whole_year_keeps_estimate(
         need.group, estimate.lines, study.census.trips, study.coverage.dates,
       )
     }

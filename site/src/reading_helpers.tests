@@ -1,9 +1,9 @@
 // What the tests of reading the pasted tables share.
+import ./calendar { Calendar }
 import ./expansion { Method }
 import ./reading { Reading, Side, Tables }
 import ./sheet { Remark }
 import ./study { Study }
-import ./year { Calendar }
 
 // One of so few choices that generated rows often nearly agree.
 pub type Pick = Int where 0 <= it <= 3

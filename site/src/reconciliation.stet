@@ -1,5 +1,7 @@
 // Proves that the Months tab agrees with the counts, the headline and the Year lines. None of this
 // runs.
+import ./calendar { Calendar }
+import ./coverage { Coverage }
 import ./expansion { Method }
 import ./figures { Figures }
 import ./portions { Portion, Portions, borrowed_in, go_to_uncounted_trips, is_ridership_of, own_in }
@@ -12,7 +14,7 @@ import ./scopes { Scope }
 import ./study { Study }
 import ./tallies { boardings_in, uncounted_in }
 import ./trips { Day, Slot, Trip }
-import ./year { Calendar, Coverage, Line, is_scaled }
+import ./year { Line, is_scaled }
 
 // The details add up to the headline's three kinds of boardings, and to each Year line.
 pub proof fn details_add_up(study: Study, method: Method, calendar: Calendar) {

@@ -1,6 +1,7 @@
 // Ridership by route and month, which is the same table under any nesting.
 import time
 import ./census { Census }
+import ./coverage { Coverage }
 import ./expansion { Group, Method, is_expansion }
 import ./nesting { name_of }
 import ./outline { in_order }
@@ -12,7 +13,7 @@ import ./scopes { Level, Scope }
 import ./study { Study }
 import ./tallies { boardings_in }
 import ./trips { Day, Trip }
-import ./year { Coverage, Line }
+import ./year { Line }
 
 pub table Measure | label: Str               | file_name: Str {
   boardings       | "Boardings"              | "boardings-by-month.csv"

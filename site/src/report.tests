@@ -1,3 +1,4 @@
+import ./calendar { Calendar }
 import ./expansion { Method, Minimum }
 import ./fixtures {
   DrawnTrip, month_end, nesting_for, route_on, trips_from, two_seasons, two_seasons_and_routes,
@@ -6,7 +7,6 @@ import ./nesting
 import ./scopes { Level }
 import ./slow_model { Ride, modeled_rides, nearest, path, route_number }
 import ./trips { Trip }
-import ./year { Calendar }
 
 fn report_for(trips: [Trip], method: Method, measure: Measure, calendar: Calendar) -> Report {
   study = Study(trips)

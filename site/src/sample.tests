@@ -1,8 +1,8 @@
+import ./calendar { Calendar, Extent }
 import ./expansion { Method }
 import ./nesting
 import ./reading { Reading }
 import ./study { Study }
-import ./year { Calendar, Extent }
 
 test "the sample reads cleanly, and grouping brings it much nearer the truth" {
   sample = Sample()

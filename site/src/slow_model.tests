@@ -1,9 +1,10 @@
 // Works out the figures trip by trip, for the tests to compare with. It takes only types from the
 // code that it checks, and must never call that code's calculations, or one slip would change both.
+import ./calendar { Calendar }
 import ./expansion { Method }
 import ./scopes { Level }
 import ./trips { Day, Trip }
-import ./year { Calendar, Line }
+import ./year { Line }
 
 const months = ["Jan", "Feb", "Mar", "Apr", "May", "Jun", "Jul", "Aug", "Sep", "Oct", "Nov", "Dec"]
 

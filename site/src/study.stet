@@ -1,6 +1,8 @@
 // A set of trips, and all that one method makes of it.
 import time
+import ./calendar { Calendar, Season }
 import ./census { Census }
+import ./coverage { Coverage, are_dates_of, is_taken_whole }
 import ./expansion { Group, Method, Minimum, all_boardings, expand, is_expansion }
 import ./figures { Figures }
 import ./nesting
@@ -8,11 +10,11 @@ import ./rounding { is_rounded }
 import ./scopes { Level, Scope }
 import ./tallies { boardings_in, canceled_in, counted_in, uncounted_in }
 import ./trips { Trip, has_one_day_a_date }
-import ./year { Calendar, Coverage, Season }
+import ./year
 
 pub type Study { pub readonly census: Census, pub readonly coverage: Coverage }
-  claim year.are_dates_of(@coverage.dates, @census.trips)
-  claim year.are_dates_of(@coverage.served, @census.trips.filter(it => it.outcome is not :canceled))
+  claim are_dates_of(@coverage.dates, @census.trips)
+  claim are_dates_of(@coverage.served, @census.trips.filter(it => it.outcome is not :canceled))
 
 pub fn Study.new(take trips: List<Trip>) -> Study {
   proved require has_one_day_a_date(trips)
@@ -60,7 +62,7 @@ pub fn Study.estimate(self, method: Method, calendar: Calendar) -> Estimate {
   // The annual figure adds up the scaled lines. A whole year isn't scaled, whatever its days.
   claim if result.annual() returns annual {
     annual == result.lines.sum(line => line.annual)
-      and if year.is_taken_whole(calendar.extent, @coverage.served) {
+      and if is_taken_whole(calendar.extent, @coverage.served) {
         annual == all_boardings(result.groups, trips)
       }
   }

@@ -1,3 +1,4 @@
+import ./calendar { Extent }
 import ./fixtures { DrawnTrip, nesting_for, two_seasons_and_routes, town, trips_from, year_round }
 import ./priorities { rank }
 import ./slow_model { deal, modeled_days, modeled_lines, modeled_total, nearest }
@@ -66,7 +67,7 @@ test "every alternative's annual figure is the model's" {
     weekdays: 200,
     saturdays: 9,
     sundays: 0,
-    extent: year.Extent.all[each(0..3)],
+    extent: Extent.all[each(0..3)],
     season: each(100, 77),
   }
 

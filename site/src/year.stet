@@ -1,130 +1,15 @@
 // Scales the dates that the trips cover to a year, one kind of day at a time.
 import fields
-import json { Json }
 import time
+import ./calendar { Calendar, Season }
 import ./census { Census }
+import ./coverage { Coverage, are_dates_of, dates_on, is_taken_whole }
 import ./expansion { Group, all_boardings, keeps_counts }
 import ./rounding { divide_rounded, is_rounded }
 import ./scopes { Scope }
-import ./shares { estimated_on, share_on, uncounted_on }
+import ./shares { estimated_on, share_on }
 import ./tallies { boardings_in }
-import ./trips { Day, Trip, has_one_day_a_date }
-
-pub type DayCount = Int where 0 <= it <= 366, "Enter from 0 to 366 days."
-
-// An average day of the year, as a percentage of one on the trips' dates.
-pub type Season = Int where 50 <= it <= 200, "Enter from 50 to 200 percent."
-
-// How much of a year the analyst says that the trips are.
-pub table Extent | label: Str {
-  by_dates       | "Go by the dates"
-  whole_year     | "A whole year"
-  part_year      | "Part of a year"
-}
-
-pub Extent is Json
-
-// How many days a year run each schedule, whether the trips are scaled to them, and how they're
-// then adjusted for the season. The default moves eleven holidays to Sunday's.
-pub data Calendar {
-  weekdays: DayCount = 250,
-  saturdays: DayCount = 52,
-  sundays: DayCount = 63,
-  extent: Extent = :by_dates,
-  season: Season = 100,
-}
-
-pub Calendar is Json
-
-pub fn Calendar.days(self, day: Day) -> DayCount {
-  match day {
-    :weekday => @weekdays
-    :saturday => @saturdays
-    :sunday => @sundays
-  }
-}
-
-pub fn Calendar.set_days(edit self, day: Day, count: DayCount) {
-  match day {
-    :weekday => @weekdays = count
-    :saturday => @saturdays = count
-    :sunday => @sundays = count
-  }
-}
-
-// The dates that have trips, in order. A date whose trips were all canceled is among `dates`, or
-// scaling would fill it with an average day's riders, but it isn't `served`.
-pub data Coverage { dates: List<(time.Date, Day)>, served: List<(time.Date, Day)> }
-
-pub fn Coverage.of(trips: [Trip]) -> Coverage {
-  proved require has_one_day_a_date(trips)
-  claim are_dates_of(result.dates, trips)
-  claim are_dates_of(result.served, trips.filter(trip => trip.outcome is not :canceled))
-
-  served = dates_of(trips.filter(trip => trip.outcome is not :canceled))
-  Coverage { dates: dates_of(trips), served }
-}
-
-fn dates_of(trips: [Trip]) -> List<(time.Date, Day)> {
-  proved require has_one_day_a_date(trips)
-  claim are_dates_of(result, trips)
-
-  Map.of(trips, trip => (trip.id.date, trip.slot.day)).into_list().sorted_by(((date, _)) => date)
-}
-
-// Each date of a trip is there once, in order and with its kind of day, and no other date is.
-pub spec fn are_dates_of(dates: [(time.Date, Day)], trips: [Trip]) -> Bool {
-  dates.strictly_sorted((earlier, later) => earlier.0 < later.0)
-    and (every trip in trips { dates.has((trip.id.date, trip.slot.day)) })
-    and every entry in dates {
-      any trip in trips { entry == (trip.id.date, trip.slot.day) }
-    }
-}
-
-pub fn Coverage.span(self) -> (time.Date, time.Date)? {
-  ((try @dates.first()).0, (try @dates.last()).0)
-}
-
-// If every trip ran within one year, scaling them down loses riders that the year really had.
-pub fn Coverage.is_within_a_year(self) -> Bool {
-  @served.is_empty() or time.days_between(@served[0].0, @served[@served.size - 1].0) < 366
-}
-
-// Trips that are a whole year need no scaling.
-pub fn Coverage.is_whole_year(self, extent: Extent) -> Bool {
-  claim result == is_taken_whole(extent, @served)
-
-  match extent {
-    :by_dates => @looks_like_a_year()
-    :whole_year => true
-    :part_year => false
-  }
-}
-
-pub spec fn is_taken_whole(extent: Extent, served: [(time.Date, Day)]) -> Bool {
-  extent == :whole_year or (extent == :by_dates and is_a_year(served))
-}
-
-// An agency may not run on weekends or holidays, so this allows short gaps, but not so many that a
-// weekly sample would pass.
-// Canceled dates have no say, since switching the scaling on or off could add riders.
-fn Coverage.looks_like_a_year(self) -> Bool {
-  claim result == is_a_year(@served)
-
-  if @served.size < 240 { return false }
-  for at in 1..@served.size {
-    if time.days_between(@served[at - 1].0, @served[at].0) > 7 { return false }
-  }
-
-  360 <= time.days_between(@served[0].0, @served[@served.size - 1].0) + 1 <= 366
-}
-
-// At least 240 dates, spanning 360 to 366 days, with at most a week from one to the next.
-spec fn is_a_year(dates: [(time.Date, Day)]) -> Bool {
-  dates.size >= 240
-    and dates[dates.size - 1].0.day_number() - dates[0].0.day_number() + 1 is 360..=366
-    and every at in 1..dates.size { dates[at].0.day_number() <= dates[at - 1].0.day_number() + 7 }
-}
+import ./trips { Day, Trip }
 
 // How one kind of day gets from the boardings in the data to its part of the year.
 pub data Line {
@@ -169,34 +54,6 @@ fn total_on(day: Day, groups: [Group], census: Census) -> Int {
   census.tally(Scope { day }).boardings + groups.sum(group => estimated_on(day, group, census))
 }
 
-// What a group's estimate comes to in a year.
-pub fn annual_estimate(group: Group, census: Census, year_lines: [Line]) -> Int {
-  proved require keeps_counts(group, census.trips)
-  claim result == estimated_a_year(group, census.trips, year_lines)
-
-  year_lines.sum(line => annual_share(group, census, line))
-}
-
-fn annual_share(group: Group, census: Census, line: Line) -> Int {
-  proved require keeps_counts(group, census.trips)
-  claim result == scaled_share(share_on(line.day, group, census.trips), line)
-
-  proof shares.shares_are_fair(line.day, group, census.trips)
-  annualize(estimated_on(line.day, group, census), line.dates, line.days_a_year, line.season)
-}
-
-// Each kind of day's share is scaled as its line is. Half a boarding or more is rounded up.
-pub spec fn estimated_a_year(group: Group, trips: [Trip], year_lines: [Line]) -> Int {
-  year_lines.sum(line => scaled_share(share_on(line.day, group, trips), line))
-}
-
-spec fn scaled_share(share: Int, line: Line) -> Int {
-  if line.dates == 0 { return 0 }
-
-  (product, divisor) = (share * line.days_a_year * line.season, 100 * line.dates)
-  product / divisor + Int(2 * (product % divisor) >= divisor)
-}
-
 // Scales and adjusts in one division, so that the figure is rounded just once. A kind of day that
 // has no dates adds nothing to the year.
 pub fn annualize(boardings: Int, dates: Int, days_a_year: Int, season: Season) -> Int {
@@ -216,6 +73,8 @@ pub fn annualize(boardings: Int, dates: Int, days_a_year: Int, season: Season) -
     divide_rounded(boardings * days_a_year * season, 100 * dates)
   }
 }
+
+// The rest of this file is what those claims go by, and what follows from them.
 
 // There's a line for each kind of day, which has its average date times its days in a year,
 // adjusted for the season.
@@ -256,8 +115,6 @@ pub spec fn is_scaled(line: Line) -> Bool {
 pub spec fn boardings_on(day: Day, groups: [Group], trips: [Trip]) -> Int {
   boardings_in(trips, Scope { day }) + groups.sum(group => share_on(day, group, trips))
 }
-
-pub spec fn dates_on(day: Day, dates: [(time.Date, Day)]) -> Int { dates.count(it => it.1 == day) }
 
 spec fn days_on(day: Day, calendar: Calendar) -> Int {
   [calendar.weekdays, calendar.saturdays, calendar.sundays][Int(day)]
@@ -307,32 +164,4 @@ proof fn days_add_up(groups: [Group], trips: [Trip]) {
       + boardings_on(:saturday, groups, trips)
       + boardings_on(:sunday, groups, trips)
     == all_boardings(groups, trips)
-}
-
-pub proof fn whole_year_keeps_estimate(
-  group: Group,
-  found: [Line],
-  trips: [Trip],
-  dates: [(time.Date, Day)],
-) {
-  require keeps_counts(group, trips) and are_dates_of(dates, trips)
-  require found.size == 3 and every at, line in found {
-    Int(line.day) == at
-      and line.dates == dates_on(line.day, dates)
-      and line.days_a_year == line.dates
-      and line.season == 100
-  }
-
-  claim estimated_a_year(group, trips, found) == group.estimated
-
-  prove every line in found {
-    scaled_share(share_on(line.day, group, trips), line) == share_on(line.day, group, trips)
-  } by {
-    shares.shares_are_fair(line.day, group, trips)
-    if line.dates == 0 {
-      prove every trip in trips { trip.slot.day != line.day }
-    }
-  }
-
-  prove found[0].day == :weekday and found[1].day == :saturday and found[2].day == :sunday
 }

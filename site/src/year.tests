@@ -1,3 +1,4 @@
+import ./calendar { Extent }
 import ./expansion { Method, expand }
 import ./fixtures {
   DrawnTrip, nesting_for, route_on, trip_on, slot, town, trips_from, trips_in, year_round,

@@ -1,10 +1,10 @@
 // What the annual figure leaves out, which shows above everything else.
 import time
+import ../calendar { Extent }
 import ../choices
 import ../reading { Side }
 import ../sheet { Remark }
 import ../workspace
-import ../year { Extent }
 
 const max_dates_named = 3
 

@@ -1,9 +1,10 @@
 // How the dates in the data are scaled to a year, and adjusted for the season.
 import extra/data_table { column }
+import ../calendar { DayCount, Extent, Season }
 import ../choices
 import ../pressing
 import ../workspace
-import ../year { DayCount, Extent, Line, Season }
+import ../year { Line }
 
 pub view ExtentButtons() {
   <div class="segmented" role="group" aria-label="How much of a year your trips are">
