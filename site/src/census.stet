@@ -107,6 +107,12 @@ pub fn Census.divide(self, levels: [Level]) -> List<Scope> {
   found
 }
 
+// What `divide` claims, under one name for the claims that build on it.
+pub spec fn is_division(scopes: [Scope], levels: [Level], trips: [Trip]) -> Bool {
+  (every scope in scopes { scope.is_divided_by(levels) })
+    and every trip in trips { scopes.count(scope => scope.holds(trip.slot)) == 1 }
+}
+
 // Only one scope of a division can hold a trip. Its tally isn't empty, so it's among the keys.
 proof fn has_one_home(census: Census, trip: Trip, levels: [Level]) {
   require census.trips.has(trip)

@@ -1,6 +1,7 @@
 // The dates that the trips cover, and whether those are a whole year.
 import time
 import ./calendar { Extent }
+import ./scopes { Scope }
 import ./trips { Day, Trip, has_one_day_a_date }
 
 // The dates that have trips, in order. A date whose trips were all canceled is among `dates`, or
@@ -25,6 +26,16 @@ fn dates_of(trips: [Trip]) -> List<(time.Date, Day)> {
 
 pub fn Coverage.span(self) -> (time.Date, time.Date)? {
   ((try @dates.first()).0, (try @dates.last()).0)
+}
+
+// The whole system's dates in a scope's month and of its kind of day, whatever its route.
+pub fn Coverage.dates_in(self, scope: Scope) -> Int {
+  claim result == dates_held(scope, @dates)
+
+  @dates.count(((date, day)) => {
+    (scope.day is none or scope.day == day)
+      and (scope.month is none or scope.month == date.year_month())
+  })
 }
 
 // If every trip ran within one year, scaling them down loses riders that the year really had.
@@ -69,6 +80,13 @@ pub spec fn are_dates_of(dates: [(time.Date, Day)], trips: [Trip]) -> Bool {
 }
 
 pub spec fn dates_on(day: Day, dates: [(time.Date, Day)]) -> Int { dates.count(it => it.1 == day) }
+
+pub spec fn dates_held(scope: Scope, dates: [(time.Date, Day)]) -> Int {
+  dates.count(
+    it => (scope.day is none or scope.day == it.1)
+      and (scope.month is none or scope.month == it.0.year_month())
+  )
+}
 
 pub spec fn is_taken_whole(extent: Extent, served: [(time.Date, Day)]) -> Bool {
   extent == :whole_year or (extent == :by_dates and is_a_year(served))

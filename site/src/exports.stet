@@ -1,10 +1,11 @@
 // The results as CSV files, for a spreadsheet.
 import csv
+import ./details { Detail }
 import ./expansion { Group }
 import ./nesting { name_of, short_name_of }
 import ./outline { describe_basis, names_lender }
 import ./priorities { Need }
-import ./report { Detail, Report }
+import ./report { Report }
 import ./scopes { Level }
 
 // Only the bottom-level groups have rows, so a column's sum counts nothing twice.

@@ -5,7 +5,7 @@ import ./outline { in_order }
 import ./rounding { share_by_weight }
 import ./scopes { Level, Scope }
 import ./shares { share_on, uncounted_on }
-import ./tallies { Cell, Tally, is_tally_of, uncounted_in, uncounted_over }
+import ./tallies { Cell, Tally, boardings_in, is_tally_of, uncounted_in, uncounted_over }
 import ./trips { Day, Slot, Trip }
 
 pub data Estimated { own: Int = 0, borrowed: Int = 0 }
@@ -76,6 +76,10 @@ pub spec fn own_in(portions: [Portion], scope: Scope) -> Int {
 
 pub spec fn borrowed_in(portions: [Portion], scope: Scope) -> Int {
   portions.sum(it => if scope.holds(it.slot) { it.estimated.borrowed } else { 0 })
+}
+
+pub spec fn total_in(scope: Scope, trips: [Trip], portions: [Portion]) -> Int {
+  boardings_in(trips, scope) + own_in(portions, scope) + borrowed_in(portions, scope)
 }
 
 fn share_out(census: Census, groups: [Group], levels: [Level]) -> List<Portion> {

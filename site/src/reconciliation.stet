@@ -1,15 +1,17 @@
 // Proves that the Months tab agrees with the counts, the headline and the Year lines. None of this
 // runs.
 import ./calendar { Calendar }
+import ./census { is_division }
 import ./coverage { Coverage }
+import ./details { Detail, details }
 import ./expansion { Method }
 import ./figures { Figures }
-import ./portions { Portion, Portions, borrowed_in, go_to_uncounted_trips, is_ridership_of, own_in }
-import ./report {
-  Detail, Report, Row, annual_share, details, is_division, is_report_of, is_row_of, total_in,
-  weights_on,
+import ./portions {
+  Portion, Portions, borrowed_in, go_to_uncounted_trips, is_ridership_of, own_in, total_in,
 }
+import ./report { Report, Row, is_report_of, is_row_of }
 import ./rounding { handed_out, share_at }
+import ./route_year { annual_share, weights_on }
 import ./scopes { Scope }
 import ./study { Study }
 import ./tallies { boardings_in, uncounted_in }

@@ -1,17 +1,13 @@
-// Ridership by route and month, which is the same table under any nesting.
-import time
-import ./census { Census }
-import ./coverage { Coverage }
-import ./expansion { Group, Method, is_expansion }
+// The Months tab's table of routes and months, which has the same rows under any nesting.
+import ./census { Census, is_division }
+import ./coverage { Coverage, dates_held }
 import ./nesting { name_of }
 import ./outline { in_order }
-import ./portions {
-  Portion, Portions, Ridership, borrowed_in, is_reported, is_ridership_of, own_in,
-}
-import ./rounding { divide_rounded, is_rounded, share_at, share_by_weight }
+import ./portions { Portion, Portions, Ridership, is_reported, is_ridership_of, total_in }
+import ./rounding { divide_rounded, is_rounded }
+import ./route_year { annual_share, annual_shares }
 import ./scopes { Level, Scope }
 import ./study { Study }
-import ./tallies { boardings_in }
 import ./trips { Day, Trip }
 import ./year { Line }
 
@@ -52,7 +48,7 @@ pub fn Report.of(study: Study, portions: Portions, lines: [Line], measure: Measu
   annuals = annual_shares(routes, lines, census, portions)
   columns = months.map(scope => Month {
     scope,
-    dates: dates_in(scope, study.coverage),
+    dates: study.coverage.dates_in(scope),
     ridership: portions.ridership(census, scope),
   })
 
@@ -109,39 +105,8 @@ fn figure(scope: Scope, study: Study, portions: Portions) -> Int? {
   if scope.day is none {
     found.total()
   } else {
-    divide_rounded(found.total(), dates_in(scope, study.coverage))
+    divide_rounded(found.total(), study.coverage.dates_in(scope))
   }
-}
-
-// The whole system's dates in a scope's month and of its kind of day, whatever its route.
-fn dates_in(scope: Scope, coverage: Coverage) -> Int {
-  claim result == dates_held(scope, coverage.dates)
-
-  coverage.dates.count(((date, day)) => {
-    (scope.day is none or scope.day == day)
-      and (scope.month is none or scope.month == date.year_month())
-  })
-}
-
-// Each route's part of the annual figure.
-fn annual_shares(routes: [Scope], lines: [Line], census: Census, portions: Portions) -> List<Int> {
-  claim result.size == routes.size and every at, found in result {
-    found == lines.sum(line => annual_share(at, routes, line, census.trips, portions.all))
-  }
-
-  by_line = lines.map(line => share_line(line, routes, census, portions))
-  List.filled_by(routes.size, at => by_line.sum(shares => shares[at]))
-}
-
-fn share_line(line: Line, routes: [Scope], census: Census, portions: Portions) -> List<Int> {
-  claim result.size == routes.size and every at, share in result {
-    share == annual_share(at, routes, line, census.trips, portions.all)
-  }
-
-  weights =
-    routes.map(it => portions.ridership(census, Scope { route: it.route, day: line.day }).total())
-  prove identical(weights, weights_on(line.day, routes, census.trips, portions.all))
-  share_by_weight(line.annual, weights)
 }
 
 pub fn Report.rows(self) -> List<Row> { [@system] + @routes }
@@ -156,101 +121,6 @@ pub fn Report.headings(self) -> List<Text> {
 pub fn Report.figures(self, row: Row) -> List<Int?> {
   figures = row.months + [row.total]
   if @measure == :boardings { figures + [some(row.annual)] } else { figures }
-}
-
-// One route's trips in one month, on one kind of day. `days` is what its average is divided by.
-pub data Detail { scope: Scope, days: Int, ridership: Ridership }
-
-pub fn details(study: Study, portions: Portions) -> List<Detail> {
-  claim is_division(result.map(it => it.scope), [:month, :route, :day], study.census.trips)
-  claim every detail in result {
-    detail.days == dates_held(detail.scope, study.coverage.dates)
-      and is_ridership_of(detail.ridership, detail.scope, study.census.trips, portions.all)
-  }
-
-  // Each sort keeps the order of the one before, where it ties.
-  by_day = in_order(study.census.divide([:month, :route, :day]), :day)
-  scopes = in_order(in_order(by_day, :route), :month)
-  found = scopes.map(scope => Detail {
-    scope,
-    days: dates_in(scope, study.coverage),
-    ridership: portions.ridership(study.census, scope),
-  })
-
-  prove identical(found.map(it => it.scope), scopes)
-  found
-}
-
-// Whether the table tells apart months, or routes, that the estimates don't.
-pub fn shares_averages(level: Level, census: Census, groups: [Group], levels: [Level]) -> Bool {
-  not levels.has(level)
-    and groups.any(group => group.source() is not none)
-    and ran_in_several(level, census)
-}
-
-fn ran_in_several(level: Level, census: Census) -> Bool {
-  claim if level == :month and not result { ran_in_one_month(Scope {}, census.trips) }
-
-  served = census.divide([level]).filter(scope => census.tally(scope).operated() > 0)
-  prove every trip in census.trips {
-    if trip.is_operated() {
-      any scope in served { scope.holds(trip.slot) }
-    }
-  }
-
-  served.size > 1
-}
-
-// With Month in the nesting, the estimates of the groups whose lenders ran trips in several months.
-// It's none if there's no such group, which isn't the same as borrowing 0.
-pub fn borrowed_across_months(census: Census, groups: [Group], levels: [Level]) -> Int? {
-  if not levels.has(:month) { return none }
-  borrowers = groups.filter(group => borrows_across_months(group, census))
-  if borrowers.is_empty() { none } else { borrowers.sum(group => group.estimated) }
-}
-
-// A lender ran trips in its borrower's month, so it's enough to ask whether it ran any others.
-fn borrows_across_months(group: Group, census: Census) -> Bool {
-  claim if not result and group.basis is :borrowed(lender) and group.scope.month is not none {
-    lender.month is not none or ran_in_one_month(lender, census.trips)
-  }
-
-  :borrowed(lender) = group.basis else return false
-  that_month = Scope { ..lender, month: group.scope.month }
-  census.tally(lender).operated() > census.tally(that_month).operated()
-}
-
-spec fn ran_in_one_month(scope: Scope, trips: [Trip]) -> Bool {
-  every trip in trips {
-    every other in trips {
-      if trip.is_operated()
-          and other.is_operated()
-          and scope.holds(trip.slot)
-          and scope.holds(other.slot) {
-        trip.slot.month == other.slot.month
-      }
-    }
-  }
-}
-
-// Unless there's a warning, no trip is estimated from a count that was taken in another month.
-pub proof fn months_share_no_average_unwarned(
-  census: Census,
-  groups: [Group],
-  method: Method,
-  group: Group,
-  uncounted: Trip,
-  counted: Trip,
-) {
-  require is_expansion(groups, census.trips, method) and groups.has(group)
-  require census.trips.has(uncounted) and uncounted.outcome is :uncounted
-  require census.trips.has(counted) and counted.outcome is :counted(_)
-  require group.scope.holds(uncounted.slot)
-  require group.source() is some(source) and source.holds(counted.slot)
-  claim if shares_averages(:month, census, groups, method.levels) returns false
-      and borrowed_across_months(census, groups, method.levels) returns none {
-    counted.slot.month == uncounted.slot.month
-  }
 }
 
 // The rest of this file is what those claims go by. reconciliation.stet shows that it all adds up.
@@ -272,11 +142,6 @@ pub spec fn is_report_of(
     and report.system.scope == Scope {}
     and is_row_of(report.system, months, day, trips, coverage, portions)
     and every row in report.routes { is_row_of(row, months, day, trips, coverage, portions) }
-}
-
-pub spec fn is_division(scopes: [Scope], levels: [Level], trips: [Trip]) -> Bool {
-  (every scope in scopes { scope.is_divided_by(levels) })
-    and every trip in trips { scopes.count(scope => scope.holds(trip.slot)) == 1 }
 }
 
 pub spec fn is_row_of(
@@ -315,31 +180,4 @@ pub spec fn is_figure(
     some(shown) if scope.day is none => is_listed and shown == total
     some(shown) => is_listed and dates > 0 and is_rounded(shown, total, dates)
   }
-}
-
-pub spec fn total_in(scope: Scope, trips: [Trip], portions: [Portion]) -> Int {
-  boardings_in(trips, scope) + own_in(portions, scope) + borrowed_in(portions, scope)
-}
-
-pub spec fn dates_held(scope: Scope, dates: [(time.Date, Day)]) -> Int {
-  dates.count(
-    it => (scope.day is none or scope.day == it.1)
-      and (scope.month is none or scope.month == it.0.year_month())
-  )
-}
-
-pub spec fn weights_on(day: Day, routes: [Scope], trips: [Trip], portions: [Portion]) -> [Int] {
-  routes.map(it => total_in(Scope { route: it.route, day }, trips, portions))
-}
-
-// A route's share of a Year line goes by its boardings on that kind of day.
-pub spec fn annual_share(
-  at: Int,
-  routes: [Scope],
-  line: Line,
-  trips: [Trip],
-  portions: [Portion],
-) -> Int {
-  weights = weights_on(line.day, routes, trips, portions)
-  if 0 <= at < routes.size { share_at(at, line.annual, weights) } else { 0 }
 }

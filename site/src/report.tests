@@ -5,7 +5,7 @@ import ./fixtures {
 }
 import ./nesting
 import ./scopes { Level }
-import ./slow_model { Ride, modeled_rides, nearest, path, route_number }
+import ./slow_model { Ride, modeled_rides, month_of, nearest, route_number }
 import ./trips { Trip }
 
 fn report_for(trips: [Trip], method: Method, measure: Measure, calendar: Calendar) -> Report {
@@ -64,8 +64,6 @@ test "with no trips, there's only the system's row" {
   expect shown([], [], 1) == ["Whole system: - 0"]
 }
 
-fn month_of(ride: Ride) -> Text { "{ride.trip.id.date}"[..7] }
-
 // The model's figure for some rides, out of all those in their column.
 fn modeled_figure(rides: [Ride], column: [Ride], measure: Measure) -> Int? {
   wanted = rides.filter(it => measure == :boardings or it.trip.slot.day.name == measure.name)
@@ -118,58 +116,4 @@ test "every figure in the table is the model's" (
   expect report.system.annual == estimate.annual()
   expect report.routes.map(row => row.annual)
     == routes.map(route => modeled_annual(route, rides, estimate.lines))
-}
-
-test "every detail is the model's, and they're in order" (drawn: List<DrawnTrip>, pick: u16) {
-  (trips, method) = (trips_from(drawn), Method { levels: nesting_for(pick), minimum: 2 })
-  (rides, study) = (modeled_rides(trips, method), Study(trips))
-  found = details(study, Portions.of(study.census, method))
-  expected = rides.group_by(it => (month_of(it), route_number(it.trip), Int(it.trip.slot.day)))
-  expect found.size == expected.size
-  for at, place in expected.keys().sorted() {
-    (detail, held) = (found[at], expected[place])
-    alike = rides.filter(it => month_of(it) == place.0 and Int(it.trip.slot.day) == place.2)
-    expect detail.scope.holds(held[0].trip.slot)
-    expect detail.days == Set.of(alike.map(it => it.trip.id.date)).size
-    expect detail.ridership.total() == held.sum(it => it.total())
-  }
-}
-
-fn is_warned_of(level: Level, trips: [Trip]) -> Bool {
-  study = Study(trips)
-  groups = study.estimate(Method { levels: [], minimum: 1 }, Calendar {}).groups
-  shares_averages(level, study.census, groups, [])
-}
-
-test "a month or a route that ran no trips shares no average, and an average of 0 is one" {
-  (level, trips) = (each(Level.month, Level.route), route_on("2026-10-05", "7", [0], uncounted: 1))
-  expect not is_warned_of(level, trips + route_on("2026-11-02", "8", [], canceled: 1))
-  expect is_warned_of(level, trips + route_on("2026-11-02", "8", [0]))
-}
-
-test "what's borrowed across months is what the model's trips take from such lenders" (
-  drawn: List<DrawnTrip>,
-  pick: u16,
-) {
-  (trips, method) =
-    (trips_from(drawn), Method { levels: nesting_for(pick), minimum: each(1, 2, 4) })
-  ran = trips.filter(trip => trip.is_operated())
-  across = modeled_rides(trips, method).filter(ride => {
-    if ride.trip.outcome != :uncounted { return false }
-    for depth in reverse 0..=method.levels.size {
-      kin = ran.filter(
-        it => path(it, method.levels[..depth]) == path(ride.trip, method.levels[..depth])
-      )
-      if kin.count(it => it.is_counted()) < method.minimum { continue }
-      return kin.any(it => it.slot.month != kin[0].slot.month)
-    }
-
-    false
-  })
-
-  is_warned = method.levels.has(:month) and not across.is_empty()
-  expected: Int? = if is_warned { across.sum(ride => ride.borrowed) } else { none }
-  study = Study(trips)
-  groups = study.estimate(method, Calendar {}).groups
-  expect borrowed_across_months(study.census, groups, method.levels) == expected
 }

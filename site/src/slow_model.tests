@@ -110,3 +110,5 @@ fn modeled_estimate(home: [Text], uncounted: Int, trips: [Trip], method: Method)
 }
 
 pub fn route_number(trip: Trip) -> Int { trip.slot.route.to_int() else panic("it's a number") }
+
+pub fn month_of(ride: Ride) -> Text { "{ride.trip.id.date}"[..7] }

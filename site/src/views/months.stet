@@ -3,11 +3,13 @@ import browser
 import fields
 import extra/data_table { column }
 import ../choices
+import ../details { details }
 import ../exports
 import ../nesting { name_of }
 import ../portions { Portions }
-import ../report { Measure, Report, borrowed_across_months, details, shares_averages }
+import ../report { Measure, Report }
 import ../scopes { Level }
+import ../warnings { borrowed_across_months, shares_averages }
 import ../workspace
 import ./download_button { DownloadButton }
 import ./month_bars { MonthBars }
