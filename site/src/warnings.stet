@@ -1,8 +1,59 @@
-// Decides when the Months tab warns that averages are shared. Its view has the words.
+// Decides when each warning about the figures is due. The views only have the words.
+import time
+import ./calendar { Calendar, Extent }
 import ./census { Census }
+import ./coverage { Coverage }
 import ./expansion { Group, Method, is_expansion }
+import ./figures { Figures }
 import ./scopes { Level, Scope }
+import ./study { Study }
 import ./trips { Trip }
+import ./year { Line }
+
+// These show above every tab, from views/cautions.stet.
+
+// Not even the whole system has enough counts.
+pub fn leaves_out_trips(figures: Figures) -> Bool { figures.unestimated_trips > 0 }
+
+// The kinds of day that the calendar runs, but that no trip is listed on.
+pub fn missing_days(lines: [Line], calendar: Calendar) -> List<Line> {
+  lines.filter(line => line.dates == 0 and calendar.days(line.day) > 0)
+}
+
+pub fn is_short_year(coverage: Coverage, extent: Extent) -> Bool {
+  coverage.is_whole_year(extent) and coverage.dates.size < 365
+}
+
+pub fn is_long_year(coverage: Coverage, extent: Extent) -> Bool {
+  coverage.is_whole_year(extent) and not coverage.is_within_a_year()
+}
+
+// The lines that have more dates than the calendar has days. Several years are meant to.
+pub fn scaled_down(lines: [Line], coverage: Coverage) -> List<Line> {
+  if not coverage.is_within_a_year() { return [] }
+  lines.filter(line => line.days_a_year < line.dates)
+}
+
+// The lines that the season takes below the boardings that they already have.
+pub fn adjusted_down(lines: [Line], coverage: Coverage) -> List<Line> {
+  if not coverage.is_within_a_year() { return [] }
+  lines.filter(line => line.season < 100 and line.annual < line.boardings)
+}
+
+// A wholly canceled date lowers the average day, which a whole year doesn't go by.
+pub fn dates_lowering_average(study: Study, extent: Extent) -> List<time.Date> {
+  if study.coverage.is_whole_year(extent) { [] } else { study.canceled_dates() }
+}
+
+// This shows under Year, from views/year_table.stet.
+
+// The days in a calendar that's in use, if they aren't a year's.
+pub fn odd_calendar_days(coverage: Coverage, calendar: Calendar) -> Int? {
+  days = calendar.weekdays + calendar.saturdays + calendar.sundays
+  if coverage.is_whole_year(calendar.extent) or days is 365..=366 { none } else { days }
+}
+
+// These show under Months, from views/months.stet.
 
 // Whether the table tells apart months, or routes, that the estimates don't.
 pub fn shares_averages(level: Level, census: Census, groups: [Group], levels: [Level]) -> Bool {

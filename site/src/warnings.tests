@@ -1,5 +1,5 @@
 import ./calendar { Calendar }
-import ./fixtures { DrawnTrip, nesting_for, route_on, trips_from }
+import ./fixtures { DrawnTrip, nesting_for, route_on, trips_from, year_round }
 import ./slow_model { modeled_rides, path }
 import ./study { Study }
 
@@ -40,4 +40,11 @@ test "what's borrowed across months is what the model's trips take from such len
   study = Study(trips)
   groups = study.estimate(method, Calendar {}).groups
   expect borrowed_across_months(study.census, groups, method.levels) == expected
+}
+
+test "a calendar is odd just when it's in use, and has neither 365 days nor 366" {
+  coverage = Coverage.of(year_round(:uncounted))
+  calendars = [249, 250, 251, 252].map(weekdays => Calendar { weekdays, extent: :part_year })
+  expect calendars.map(it => odd_calendar_days(coverage, it)) == [364, none, none, 367]
+  expect odd_calendar_days(coverage, Calendar { weekdays: 249 }) is none
 }

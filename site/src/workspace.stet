@@ -34,7 +34,6 @@ pub live mistakes = @reading.mistakes
 pub live notes = @reading.notes
 pub live current = Study(@reading.trips)
 pub live is_whole_year = @current.coverage.is_whole_year(choices.calendar.extent)
-pub live canceled_dates = @current.canceled_dates()
 pub live method = Method { levels: choices.levels, minimum: choices.minimum }
 pub live estimate = @current.estimate(@method, choices.calendar)
 pub live nodes = Map.of(nodes_of(@estimate.groups, choices.levels), node => (node.id, node))

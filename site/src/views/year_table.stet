@@ -3,6 +3,7 @@ import extra/data_table { column }
 import ../calendar { DayCount, Extent, Season }
 import ../choices
 import ../pressing
+import ../warnings
 import ../workspace
 import ../year { Line }
 
@@ -67,8 +68,6 @@ view DaysField(line: Line) {
 }
 
 view Explanation() {
-  days = workspace.estimate.lines.sum(line => line.days_a_year)
-
   <aside aria-label="About the year">
     <h2>"{workspace.estimate.annual().with_commas()} boardings a year"</h2>
     if choices.calendar.extent == :whole_year {
@@ -80,11 +79,11 @@ view Explanation() {
         "Each schedule's average day is multiplied by the days that run it. The usual calendar moves eleven holidays to Sunday's, so change it to suit your province."
       </p>
       <p class="muted">"If your trips need no scaling, choose “{Extent.whole_year.label}”."</p>
-      if days is not 365..=366 {
-        <p id="odd-year" class="alert warning">
-          "This calendar has {days.with_noun("day", "days")}."
-        </p>
-      }
+    }
+    if warnings.odd_calendar_days(workspace.current.coverage, choices.calendar) is some(days) {
+      <p id="odd-year" class="alert warning">
+        "This calendar has {days.with_noun("day", "days")}."
+      </p>
     }
     <SeasonField/>
   </aside>
