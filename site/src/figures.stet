@@ -16,9 +16,8 @@ pub data Figures {
   borrowing_groups: Int,
 }
 
+// The headline's figures are held to the trips by the claims on `Study.estimate`.
 pub fn Figures.of(groups: [Group]) -> Figures {
-  claim result.counted == groups.sum(group => Int(group.tally.boardings))
-
   Figures {
     counted: groups.sum(group => Int(group.tally.boardings)),
     own: groups.sum(group => if group.basis is :own { group.estimated } else { 0 }),

@@ -11,10 +11,10 @@ pub fn annual_estimate(group: Group, census: Census, year_lines: [Line]) -> Int 
   proved require keeps_counts(group, census.trips)
   claim result == estimated_a_year(group, census.trips, year_lines)
 
-  year_lines.sum(line => annual_share(group, census, line))
+  year_lines.sum(line => group_share(group, census, line))
 }
 
-fn annual_share(group: Group, census: Census, line: Line) -> Int {
+fn group_share(group: Group, census: Census, line: Line) -> Int {
   proved require keeps_counts(group, census.trips)
   claim result == scaled_share(share_on(line.day, group, census.trips), line)
 

@@ -11,7 +11,7 @@ import ./portions {
 }
 import ./report { Report, Row, is_report_of, is_row_of }
 import ./rounding { handed_out, share_at }
-import ./route_year { annual_share, weights_on }
+import ./route_year { route_share, weights_on }
 import ./scopes { Scope }
 import ./study { Study }
 import ./tallies { boardings_in, uncounted_in }
@@ -26,7 +26,7 @@ pub proof fn details_add_up(study: Study, method: Method, calendar: Calendar) {
     found.sum(it => Int(it.ridership.tally.boardings)) == estimate.figures.counted
       and found.sum(it => it.ridership.own) == estimate.figures.own
       and found.sum(it => it.ridership.borrowed) == estimate.figures.borrowed
-      and every line in estimate.lines { boardings_on(line.day, found) == line.boardings }
+      and every line in estimate.lines { detailed_on(line.day, found) == line.boardings }
   }
 
   if study.estimate(method, calendar) returns estimate
@@ -34,13 +34,13 @@ pub proof fn details_add_up(study: Study, method: Method, calendar: Calendar) {
       and details(study, portions) returns found {
     portions_agree(study, method, calendar)
     kinds_add_up(found, study.census.trips, portions.all)
-    prove every line in estimate.lines { boardings_on(line.day, found) == line.boardings } by {
-      days_add_up(line.day, found, study.census.trips, portions.all)
+    prove every line in estimate.lines { detailed_on(line.day, found) == line.boardings } by {
+      day_of_details_adds_up(line.day, found, study.census.trips, portions.all)
     }
   }
 }
 
-spec fn boardings_on(day: Day, found: [Detail]) -> Int {
+spec fn detailed_on(day: Day, found: [Detail]) -> Int {
   found.sum(it => if it.scope.day == day {
     it.ridership.tally.boardings + it.ridership.own + it.ridership.borrowed
   } else {
@@ -118,24 +118,24 @@ pub proof fn months_keep_their_counts(study: Study, method: Method, lines: [Line
   }
 
   if Portions.of(study.census, method) returns portions {
-    prove every scope: Scope { keeps_counts(scope, trips, portions.all) } by {
-      scope_keeps_counts(scope, trips, portions.all)
+    prove every scope: Scope { total_covers_counts(scope, trips, portions.all) } by {
+      scope_covers_its_counts(scope, trips, portions.all)
     }
   }
 }
 
 // The rest of this file is the steps of those four proofs.
 
-spec fn keeps_counts(scope: Scope, trips: [Trip], portions: [Portion]) -> Bool {
+spec fn total_covers_counts(scope: Scope, trips: [Trip], portions: [Portion]) -> Bool {
   (total, counted) = (total_in(scope, trips, portions), boardings_in(trips, scope))
   total >= counted >= 0
     and (uncounted_in(trips, scope) > 0 or total == counted)
     and (total == 0 or any trip in trips { scope.holds(trip.slot) })
 }
 
-proof fn scope_keeps_counts(scope: Scope, trips: [Trip], portions: [Portion]) {
+proof fn scope_covers_its_counts(scope: Scope, trips: [Trip], portions: [Portion]) {
   require go_to_uncounted_trips(portions, trips)
-  claim keeps_counts(scope, trips, portions)
+  claim total_covers_counts(scope, trips, portions)
 }
 
 proof fn portions_agree(study: Study, method: Method, calendar: Calendar) {
@@ -143,8 +143,8 @@ proof fn portions_agree(study: Study, method: Method, calendar: Calendar) {
   claim if study.estimate(method, calendar) returns estimate
       and Portions.of(study.census, method) returns portions {
     go_to_uncounted_trips(portions.all, trips)
-      and are_figures_of(estimate.figures, trips, portions.all)
-      and are_lines_of(estimate.lines, trips, portions.all)
+      and figures_match_portions(estimate.figures, trips, portions.all)
+      and lines_match_portions(estimate.lines, trips, portions.all)
   }
 
   if study.estimate(method, calendar) returns estimate {
@@ -156,13 +156,13 @@ proof fn portions_agree(study: Study, method: Method, calendar: Calendar) {
   }
 }
 
-spec fn are_figures_of(figures: Figures, trips: [Trip], portions: [Portion]) -> Bool {
+spec fn figures_match_portions(figures: Figures, trips: [Trip], portions: [Portion]) -> Bool {
   figures.counted == boardings_in(trips, Scope {})
     and figures.own == own_in(portions, Scope {})
     and figures.borrowed == borrowed_in(portions, Scope {})
 }
 
-spec fn are_lines_of(lines: [Line], trips: [Trip], portions: [Portion]) -> Bool {
+spec fn lines_match_portions(lines: [Line], trips: [Trip], portions: [Portion]) -> Bool {
   every line in lines {
     is_scaled(line) and line.boardings == total_in(Scope { day: line.day }, trips, portions)
   }
@@ -172,10 +172,12 @@ spec fn boardings_of(trip: Trip) -> Int {
   if trip.outcome is :counted(n) { Int(n) } else { 0 }
 }
 
-spec fn has_one_home(parts: [Scope], slot: Slot) -> Bool { parts.count(it => it.holds(slot)) == 1 }
+spec fn is_in_one_part(parts: [Scope], slot: Slot) -> Bool {
+  parts.count(it => it.holds(slot)) == 1
+}
 
 // `within` narrows a part to the trips that it shares with the whole.
-proof fn parts_add_up(
+proof fn scopes_add_up(
   parts: [Scope],
   whole: Scope,
   within: fn(Scope) -> Scope,
@@ -183,7 +185,7 @@ proof fn parts_add_up(
   portions: [Portion],
 ) {
   require go_to_uncounted_trips(portions, trips)
-  require every trip in trips { has_one_home(parts, trip.slot) }
+  require every trip in trips { is_in_one_part(parts, trip.slot) }
   require every part in parts {
     every slot: Slot {
       within(part).holds(slot) == (part.holds(slot) and whole.holds(slot))
@@ -203,7 +205,7 @@ proof fn parts_add_up(
       }
     }
 
-    adds_up(
+    items_add_up(
       parts,
       trips,
       it => it.slot,
@@ -213,7 +215,7 @@ proof fn parts_add_up(
   }
 
   claim parts.sum(it => own_in(portions, within(it))) == own_in(portions, whole) by {
-    adds_up(
+    items_add_up(
       parts,
       portions,
       it => it.slot,
@@ -223,7 +225,7 @@ proof fn parts_add_up(
   }
 
   claim parts.sum(it => borrowed_in(portions, within(it))) == borrowed_in(portions, whole) by {
-    adds_up(
+    items_add_up(
       parts,
       portions,
       it => it.slot,
@@ -241,7 +243,7 @@ proof fn totals_add_up(
   portions: [Portion],
 ) {
   require go_to_uncounted_trips(portions, trips)
-  require every trip in trips { has_one_home(parts, trip.slot) }
+  require every trip in trips { is_in_one_part(parts, trip.slot) }
   require every part in parts {
     every slot: Slot {
       within(part).holds(slot) == (part.holds(slot) and whole.holds(slot))
@@ -250,17 +252,17 @@ proof fn totals_add_up(
 
   claim parts.sum(it => total_in(within(it), trips, portions)) == total_in(whole, trips, portions)
 
-  parts_add_up(parts, whole, within, trips, portions)
+  scopes_add_up(parts, whole, within, trips, portions)
 }
 
-proof fn adds_up<T: Exact>(
+proof fn items_add_up<T: Exact>(
   parts: [Scope],
   items: [T],
   slot_of: fn(T) -> Slot,
   of_item: fn(T) -> Int,
   of_part: fn(Scope) -> Int,
 ) {
-  require every item in items { has_one_home(parts, slot_of(item)) }
+  require every item in items { is_in_one_part(parts, slot_of(item)) }
   require every part in parts {
     of_part(part) == items.sum(item => if part.holds(slot_of(item)) { of_item(item) } else { 0 })
   }
@@ -287,41 +289,41 @@ proof fn kinds_add_up(found: [Detail], trips: [Trip], portions: [Portion]) {
   claim found.sum(it => it.ridership.own) == own_in(portions, Scope {})
   claim found.sum(it => it.ridership.borrowed) == borrowed_in(portions, Scope {})
 
-  parts_add_up(found.map(it => it.scope), Scope {}, it => it, trips, portions)
+  scopes_add_up(found.map(it => it.scope), Scope {}, it => it, trips, portions)
 }
 
-proof fn days_add_up(day: Day, found: [Detail], trips: [Trip], portions: [Portion]) {
+proof fn day_of_details_adds_up(day: Day, found: [Detail], trips: [Trip], portions: [Portion]) {
   require go_to_uncounted_trips(portions, trips)
   require is_division(found.map(it => it.scope), [:month, :route, :day], trips)
   require every detail in found {
     is_ridership_of(detail.ridership, detail.scope, trips, portions)
   }
 
-  claim boardings_on(day, found) == total_in(Scope { day }, trips, portions)
+  claim detailed_on(day, found) == total_in(Scope { day }, trips, portions)
 
   parts = found.map(it => it.scope)
-  adds_up(
+  items_add_up(
     parts,
     trips,
     it => it.slot,
     it => if it.slot.day == day { boardings_of(it) } else { 0 },
     it => if it.day == day { boardings_in(trips, it) } else { 0 },
   )
-  adds_up(
+  items_add_up(
     parts,
     portions,
     it => it.slot,
     it => if it.slot.day == day { it.estimated.own } else { 0 },
     it => if it.day == day { own_in(portions, it) } else { 0 },
   )
-  adds_up(
+  items_add_up(
     parts,
     portions,
     it => it.slot,
     it => if it.slot.day == day { it.estimated.borrowed } else { 0 },
     it => if it.day == day { borrowed_in(portions, it) } else { 0 },
   )
-  prove boardings_on(day, found)
+  prove detailed_on(day, found)
     == parts.sum(it => if it.day == day { total_in(it, trips, portions) } else { 0 })
   prove boardings_in(trips, Scope { day })
     == parts.sum(it => if it.day == day { boardings_in(trips, it) } else { 0 })
@@ -338,7 +340,8 @@ proof fn report_adds_up(
   coverage: Coverage,
   portions: [Portion],
 ) {
-  require go_to_uncounted_trips(portions, trips) and are_figures_of(figures, trips, portions)
+  require go_to_uncounted_trips(portions, trips)
+    and figures_match_portions(figures, trips, portions)
   require report.measure == :boardings and is_report_of(report, trips, coverage, portions)
   claim adds_up_to(figures, report)
 
@@ -361,7 +364,7 @@ proof fn report_adds_up(
     totals_add_up(routes, Scope { month }, it => Scope { route: it.route, month }, trips, portions)
   }
 
-  parts_add_up(months, Scope {}, it => it, trips, portions)
+  scopes_add_up(months, Scope {}, it => it, trips, portions)
 }
 
 spec fn has_totals(row: Row, months: [Scope], trips: [Trip], portions: [Portion]) -> Bool {
@@ -388,7 +391,7 @@ proof fn row_adds_up(
   prove every at, it in months {
     month_of(row, at) == total_in(Scope { route, month: it.month }, trips, portions)
   } by {
-    scope_keeps_counts(Scope { route, month: it.month }, trips, portions)
+    scope_covers_its_counts(Scope { route, month: it.month }, trips, portions)
   }
 
   totals_add_up(months, Scope { route }, it => Scope { route, month: it.month }, trips, portions)
@@ -397,17 +400,17 @@ proof fn row_adds_up(
 proof fn lines_are_shared(rows: [Row], lines: [Line], trips: [Trip], portions: [Portion]) {
   spec routes = rows.map(it => it.scope)
 
-  require go_to_uncounted_trips(portions, trips) and are_lines_of(lines, trips, portions)
+  require go_to_uncounted_trips(portions, trips) and lines_match_portions(lines, trips, portions)
   require is_division(routes, [:route], trips)
   require every at, row in rows {
-    row.annual == lines.sum(line => annual_share(at, routes, line, trips, portions))
+    row.annual == lines.sum(line => route_share(at, routes, line, trips, portions))
   }
 
   claim rows.sum(row => row.annual) == lines.sum(line => line.annual)
 
   places = range_list(0, rows.size)
   prove every line in lines {
-    line.annual == places.sum(at => annual_share(at, routes, line, trips, portions))
+    line.annual == places.sum(at => route_share(at, routes, line, trips, portions))
   } by {
     line_is_shared(line, routes, trips, portions)
   }
@@ -415,8 +418,8 @@ proof fn lines_are_shared(rows: [Row], lines: [Line], trips: [Trip], portions: [
   sum_by_rows_or_columns(
     places,
     lines,
-    (at, line) => annual_share(at, routes, line, trips, portions),
-    at => lines.sum(line => annual_share(at, routes, line, trips, portions)),
+    (at, line) => route_share(at, routes, line, trips, portions),
+    at => lines.sum(line => route_share(at, routes, line, trips, portions)),
     line => line.annual,
   )
 }
@@ -425,7 +428,7 @@ proof fn line_is_shared(line: Line, routes: [Scope], trips: [Trip], portions: [P
   require go_to_uncounted_trips(portions, trips) and is_division(routes, [:route], trips)
   require is_scaled(line) and line.boardings == total_in(Scope { day: line.day }, trips, portions)
   claim line.annual
-    == range_list(0, routes.size).sum(at => annual_share(at, routes, line, trips, portions))
+    == range_list(0, routes.size).sum(at => route_share(at, routes, line, trips, portions))
 
   weights = weights_on(line.day, routes, trips, portions)
   totals_add_up(
@@ -442,7 +445,7 @@ proof fn line_is_shared(line: Line, routes: [Scope], trips: [Trip], portions: [P
     routes.size,
     line.annual,
     weights,
-    at => annual_share(at, routes, line, trips, portions),
+    at => route_share(at, routes, line, trips, portions),
   )
 }
 

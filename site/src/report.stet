@@ -5,7 +5,7 @@ import ./nesting { name_of }
 import ./outline { in_order }
 import ./portions { Portion, Portions, Ridership, is_reported, is_ridership_of, total_in }
 import ./rounding { divide_rounded, is_rounded }
-import ./route_year { annual_share, annual_shares }
+import ./route_year { route_share, route_years }
 import ./scopes { Level, Scope }
 import ./study { Study }
 import ./trips { Day, Trip }
@@ -39,13 +39,13 @@ pub fn Report.of(study: Study, portions: Portions, lines: [Line], measure: Measu
   claim result.system.annual == lines.sum(line => line.annual)
   claim every at, row in result.routes {
     row.annual == lines.sum(
-      line => annual_share(at, result.routes.map(it => it.scope), line, trips, portions.all)
+      line => route_share(at, result.routes.map(it => it.scope), line, trips, portions.all)
     )
   }
 
   census = study.census
   (months, routes) = (divide_in_order(census, :month), divide_in_order(census, :route))
-  annuals = annual_shares(routes, lines, census, portions)
+  annuals = route_years(routes, lines, census, portions)
   columns = months.map(scope => Month {
     scope,
     dates: study.coverage.dates_in(scope),

@@ -7,14 +7,14 @@ import ./trips { Day, Trip }
 import ./year { Line }
 
 // Each route's part of the annual figure.
-pub fn annual_shares(
+pub fn route_years(
   routes: [Scope],
   lines: [Line],
   census: Census,
   portions: Portions,
 ) -> List<Int> {
   claim result.size == routes.size and every at, found in result {
-    found == lines.sum(line => annual_share(at, routes, line, census.trips, portions.all))
+    found == lines.sum(line => route_share(at, routes, line, census.trips, portions.all))
   }
 
   by_line = lines.map(line => share_line(line, routes, census, portions))
@@ -23,7 +23,7 @@ pub fn annual_shares(
 
 fn share_line(line: Line, routes: [Scope], census: Census, portions: Portions) -> List<Int> {
   claim result.size == routes.size and every at, share in result {
-    share == annual_share(at, routes, line, census.trips, portions.all)
+    share == route_share(at, routes, line, census.trips, portions.all)
   }
 
   weights =
@@ -35,7 +35,7 @@ fn share_line(line: Line, routes: [Scope], census: Census, portions: Portions) -
 // The rest of this file is what those claims go by.
 
 // A route's share of a Year line goes by its boardings on that kind of day.
-pub spec fn annual_share(
+pub spec fn route_share(
   at: Int,
   routes: [Scope],
   line: Line,

@@ -67,7 +67,7 @@ pub fn Study.estimate(self, method: Method, calendar: Calendar) -> Estimate {
       }
   }
 
-  // At 100, each line is only scaled, as it was before there was a season.
+  // A season of 100 changes nothing, so each line is only scaled by the calendar.
   claim if calendar.season == 100 {
     every line in result.lines {
       line.dates == 0 or is_rounded(line.annual, line.boardings * line.days_a_year, line.dates)
