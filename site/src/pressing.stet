@@ -31,12 +31,22 @@ action finish() {
   @is_pressed = false
 }
 
-// Every field that's typed in passes its entry through here, and goes on showing it meanwhile.
-pub fn after_click(use_entry: fn()) {
-  @waiting_entries += 1
-  await until not @is_pressed
-  @waiting_entries -= 1
-  await use_entry()
+// Every field that's typed in needs one of these, or it will lose clicks. The field shows `shown`,
+// and passes its entry to `enter`, which runs `on.use` once any click under way has landed.
+pub helper typed_field<T: Copy + Owned>(current: T, on.use: T) {
+  var waiting: T? = none
+  pub live shown: T = @waiting else current
+
+  pub fn enter(entry: T) {
+    @waiting = entry
+    @waiting_entries += 1
+    await until not @is_pressed
+    @waiting_entries -= 1
+
+    // Awaiting this uses the entry even if the click has taken its field away.
+    await on.use(entry)
+    @waiting = none
+  }
 }
 
 // A click that takes figures off the page has to wait for the entry that it held back.

@@ -184,3 +184,12 @@ test "a minimum or a number of days that's refused gets a notice, and the field 
     tab.click("Dismiss")
   }
 }
+
+test "an entry is used even if the click takes its field away" {
+  (field, entry, annual) =
+    [("Season adjustment", "80", "1,917,855"), ("Saturdays a year", "0", "2,129,312")][each(0, 1)]
+  tab = open_year(1366, 768)
+  tab.type(field, entry)
+  press_and_release(tab, "Months")
+  expect text_of(tab, "#annual, [role=tab][aria-selected=true]") == "{annual} | Months"
+}

@@ -4,7 +4,7 @@ import extra/sortable { Sortable }
 import ../choices
 import ../expansion { Minimum }
 import ../nesting
-import ../pressing
+import ../pressing { typed_field }
 import ../scopes { Level }
 
 pub view MethodBar() {
@@ -57,8 +57,7 @@ view Levels() {
 
 // A typed minimum arrives just after the slider's `on.input`, so the slider needs `on.change` too.
 view MinimumField() {
-  var waiting: Minimum? = none
-  live shown: Minimum = @waiting else choices.minimum
+  live field = typed_field<Minimum>(choices.minimum, on.use: choices.set_minimum(value))
 
   <div class="minimum">
     <label class="eyebrow" for="minimum">"Counts a group needs"</label>
@@ -74,12 +73,8 @@ view MinimumField() {
     <input
       id="minimum"
       inputmode="numeric"
-      value={@shown}
-      on.change={
-        @waiting = value
-        await pressing.after_click(() => choices.set_minimum(value))
-        @waiting = none
-      }
+      value={@field.shown}
+      on.change={await @field.enter(value)}
     />
   </div>
 }

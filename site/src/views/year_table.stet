@@ -2,7 +2,7 @@
 import extra/data_table { column }
 import ../calendar { DayCount, Extent, Season }
 import ../choices
-import ../pressing
+import ../pressing { typed_field }
 import ../warnings
 import ../workspace
 import ../year { Line }
@@ -52,18 +52,16 @@ pub view YearTable() {
 }
 
 view DaysField(line: Line) {
-  var waiting: DayCount? = none
-  live shown: DayCount = @waiting else choices.calendar.days(line.day)
+  live field = typed_field<DayCount>(
+    choices.calendar.days(line.day),
+    on.use: choices.set_days(line.day, value),
+  )
 
   <input
     inputmode="numeric"
     aria-label="{line.day.plural} a year"
-    value={@shown}
-    on.change={
-      @waiting = value
-      await pressing.after_click(() => choices.set_days(line.day, value))
-      @waiting = none
-    }
+    value={@field.shown}
+    on.change={await @field.enter(value)}
   />
 }
 
@@ -92,10 +90,11 @@ view Explanation() {
 // This reads its own text, since a field that holds a number refuses in the browser's words, and
 // says nothing when it's left empty.
 view SeasonField() {
-  var waiting: Text? = none
   var refused: Text? = none
+  live field =
+    typed_field<Text>(@refused else "{choices.calendar.season}", on.use: use_or_refuse(value))
 
-  fn enter(text: Str) {
+  fn use_or_refuse(text: Str) {
     if text.trim().to_int() is some(number) and Season.of(number) is some(season) {
       choices.set_season(season)
       @refused = none
@@ -112,12 +111,8 @@ view SeasonField() {
         inputmode="numeric"
         aria-invalid={@refused is not none}
         aria-describedby="season-notes"
-        value={@waiting else @refused else "{choices.calendar.season}"}
-        on.change={
-          @waiting = value
-          await pressing.after_click(() => enter(value))
-          @waiting = none
-        }
+        value={@field.shown}
+        on.change={await @field.enter(value)}
       />
       "%"
     </div>
