@@ -2,10 +2,11 @@
 import json { Json }
 import ./trips { Day }
 
-pub type DayCount = Int where 0 <= it <= 366, "Enter from 0 to 366 days."
+pub type DayCount = Int where 0 <= it <= 366
 
-// An average day of the year, as a percentage of one on the trips' dates.
-pub type Season = Int where 50 <= it <= 200, "Enter from 50 to 200 percent."
+// An average day of the year, as a percentage of one on the trips' dates. `SeasonField` gives
+// these limits in its refusal.
+pub type Season = Int where 50 <= it <= 200
 
 // How much of a year the analyst says that the trips are.
 pub table Extent | label: Str {

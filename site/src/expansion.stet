@@ -6,7 +6,7 @@ import ./tallies { Tally, boardings_in, canceled_in, counted_in, is_tally_of, un
 import ./trips { Trip }
 
 // How many counted trips a group needs before its average is trusted.
-pub type Minimum = Int where it >= 1, "A group needs at least one count."
+pub type Minimum = Int where it >= 1
 
 pub data Method { levels: List<Level>, minimum: Minimum }
 
