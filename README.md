@@ -1,174 +1,236 @@
 # Ridership from sampled trips
 
-Only some of a transit agency's buses carry passenger counters. This page expands their counts into an annual figure, and shows how much of it was counted, how much was estimated from a group's own average, and how much was borrowed from a broader group. It has no server, and keeps your trips in your browser.
+Only some of a transit agency's buses carry passenger counters. This page expands their counts into an annual figure, and shows how much was counted, how much was estimated, and where extra counts would help most. It has no server, and keeps your trips in your browser.
 
-It's written in Stet, whose pages are experimental. It has only been tried in Chromium.
+It's written in Stet, whose pages are experimental, and it has only been tried in Chromium.
 
-## Using it
+## Its words
 
-It opens on four weeks of a made-up agency, whose true figure is known.
+- A **trip** is one run of a bus on one date. It was **counted**, **uncounted** or **canceled**, and its **boardings** are the riders who got on.
+- A **kind of day** is the schedule that a date ran, which is Weekday, Saturday or Sunday/holiday.
+- A **nesting** is the order of the **levels** that divide the trips, chosen from Service type, Route, Day, Period and Month. The **outline** shows the result as a tree. A **group** is at its bottom, and the lines above it are its **ancestors**, up to "Whole system".
+- The **minimum** is how many counted trips it takes to trust an average.
+- A group's **estimate** is the boardings on its uncounted trips. A group that meets the minimum uses its **own average**. Any other **climbs** through its ancestors, and **borrows** the average of the first that meets it, which is its **lender**.
+- The **calendar** says how many days a year run each kind of day. A **Year line** scales one kind of day's boardings up to those days, and the **annual figure** is the sum of the three lines.
+- The **season** is a percentage that adjusts the Year lines, for dates that are busier or quieter than usual.
+- The **headline** is the annual figure at the top of the page, with its parts. It shows the **shift** from the **baseline**, which is a nesting that you can pin.
 
-1. **Paste your trips**, as two tables from a spreadsheet or two CSV files. Edits that you haven't used yet stay in the dialog until you discard them, and the browser asks before a reload loses them.
-2. **Nest them** by service type, route, day, period and month. Drag the levels, remove some, or pick one of the 65 nestings from the chart. The headline shows the shift from a baseline, which you can pin.
-3. **Outline** has every group. Select one to see its climb, its sum and the counts behind its average.
-4. **Where to count** ranks the groups by the borrowing that extra counts would replace in a year, in all or per count. That list and the outline can be downloaded.
-5. **Compare** lists those 65 nestings, and **Year** shows how your dates were scaled, and lets you say whether they're a whole year, or adjust them for the season.
-6. **Months** gives each route's boardings by month and for a year, or its average weekday, Saturday or Sunday. The table and its details can be downloaded.
+## Try it
+
+Run `stet run --watch`, which needs Node 22.15 or later, and open the address that it prints. The page opens on four weeks of a made-up agency, whose true figure is known.
+
+Press "Paste your trips", and paste this under "Trips operated":
+
+```csv
+date,trip,service type,route,period,status
+2026-10-05,101,Local,7,Midday,
+2026-10-05,102,Local,7,Midday,
+2026-10-05,103,Local,7,Midday,
+2026-10-05,104,Local,7,Midday,Canceled
+2026-10-05,201,Local,8,Midday,
+2026-10-05,202,Local,8,Midday,
+```
+
+Paste this under "Trips counted":
+
+```csv
+date,trip,boardings
+2026-10-05,101,40
+2026-10-05,102,60
+2026-10-05,201,20
+```
+
+1. Press "Use these trips". The figure is **30,000**, which is the 120 counted boardings times 250 weekdays. The page warns that three counts are too few to estimate from, and that you have no weekend.
+2. Set the minimum, "Counts a group needs", to 2. Route 7 gives its uncounted trip its own average of 50. Route 8 has just one count, so it borrows Local's average of 40. That makes 210 boardings, and the figure is **52,500**.
+3. Open "Where to count". One more count on route 8 would replace **10,000** borrowed boardings a year.
+4. Remove Route from the nesting. Both uncounted trips now get 40, so the figure is **50,000**, a shift of **−2,500 (−4.8%)**.
+
+You can also drag the levels, or pick a nesting from the chart. Select a group under **Outline** to see its climb, its sum and the counts behind its average. **Compare** lists the chart's nestings, **Year** has the calendar and the season, and **Months** gives each route's boardings by month. The outline, the ranked list under **Where to count**, and the months can be downloaded.
+
+## What's proved, and what's only tested
+
+Each subject below says which of its rules are proved. All the rest is only tested, including the baseline's shift and everything that's drawn.
+
+**Proved** rules hold for any trips and settings, whenever the calculation finishes. The names in parentheses are the files in site/src that have the claims. The proofs begin once your tables have been read, so they don't show that the right columns were picked. They don't reach the screen either. That the page uses your settings, and shows each answer in the right place, is only tested.
+
+**Only tested** rules are tried on examples and generated tables, and by page tests, mostly of a small town that was worked out by hand. A slow model, which goes trip by trip, also checks the Year lines, the ranked list's years, the chart's nestings and the months.
+
+Two things are checked as the page runs: that no sum overflows, and that each group in the ranked list needs at least one count. A failure of either stops the calculation, and gives no figure.
+
+## The rules
+
+### Groups and their estimates
+
+Proved:
+
+- Every operated trip belongs to exactly one group. Two trips share one just when they agree at each level. A trip's month is that of its date, whatever its start time. (expansion, scopes, trips)
+- Counted boardings are never replaced by estimates. Each group keeps exactly those counted on its trips. Its estimate is for its uncounted trips alone, and is never negative. (expansion)
+- A group with enough counts uses its own average. A group borrows just when it has uncounted trips, has too few counts, and has an ancestor with enough. It takes the average of all the counted trips under the nearest such ancestor. An estimate is the uncounted trips at that average, to the nearest boarding. (expansion)
+- A borrower names its lender in full, as in "Borrows from Local › 7 Harbour", and no other group is said to borrow. Its row in a download ends with the same words, and its climb marks the same ancestor. (nesting, outline, exports, climb)
+- The headline has each counted boarding, estimate and trip once, under the right label. If even the whole system has too few counts, nothing is estimated, and it reports every uncounted trip as left out. Otherwise it leaves out none. (study)
+
+Only tested:
+
+- The minimum is at least 1, and starts at 5. The nesting starts as Service type › Route › Day › Period. No nesting repeats a level, which the proof of names supposes.
+- The outline's higher lines add up their groups, and none is scaled. The downloads of the outline and the ranked list have each of their groups once, with its figures.
+- Routes go in order of number, so 9 is before 12. Names that tie, such as 07 and 7, go by their characters, so that the order of the pasted rows moves no boarding. Months are named like "Jul 2026", and go in order of time.
+- No two lines have the same full name. A name that has a ›, begins with “ or is "Whole system" is quoted there and in the Months table, as in Local › “Downtown › Airport”. One that's too long for the climb is cut short, and the side panel's heading has it in full.
+- The chart and Compare have the 65 nestings of the four levels other than Month. While yours has Month, each has it at that depth, or last if it's too short. So they always include yours, but perhaps not the baseline.
+
+### The annual figure
+
+Proved:
+
+- Before they're scaled, the Year lines add up to the headline's boardings. A counted boarding goes to its trip's kind of day. An estimate is shared among the kinds of day by their uncounted trips, each share is less than one boarding from exact, and a kind with no such trips gets nothing. (year, shares)
+- Unless the trips are a whole year, each line is divided by its dates in the data, multiplied by its days in the calendar and by the season, and rounded once, with a half going up. That can come to less than was counted. No line has boardings but no dates. (year, study)
+
+Only tested:
+
+- The calendar starts at 250 weekdays, 52 Saturdays and 63 Sundays and holidays, and each takes 0 to 366. While it's in use, Year warns if they don't come to 365 or 366.
+- The page warns if the calendar runs a kind of day that your trips don't cover, or scales down trips that lie within one year.
+- Every annual figure follows the calendar, the season and your choice about a whole year. That includes the baseline, the chart, Compare, the ranked list, the routes' years, the downloads and the sample's true figure. The headline says whether it's scaled.
+- One trip that ran on a mistyped date, or was dated by the clock after the last midnight, makes a whole day. That lowers the average day, with no warning.
+- Nesting by Month doesn't fill in months that aren't in the data. A year that's scaled from October is a year of Octobers, until you set the season.
+
+### A whole year
+
+Proved:
+
+- Under Year, "A whole year" always takes the trips as one, and "Part of a year" never does. "Go by the dates" does just when they ran on at least 240 dates, spanning 360 to 366 days, with at most a week from one to the next. (coverage)
+- A whole year is neither scaled nor adjusted for the season. Its figure is each counted boarding and each estimate once, so it's never below what was counted. (year, study)
+
+Only tested:
+
+- The choice starts at "Go by the dates".
+- The page warns if a whole year lists fewer than 365 days, since the others add nothing, or if the dates on which trips ran span more than 366. Those warnings, and the one about scaling down, point to the choice.
+- A whole year's lines show a season of 100%, and the page says why beside the field. Your percentage is kept, and applies if you choose "Part of a year".
+
+### The season
+
+Proved:
+
+- A season of 100 changes nothing. At any percentage, every line is adjusted by the one that's worked out for the headline. (study)
+
+Only tested:
+
+- "Season adjustment" starts at 100, and takes a whole percentage from 50 to 200. Anything else is refused with "Enter from 50 to 200 percent.", and stays in the field to be mended.
+- The Year table has a column for it. The headline mentions it only when the figure is adjusted, as in "Adjusted to 80% for the season."
+- The page warns if it takes a Year line below its boardings in the data, for trips that lie within one year.
+
+### Canceled trips
+
+Proved:
+
+- Canceled trips add nothing. Adding or removing them changes no group's boardings, estimate or lender, none of the headline's counted, own and borrowed boardings, and no kind of day's boardings. (cancellations)
+- They can change the annual figure only by adding a wholly canceled date, which lists a trip but ran none. That's a day with no riders, so it can lower the figure, but never raises it. (cancellations)
+- Each such date is found once, earliest first, and no other date is. (study)
+
+Only tested:
+
+- Whenever the figure is scaled, the page warns of those dates, says how many there are, and names the earliest three.
+- They don't help the dates to pass as a year. So for the exact figure of a year with a strike of a week or more, choose "A whole year".
+- Canceled trips move no boarding between months or routes, and a canceled row's spelling regroups no other trip.
+
+### Where to count
+
+Proved:
+
+- The list has each borrowing group once, with the fewest extra counts that would end its borrowing. Its "Boardings borrowed" aren't scaled, and add up to the headline's. (priorities)
+- "Borrowed a year" takes the group's share of each Year line, scales and adjusts it as that line is, rounds it to the nearest boarding, and adds the three up. For a whole year, that's just its estimate. (group_year, priorities)
+- No group is above one that borrows more in a year, either in all or per extra count, as you choose. Ratios are compared exactly, and "Replaced per count" is rounded to the nearest boarding. (priorities)
+- A plan takes groups from the top of the list, and adds up their counts and what they borrow in a year. The plan that takes them all replaces all of it. (priorities)
+
+Only tested:
+
+- Groups that tie stay in the order of their first rows in the trips operated.
+
+### Months
+
+The table has a row for the whole system and one for each route, whatever the nesting. It shows boardings, or an average weekday, Saturday or Sunday. Only its last column of boardings, "A year", is scaled or adjusted.
+
+Proved:
+
+- Each row's months add up to its total, each column's routes to the system's figure, and the system's total to the headline's. The bars' three parts add up to the headline's three. (reconciliation)
+- A route's month never has fewer boardings than were counted on it, and has just those if it has no uncounted trips. A group's whole estimate goes to its own uncounted trips, and none of another's does. (reconciliation, portions)
+- "A year" shares each Year line among the routes, by their boardings on that kind of day, with the running total rounded down. The routes add up exactly to the annual figure. (route_year, reconciliation)
+- An average is its boardings over the whole system's dates of that kind in the column, wholly canceled ones included, to the nearest boarding. A figure is missing just where no such trip is listed. (report)
+- The rows for "Download details" have each trip once. They add up exactly to the headline's counted, own and borrowed boardings, and to each Year line's boardings. (details, reconciliation)
+- If a trip is estimated from an average that has another month's count, one of the two warnings about months below is due. (warnings)
+
+Only tested:
+
+- An estimate is shared by its uncounted trips. They're taken by kind of day, then month, then route, and the running total is rounded down.
+- Each month that lists a trip has a column, in order, and routes go in the outline's order. A missing figure is a dash, and trips that were all canceled give 0. Each average takes the kind of day that it names, but the bars and the headings' dates are for all kinds. The table scrolls under its headings and routes, and has 200 rows to a page.
+- While Month isn't in the nesting, the tab warns that months share their averages, if trips ran in several months and some group has an estimate, even of 0. It does the same for routes and Route.
+- While Month is in the nesting, it warns if any group borrows, even 0, from an ancestor whose trips ran in several months. It gives those groups' estimates, added up and unscaled, and unless Month is first, says to move it up.
+- "Download table" has the table as shown, with all its rows, blanks for dashes, and headings such as "Jul 2026 (31 dates)". "Download details" has a row for each month, route and kind of day that lists a trip, in that order. Its "Days" is the average's divisor.
+
+### Columns
 
 | Table | Needs | May have |
 |-|-|-|
 | Trips operated | date, trip, route | service type, period or start time, day type, status or canceled |
 | Trips counted | date, trip, boardings | |
 
-Other usual headings work too, in English or French, but two for one thing may be refused, as told below. Dates have the year first.
+Only tested:
 
-## The rules, and what's proved
+- The other English and French headings in site/src/columns.stet work too. Any column that isn't read gets a note. The counts' own route and status aren't read or checked.
+- Headings ignore case, accents and punctuation. So "% boardings" is refused beside "boardings", but alone or beside "count", it's read as the counts.
+- Known headings for one thing that's read from a table are rivals, even if their cells agree. If just one is route, service type, period, start time, day type, status or boardings, as the dialog asks, it's read. Otherwise the tables are refused, with those headings named, until you rename or remove all but one. So two dates are always refused, and so are two yes-or-no columns such as "canceled". A period and a start time aren't rivals, and nor are a status and "canceled".
+- The trip's column has its own rule. Each table picks the first that it has of trip, trip id, trip number, trip no, id and voyage. If one also has the other's pick, both use that. Otherwise the two picks are taken to hold the same names, and a heading that neither picks is never used.
+- The trip's heading has to tell a date's trips apart, so under "trip number", two trips with one number are refused even if their ids differ. It's also taken to mean the same in both tables. If one names its trips under "id", and the other numbers its rows under it, rename one.
+- The order of the columns, apart from the trip's, changes no figure.
 
-These rules are proved for any trips, nesting, minimum, calendar, season adjustment and choice of year, whenever the calculation finishes. The names in parentheses are files in site/src.
+### Rows
 
-**The proofs begin once your tables have been read.** They don't show that the right columns were picked. A count that matches no trip that ran is left out, with a note, and isn't among the "counted boardings" below.
+Proved:
 
-### The brief's rules
+- Once the rows are read, a count goes to the trip with the same date and name, unless that was canceled. No trip is there twice, and no date has two kinds of day. (matching, reading)
 
-- **Counted boardings are never replaced by estimates.** Each group keeps exactly the boardings counted on its trips, and together the groups have each counted boarding once. An estimate is for the uncounted trips alone, and is never negative. (expansion)
-- **Canceled trips add nothing.** Adding or removing them changes no group's boardings, estimate or lender, none of the headline's counted, own and borrowed boardings, and no kind of day's boardings. They can change the annual figure only by adding a date on which nothing ran. That can lower the figure, but never raises it. (cancellations)
-- **A group borrows only from its nearest sufficiently sampled ancestor.** It borrows just when it has uncounted trips, has too few counts, and has such an ancestor. Its estimate is its uncounted trips at that ancestor's average, to the nearest boarding. A group with enough counts uses its own average. (expansion)
-- **It names that ancestor.** The name is given in full, as in "Borrows from Local › 7 Harbour" or "Borrows from Whole system", and no other group is said to borrow. A group's row in the outline's or the ranked list's download ends with the same words, and its climb marks the same ancestor. (nesting, outline, exports, climb)
-- **Every operated trip belongs to exactly one bottom-level group.** Two trips share one just when they agree at each level of the nesting. (expansion, scopes)
+Only tested:
 
-### From the groups to the annual figure
+- Good tables are accepted, and no row is lost. There has to be a trip, but there needn't be a count.
+- Dates have the year first. Trip names must match exactly, so `a1` isn't `A1`, and `007` isn't `7`. Extra spaces and invisible characters are dropped from every cell.
+- A blank route, service type or period makes a group of its own, such as "No route", which a cell with those words joins. Names that differ only in case or accents are one group.
+- A trip with no period goes by its start time. Periods begin at 4:00 (Early), 6:00 (AM peak), 9:00 (Midday), 15:00 (PM peak), 18:00 (Evening) and 22:00 (Night). A start from 24:00 to 47:59 is Night too, since it ends its service day.
+- A count of 0 is a real count. A row with a blank count is only noted, and isn't compared with its trip's other rows. A repeated row is noted, and used once.
+- A count for a trip that's canceled or isn't listed is noted and left out, so it isn't among the counted boardings in any rule above.
+- A row that would need a guess stops both tables from being used until it's mended. That includes two rows for one trip that differ in any column, a date with two day types, a trip that's both operated and canceled, and a quote that runs on into a later row.
 
-- **The headline** has each counted boarding, each group's estimate and each trip once, under the right label. If the whole system has too few counts, it reports every uncounted trip as left out. Otherwise it leaves out none. (study)
-- **The Year lines,** one for each kind of day, add up to those same boardings before they're scaled. A counted boarding goes to its trip's kind of day. A group's estimate is shared among the kinds of day by their uncounted trips. Each share is less than one boarding from exact, and a kind with no such trips gets nothing. (year, shares)
-- **The annual figure** is the sum of the scaled lines. Unless the trips are a whole year, each line is divided by its dates in the data, multiplied by its days in the calendar and by the season's percentage, and rounded once, with a half going up. That can come to less than was counted. No line has boardings but no dates. (year, study)
-- **A season adjustment of 100 changes nothing.** At any percentage, every line is adjusted by the one that's worked out for the headline. (study)
-- **A whole year isn't scaled or adjusted.** Its figure is each counted boarding and each estimate once, so it's never below what was counted. The trips always count as a whole year under "A whole year", and never under "Part of a year". Under "Go by the dates", the limits given below decide. (year, study)
-- **A wholly canceled date** is one that lists a trip and ran none. Each is found once for the warning, earliest first, and no other date is. (study)
+### Pasting, typing and saving
 
-### Routes and months
+Only tested:
 
-- **The rows for "Download details" add up** exactly to the headline's counted, own and borrowed boardings, and to each Year line's boardings. Each trip is in just one row. (reconciliation, report)
-- **The table of boardings adds up.** Each row's months come to its total, each column's routes to the system's figure, and the system's total is the headline's. The bars' three parts come to the headline's three. (reconciliation)
-- **The routes' "A year" figures add up** exactly to the annual figure. Each is the sum of its shares of the Year lines, by its boardings on that kind of day, with the running total rounded down. (reconciliation, report)
-- **A route's month never has fewer boardings than were counted on it,** and has just those if it has no uncounted trips. (reconciliation)
-- **A group's whole estimate goes to its own uncounted trips,** and none of another's does. How it's split among their months and routes is only tested. (portions)
-- **Months never share an average without a warning.** If an uncounted trip is estimated from an average that has another month's count, then one of the Months tab's two warnings about months is due. That there's none when it isn't needed, and the boardings that it gives, are only tested. (report)
-- **An average** is its boardings over the whole system's dates of that kind in the column, to the nearest boarding. The table lacks a figure just where no such trip is listed. (report)
-- **A trip's month is that of its date.** No trip can be made with another. (trips)
-
-### The ranked list and the pasted tables
-
-- **The ranked list** has each borrowing group once, with the fewest extra counts that would end its borrowing. No group is above one that would replace more in a year, in all or per count, and ratios are compared exactly. Its "Boardings borrowed" add up to the headline's. (priorities)
-- **What a group borrows in a year** is the sum of its estimate's shares, each scaled and adjusted as its Year line is, to the nearest boarding. Where nothing is scaled, that's just its estimate. (priorities, year)
-- **A plan's totals** are those of the groups that it takes from the top of the list. The plan that takes them all replaces exactly what they borrow in a year. (priorities)
-- **Once the rows are read,** a count goes to the trip that was read with the same date and name, unless that was canceled. No trip is there twice, and no date has two kinds of day. (matching, reading)
-
-### Where the proofs stop
-
-The proofs don't reach the screen. That the page runs these calculations with the settings that you chose, and shows their answers in the right places, is only tested.
-
-| Only tested | By |
-|-|-|
-| Reading the pasted text into rows, and that none is lost | Examples, and generated tables with stray quotes, near repeats and odd spaces |
-| Which column each heading stands for | Examples, and generated mixes of headings, for the trip's column in pairs of tables |
-| That rival columns are refused, and that the order of the columns, apart from the trip's, changes no figure | Those mixes, in several orders |
-| That a table gives the same figures whether it's pasted or opened | Page tests of each kind of line end, in long tables and short |
-| That a canceled row's spelling regroups no other trip | Generated tables |
-| That good tables are accepted, and that all their rows go to be matched | Examples |
-| Adding groups up into the outline's higher lines | Generated trips |
-| That the outline's and the ranked list's downloads have each group once, with its figures, and survive being written as CSV | Reading back both files, for generated trips |
-| That no two lines of the outline have the same full name | Pairs of awkward names |
-| That no nesting repeats a level, which the proof of names supposes | All 326 |
-| That the 65 nestings have yours, and Month at its depth | All 326 |
-| The figures in Compare and the chart | A slow model, on all 65 nestings of a small town, with Month at each depth and without it |
-| The baseline's figure, and the shift from it | Page tests |
-| How an estimate is split among months and routes, and that canceled trips don't change that | A slow model that goes trip by trip, in portions.tests, for generated trips |
-| That the warning about borrowing across months is given only when it's needed, and its boardings | That model, and page tests |
-| The order of the months, routes and details, that each lists a trip, and which kind of day an average takes | That model, and examples |
-| The months' names, the table's headings, and its two downloads | Examples, read back from the page |
-| The order of groups that tie, and the sample's true figure | Examples |
-| Reading and refusing what's typed for the season | Page tests |
-| That the first click after typing works | Page tests of each field and each kind of control, by mouse and by finger |
-| The warnings, saving, drafts, and all that's drawn | Page tests, mostly of that town, which was worked out by hand |
-
-A slow model, in study.tests, also works out the Year lines, the annual figure and what each group borrows in a year, for generated trips, calendars, seasons and choices. Each limit of a whole year is tested from both sides. A script opens 525,600 trips in the built page, which holds it up for a few seconds, reads back their months, and adjusts them for the season. With that many, it takes a second or two to add or move Month, or while it's in the nesting, to change the minimum, the calendar or the season. Another script pastes a million rows into each table by Ctrl+V, and times that against a file. The dialog takes them in about two seconds, of which one is the browser's reading of the clipboard.
-
-**Checked as it runs:** that no sum overflows, and that each group in the ranked list needs at least one count. A failure of either stops the calculation, and gives no figure.
-
-## Where the brief is silent
-
-- **Enough** is five counted trips, until you change it. An ancestor's average is that of all its counted trips.
-- **What you type for the minimum, the days or the season** is used or refused when you press Enter or leave the field. If you leave it by a click, the page stays still until you let go, so that the click works. A download has your entry.
-- **If even the whole system has too few counts,** nothing is estimated, and the page says how many trips that leaves out.
-- **Where a table has several columns for one thing that's read from it,** the one that's headed as the dialog asks is read, and the others are noted. The dialog asks for route, service type, period, start time, day type, status and boardings. If none is headed so, or two are, the tables are refused, with those headings named, until you rename or remove all but one. Several date columns are always refused in that way. The trip's column has its own rule, below. This has limits:
-  - Headings ignore case, accents and punctuation, so "% boardings" is "boardings". Beside "boardings" it's refused, but alone or beside "count", it's read as the counts.
-  - Only the headings that the page knows are rivals, which are listed in site/src/sheet.stet. "clock date" is just noted. The cells aren't compared, so two columns that agree are refused too.
-  - The counts are read only for their date, trip and boardings, so they may have any number of columns for a route.
-  - A period and a start time are two things, and so are a status and a yes-or-no column such as "canceled". The dialog doesn't ask for that last one, so two of them are always refused.
-- **Each table picks its trip column,** which is the first that it has of trip, trip id, trip number, trip no, id and voyage. Where they pick different headings, and one also has the heading that the other picked, both use that one. The columns that aren't read are noted. This has limits:
-  - Trip names must match exactly, so `a1` isn't `A1`, and `007` isn't `7`.
-  - If neither table has the other's pick, the two picks are taken to hold the same names. A heading that neither picks is never used, even if both have it.
-  - A heading is taken to mean the same in both tables. If one names its trips under "id", and the other numbers its rows under it, rename one of them.
-  - The heading that's used has to tell a date's trips apart. If it's "trip number", two trips with one number are refused, even if their ids differ.
-- **A count for a canceled trip** is left out, and so is one for a trip that isn't listed. Each is noted, as are repeated rows, blank counts and columns that weren't read. A count of 0 is a real count.
-- **A row with a blank count** is only noted, and isn't compared with other rows for its trip.
-- **The counts' own route and status aren't checked.** A count goes to the trip with its date and name, and the trips operated give that trip's route and say whether it ran.
-- **A row that would need a guess** stops both tables from being used until it's mended. That includes two rows for one trip that differ in any column (unless one has a blank count), a date that's given two day types, a trip that's marked both operated and canceled, and a quote that runs on into a later row.
-- **A table of more than 600,000 bytes is too long to edit** in the dialog, which gives just its number of lines. A paste that long replaces what's in its field, as a file does, and so does text that's dragged in. A shorter paste goes in at the cursor, and does nothing to a table that's too long to edit. Lines may end in any mix of CR and LF, so a table reads the same whether it's pasted or opened.
-- **Saved trips are read again on each visit.** If they have a mistake, such as rival columns that an earlier version took, there's no figure until it's mended. Their text is kept under "Edit your trips". A table that's too long to edit there has to be mended where it came from, and pasted or opened again. If they can't be opened, the page shows the sample and says so.
-- **A blank route, service type or period** makes a group of its own, such as "No route", which a cell that has those words joins. Names that differ only in case or accents are one group. Extra spaces and invisible characters are dropped from every cell.
-- **The annual figure** is each schedule's average day times 250 weekdays, 52 Saturdays and 63 Sundays and holidays, which you can change, unless the trips are a whole year. The page warns if the calendar scales down trips that lie within one year. It's then adjusted for the season, if you ask. The outline isn't scaled.
-- **You say whether the trips are a whole year,** under Year. The choice is kept with the calendar. Every annual figure follows it, including the baseline, the chart, Compare and the sample's true figure, and the headline says whether its figure is scaled. The warnings about a short, long or scaled-down year point to it.
-  - **Go by the dates** is the default, also for choices that were saved without one. The trips are a whole year if they ran on at least 240 dates, spanning 360 to 366 days, with at most a week from one to the next.
-  - **A whole year** scales nothing, whatever the dates.
-  - **Part of a year** always scales by the calendar.
-- **A whole year gets a warning** if it lists fewer than 365 days, since the others add nothing, or if the dates on which trips ran span more than 366.
-- **A stray trip that ran makes a whole day.** One trip on a mistyped date, or dated by the clock after the last midnight, adds that date to the data and lowers the average day, with no warning.
-- **A date whose trips were all canceled** is a day with no riders, so it lowers the average day. Whenever the figure is scaled, the page warns of such dates, says how many there are, and names the earliest three. They don't help the dates to pass as a year, so for the exact figure of a year with a strike of a week or more, choose "A whole year".
-- **The ranked list goes by what each group borrows in a year.** Its estimate is shared among the kinds of day as in the Year lines, each share is scaled and adjusted as its line is, to the nearest boarding, and they're added up. Both orders, "Replaced per count" and the plan's totals go by that figure, "Borrowed a year". "Boardings borrowed" isn't scaled, and adds up to the headline's. Groups that tie stay in the order of their first rows in the trips operated.
-- **A name that could be misread** is quoted within a group's full name, as in Local › “Downtown › Airport”. That's one that has a ›, begins with “ or is "Whole system".
-- **A name that's too long for the climb** is cut short there, so that its count stays in the side panel. The panel's heading has it in full.
-- **A start time's period** begins at 4:00 (Early), 6:00 (AM peak), 9:00 (Midday), 15:00 (PM peak), 18:00 (Evening) or 22:00 (Night). A start from 24:00 to 47:59, such as 28:30, is Night too, since it ends its service day.
-
-## Months
-
-- **Month is a fifth level,** which isn't in the default nesting. A trip's month is that of its date, whatever its start time. Months are named like "Jul 2026", and go in order of time.
-- **The chart and Compare keep to 65 nestings,** which are all those of the other four levels. While Month is in yours, each has Month put in at that depth, or last if it's too short. The baseline stays as pinned, so it may not be among them.
-- **The Months tab** has a row for the whole system and one for each route, whatever the nesting. Each month that lists a trip has a column, even if all its trips were canceled. A dash means that no such trip is listed, and trips that were all canceled give 0. The table scrolls under its headings and its routes, and a page of it has 200 rows.
-- **A counted boarding** goes to its own trip's month and route. **A group's estimate** is shared by its uncounted trips. They're taken by kind of day, then month, then route, and the running total is rounded down. Months are never scaled.
-- **Routes go in the outline's order,** so 9 is before 12. Names that tie there, such as 07 and 7, go by their characters, both here and in the outline, so that the order of the pasted rows moves no boarding. A name that could be misread is quoted in the table, as it is in a full name.
-- **"A year"** shares each Year line's annual figure among the routes, by their boardings on that kind of day, again rounding the running total down.
-- **An average day** is that kind of day's boardings divided by the whole system's dates of that kind in the column, wholly canceled ones included, to the nearest boarding. The bars, and the dates in each heading, are for all kinds of day whichever is shown.
-- **The tab warns that months share their averages** if trips ran in several months, some group has an estimate, even of 0, and Month isn't in the nesting. It does the same for routes and Route.
-- **While Month is in the nesting, it warns of borrowing across months** if any group borrows, even 0, from an ancestor whose trips ran in more than one month. A month whose trips were all canceled isn't one of those. The warning gives those groups' estimates, added up and unscaled, and unless Month is first, says to move it up.
-- **"Download table"** has the table as shown, with all its rows, blanks for dashes, and headings such as "Jul 2026 (31 dates)". **"Download details"** has a row for each month, route and kind of day that lists a trip, in that order. Its "Days" is the average's divisor.
-- **Nesting by Month doesn't fill in the months that aren't in the data.** A year that's scaled from October is a year of Octobers, until you set the season adjustment.
-- **Months change none of these:** the limits of matching, the warning about days that your trips don't cover, and that the choice under Year outlasts a paste.
-
-## The season
-
-- **"Season adjustment",** under Year, is a whole percentage from 50 to 200. It starts at 100, also for choices that were saved without it. It's kept with the calendar, so it outlasts a reload and a paste.
-- **Anything else is refused** with "Enter from 50 to 200 percent.", and stays in the field to be mended. The last good value stays in use.
-- **Each Year line is multiplied by it,** and rounded just once, at the end, to the nearest boarding, with a half going up. So is each kind of day's share in "Borrowed a year" and in the sample's true figure. The Year table has a column for the step.
-- **Every annual figure follows it:** the headline, the baseline, the chart, Compare, the sample's true figure, the routes' "A year", "Borrowed a year", the plans and the downloads. The outline, "Boardings borrowed", and the months' boardings and averages don't.
-- **The headline says when its figure is adjusted,** as in "Adjusted to 80% for the season." Otherwise it says nothing of the season.
-- **A whole year isn't adjusted,** since it has every season. Its lines show 100%, and the page says why beside the field. Your percentage is kept for trips that are scaled, so to adjust such trips, choose "Part of a year".
-- **The page warns if the adjustment takes a Year line below its boardings in the data,** for trips that lie within one year, as it does when the calendar scales them down.
+- A table can be pasted from a spreadsheet or opened as a CSV file, and reads the same either way. Its lines may end in any mix of CR and LF.
+- A table of more than 600,000 bytes is too long to edit, so the dialog gives just its number of lines. Text that long replaces what's in its field, whether it's pasted or dragged in, as a file does. A shorter paste goes in at the cursor, and does nothing to a table that's too long to edit.
+- Edits that you haven't used stay in the dialog until you discard them, and the browser asks before a reload loses them.
+- What you type for the minimum, the days or the season is used or refused when you press Enter or leave the field. If it's refused, the last good value stays in use. If you leave by a click, the page stays still until you let go, so that the click works, and a download has your entry.
+- Your settings outlast a reload and a paste. One that an earlier version didn't save has its starting value.
+- Saved trips are read again on each visit. If they have a mistake, such as rival columns that an earlier version took, there's no figure until you mend it under "Edit your trips". A table that's too long to edit has to be mended at its source, and pasted or opened again. If they can't be opened at all, the page shows the sample and says so.
+- A year of 525,600 trips holds the page up for a few seconds as it opens. It then takes a second or two to add or move Month, or while that's in the nesting, to change the minimum, the calendar or the season. The dialog takes a paste of a million rows in about two seconds. The scripts in test/ try both.
 
 ## The code
 
-    stet run --watch                  # serves the page
     stet prove --thorough
-    stet test --thorough --scripts    # needs Node 22.15 or later, and Chromium
+    stet test --thorough --scripts    # needs Chromium
     stet release                      # writes the site to site/dist
 
 | In site/src | Has |
 |-|-|
-| trips, scopes, tallies, census, expansion | the rules, in the order to read them |
+| trips, scopes, tallies, census, expansion | the groups and their estimates, in the order to read them |
+| rounding | the division that rounds a half up, and sharing by a running total |
+| nesting, figures, outline, climb, histogram | the outline and its side panel |
+| calendar, coverage, shares, year, study | the annual figure |
+| group_year, priorities | the ranked list |
+| portions, route_year, report, details | the Months tab |
+| warnings | when each warning about the figures is due |
+| exports | the downloads |
 | cancellations, reconciliation | only proofs, that canceled trips add nothing and that the months add up |
-| nesting, figures, shares, year, study, outline, priorities, climb, histogram, portions, report, exports | what's worked out from them |
-| sheet, values, operated, counted, matching, reading, sample | the pasted tables |
+| sheet, columns, spelling, values, operated, counted, matching, reading, sample | the pasted tables |
 | choices, workspace, selection, navigation, pressing | the page's state |
 | app, views/, axis, wording | what it draws |
+| fixtures.tests, reading_helpers.tests, visits.tests, slow_model.tests | the tests' shared trips, tables, page steps and slow model |
+
+Other tests are beside the file that they test. A spec function or the slow model may look like the code that it checks, but never merge them, since one slip would then change both.
 
 The page uses Stet's look, tree_view, sortable, data_table, uploads, icons, tabs, dialog, toasts and tooltips. The outline is a tree_view because data_table groups by only one level. It leaves out panes, which fill a parent of fixed size, since this page scrolls and its side panel moves below the outline on a phone. There's no part for charts, so those are drawn by hand.
