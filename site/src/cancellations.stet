@@ -13,7 +13,7 @@ import ./shares { share_on, uncounted_on }
 import ./study { Study }
 import ./tallies { boardings_in, counted_in, uncounted_in }
 import ./trips { Day, Trip }
-import ./year { Line, are_lines_of, boardings_on, is_scaled }
+import ./year { Line, boardings_on, is_scaled }
 
 spec fn operate_alike(trips: [Trip], others: [Trip]) -> Bool {
   trips.filter(trip => trip.outcome is not :canceled)

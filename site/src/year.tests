@@ -1,8 +1,6 @@
 import ./calendar { Extent }
 import ./expansion { Method, expand }
-import ./fixtures {
-  DrawnTrip, nesting_for, route_on, trip_on, slot, town, trips_from, trips_in, year_round,
-}
+import ./fixtures { DrawnTrip, nesting_for, route_on, trip_on, slot, town, trips_from, year_round }
 import ./nesting
 import ./scopes { Level }
 
